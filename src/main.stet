@@ -1,0 +1,58 @@
+// corral --listen HOST:PORT [--data FOLDER]
+//
+// A UDP server that keeps herders' handhelds agreed on the animals in each pen during a roundup.
+// TOKENS lists the handhelds, as `helper:token` pairs with commas between them.
+import cli
+import net
+import serving
+import system
+import tasks
+import server/config
+import server/saved_state
+import ./reports { Name }
+import ./state { database }
+import ./talk
+
+data Options is cli.Cli {
+  listen: net.Address,  // where handhelds send their datagrams
+  data: cli.File?,      // the folder that holds this roundup's reports (data by default)
+}
+
+fn read_tokens() -> config.Tokens {
+  tokens = config.tokens_from_env("TOKENS")
+  if tokens.names().any(helper => Name.of(helper) is none) {
+    fail config.invalid(
+      "TOKENS",
+      "a helper's name must be 1 to 32 bytes of letters, digits, - and _",
+    )
+  }
+
+  tokens
+}
+
+// Serves until the process is told to stop.
+fn serve(address: net.Address, tokens: config.Tokens) {
+  _serving = serving.begin()
+  socket = net.listen_udp(address.host, address.port)
+  Console.line("listening on {address}")
+  was_told_to_stop = tasks.cancel_when(
+    () => {
+      talk.serve(socket, tokens)
+      tasks.is_canceled()
+    },
+    () => { _ = Signal.wait_for_term() },
+  )
+  if not was_told_to_stop { fail config.exit_error(1, "the socket failed") }
+}
+
+// The exit code is 2 for a bad setting, 3 if the data is in use, 4 if it's damaged, and 1 for any
+// other failure.
+fn main() {
+  system.private_file_modes()
+  options = cli.read<Options>("corral")
+  tokens = read_tokens()
+  data: Path = options.data?.path() else "data"
+  with saved_state.Store = database.open_in(data) {
+    database.upkeep().run(() => serve(options.listen, tokens))
+  }
+}

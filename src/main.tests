@@ -1,0 +1,117 @@
+// These tests run the real main on a simulated network, disk and clock.
+import tasks
+import server/scenarios {
+  checkpoint, power_loss, send_sigterm, set_disk_fault, start, stored_rows, udp_connect_to, wait,
+  write_bytes,
+}
+
+with scenarios
+
+fn token(helper: Str) -> Text { "{helper}-0123456789abcdef" }
+
+// The server's clock starts just after 09:00 on 2027-03-01.
+fn with_server(scenario: fn()) {
+  helpers = ["ann", "bo", "cai"]
+  tokens = helpers.map(helper => "{helper}:{token(helper)}").join(",")
+  scenarios.run(main, settings: ["TOKENS={tokens}", "--listen", "127.0.0.1:8090"], () => {
+    for helper in helpers { udp_connect_to(helper, 8090) }
+
+    scenario()
+  })
+}
+
+// Sends a datagram from a helper's handheld, unless it's empty, and returns the next to arrive.
+fn exchange(helper: Str, datagram: Str) -> Text {
+  write_bytes(helper, datagram, 3s).bytes().utf8_lossy().trim_end()
+}
+
+fn send(helper: Str, request: Str) -> Text { exchange(helper, "{token(helper)} {request}\n") }
+
+// Reports something that happened at a minute past eight.
+fn report(helper: Str, number: Int, minute: Int, event: Str) -> Text {
+  send(helper, "report {number} 2027-03-01T08:{minute.zero_pad(2)}:00Z {event}")
+}
+
+const one_calf = "pass in sara-1 calf male 1"
+
+test "a report is confirmed each time it's sent, and saved once" {
+  with_server(() => {
+    for _ in 0..2 { expect report("ann", 1, 0, one_calf) == "ok 1" }
+
+    expect report("ann", 1, 5, one_calf) == "refused 1 reused"
+    expect stored_rows("reports").size == 1
+  })
+}
+
+test "copies of a report that arrive together are saved once" {
+  with_server(() => {
+    udp_connect_to("relay", 8090)
+    datagram = "{token("ann")} report 1 2027-03-01T08:00:00Z {one_calf}"
+    replies =
+      simulate(only: [], () => tasks.map(["ann", "relay"], from => exchange(from, datagram)))
+    expect replies == ["ok 1", "ok 1"]
+    expect stored_rows("reports").size == 1
+  })
+}
+
+test "a datagram without a valid token gets no reply and changes nothing" {
+  with_server(() => {
+    request = "report 1 2027-03-01T08:00:00Z {one_calf}"
+    for datagram in [" ", request, "{token("eve")} {request}"] {
+      expect exchange("ann", datagram) == ""
+    }
+
+    expect stored_rows("reports").is_empty()
+  })
+}
+
+test "a handheld is told what the server can't read" {
+  with_server(() => {
+    for request in ["", "hello", "report 0", "report x"] {
+      expect send("ann", request) == "unknown"
+    }
+
+    for event in ["", "pass in sara-1 calf male 0", "pass in sara-1 old male 1", "{one_calf} 1"] {
+      expect report("ann", 1, 0, event) == "refused 1 malformed"
+    }
+
+    expect send("ann", "report 1 noon {one_calf}") == "refused 1 malformed"
+    expect send("ann", "report 1 9999-12-31T23:59:59Z {one_calf}") == "refused 1 future"
+  })
+}
+
+test "a report that can't be saved isn't confirmed, and can be sent again" {
+  with_server(() => {
+    set_disk_fault(:full)
+    expect report("ann", 1, 0, one_calf) == "retry 1 unsaved"
+    set_disk_fault(:ok)
+    expect report("ann", 1, 0, one_calf) == "ok 1"
+  })
+}
+
+test "whatever fails, a confirmed report is kept, and a resent one is saved once" {
+  with_server(() => {
+    reply = simulate(() => report("ann", 1, 0, one_calf))
+    if reply != "ok 1" { expect report("ann", 1, 0, one_calf) == "ok 1" }
+
+    power_loss()
+    start([])
+    expect stored_rows("reports").size == 1
+  })
+}
+
+test "a shutdown waits for a report that's being saved" {
+  with_server(() => {
+    set_disk_fault(:slow(1s))
+    since = checkpoint()
+    (reply, _) = tasks.all(
+      () => report("ann", 1, 0, one_calf),
+      () => {
+        wait(100ms)
+        send_sigterm()
+      },
+    )
+    expect reply == "ok 1"
+    expect since.exit_codes() == [0]
+  })
+}

@@ -1,0 +1,51 @@
+// The words that handhelds send and receive. README.md describes them.
+must only panic explicitly
+
+import time
+import ./refusal { Refusal }
+import ./reports { Age, Event, Heads, Kind, Name, Report, ReportNumber, Sex }
+
+pub const max_request_size = 512
+
+pub type Request = report(ReportNumber, Report) | malformed_report(ReportNumber)
+
+// Parses the words that follow a datagram's token.
+pub fn parse(words: [Str]) -> Request? {
+  match words {
+    ["report", digits, ..] => {
+      number = try parse_number(digits)
+      :report(number, parse_report(words[2..]) else return :malformed_report(number))
+    }
+    else => none
+  }
+}
+
+fn parse_report(words: [Str]) -> Report? {
+  at = try time.parse(try words.first())
+  Report { at, event: try parse_event(words[1..]) }
+}
+
+fn parse_event(words: [Str]) -> Event? {
+  match words {
+    ["pass", gate, earmark, age, sex, heads] => :pass(
+      try Name.of(gate),
+      try parse_kind(earmark, age, sex),
+      try Heads.of(try heads.parse_digits(10)),
+    )
+    else => none
+  }
+}
+
+fn parse_kind(earmark: Str, age: Str, sex: Str) -> Kind? {
+  Kind { earmark: try Name.of(earmark), age: try Age.from_name(age), sex: try Sex.from_name(sex) }
+}
+
+fn parse_number(digits: Str) -> ReportNumber? { ReportNumber.of(try digits.parse_digits(10)) }
+
+pub fn confirmation(number: ReportNumber) -> Text { "ok {number}\n" }
+
+pub fn refusal(number: ReportNumber, reason: Refusal) -> Text {
+  "{if reason.is_final { "refused" } else { "retry" }} {number} {reason.name}\n"
+}
+
+pub const not_understood = "unknown\n"

@@ -1,0 +1,34 @@
+// What helpers report, in the form that's saved.
+
+pub const max_name_size = 32
+
+// The name of a helper, an earmark, a gate or a pen. It may have letters such as á, č and ŋ.
+pub type Name = Text where is_name(it), "must be 1 to 32 bytes of letters, digits, - and _"
+
+fn is_name(text: Str) -> Bool {
+  1 <= text.size <= max_name_size
+    and text.bytes.all(b => b >= 128 or b.is_letter() or b.is_digit() or b == '-' or b == '_')
+    and not text.char_list().any(c => c.is_unsafe_to_print())
+}
+
+expect Name.of("Áilu-2") is not none
+expect Name.of(each("", "a b", "a=b", "a/b", "a\n", "a".repeat(33))) is none
+
+pub type Age = calf | yearling | adult
+pub type Sex = female | male
+
+// All that a helper can tell about an animal. Two animals of one kind can't be told apart.
+pub data Kind { earmark: Name, age: Age, sex: Sex }
+
+// How many animals one report is about.
+pub type Heads = Int where 1 <= it <= 10_000
+
+// A handheld numbers its own reports, and resends a report under the same number.
+pub type ReportNumber = Int where it >= 1
+pub data ReportId { helper: Name, number: ReportNumber }
+pub ReportId is Ordered
+
+pub type Event = pass(gate: Name, kind: Kind, heads: Heads)
+
+// `at` is when it happened, which may be long before the server hears of it.
+pub data Report { at: Moment, event: Event }
