@@ -1,20 +1,23 @@
-// corral --listen HOST:PORT [--data FOLDER]
+// corral --listen HOST:PORT --layout FILE [--data FOLDER]
 //
 // A UDP server that keeps herders' handhelds agreed on the animals in each pen during a roundup.
 // TOKENS lists the handhelds, as `helper:token` pairs with commas between them.
 import cli
 import net
 import serving
+import settings
 import system
 import tasks
 import server/config
 import server/saved_state
+import ./layout { Layout }
 import ./reports { Name }
 import ./state { database }
 import ./talk
 
 data Options is cli.Cli {
   listen: net.Address,  // where handhelds send their datagrams
+  layout: cli.File,     // a JSON file of the pens, gates and earmarks
   data: cli.File?,      // the folder that holds this roundup's reports (data by default)
 }
 
@@ -30,14 +33,32 @@ fn read_tokens() -> config.Tokens {
   tokens
 }
 
+fn read_layout(file: Path) -> Layout {
+  layout = settings.json_file<Layout>(file)
+  if layout.mistake() is some(mistake) { fail config.invalid("--layout", mistake) }
+  layout
+}
+
+// The layout may have been edited since the saved reports were accepted.
+fn check_saved_reports(layout: Layout) {
+  for (id, report) in database.state().all_reports() {
+    if layout.refusal(report.event) is some(reason) {
+      fail config.invalid(
+        "--layout",
+        "it doesn't suit report {id.number} of {id.helper}: {reason.name}",
+      )
+    }
+  }
+}
+
 // Serves until the process is told to stop.
-fn serve(address: net.Address, tokens: config.Tokens) {
+fn serve(address: net.Address, setup: talk.Setup) {
   _serving = serving.begin()
   socket = net.listen_udp(address.host, address.port)
   Console.line("listening on {address}")
   was_told_to_stop = tasks.cancel_when(
     () => {
-      talk.serve(socket, tokens)
+      talk.serve(socket, setup)
       tasks.is_canceled()
     },
     () => { _ = Signal.wait_for_term() },
@@ -50,9 +71,10 @@ fn serve(address: net.Address, tokens: config.Tokens) {
 fn main() {
   system.private_file_modes()
   options = cli.read<Options>("corral")
-  tokens = read_tokens()
+  setup = talk.Setup { layout: read_layout(options.layout.path()), tokens: read_tokens() }
   data: Path = options.data?.path() else "data"
   with saved_state.Store = database.open_in(data) {
-    database.upkeep().run(() => serve(options.listen, tokens))
+    check_saved_reports(setup.layout)
+    database.upkeep().run(() => serve(options.listen, setup))
   }
 }

@@ -2,10 +2,12 @@
 import tasks
 import server/scenarios {
   checkpoint, power_loss, send_sigterm, set_disk_fault, start, stored_rows, udp_connect_to, wait,
-  write_bytes,
+  write_bytes, write_file,
 }
 
 with scenarios
+
+const sample_layout: Str = embed "../layout.json"
 
 fn token(helper: Str) -> Text { "{helper}-0123456789abcdef" }
 
@@ -13,11 +15,17 @@ fn token(helper: Str) -> Text { "{helper}-0123456789abcdef" }
 fn with_server(scenario: fn()) {
   helpers = ["ann", "bo", "cai"]
   tokens = helpers.map(helper => "{helper}:{token(helper)}").join(",")
-  scenarios.run(main, settings: ["TOKENS={tokens}", "--listen", "127.0.0.1:8090"], () => {
-    for helper in helpers { udp_connect_to(helper, 8090) }
+  arguments: List<Str> = ["--listen", "127.0.0.1:8090", "--layout", "layout.json"]
+  scenarios.run(
+    main,
+    settings: arguments + ["TOKENS={tokens}"],
+    files: [("layout.json", sample_layout)],
+    () => {
+      for helper in helpers { udp_connect_to(helper, 8090) }
 
-    scenario()
-  })
+      scenario()
+    },
+  )
 }
 
 // Sends a datagram from a helper's handheld, unless it's empty, and returns the next to arrive.
@@ -113,5 +121,24 @@ test "a shutdown waits for a report that's being saved" {
     )
     expect reply == "ok 1"
     expect since.exit_codes() == [0]
+  })
+}
+
+test "a report has to name one of the layout's gates, but may have any earmark" {
+  with_server(() => {
+    expect report("ann", 1, 0, "pass west sara-1 calf male 1") == "refused 1 no_such_gate"
+    expect report("ann", 1, 0, "pass in Áilu-7 calf male 1") == "ok 1"
+  })
+}
+
+test "the server won't start if the layout has lost a gate that a saved report names" {
+  with_server(() => {
+    expect report("ann", 1, 0, one_calf) == "ok 1"
+    send_sigterm()
+    write_file("layout.json", sample_layout.replace(`"in"`, `"entrance"`))
+    since = checkpoint()
+    start([])
+    expect since.exit_codes() == [2]
+    expect since.was_logged("no_such_gate")
   })
 }

@@ -25,6 +25,12 @@ pub State is saved_state.Stored {
 
 pub fn State.report_count(self) -> Size { @reports.size() }
 
+pub fn State.all_reports(self) -> List<(ReportId, Report)> {
+  @reports.all()
+    .to_list()
+    .map((((helper, number), report)) => (ReportId { helper, number }, report))
+}
+
 // Saves a report, unless it's already saved.
 pub fn State.record(edit self, id: ReportId, report: Report, now: Moment, quota: Quota = Quota {}) {
   spec key = (id.helper, id.number)

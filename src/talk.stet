@@ -5,6 +5,7 @@ import tasks
 import server/auth
 import server/config
 import server/rules
+import ./layout { Layout }
 import ./protocol
 import ./refusal { Refusal }
 import ./reports { Name, Report, ReportId }
@@ -17,15 +18,18 @@ const max_requests_at_once = 256
 // How long a report may wait for the disk, and so hold up a shutdown.
 const save_timeout = 5s
 
+// What the operator gave the server at its start.
+pub data Setup { layout: Layout, tokens: config.Tokens }
+
 data Datagram { sender: net.Peer, bytes: List<u8> }
 
 // Returns when it's canceled, or if the socket fails.
-pub fn serve(socket: net.Socket, tokens: config.Tokens) {
+pub fn serve(socket: net.Socket, setup: Setup) {
   tasks.workers<Datagram>(
     max_tasks: max_requests_at_once,
     limits: tasks.request_limits,
     () => next_datagram(socket),
-    datagram => handle_datagram(socket, tokens, datagram),
+    datagram => handle_datagram(socket, setup, datagram),
   )
 }
 
@@ -39,14 +43,14 @@ fn next_datagram(socket: net.Socket) -> tasks.Next<Datagram> {
 }
 
 // A sender's address can be forged, so a datagram without a valid token gets no reply at all.
-fn handle_datagram(socket: net.Socket, tokens: config.Tokens, datagram: Datagram) {
+fn handle_datagram(socket: net.Socket, setup: Setup, datagram: Datagram) {
   text = datagram.bytes.utf8_lossy()
   words = text.words().list()
-  caller = auth.verify_token_text(words.first() else return, tokens) else return
+  caller = auth.verify_token_text(words.first() else return, setup.tokens) else return
   helper = Name.of(caller.subject) else panic("main checks the helpers' names")
 
   reply = match protocol.parse(words[1..]) {
-    some(:report(number, report)) => save(ReportId { helper, number }, report)
+    some(:report(number, report)) => save(setup.layout, ReportId { helper, number }, report)
     some(:malformed_report(number)) => protocol.refusal(number, :malformed)
     none => protocol.not_understood
   }
@@ -56,7 +60,9 @@ fn handle_datagram(socket: net.Socket, tokens: config.Tokens, datagram: Datagram
 }
 
 // Returns the reply, which confirms the report only once it's on disk.
-fn save(id: ReportId, report: Report) -> Text {
+fn save(layout: Layout, id: ReportId, report: Report) -> Text {
+  if layout.refusal(report.event) is some(reason) { return protocol.refusal(id.number, reason) }
+
   tasks.uncanceled(save_timeout, () => {
     database.change(rules.no_caller(), (state, tx) => state.record(id, report, tx.now))
   }) catch e {
