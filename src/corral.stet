@@ -1,0 +1,88 @@
+// The animals in each pen, and the two things that can happen to them: a move and a merger.
+import ./herd { Herd }
+import ./layout { outside }
+import ./reports { Heads, Kind, Name }
+
+// `short` is the animals that were seen leaving when the pen had no such animal, which means that a
+// report is late or wrong. A later arrival doesn't cancel one, since it's a different animal.
+pub type Pen { pub readonly held: Herd = Herd(), pub readonly short: Herd = Herd() }
+
+// What the pen adds to the total. An animal that it's short of is counted in the pen that it went
+// to.
+pub fn Pen.balance(self) -> Int { @held.heads - @short.heads }
+
+fn Pen.let_out(edit self, kind: Kind, heads: Heads) {
+  missing = @held.remove(kind, heads)
+  if missing > 0 { @short.add(kind, missing) }
+}
+
+fn Pen.take_in(edit self, take other: Pen) {
+  Pen { held, short } = take other
+  @held.add_all(held)
+  @short.add_all(short)
+}
+
+// A pen that nothing has happened to has no entry.
+pub type Corral { pens: Map<Name, Pen> = Map() }
+
+pub fn Corral.new() -> Corral { Corral {} }
+
+pub fn Corral.pen(self, name: Name) -> Pen { @pens.get(name) else Pen {} }
+
+pub spec fn Corral.sum_of_pens(self) -> Int {
+  @pens.values().sum(pen => pen.held.heads - pen.short.heads)
+}
+
+pub spec fn Corral.held(self, name: Name, kind: Kind) -> Int {
+  if @pens.get(name) is some(pen) { pen.held.count(kind) } else { 0 }
+}
+
+pub fn Corral.total(self) -> Int {
+  claim result == @sum_of_pens()
+
+  var total = 0
+  for _, pen in @pens { total += pen.balance() }
+
+  total
+}
+
+// The animals always arrive, even if the pen that they left didn't have them. Otherwise a late
+// report could hide another family's animal.
+pub fn Corral.move(edit self, from: Name, to: Name, kind: Kind, heads: Heads) {
+  // The total changes only when animals come in from outside or go out.
+  claim @sum_of_pens()
+    == (old self).sum_of_pens()
+      + (if from == outside { heads } else { 0 })
+      - (if to == outside { heads } else { 0 })
+  claim if to != outside and to != from { @held(to, kind) == (old self).held(to, kind) + heads }
+  claim if from != outside and to != from {
+    @held(from, kind) == max((old self).held(from, kind) - heads, 0)
+  }
+
+  claim every pen: Name, other: Kind {
+    if other != kind or (pen != from and pen != to) {
+      @held(pen, other) == (old self).held(pen, other)
+    }
+  }
+
+  if from != outside { @pens.get_or_insert(from, Pen {}).let_out(kind, heads) }
+  if to != outside { @pens.get_or_insert(to, Pen {}).held.add(kind, heads) }
+}
+
+// Empties one pen into another. The first can then be used again.
+pub fn Corral.merge(edit self, from: Name, into: Name) {
+  claim @sum_of_pens() == (old self).sum_of_pens()
+  claim every kind: Kind {
+    if from != into {
+      @held(from, kind) == 0
+        and @held(into, kind) == (old self).held(into, kind) + (old self).held(from, kind)
+    }
+  }
+
+  claim every pen: Name, kind: Kind {
+    if pen != from and pen != into { @held(pen, kind) == (old self).held(pen, kind) }
+  }
+
+  emptied = @pens.swap_remove(from) else return
+  @pens.get_or_insert(into, Pen {}).take_in(emptied)
+}
