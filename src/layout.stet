@@ -51,6 +51,7 @@ pub fn Layout.mistake(self) -> LogLine? {
 // that strayed from another district has to be counted too.
 pub fn Layout.refusal(self, event: Event) -> Refusal? {
   match event {
-    :pass(gate, _, _) => if @gates.has(gate) { none } else { :no_such_gate }
+    :pass(gate, _, _) | :shift(gate, _) => if @gates.has(gate) { none } else { :no_such_gate }
+    :merge(from, into) => if @has_pen(from) and @has_pen(into) { none } else { :no_such_pen }
   }
 }

@@ -1,11 +1,11 @@
-const sample: Str = embed "../layout.json"
+import ./helpers { sample_layout, sample_layout_json }
 
 fn mistake_after(from: Str, to: Str) -> Text {
-  layout = json.decode<Layout>(sample.replace(from, to))
+  layout = json.decode<Layout>(sample_layout_json.replace(from, to))
   "{layout.mistake() else "none"}"
 }
 
-test "the sample layout has no mistake" { expect json.decode<Layout>(sample).mistake() is none }
+test "the sample layout has no mistake" { expect sample_layout().mistake() is none }
 
 test "a mistake in a layout is named" {
   expect mistake_after(`["corral"]`, `["corral", "outside"]`).contains("can't be called")

@@ -4,10 +4,9 @@ import server/scenarios {
   checkpoint, power_loss, send_sigterm, set_disk_fault, start, stored_rows, udp_connect_to, wait,
   write_bytes, write_file,
 }
+import ./helpers { sample_layout_json }
 
 with scenarios
-
-const sample_layout: Str = embed "../layout.json"
 
 fn token(helper: Str) -> Text { "{helper}-0123456789abcdef" }
 
@@ -19,7 +18,7 @@ fn with_server(scenario: fn()) {
   scenarios.run(
     main,
     settings: arguments + ["TOKENS={tokens}"],
-    files: [("layout.json", sample_layout)],
+    files: [("layout.json", sample_layout_json)],
     () => {
       for helper in helpers { udp_connect_to(helper, 8090) }
 
@@ -124,9 +123,13 @@ test "a shutdown waits for a report that's being saved" {
   })
 }
 
-test "a report has to name one of the layout's gates, but may have any earmark" {
+test "a report has to name the layout's gates and pens, but may have any earmark" {
   with_server(() => {
     expect report("ann", 1, 0, "pass west sara-1 calf male 1") == "refused 1 no_such_gate"
+    expect report("ann", 1, 0, "shift west ann") == "refused 1 no_such_gate"
+    expect report("ann", 1, 0, "merge corral outside") == "refused 1 no_such_pen"
+    expect report("ann", 1, 0, "merge outside corral") == "refused 1 no_such_pen"
+    expect report("ann", 1, 0, "merge corral corral") == "refused 1 malformed"
     expect report("ann", 1, 0, "pass in Áilu-7 calf male 1") == "ok 1"
   })
 }
@@ -135,7 +138,7 @@ test "the server won't start if the layout has lost a gate that a saved report n
   with_server(() => {
     expect report("ann", 1, 0, one_calf) == "ok 1"
     send_sigterm()
-    write_file("layout.json", sample_layout.replace(`"in"`, `"entrance"`))
+    write_file("layout.json", sample_layout_json.replace(`"in"`, `"entrance"`))
     since = checkpoint()
     start([])
     expect since.exit_codes() == [2]

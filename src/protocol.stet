@@ -32,12 +32,21 @@ fn parse_event(words: [Str]) -> Event? {
       try parse_kind(earmark, age, sex),
       try Heads.of(try heads.parse_digits(10)),
     )
+    ["merge", from, into] if from != into => :merge(try Name.of(from), try Name.of(into))
+    ["shift", gate, _, ..] => :shift(try Name.of(gate), try parse_names(words[2..]))
     else => none
   }
 }
 
 fn parse_kind(earmark: Str, age: Str, sex: Str) -> Kind? {
   Kind { earmark: try Name.of(earmark), age: try Age.from_name(age), sex: try Sex.from_name(sex) }
+}
+
+fn parse_names(words: [Str]) -> List<Name>? {
+  var names = List<Name>()
+  for word in words { names.push(try Name.of(word)) }
+
+  names
 }
 
 fn parse_number(digits: Str) -> ReportNumber? { ReportNumber.of(try digits.parse_digits(10)) }

@@ -2,6 +2,7 @@
 pub table Refusal | is_final: Bool {
   malformed       | true   // Its words are not those of any report.
   no_such_gate    | true   // The layout has no gate of that name.
+  no_such_pen     | true   // The layout has no pen of that name.
   reused          | true   // The helper has already sent a different report with this number.
   future          | true   // It's dated well ahead of the server's clock.
   full            | true   // The roundup, or this helper, has no room for more reports.

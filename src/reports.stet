@@ -28,7 +28,10 @@ pub type ReportNumber = Int where it >= 1
 pub data ReportId { helper: Name, number: ReportNumber }
 pub ReportId is Ordered
 
-pub type Event = pass(gate: Name, kind: Kind, heads: Heads)
+pub type Event =
+  | pass(gate: Name, kind: Kind, heads: Heads)  // Animals went through a gate.
+  | merge(from: Name, into: Name)               // One pen was emptied into another.
+  | shift(gate: Name, crew: List<Name>)         // These helpers took over a gate, and count afresh.
 
 // `at` is when it happened, which may be long before the server hears of it.
 pub data Report { at: Moment, event: Event }

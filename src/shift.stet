@@ -61,6 +61,8 @@ pub fn Shift.counted(self) -> read Tally? {
   @tallies.max_by(tally => tally.seen.heads)
 }
 
+pub spec fn Shift.counted_heads(self) -> Int { @counted()?.seen.heads else 0 }
+
 // Whether two helpers have seen different numbers of this kind of animal.
 pub fn Shift.disputes(self, kind: Kind) -> Bool {
   claim result == any a in @tallies {

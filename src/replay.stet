@@ -1,0 +1,109 @@
+// Works out the pens from all of the reports, taken in the order that things happened. Nothing
+// carries over from one replay to the next, so a late report falls into its place like any other.
+import ./corral { Corral }
+import ./layout { Gate, Layout, outside }
+import ./reports { Heads, Kind, Name, Report, ReportId }
+import ./shift { Shift, Sighting }
+
+pub data Roundup { corral: Corral, shifts: List<Shift> }
+
+// Something that happens to the pens.
+data Step { at: Moment, id: ReportId, action: Action }
+type Action = move(Gate, Kind, Heads) | merge(from: Name, into: Name)
+
+// How much the total grows when animals pass a gate, which is 0 for a gate between two pens.
+spec fn gain_at(gate: Gate, heads: Int) -> Int {
+  (if gate.from == outside { heads } else { 0 }) - (if gate.to == outside { heads } else { 0 })
+}
+
+spec fn Step.gain(self) -> Int {
+  if @action is :move(gate, _, heads) { gain_at(gate, heads) } else { 0 }
+}
+
+spec fn gain_in(layout: Layout, shift: Shift) -> Int {
+  gate = layout.gates.get(shift.gate) else return 0
+  gain_at(gate, shift.counted_heads())
+}
+
+// The layout has to have every gate that the reports name.
+pub fn replay(layout: Layout, take reports: List<(ReportId, Report)>) -> Roundup {
+  // The total is what came in less what went out, by one helper's tally for each shift. No move
+  // between pens and no merger has any part in it.
+  claim result.corral.sum_of_pens() == result.shifts.sum(shift => gain_in(layout, shift))
+
+  var steps = mergers(reports)
+  shifts = sort_into_shifts(reports)
+  for done, shift in shifts {
+    invariant steps.sum(step => step.gain()) == shifts[..done].sum(each => gain_in(layout, each))
+
+    gate = layout.gates.get(shift.gate) else panic("a report's gate is in the layout")
+    steps.append(moves(shift, gate))
+  }
+
+  Roundup { corral: run(steps), shifts }
+}
+
+fn mergers(reports: [(ReportId, Report)]) -> List<Step> {
+  claim result.sum(step => step.gain()) == 0
+
+  var steps = List<Step>()
+  for (id, report) in reports {
+    if report.event is :merge(from, into) {
+      steps.push(Step { at: report.at, id, action: :merge(from, into) })
+    }
+  }
+
+  steps
+}
+
+fn sort_into_shifts(take reports: List<(ReportId, Report)>) -> List<Shift> {
+  // A shift comes first among the reports of its moment, so that it gets both helpers' sightings.
+  reports.sort_by(
+    ((id, report)) => (report.at, report.event is not :shift(_, _), id.helper[..], id.number)
+  )
+
+  var ended = List<Shift>(), current = Map<Name, Shift>()
+  for (id, report) in reports {
+    match report.event {
+      :pass(gate, kind, heads) => current
+        .get_or_insert_by(gate, () => Shift(gate, none, []))
+        .add(Sighting { id, at: report.at, kind, heads })
+      :shift(gate, crew) => if current.put(gate, Shift(gate, id, crew)) is some(last) {
+        ended.push(last)
+      }
+      :merge(_, _) => {}
+    }
+  }
+
+  for (_, shift) in take current.into_list() { ended.push(shift) }
+
+  ended
+}
+
+fn moves(shift: Shift, gate: Gate) -> List<Step> {
+  claim result.sum(step => step.gain()) == gain_at(gate, shift.counted_heads())
+
+  tally = shift.counted() else return []
+  tally.sightings.map(seen => Step {
+    at: seen.at,
+    id: seen.id,
+    action: :move(gate, seen.kind, seen.heads),
+  })
+}
+
+fn run(take steps: List<Step>) -> Corral {
+  claim result.sum_of_pens() == (old steps).sum(step => step.gain())
+
+  steps.sort_by(step => (step.at, step.id.helper[..], step.id.number))
+  var corral = Corral()
+  for done, step in steps {
+    invariant corral.sum_of_pens() == steps[..done].sum(each => each.gain())
+
+    match step.action {
+      :move(gate, kind, heads) => corral.move(gate.from, gate.to, kind, heads)
+      :merge(from, into) => corral.merge(from, into)
+    }
+  }
+
+  corral
+}

@@ -1,0 +1,61 @@
+import ./helpers { parse_reports, sample_layout }
+
+const calf = Kind { earmark: "sara-1", age: :calf, sex: :male }
+
+fn corral_after(lines: [Str]) -> Corral { replay(sample_layout(), parse_reports(lines)).corral }
+
+fn Corral.calves(self, pen: Name) -> Int { @pen(pen).held.count(calf) }
+
+test "a late report from before a merger goes with the merged animals" {
+  corral = corral_after([
+    "ann 1 08:00 pass in sara-1 calf male 5",
+    "cai 1 08:20 merge sara-spare sara-pen",
+    "bo 2 08:30 pass east sara-1 calf male 1",
+    "bo 1 08:10 pass east sara-1 calf male 2",
+  ])
+  expect ["corral", "sara-pen", "sara-spare"].map(pen => corral.calves(Name(pen))) == [2, 2, 1]
+  expect corral.total() == 5
+}
+
+test "a late report makes up a pen's shortage" {
+  moved = "bo 1 08:10 pass north sara-1 calf male 1"
+  expect corral_after([moved]).pen("corral").short.heads == 1
+  expect corral_after([moved, "ann 1 08:00 pass in sara-1 calf male 1"]).pen("corral").short.heads
+    == 0
+}
+
+test "two helpers at a gate count an animal once, even if their clocks are far apart" {
+  corral = corral_after([
+    "ann 1 08:00 pass in sara-1 calf male 1",
+    "bo 1 03:00 pass in sara-1 calf male 1",
+  ])
+  expect corral.total() == 1
+}
+
+test "the tallies of two shifts add up, and a shift can be reported afterward" {
+  relay: List<Str> = [
+    "ann 1 08:00 pass in sara-1 calf male 3",
+    "bo 1 08:30 pass in sara-1 calf male 2",
+  ]
+  expect corral_after(relay).total() == 3
+  expect corral_after(relay + ["cai 1 08:15 shift in bo"]).total() == 5
+  expect corral_after(relay + ["cai 1 08:15 shift north bo"]).total() == 3
+}
+
+test "sightings at the very moment that a shift begins all belong to it" {
+  corral = corral_after([
+    "ann 1 08:00 pass in sara-1 calf male 1",
+    "bo 1 08:00 shift in ann bo",
+    "bo 2 08:00 pass in sara-1 calf male 1",
+  ])
+  expect corral.total() == 1
+}
+
+test "a helper's reports of one moment keep the order of their numbers" {
+  corral = corral_after([
+    "ann 11 08:00 pass east sara-1 calf male 2",
+    "ann 10 08:00 merge sara-spare sara-pen",
+    "ann 9 08:00 pass east sara-1 calf male 1",
+  ])
+  expect corral.calves("sara-pen") == 1 and corral.calves("sara-spare") == 2
+}
