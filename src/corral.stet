@@ -1,11 +1,15 @@
-// The animals in each pen, and the two things that can happen to them: a move and a merger.
+// The animals in each pen, and what can happen to them: a move, a merger or a dispute.
 import ./herd { Herd }
 import ./layout { outside }
 import ./reports { Heads, Kind, Name }
 
 // `short` is the animals that were seen leaving when the pen had no such animal, which means that a
 // report is late or wrong. A later arrival doesn't cancel one, since it's a different animal.
-pub type Pen { pub readonly held: Herd = Herd(), pub readonly short: Herd = Herd() }
+pub type Pen {
+  pub readonly held: Herd = Herd(),
+  pub readonly short: Herd = Herd(),
+  pub readonly disputed_gates: Set<Name> = Set(),
+}
 
 // What the pen adds to the total. An animal that it's short of is counted in the pen that it went
 // to.
@@ -17,9 +21,10 @@ fn Pen.let_out(edit self, kind: Kind, heads: Heads) {
 }
 
 fn Pen.take_in(edit self, take other: Pen) {
-  Pen { held, short } = take other
+  Pen { held, short, disputed_gates } = take other
   @held.add_all(held)
   @short.add_all(short)
+  @disputed_gates.add_all(disputed_gates)
 }
 
 // A pen that nothing has happened to has no entry.
@@ -35,6 +40,10 @@ pub spec fn Corral.sum_of_pens(self) -> Int {
 
 pub spec fn Corral.held(self, name: Name, kind: Kind) -> Int {
   if @pens.get(name) is some(pen) { pen.held.count(kind) } else { 0 }
+}
+
+pub spec fn Corral.is_disputed(self, name: Name, gate: Name) -> Bool {
+  @pens.get(name) is some(pen) and pen.disputed_gates.has(gate)
 }
 
 pub fn Corral.total(self) -> Int {
@@ -65,6 +74,8 @@ pub fn Corral.move(edit self, from: Name, to: Name, kind: Kind, heads: Heads) {
     }
   }
 
+  claim every pen: Name, gate: Name { @is_disputed(pen, gate) == (old self).is_disputed(pen, gate) }
+
   if from != outside { @pens.get_or_insert(from, Pen {}).let_out(kind, heads) }
   if to != outside { @pens.get_or_insert(to, Pen {}).held.add(kind, heads) }
 }
@@ -83,6 +94,21 @@ pub fn Corral.merge(edit self, from: Name, into: Name) {
     if pen != from and pen != into { @held(pen, kind) == (old self).held(pen, kind) }
   }
 
+  // A merger doesn't hide a dispute.
+  claim every gate: Name {
+    if (old self).is_disputed(from, gate) or (old self).is_disputed(into, gate) {
+      @is_disputed(into, gate)
+    }
+  }
+
   emptied = @pens.swap_remove(from) else return
   @pens.get_or_insert(into, Pen {}).take_in(emptied)
+}
+
+// Notes that the helpers at a gate differ about an animal that entered or left a pen.
+pub fn Corral.dispute(edit self, pen: Name, gate: Name) {
+  claim @sum_of_pens() == (old self).sum_of_pens()
+  claim pen == outside or @is_disputed(pen, gate)
+
+  if pen != outside { @pens.get_or_insert(pen, Pen {}).disputed_gates.add(gate) }
 }

@@ -9,7 +9,11 @@ pub data Roundup { corral: Corral, shifts: List<Shift> }
 
 // Something that happens to the pens.
 data Step { at: Moment, id: ReportId, action: Action }
-type Action = move(Gate, Kind, Heads) | merge(from: Name, into: Name)
+
+type Action =
+  | move(Gate, Kind, Heads)
+  | merge(from: Name, into: Name)
+  | dispute(name: Name, gate: Gate)
 
 // How much the total grows when animals pass a gate, which is 0 for a gate between two pens.
 spec fn gain_at(gate: Gate, heads: Int) -> Int {
@@ -38,6 +42,7 @@ pub fn replay(layout: Layout, take reports: List<(ReportId, Report)>) -> Roundup
 
     gate = layout.gates.get(shift.gate) else panic("a report's gate is in the layout")
     steps.append(moves(shift, gate))
+    steps.append(disputes(shift, gate))
   }
 
   Roundup { corral: run(steps), shifts }
@@ -91,6 +96,23 @@ fn moves(shift: Shift, gate: Gate) -> List<Step> {
   })
 }
 
+// Any sighting of a disputed kind may be the wrong one, whether or not its tally is counted. Each
+// is a step of its own, so that the dispute follows those animals through later mergers.
+fn disputes(shift: Shift, gate: Gate) -> List<Step> {
+  claim result.sum(step => step.gain()) == 0
+
+  var steps = List<Step>()
+  for tally in shift.tallies {
+    for seen in tally.sightings {
+      if shift.disputes(seen.kind) {
+        steps.push(Step { at: seen.at, id: seen.id, action: :dispute(shift.gate, gate) })
+      }
+    }
+  }
+
+  steps
+}
+
 fn run(take steps: List<Step>) -> Corral {
   claim result.sum_of_pens() == (old steps).sum(step => step.gain())
 
@@ -102,6 +124,10 @@ fn run(take steps: List<Step>) -> Corral {
     match step.action {
       :move(gate, kind, heads) => corral.move(gate.from, gate.to, kind, heads)
       :merge(from, into) => corral.merge(from, into)
+      :dispute(name, gate) => {
+        corral.dispute(gate.from, name)
+        corral.dispute(gate.to, name)
+      }
     }
   }
 

@@ -1,0 +1,39 @@
+// Decides whether a pen is ready for release.
+
+import ./corral { Pen }
+import ./layout { Layout }
+import ./reports { Kind, Name }
+
+// A pen has the first of these that applies.
+pub type Status =
+  | working   // It isn't a family's pen.
+  | disputed  // Two helpers differ about an animal that came or went.
+  | mixed     // It holds an animal that isn't the family's.
+  | short     // An animal left that nobody saw come in, so there may be others.
+  | empty
+  | ready
+
+pub fn status(layout: Layout, name: Name, pen: Pen) -> Status {
+  // Nobody drives off with someone else's animal, or with a count that's in question.
+  claim if result is :ready {
+    layout.family_pens.get(name) is some(family)
+      and pen.disputed_gates.is_empty()
+      and every kind: Kind {
+        if pen.held.count(kind) > 0 { layout.earmarks.get(kind.earmark) == family }
+      }
+  }
+
+  // Nor is a family kept waiting for no reason.
+  claim (result is :ready)
+    == (layout.family_pens.get(name) is some(family)
+      and pen.disputed_gates.is_empty()
+      and pen.short.is_empty()
+      and not pen.held.is_empty()
+      and every kind, _ in pen.held.counts { layout.earmarks.get(kind.earmark) == family })
+
+  family = layout.family_pens.get(name) else return :working
+  if not pen.disputed_gates.is_empty() { return :disputed }
+  if pen.held.counts.any((kind, _) => layout.earmarks.get(kind.earmark) != family) { return :mixed }
+  if not pen.short.is_empty() { return :short }
+  if pen.held.is_empty() { :empty } else { :ready }
+}

@@ -1,0 +1,73 @@
+import ./helpers { parse_reports, sample_layout }
+import ./replay { replay }
+
+fn status_after(pen: Name, lines: [Str]) -> Status {
+  layout = sample_layout()
+  status(layout, pen, replay(layout, parse_reports(lines)).corral.pen(pen))
+}
+
+test "a family's pen is ready when it holds only animals with that family's earmarks" {
+  sorted: List<Str> = [
+    "ann 1 08:00 pass north sara-1 calf male 1",
+    "ann 2 08:01 pass north sara-2 adult female 1",
+  ]
+  expect status_after("sara-pen", sorted) == :ready
+  expect status_after("gaup-pen", sorted) == :empty
+  expect status_after("corral", sorted) == :working
+}
+
+test "an animal that isn't the family's holds up the pen until it's taken out" {
+  earmark = each("gaup-1", "unmarked")
+  lines: List<Str> = [
+    "ann 1 08:00 pass north sara-1 calf male 1",
+    "ann 2 08:01 pass north {earmark} calf male 1",
+  ]
+  expect status_after("sara-pen", lines) == :mixed
+  expect status_after("sara-pen", lines + ["bo 1 08:02 pass back {earmark} calf male 1"]) == :ready
+  expect status_after("sara-pen", lines + ["bo 1 08:00 pass back {earmark} calf male 1"]) == :mixed
+}
+
+test "a pen that an animal left without entering isn't ready" {
+  lines: List<Str> = [
+    "ann 1 08:00 pass north sara-1 calf male 1",
+    "bo 1 08:01 pass back gaup-1 calf male 1",
+  ]
+  expect status_after("sara-pen", lines) == :short
+}
+
+test "a dispute holds up the pens on both sides of the gate, and no others" {
+  lines: List<Str> = [
+    "ann 1 08:00 pass north sara-1 calf male 2",
+    "ann 2 08:00 pass south gaup-1 calf male 1",
+  ]
+  coming = lines + ["bo 1 08:00 pass north sara-1 calf male 1"]
+  expect status_after("sara-pen", coming) == :disputed
+  expect status_after("gaup-pen", coming) == :ready
+  expect status_after("sara-pen", coming + ["bo 2 08:01 pass north sara-1 calf male 1"]) == :ready
+
+  going = lines + ["cai 1 08:05 shift back bo cai", "cai 2 08:06 pass back sara-1 calf male 1"]
+  expect status_after("sara-pen", going) == :disputed
+}
+
+test "a dispute goes with a merger, even if it's about an animal that wasn't counted" {
+  lines: List<Str> = [
+    "ann 1 08:00 pass east sara-1 calf male 1",
+    "bo 1 08:00 pass east sara-1 calf male 1",
+    "bo 2 08:01 pass east gaup-1 calf male 1",
+    "cai 1 08:10 merge sara-spare sara-pen",
+    "ann 2 08:20 pass east sara-2 calf male 2",
+  ]
+  expect status_after("sara-pen", lines) == :disputed
+}
+
+test "a pen that was merged away starts again without its dispute" {
+  lines: List<Str> = [
+    "ann 1 08:00 pass east sara-1 calf male 1",
+    "bo 1 08:00 pass east sara-1 calf female 1",
+    "cai 1 08:10 merge sara-spare sara-pen",
+    "ann 2 08:20 pass east sara-2 adult male 1",
+    "bo 2 08:20 pass east sara-2 adult male 1",
+  ]
+  expect status_after("sara-pen", lines) == :disputed
+  expect status_after("sara-spare", lines) == :ready
+}
