@@ -2,7 +2,7 @@
 import json
 import ./layout { Layout }
 import ./protocol
-import ./reports { Name, Report, ReportId }
+import ./reports { Name, Observation, Report, ReportId }
 
 pub const sample_layout_json: Str = embed "../layout.json"
 
@@ -16,5 +16,12 @@ pub fn parse_reports(lines: [Str]) -> List<(ReportId, Report)> {
     some(:report(number, report)) =
       protocol.parse(request.words().list()) else panic("it's a report")
     (ReportId { helper: Name(words[0]), number }, report)
+  })
+}
+
+pub fn parse_observations(lines: [Str]) -> List<(ReportId, Observation)> {
+  parse_reports(lines).map(((id, report)) => {
+    :observation(observation) = report else panic("it isn't a correction")
+    (id, observation)
   })
 }

@@ -1,7 +1,7 @@
 // The corral's pens and gates, and which family owns what. The operator writes it as a JSON file.
 import json { Json }
 import ./refusal { Refusal }
-import ./reports { Event, Name }
+import ./reports { Name, Report }
 
 // The open range, where animals come from and are released to. It isn't a pen, and isn't counted.
 pub const outside: Name = "outside"
@@ -47,9 +47,14 @@ pub fn Layout.mistake(self) -> LogLine? {
   none
 }
 
-// Says why an event can't have happened in this corral. Any earmark is allowed, since an animal
+// Says why a report can't be about this corral. Any earmark is allowed, since an animal
 // that strayed from another district has to be counted too.
-pub fn Layout.refusal(self, event: Event) -> Refusal? {
+pub fn Layout.refusal(self, report: Report) -> Refusal? {
+  event = match report {
+    :observation(observation) => observation.event
+    :correction(correction) => try correction.replacement?.event
+  }
+
   match event {
     :pass(gate, _, _) | :shift(gate, _) => if @gates.has(gate) { none } else { :no_such_gate }
     :merge(from, into) => if @has_pen(from) and @has_pen(into) { none } else { :no_such_pen }

@@ -42,7 +42,7 @@ fn read_layout(file: Path) -> Layout {
 // The layout may have been edited since the saved reports were accepted.
 fn check_saved_reports(layout: Layout) {
   for (id, report) in database.state().all_reports() {
-    if layout.refusal(report.event) is some(reason) {
+    if layout.refusal(report) is some(reason) {
       fail config.invalid(
         "--layout",
         "it doesn't suit report {id.number} of {id.helper}: {reason.name}",

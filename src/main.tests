@@ -145,3 +145,14 @@ test "the server won't start if the layout has lost a gate that a saved report n
     expect since.was_logged("no_such_gate")
   })
 }
+
+test "a fix is checked as a new report would be, and is retried until its target arrives" {
+  with_server(() => {
+    fix = "fix ann 1 2027-03-01T08:00:00Z {one_calf}"
+    expect report("bo", 1, 30, fix) == "retry 1 no_such_report"
+    expect report("ann", 1, 0, one_calf) == "ok 1"
+    expect report("bo", 1, 30, fix.replace(" in ", " west ")) == "refused 1 no_such_gate"
+    expect report("bo", 1, 30, fix.replace("2027", "2028")) == "refused 1 future"
+    expect report("bo", 1, 30, fix) == "ok 1"
+  })
+}

@@ -3,7 +3,9 @@ must only panic explicitly
 
 import time
 import ./refusal { Refusal }
-import ./reports { Age, Event, Heads, Kind, Name, Report, ReportNumber, Sex }
+import ./reports {
+  Age, Correction, Event, Heads, Kind, Name, Observation, Report, ReportId, ReportNumber, Sex,
+}
 
 pub const max_request_size = 512
 
@@ -21,8 +23,22 @@ pub fn parse(words: [Str]) -> Request? {
 }
 
 fn parse_report(words: [Str]) -> Report? {
+  match words {
+    [at, "void", helper, number] => parse_correction(at, helper, number, none)
+    [at, "fix", helper, number, ..] =>
+      parse_correction(at, helper, number, try parse_observation(words[4..]))
+    else => :observation(try parse_observation(words))
+  }
+}
+
+fn parse_correction(at: Str, helper: Str, number: Str, take replacement: Observation?) -> Report? {
+  target = ReportId { helper: try Name.of(helper), number: try parse_number(number) }
+  :correction(Correction { at: try time.parse(at), target, replacement })
+}
+
+fn parse_observation(words: [Str]) -> Observation? {
   at = try time.parse(try words.first())
-  Report { at, event: try parse_event(words[1..]) }
+  Observation { at, event: try parse_event(words[1..]) }
 }
 
 fn parse_event(words: [Str]) -> Event? {

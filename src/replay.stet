@@ -2,7 +2,7 @@
 // carries over from one replay to the next, so a late report falls into its place like any other.
 import ./corral { Corral }
 import ./layout { Gate, Layout, outside }
-import ./reports { Heads, Kind, Name, Report, ReportId }
+import ./reports { Heads, Kind, Name, Observation, ReportId }
 import ./shift { Shift, Sighting }
 
 pub data Roundup { corral: Corral, shifts: List<Shift> }
@@ -29,18 +29,18 @@ spec fn gain_in(layout: Layout, shift: Shift) -> Int {
   gain_at(gate, shift.counted_heads())
 }
 
-// The layout has to have every gate that the reports name.
-pub fn replay(layout: Layout, take reports: List<(ReportId, Report)>) -> Roundup {
+// The layout has to have every gate that the observations name.
+pub fn replay(layout: Layout, take observations: List<(ReportId, Observation)>) -> Roundup {
   // The total is what came in less what went out, by one helper's tally for each shift. No move
   // between pens and no merger has any part in it.
   claim result.corral.sum_of_pens() == result.shifts.sum(shift => gain_in(layout, shift))
 
-  var steps = mergers(reports)
-  shifts = sort_into_shifts(reports)
+  var steps = mergers(observations)
+  shifts = sort_into_shifts(observations)
   for done, shift in shifts {
     invariant steps.sum(step => step.gain()) == shifts[..done].sum(each => gain_in(layout, each))
 
-    gate = layout.gates.get(shift.gate) else panic("a report's gate is in the layout")
+    gate = layout.gates.get(shift.gate) else panic("an observation's gate is in the layout")
     steps.append(moves(shift, gate))
     steps.append(disputes(shift, gate))
   }
@@ -48,31 +48,37 @@ pub fn replay(layout: Layout, take reports: List<(ReportId, Report)>) -> Roundup
   Roundup { corral: run(steps), shifts }
 }
 
-fn mergers(reports: [(ReportId, Report)]) -> List<Step> {
+fn mergers(observations: [(ReportId, Observation)]) -> List<Step> {
   claim result.sum(step => step.gain()) == 0
 
   var steps = List<Step>()
-  for (id, report) in reports {
-    if report.event is :merge(from, into) {
-      steps.push(Step { at: report.at, id, action: :merge(from, into) })
+  for (id, observation) in observations {
+    if observation.event is :merge(from, into) {
+      steps.push(Step { at: observation.at, id, action: :merge(from, into) })
     }
   }
 
   steps
 }
 
-fn sort_into_shifts(take reports: List<(ReportId, Report)>) -> List<Shift> {
-  // A shift comes first among the reports of its moment, so that it gets both helpers' sightings.
-  reports.sort_by(
-    ((id, report)) => (report.at, report.event is not :shift(_, _), id.helper[..], id.number)
+fn sort_into_shifts(take observations: List<(ReportId, Observation)>) -> List<Shift> {
+  // A shift comes first among the observations of its moment, so that it gets both helpers'
+  // sightings.
+  observations.sort_by(
+    ((id, observation)) => (
+      observation.at,
+      observation.event is not :shift(_, _),
+      id.helper[..],
+      id.number,
+    )
   )
 
   var ended = List<Shift>(), current = Map<Name, Shift>()
-  for (id, report) in reports {
-    match report.event {
+  for (id, observation) in observations {
+    match observation.event {
       :pass(gate, kind, heads) => current
         .get_or_insert_by(gate, () => Shift(gate, none, []))
-        .add(Sighting { id, at: report.at, kind, heads })
+        .add(Sighting { id, at: observation.at, kind, heads })
       :shift(gate, crew) => if current.put(gate, Shift(gate, id, crew)) is some(last) {
         ended.push(last)
       }

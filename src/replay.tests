@@ -1,8 +1,10 @@
-import ./helpers { parse_reports, sample_layout }
+import ./helpers { parse_observations, sample_layout }
 
 const calf = Kind { earmark: "sara-1", age: :calf, sex: :male }
 
-fn corral_after(lines: [Str]) -> Corral { replay(sample_layout(), parse_reports(lines)).corral }
+fn corral_after(lines: [Str]) -> Corral {
+  replay(sample_layout(), parse_observations(lines)).corral
+}
 
 fn Corral.calves(self, pen: Name) -> Int { @pen(pen).held.count(calf) }
 

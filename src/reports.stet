@@ -26,7 +26,6 @@ pub type Heads = Int where 1 <= it <= 10_000
 // A handheld numbers its own reports, and resends a report under the same number.
 pub type ReportNumber = Int where it >= 1
 pub data ReportId { helper: Name, number: ReportNumber }
-pub ReportId is Ordered
 
 pub type Event =
   | pass(gate: Name, kind: Kind, heads: Heads)  // Animals went through a gate.
@@ -34,4 +33,18 @@ pub type Event =
   | shift(gate: Name, crew: List<Name>)         // These helpers took over a gate, and count afresh.
 
 // `at` is when it happened, which may be long before the server hears of it.
-pub data Report { at: Moment, event: Event }
+pub data Observation { at: Moment, event: Event }
+
+// Replaces an observation, or takes it back if there's no replacement. `at` is when the correction
+// was made.
+pub data Correction { at: Moment, target: ReportId, replacement: Observation? }
+
+pub type Report = observation(Observation) | correction(Correction)
+
+// The latest time that the report mentions.
+pub fn Report.latest_time(self) -> Moment {
+  match self {
+    :observation(observation) => observation.at
+    :correction(correction) => max(correction.at, correction.replacement?.at else correction.at)
+  }
+}

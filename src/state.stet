@@ -50,10 +50,17 @@ pub fn State.record(edit self, id: ReportId, report: Report, now: Moment, quota:
     return
   }
 
-  if report.at > now + max_clock_lead { fail Refusal.future }
+  if report.latest_time() > now + max_clock_lead { fail Refusal.future }
+  if report is :correction(correction) { @check_correctable(correction.target) }
   if @reports.size() >= quota.in_all or @reports.count_under(id.helper) >= quota.per_helper {
     fail Refusal.full
   }
 
   @reports.insert((id.helper, id.number), report)
+}
+
+// If a correction were saved before its target, a mistyped number would spoil some later report.
+fn State.check_correctable(self, id: ReportId) {
+  target = @reports.get((id.helper, id.number)) else fail Refusal.no_such_report
+  if target is :correction(_) { fail Refusal.not_correctable }
 }

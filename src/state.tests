@@ -1,9 +1,10 @@
-import ./reports { Heads, Kind }
+import ./reports { Correction, Heads, Kind, Observation }
 
 const noon = Moment.from_seconds(1_800_000_000)
 
 fn sighting(heads: Heads, at: Moment = noon) -> Report {
-  Report { at, event: :pass("north", Kind { earmark: "sara-1", age: :calf, sex: :male }, heads) }
+  calf = Kind { earmark: "sara-1", age: :calf, sex: :male }
+  :observation(Observation { at, event: :pass("north", calf, heads) })
 }
 
 fn id(helper: Name, number: ReportNumber) -> ReportId { ReportId { helper, number } }
@@ -35,4 +36,15 @@ test "a helper who has used up their quota doesn't shut out the others, and can 
   state.record(id("anna", 1), sighting(1), noon, quota)
   expect state.record(id("bo", 1), sighting(1), noon, quota) fails :full
   state.record(id("ann", 2), sighting(1), noon, quota)
+}
+
+test "a correction waits for the observation that it names, and can't be corrected itself" {
+  var state = State {}
+  void_of_ann = Report.correction(Correction { at: noon, target: id("ann", 1), replacement: none })
+  expect state.record(id("bo", 1), void_of_ann, noon) fails :no_such_report
+
+  state.record(id("ann", 1), sighting(1), noon)
+  state.record(id("bo", 1), void_of_ann, noon)
+  void_of_bo = Report.correction(Correction { at: noon, target: id("bo", 1), replacement: none })
+  expect state.record(id("bo", 2), void_of_bo, noon) fails :not_correctable
 }

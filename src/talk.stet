@@ -61,7 +61,7 @@ fn handle_datagram(socket: net.Socket, setup: Setup, datagram: Datagram) {
 
 // Returns the reply, which confirms the report only once it's on disk.
 fn save(layout: Layout, id: ReportId, report: Report) -> Text {
-  if layout.refusal(report.event) is some(reason) { return protocol.refusal(id.number, reason) }
+  if layout.refusal(report) is some(reason) { return protocol.refusal(id.number, reason) }
 
   tasks.uncanceled(save_timeout, () => {
     database.change(rules.no_caller(), (state, tx) => state.record(id, report, tx.now))
