@@ -20,6 +20,8 @@ pub type Sex = female | male
 // All that a helper can tell about an animal. Two animals of one kind can't be told apart.
 pub data Kind { earmark: Name, age: Age, sex: Sex }
 
+pub fn Kind.words(self) -> Text { "{@earmark} {@age.name} {@sex.name}" }
+
 // How many animals one report is about.
 pub type Heads = Int where 1 <= it <= 10_000
 
