@@ -1,0 +1,222 @@
+// Compares the board with a slow model that's written from README.md, and that follows each animal
+// by itself. It uses few names and times, so that random reports often meet.
+import random
+import ./board
+import ./helpers { parse_reports, sample_layout }
+
+table Gate | from: Str  | to: Str {
+  north    | "corral"   | "sara-pen"
+  east     | "corral"   | "sara-spare"
+  back     | "sara-pen" | "corral"
+  entrance | "outside"  | "corral"
+  out      | "sara-pen" | "outside"
+}
+
+fn Gate.word(self) -> Str {
+  if self is :entrance { "in" } else { @name }
+}
+
+table Pen | word: Str {
+  corral  | "corral"
+  main    | "sara-pen"
+  spare   | "sara-spare"
+  other   | "gaup-pen"
+}
+
+table Animal | words: Str            | pens: Str {
+  sara_calf  | "sara-1 calf male"    | "sara-"
+  sara_cow   | "sara-2 adult female" | "sara-"
+  gaup_calf  | "gaup-1 calf male"    | "gaup-"
+}
+
+type Helper = ann | bo | cai
+type Minute = Int where 0 <= it <= 7
+type Few = Int where 1 <= it <= 3
+
+type Event = pass(Gate, Animal, Few) | merge(Pen, Pen) | shift(Gate, Helper, Helper)
+type Deed = observe(Event) | void(target: u8) | fix(target: u8, Minute, Event)
+data Draw { helper: Helper, minute: Minute, deed: Deed }
+
+// An observation. Its number is its place among all the draws.
+data Fact { minute: Minute, helper: Helper, number: Int, event: Event }
+
+fn Fact.order(self) -> (Int, Int, Int) { (@minute, Int(@helper), @number) }
+
+fn Event.words(self) -> Text {
+  match self {
+    :pass(gate, animal, heads) => "pass {gate.word()} {animal.words} {heads}"
+    :merge(from, into) => "merge {from.word} {into.word}"
+    :shift(gate, first, second) => "shift {gate.word()} {first.name} {second.name}"
+  }
+}
+
+// Returns the reports to send, and the facts that stand once they're corrected. It leaves out the
+// two things that the server refuses: a merger of a pen with itself, and a correction of nothing.
+fn play(draws: [Draw]) -> (List<Text>, List<Fact>) {
+  var lines = List<Text>()
+  var facts = List<Fact>()
+  var corrections = List<((Int, Int, Int), Int, Fact?)>()
+  for index, draw in draws {
+    number = index + 1
+    if draw.deed is :observe(:merge(a, b)) | :fix(_, _, :merge(a, b)) and a == b { continue }
+    start = "{draw.helper.name} {number} 08:0{draw.minute}"
+    made = (draw.minute, Int(draw.helper), number)
+    match draw.deed {
+      :observe(event) => {
+        lines.push("{start} {event.words()}")
+        facts.push(Fact { minute: draw.minute, helper: draw.helper, number, event })
+      }
+      :void(_) | :fix(_, _, _) if facts.is_empty() => {}
+      :void(pick) => {
+        target = facts[Int(pick) % facts.size]
+        lines.push("{start} void {target.helper.name} {target.number}")
+        corrections.push((made, target.number, none))
+      }
+      :fix(pick, minute, event) => {
+        target = facts[Int(pick) % facts.size]
+        lines.push(
+          "{start} fix {target.helper.name} {target.number} 2027-03-01T08:0{minute}:00Z {event.words()}"
+        )
+        corrections.push((made, target.number, Fact { ..target, minute, event }))
+      }
+    }
+  }
+
+  standing = facts.filter_map(fact => {
+    last = corrections.filter(each => each.1 == fact.number).max_by(each => each.0) else return fact
+    last.2
+  })
+
+  (lines, standing.sorted_by(fact => fact.order()))
+}
+
+// The report that began the shift that's at a gate in some minute.
+fn shift_at(facts: [Fact], gate: Gate, minute: Minute) -> Fact? {
+  facts.last_where(fact => fact.minute <= minute and fact.event is :shift(g, _, _) and g == gate)
+}
+
+// Each helper of that shift with the animals that they saw, in the order that they joined it.
+fn tallies(facts: [Fact], gate: Gate, shift: Fact?) -> Map<Helper, List<Animal>> {
+  var seen = Map<Helper, List<Animal>>()
+  if shift?.event is some(:shift(_, first, second)) {
+    for helper in [first, second] { seen[helper] = [] }
+  }
+
+  for fact in facts {
+    if fact.event is :pass(g, animal, heads)
+        and g == gate
+        and shift_at(facts, g, fact.minute) == shift {
+      seen.get_or_insert(fact.helper, []).extend(List.filled(heads, animal))
+    }
+  }
+
+  seen
+}
+
+fn counted(seen: Map<Helper, List<Animal>>) -> Helper? {
+  seen.keys().first_where(helper => seen.all((_, other) => other.size <= seen[helper].size))
+}
+
+fn differ(seen: Map<Helper, List<Animal>>, animal: Animal) -> Bool {
+  Set.of(seen.map((_, animals) => animals.count(each => each == animal))).size > 1
+}
+
+// A thing that's in a pen, and goes with it in a merger.
+type Thing = animal(Animal) | missing(Animal) | dispute(Gate)
+
+fn things_in_pens(facts: [Fact]) -> List<(Str, Thing)> {
+  var things = List<(Str, Thing)>()
+  for fact in facts {
+    if fact.event is :merge(from, into) {
+      for edit thing in things {
+        if thing.0 == from.word { thing.0 = into.word }
+      }
+    }
+
+    :pass(gate, animal, heads) = fact.event else continue
+    seen = tallies(facts, gate, shift_at(facts, gate, fact.minute))
+    if differ(seen, animal) {
+      for end in [gate.from, gate.to] { things.push((end, :dispute(gate))) }
+    }
+
+    if counted(seen) != fact.helper { continue }
+    for _ in 0..heads {
+      match things.find((gate.from, :animal(animal))) {
+        some(index) => _ = things.remove(index)
+        none => things.push((gate.from, :missing(animal)))
+      }
+
+      things.push((gate.to, :animal(animal)))
+    }
+  }
+
+  things.filter(thing => thing.0 != "outside")
+}
+
+fn add_pen(edit lines: Map<Text, Text>, pen: Pen, things: [Thing]) {
+  for thing in things {
+    count = things.count(each => each == thing)
+    match thing {
+      :animal(animal) => lines["holds {pen.word} {animal.words}"] = "{count}"
+      :missing(animal) => lines["short {pen.word} {animal.words}"] = "{count}"
+      :dispute(gate) => lines["disputed {pen.word} {gate.word()}"] = "yes"
+    }
+  }
+
+  status = if pen is :corral {
+    "working"
+  } else if things.any(thing => thing is :dispute(_)) {
+    "disputed"
+  } else if things.any(thing => thing is :animal(a) and not pen.word.starts_with(a.pens)) {
+    "mixed"
+  } else if things.any(thing => thing is :missing(_)) {
+    "short"
+  } else if things.is_empty() {
+    "empty"
+  } else {
+    "ready"
+  }
+
+  lines["pen {pen.word}"] = "{things.count(thing => thing is :animal(_))} {status}"
+}
+
+fn model_board(facts: [Fact]) -> Map<Text, Text> {
+  var lines = Map<Text, Text>(), total = 0
+  things = things_in_pens(facts)
+  for pen in Pen.all {
+    add_pen(edit lines, pen, things.filter(it => it.0 == pen.word).map(it => it.1))
+  }
+
+  for gate in Gate.all {
+    var shifts: List<Fact?> = [none]
+    for fact in facts {
+      if fact.event is :shift(g, _, _) and g == gate { shifts.push(fact) }
+    }
+
+    for shift in shifts {
+      label = "{gate.word()} {shift.map(fact => "{fact.helper.name}/{fact.number}") else "first"}"
+      seen = tallies(facts, gate, shift)
+      for helper, animals in seen {
+        is_counted = counted(seen) == helper
+        if is_counted and gate is :entrance { total += animals.size }
+        if is_counted and gate is :out { total -= animals.size }
+        lines["tally {label} {helper.name}"] =
+          "{animals.size} {if is_counted { "counted" } else { "compared" }}"
+        for animal in animals.filter(each => differ(seen, each)) {
+          lines["differs {label} {animal.words} {helper.name}"] =
+            "{animals.count(each => each == animal)}"
+        }
+      }
+    }
+  }
+
+  lines["total"] = "{total}"
+  lines
+}
+
+test "the board is the model's, whatever order the reports are in" (draws: List<Draw>, seed: u32) {
+  (lines, facts) = play(draws)
+  var reports = parse_reports(lines.map(line => line[..])), rng = random.new(seed)
+  rng.shuffle(edit reports)
+  expect board.draw(sample_layout(), reports) == model_board(facts)
+}
