@@ -25,3 +25,25 @@ pub fn parse_observations(lines: [Str]) -> List<(ReportId, Observation)> {
     (id, observation)
   })
 }
+
+// Follows the board as README.md tells a handheld to.
+pub data Handheld {
+  cursor: Int = 0,
+  draft: Map<Text, Text> = Map(),
+  shown: Map<Text, Text> = Map(),
+}
+
+pub fn Handheld.take_page(edit self, from: Int, to: Int, is_last: Bool, lines: Str) {
+  if from != @cursor { return }
+  for line in lines.lines() {
+    match line.cut_text(" = ") {
+      ("clear", none) => @draft.clear()
+      (key, some("none")) => _ = @draft.swap_remove(key)
+      (key, some(value)) => @draft[key] = value
+      else => panic("a page has no other kind of line")
+    }
+  }
+
+  @cursor = to
+  if is_last { @shown = @draft }
+}
