@@ -11,6 +11,7 @@ import tasks
 import server/config
 import server/saved_state
 import ./layout { Layout }
+import ./mirror { Mirror }
 import ./reports { Name }
 import ./state { database }
 import ./talk
@@ -55,15 +56,19 @@ fn check_saved_reports(layout: Layout) {
 fn serve(address: net.Address, setup: talk.Setup) {
   _serving = serving.begin()
   socket = net.listen_udp(address.host, address.port)
-  Console.line("listening on {address}")
-  was_told_to_stop = tasks.cancel_when(
-    () => {
-      talk.serve(socket, setup)
-      tasks.is_canceled()
-    },
-    () => { _ = Signal.wait_for_term() },
-  )
-  if not was_told_to_stop { fail config.exit_error(1, "the socket failed") }
+  with Mirror = mirror.Audience(setup.layout) {
+    Console.line("listening on {address}")
+    tasks.cancel_when(
+      () => mirror.keep_current(socket, setup.layout),
+      () => answer_until_stopped(socket, setup),
+    )
+  }
+
+  if not serving.is_shutting_down() { fail config.exit_error(1, "the socket failed") }
+}
+
+fn answer_until_stopped(socket: net.Socket, setup: talk.Setup) {
+  tasks.cancel_when(() => talk.serve(socket, setup), () => { _ = Signal.wait_for_term() })
 }
 
 // The exit code is 2 for a bad setting, 3 if the data is in use, 4 if it's damaged, and 1 for any

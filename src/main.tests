@@ -4,7 +4,7 @@ import server/scenarios {
   checkpoint, power_loss, send_sigterm, set_disk_fault, start, stored_rows, udp_connect_to, wait,
   write_bytes, write_file,
 }
-import ./helpers { sample_layout_json }
+import ./helpers { Handheld, sample_layout_json }
 
 with scenarios
 
@@ -154,5 +154,131 @@ test "a fix is checked as a new report would be, and is retried until its target
     expect report("bo", 1, 30, fix.replace(" in ", " west ")) == "refused 1 no_such_gate"
     expect report("bo", 1, 30, fix.replace("2027", "2028")) == "refused 1 future"
     expect report("bo", 1, 30, fix) == "ok 1"
+  })
+}
+
+// ## The board
+
+// Returns whether there are more pages to ask for.
+fn Handheld.receive(edit self, datagram: Str) -> Bool {
+  (heading, lines) = datagram.cut('\n')
+  ["board", from, to, rest, _time] = heading.words().list()[..] else panic("it's a page")
+  @take_page(
+    from.to_int() else panic("a cursor"),
+    to.to_int() else panic("a cursor"),
+    rest == "end",
+    lines else "",
+  )
+  rest == "more"
+}
+
+fn Handheld.catch_up(edit self, helper: Str) {
+  while @receive(send(helper, "watch {@cursor}")) {}
+}
+
+fn Handheld.await_push(edit self, helper: Str) { _ = @receive(exchange(helper, "")) }
+
+test "each watcher is sent a late report's effect, and nothing for a resent one" {
+  with_server(() => {
+    expect report("ann", 2, 10, "pass east sara-1 calf male 2") == "ok 2"
+    expect report("ann", 3, 20, "merge sara-spare sara-pen") == "ok 3"
+    var bo = Handheld {}, cai = Handheld {}
+    bo.catch_up("bo")
+    cai.catch_up("cai")
+    expect bo.shown["pen sara-pen"] == "2 ready"
+
+    expect report("ann", 1, 5, "pass east gaup-1 calf male 1") == "ok 1"
+    bo.await_push("bo")
+    cai.await_push("cai")
+    expect bo.shown["pen sara-pen"] == "3 mixed" and bo.shown == cai.shown
+
+    expect report("ann", 1, 5, "pass east gaup-1 calf male 1") == "ok 1"
+    expect exchange("bo", "") == ""
+  })
+}
+
+test "a dispute is shown until a correction settles it" {
+  with_server(() => {
+    var cai = Handheld {}
+    expect report("ann", 1, 0, "pass north sara-1 calf male 1") == "ok 1"
+    expect report("bo", 1, 0, "pass north gaup-1 calf male 1") == "ok 1"
+    cai.catch_up("cai")
+    expect cai.shown["pen sara-pen"] == "1 disputed"
+    expect cai.shown["differs north first gaup-1 calf male bo"] == "1"
+
+    expect report("bo", 2, 9, "fix bo 1 2027-03-01T08:00:00Z pass north sara-1 calf male 1")
+      == "ok 2"
+    cai.await_push("cai")
+    expect cai.shown["pen sara-pen"] == "1 ready"
+    expect not cai.shown.any((key, _) => key.starts_with("differs"))
+  })
+}
+
+test "a handheld that missed a page ignores the next, and catches up when it asks" {
+  with_server(() => {
+    var bo = Handheld {}
+    bo.catch_up("bo")
+    expect report("ann", 1, 0, "pass north gaup-1 calf male 1") == "ok 1"
+    _lost = exchange("bo", "")
+    expect report("ann", 2, 1, one_calf) == "ok 2"
+    bo.await_push("bo")
+    expect bo.shown["total"] == "0"
+
+    bo.catch_up("bo")
+    expect bo.shown["total"] == "1" and bo.shown["pen sara-pen"] == "1 mixed"
+  })
+}
+
+test "a handheld that has gone quiet is sent nothing" {
+  with_server(() => {
+    expect send("bo", "watch 0").starts_with("board 0 ")
+    wait(31s)
+    expect report("ann", 1, 0, one_calf) == "ok 1"
+    expect exchange("bo", "") == ""
+  })
+}
+
+test "after a restart, a handheld's old copy is replaced by a board of several pages" {
+  with_server(() => {
+    var bo = Handheld {}
+    expect report("ann", 1, 0, one_calf) == "ok 1"
+    bo.catch_up("bo")
+    power_loss()
+    start([])
+
+    expect report("ann", 2, 1, "void ann 1") == "ok 2"
+    for number in 3..63 {
+      expect report("ann", number, 2, "pass in mark-{number} calf male 1") == "ok {number}"
+    }
+
+    bo.catch_up("bo")
+    expect bo.shown["total"] == "60"
+    expect bo.shown.count((key, _) => key.starts_with("holds")) == 60
+  })
+}
+
+test "helpers who report and watch at the same time end up with the same board" {
+  with_server(() => {
+    var cai = Handheld {}
+    simulate(only: [], () => {
+      (replies, page) = tasks.all(
+        () => tasks.map(["ann", "bo"], helper => report(helper, 1, 0, one_calf)),
+        () => send("cai", "watch 0"),
+      )
+      expect replies == ["ok 1", "ok 1"]
+      _ = cai.receive(page)
+    })
+
+    // Pushes alone bring it up to date.
+    loop {
+      page = exchange("cai", "")
+      if page == "" { break }
+      _ = cai.receive(page)
+    }
+
+    var ann = Handheld {}
+    ann.catch_up("ann")
+    expect cai.shown == ann.shown
+    expect ann.shown["total"] == "1" and ann.shown["tally in first bo"] == "1 compared"
   })
 }

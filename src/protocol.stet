@@ -2,6 +2,7 @@
 must only panic explicitly
 
 import time
+import ./feed { Cursor, Page }
 import ./refusal { Refusal }
 import ./reports {
   Age, Correction, Event, Heads, Kind, Name, Observation, Report, ReportId, ReportNumber, Sex,
@@ -9,7 +10,7 @@ import ./reports {
 
 pub const max_request_size = 512
 
-pub type Request = report(ReportNumber, Report) | malformed_report(ReportNumber)
+pub type Request = report(ReportNumber, Report) | malformed_report(ReportNumber) | watch(Cursor)
 
 // Parses the words that follow a datagram's token.
 pub fn parse(words: [Str]) -> Request? {
@@ -18,6 +19,7 @@ pub fn parse(words: [Str]) -> Request? {
       number = try parse_number(digits)
       :report(number, parse_report(words[2..]) else return :malformed_report(number))
     }
+    ["watch", digits] => :watch(try Cursor.of(try digits.parse_digits(10)))
     else => none
   }
 }
@@ -71,6 +73,12 @@ pub fn confirmation(number: ReportNumber) -> Text { "ok {number}\n" }
 
 pub fn refusal(number: ReportNumber, reason: Refusal) -> Text {
   "{if reason.is_final { "refused" } else { "retry" }} {number} {reason.name}\n"
+}
+
+// The heading has the server's time, for the handheld to set its clock by.
+pub fn page(contents: Page, now: Moment) -> Text {
+  rest = if contents.is_last { "end" } else { "more" }
+  "board {contents.from} {contents.to} {rest} {time.format_ms(now)}\n{contents.lines}"
 }
 
 pub const not_understood = "unknown\n"

@@ -6,6 +6,7 @@ import server/auth
 import server/config
 import server/rules
 import ./layout { Layout }
+import ./mirror
 import ./protocol
 import ./refusal { Refusal }
 import ./reports { Name, Report, ReportId }
@@ -52,6 +53,7 @@ fn handle_datagram(socket: net.Socket, setup: Setup, datagram: Datagram) {
   reply = match protocol.parse(words[1..]) {
     some(:report(number, report)) => save(setup.layout, ReportId { helper, number }, report)
     some(:malformed_report(number)) => protocol.refusal(number, :malformed)
+    some(:watch(cursor)) => mirror.answer_watch(helper, datagram.sender, cursor) else return
     none => protocol.not_understood
   }
 

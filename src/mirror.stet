@@ -1,0 +1,114 @@
+// Redraws the board when reports are saved, and sends the changes to the handhelds that watch it.
+import cores
+import net
+import tasks
+import ./board { Board }
+import ./feed { Cursor, Feed, Page }
+import ./layout { Layout }
+import ./protocol
+import ./reports { Name }
+import ./state { database }
+
+// How long a `watch` keeps the changes coming.
+const watch_period = 30s
+
+// In a busy corral, this lets several reports share one replay and one datagram.
+const pause_between_redraws = 100ms
+
+const board_redrawn = tasks.Notify.new()
+
+// `cursor` is as far as it has been sent. If a page was lost, its next `watch` sets that back.
+data Watcher { address: net.Peer, cursor: Cursor, is_paging: Bool, until: MonotonicTime }
+
+pub shared port Mirror = Audience { drawn_count, is_paging, watch, publish }
+
+// Reports are only ever added, so `drawn`, the number that the board takes in, says how fresh it
+// is.
+pub type Audience { feed: Feed, drawn: Size, watchers: Map<Name, Watcher> = Map() }
+
+// Starts with the saved reports, so that no handheld is shown empty pens after a restart.
+pub fn Audience.new(layout: Layout) -> Audience {
+  reports = database.state().all_reports()
+  drawn = reports.size
+  var feed = Feed(1 + Random.below(1 << 52))  // JavaScript can hold such a number exactly.
+  feed.update(board.draw(layout, reports))
+  Audience { feed, drawn }
+}
+
+pub fn Audience.drawn_count(self) -> Size { @drawn }
+
+// Whether a helper is asking for the page that follows one that said there was more.
+pub fn Audience.is_paging(self, helper: Name, cursor: Cursor) -> Bool {
+  @watchers.get(helper) is some(watcher) and watcher.is_paging and watcher.cursor == cursor
+}
+
+pub fn Audience.watch(
+  edit self,
+  helper: Name,
+  address: net.Peer,
+  cursor: Cursor,
+  now: MonotonicTime,
+) -> Page {
+  page = @feed.page_after(cursor)
+  @watchers[helper] = Watcher {
+    address,
+    cursor: page.to,
+    is_paging: not page.is_last,
+    until: now + watch_period,
+  }
+
+  page
+}
+
+// Returns the next page for each watcher who now lacks something.
+pub fn Audience.publish(
+  edit self,
+  take latest: Board,
+  drawn: Size,
+  now: MonotonicTime,
+) -> List<(net.Peer, Page)> {
+  @feed.update(latest)
+  @drawn = drawn
+  board_redrawn.wake_all()
+  @watchers.retain((_, watcher) => now < watcher.until)
+
+  var pages = List<(net.Peer, Page)>()
+  for _, edit watcher in @watchers {
+    if watcher.is_paging or watcher.cursor == @feed.end { continue }
+    page = @feed.page_after(watcher.cursor)
+    watcher.cursor = page.to
+    watcher.is_paging = not page.is_last
+    pages.push((watcher.address, page))
+  }
+
+  pages
+}
+
+// Answers a `watch`, or returns none if it's canceled. It first waits for the board to take in
+// every confirmed report, so that it doesn't call a pen ready that's known not to be. Later pages
+// don't wait again, or a handheld could fall ever further behind a busy corral.
+pub fn answer_watch(helper: Name, address: net.Peer, cursor: Cursor) -> Text? {
+  if not Mirror.is_paging(helper, cursor) {
+    saved = database.state().report_count()
+    if not board_redrawn.wait_until(() => Mirror.drawn_count() >= saved) { return none }
+  }
+
+  protocol.page(Mirror.watch(helper, address, cursor, Clock.monotonic()), Clock.now())
+}
+
+// Runs until it's canceled.
+pub fn keep_current(socket: net.Socket, layout: Layout) {
+  loop {
+    drawn = Mirror.drawn_count()
+    news = database.watch(state => state.report_count() != drawn)
+    if not news.key.wait_until(() => news.is_due()) { return }
+
+    reports = database.state().all_reports()
+    latest = cores.compute(() => Frozen.of(board.draw(layout, reports))) else return
+    for (address, page) in Mirror.publish(latest.into_owned(), reports.size, Clock.monotonic()) {
+      _ = Udp.reply(socket, address, protocol.page(page, Clock.now()))
+    }
+
+    if tasks.sleep(pause_between_redraws) is not :woke { return }
+  }
+}
