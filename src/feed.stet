@@ -4,7 +4,7 @@
 import ./board { Board }
 
 // This leaves room for a heading in a datagram that no network has to split.
-const max_page_size = 1_100
+pub const max_page_size = 1_100
 
 // A removed key is remembered for handhelds that still have it, up to this many.
 const max_removed_keys = 100_000

@@ -157,6 +157,23 @@ test "a fix is checked as a new report would be, and is retried until its target
   })
 }
 
+test "any helper can list another's reports, to find the one to correct" {
+  with_server(() => {
+    for number in [1, 2, 10] {
+      expect report("ann", number, number, one_calf) == "ok {number}"
+    }
+
+    expect report("bo", 1, 30, "void ann 2") == "ok 1"
+    expect send("cai", "list ann 2") == """
+      reports ann 2 end
+      2 2027-03-01T08:02:00.000Z pass in sara-1 calf male 1
+      10 2027-03-01T08:10:00.000Z pass in sara-1 calf male 1
+      """
+    expect send("cai", "list bo 1") == "reports bo 1 end\n1 2027-03-01T08:30:00.000Z void ann 2"
+    expect send("cai", "list cai 1") == "reports cai 1 end"
+  })
+}
+
 // ## The board
 
 // Returns whether there are more pages to ask for.

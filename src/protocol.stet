@@ -2,7 +2,7 @@
 must only panic explicitly
 
 import time
-import ./feed { Cursor, Page }
+import ./feed { Cursor, Page, max_page_size }
 import ./refusal { Refusal }
 import ./reports {
   Age, Correction, Event, Heads, Kind, Name, Observation, Report, ReportId, ReportNumber, Sex,
@@ -10,7 +10,16 @@ import ./reports {
 
 pub const max_request_size = 512
 
-pub type Request = report(ReportNumber, Report) | malformed_report(ReportNumber) | watch(Cursor)
+// No page has room for this many reports.
+pub const reports_to_list = 50
+
+pub type Request =
+  | report(ReportNumber, Report)
+  | malformed_report(ReportNumber)
+  | watch(Cursor)
+  | list(helper: Name, from: ReportNumber)
+
+// ## Requests
 
 // Parses the words that follow a datagram's token.
 pub fn parse(words: [Str]) -> Request? {
@@ -19,6 +28,7 @@ pub fn parse(words: [Str]) -> Request? {
       number = try parse_number(digits)
       :report(number, parse_report(words[2..]) else return :malformed_report(number))
     }
+    ["list", helper, from] => :list(try Name.of(helper), try parse_number(from))
     ["watch", digits] => :watch(try Cursor.of(try digits.parse_digits(10)))
     else => none
   }
@@ -69,6 +79,8 @@ fn parse_names(words: [Str]) -> List<Name>? {
 
 fn parse_number(digits: Str) -> ReportNumber? { ReportNumber.of(try digits.parse_digits(10)) }
 
+// ## Replies
+
 pub fn confirmation(number: ReportNumber) -> Text { "ok {number}\n" }
 
 pub fn refusal(number: ReportNumber, reason: Refusal) -> Text {
@@ -79,6 +91,42 @@ pub fn refusal(number: ReportNumber, reason: Refusal) -> Text {
 pub fn page(contents: Page, now: Moment) -> Text {
   rest = if contents.is_last { "end" } else { "more" }
   "board {contents.from} {contents.to} {rest} {time.format_ms(now)}\n{contents.lines}"
+}
+
+// Lists as many of a helper's reports as fit in a datagram.
+pub fn listing(helper: Name, from: ReportNumber, reports: [(ReportNumber, Report)]) -> Text {
+  var lines = "", rest = "end"
+  for (number, report) in reports {
+    line = "{number} {report_words(report)}\n"
+    if lines.size + line.size > max_page_size {
+      rest = "more"
+      break
+    }
+
+    lines.add(line)
+  }
+
+  "reports {helper} {from} {rest}\n{lines}"
+}
+
+fn report_words(report: Report) -> Text {
+  match report {
+    :observation(observation) => observation_words(observation)
+    :correction(Correction { at, target, replacement }) => match replacement {
+      none => "{time.format(at)} void {target.helper} {target.number}"
+      some(new) => "{time.format(at)} fix {target.helper} {target.number} {observation_words(new)}"
+    }
+  }
+}
+
+fn observation_words(observation: Observation) -> Text {
+  event = match observation.event {
+    :pass(gate, kind, heads) => "pass {gate} {kind.words()} {heads}"
+    :merge(from, into) => "merge {from} {into}"
+    :shift(gate, crew) => "shift {gate} {crew.join(" ")}"
+  }
+
+  "{time.format(observation.at)} {event}"
 }
 
 pub const not_understood = "unknown\n"

@@ -31,6 +31,19 @@ pub fn State.all_reports(self) -> List<(ReportId, Report)> {
     .map((((helper, number), report)) => (ReportId { helper, number }, report))
 }
 
+pub fn State.reports_of(
+  self,
+  helper: Name,
+  from: ReportNumber,
+  limit: Size,
+) -> List<(ReportNumber, Report)> {
+  @reports.all()
+    .under(helper)
+    .from((helper, from))
+    .limit(limit)
+    .map(row => (row.key().1, row.value()))
+}
+
 // Saves a report, unless it's already saved.
 pub fn State.record(edit self, id: ReportId, report: Report, now: Moment, quota: Quota = Quota {}) {
   spec key = (id.helper, id.number)

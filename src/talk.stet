@@ -54,6 +54,11 @@ fn handle_datagram(socket: net.Socket, setup: Setup, datagram: Datagram) {
     some(:report(number, report)) => save(setup.layout, ReportId { helper, number }, report)
     some(:malformed_report(number)) => protocol.refusal(number, :malformed)
     some(:watch(cursor)) => mirror.answer_watch(helper, datagram.sender, cursor) else return
+    some(:list(sender, from)) => protocol.listing(
+      sender,
+      from,
+      database.state().reports_of(sender, from, protocol.reports_to_list),
+    )
     none => protocol.not_understood
   }
 
