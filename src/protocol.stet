@@ -5,7 +5,7 @@ import time
 import ./feed { Cursor, Page, max_page_size }
 import ./refusal { Refusal }
 import ./reports {
-  Age, Correction, Event, Heads, Kind, Name, Observation, Report, ReportId, ReportNumber, Sex,
+  Age, Correction, Crew, Event, Heads, Kind, Name, Observation, Report, ReportId, ReportNumber, Sex,
 }
 
 pub const max_request_size = 512
@@ -61,7 +61,7 @@ fn parse_event(words: [Str]) -> Event? {
       try Heads.of(try heads.parse_digits(10)),
     )
     ["merge", from, into] if from != into => :merge(try Name.of(from), try Name.of(into))
-    ["shift", gate, _, ..] => :shift(try Name.of(gate), try parse_names(words[2..]))
+    ["shift", gate, ..] => :shift(try Name.of(gate), try parse_crew(words[2..]))
     else => none
   }
 }
@@ -70,11 +70,11 @@ fn parse_kind(earmark: Str, age: Str, sex: Str) -> Kind? {
   Kind { earmark: try Name.of(earmark), age: try Age.from_name(age), sex: try Sex.from_name(sex) }
 }
 
-fn parse_names(words: [Str]) -> List<Name>? {
+fn parse_crew(words: [Str]) -> Crew? {
   var names = List<Name>()
   for word in words { names.push(try Name.of(word)) }
 
-  names
+  Crew.of(names)
 }
 
 fn parse_number(digits: Str) -> ReportNumber? { ReportNumber.of(try digits.parse_digits(10)) }

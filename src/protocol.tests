@@ -18,6 +18,7 @@ test "words that aren't a report are refused" {
     "pass north a calf male 10001",
     "pass north a calf male -1",
     "shift north",
+    "shift north a b c d e",
     "void ann 0",
     "void ann 99999999999999999999",
     "fix ann 1",

@@ -29,10 +29,14 @@ pub type Heads = Int where 1 <= it <= 10_000
 pub type ReportNumber = Int where it >= 1
 pub data ReportId { helper: Name, number: ReportNumber }
 
+// The helpers who watch a gate together. Each has a line on the board for as long as the roundup
+// lasts, so the limit keeps one report from adding hundreds.
+pub type Crew = List<Name> where 1 <= it.size <= 4
+
 pub type Event =
   | pass(gate: Name, kind: Kind, heads: Heads)  // Animals went through a gate.
   | merge(from: Name, into: Name)               // One pen was emptied into another.
-  | shift(gate: Name, crew: List<Name>)         // These helpers took over a gate, and count afresh.
+  | shift(gate: Name, crew: Crew)               // These helpers took over a gate, and count afresh.
 
 // `at` is when it happened, which may be long before the server hears of it.
 pub data Observation { at: Moment, event: Event }
