@@ -72,6 +72,16 @@ test "a datagram without a valid token gets no reply and changes nothing" {
   })
 }
 
+test "a datagram that's too long or isn't UTF-8 is dropped, and not saved as something else" {
+  with_server(() => {
+    opening = "{token("ann")} report 1 2027-03-01T08:00:00Z"
+    garbled = concat(["{opening} pass in sara", [0xE1], " calf male 1"])
+    expect write_bytes("ann", garbled, 3s).bytes().is_empty()
+    expect exchange("ann", "{opening} {one_calf}".pad_end(513)) == ""
+    expect exchange("ann", "{opening} {one_calf}".pad_end(512)) == "ok 1"
+  })
+}
+
 test "a handheld is told what the server can't read" {
   with_server(() => {
     for request in ["", "hello", "report 0", "report x"] {

@@ -45,7 +45,7 @@ fn next_datagram(socket: net.Socket) -> tasks.Next<Datagram> {
 
 // A sender's address can be forged, so a datagram without a valid token gets no reply at all.
 fn handle_datagram(socket: net.Socket, setup: Setup, datagram: Datagram) {
-  text = datagram.bytes.utf8_lossy()
+  text = datagram.bytes.utf8() else return
   words = text.words().list()
   caller = auth.verify_token_text(words.first() else return, setup.tokens) else return
   helper = Name.of(caller.subject) else panic("main checks the helpers' names")
