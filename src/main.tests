@@ -117,6 +117,17 @@ test "whatever fails, a confirmed report is kept, and a resent one is saved once
   })
 }
 
+test "a copy of a report isn't confirmed while the first is still on its way to the disk" {
+  with_server(() => {
+    udp_connect_to("relay", 8090)
+    datagram = "{token("ann")} report 1 2027-03-01T08:00:00Z {one_calf}"
+    set_disk_fault(:slow(2s))
+    for from in ["ann", "relay"] { expect write_bytes(from, datagram, 500ms).bytes().is_empty() }
+
+    expect exchange("relay", "") == "ok 1"
+  })
+}
+
 test "a shutdown waits for a report that's being saved" {
   with_server(() => {
     set_disk_fault(:slow(1s))

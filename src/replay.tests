@@ -53,6 +53,16 @@ test "sightings at the very moment that a shift begins all belong to it" {
   expect corral.total() == 1
 }
 
+test "an animal that two clocks put on opposite sides of a change of shift is disputed" {
+  crew = each("ann bo", "ann", "cai")
+  corral = corral_after([
+    "ann 1 08:00 pass in sara-1 calf male 1",
+    "cai 1 08:01 shift in {crew}",
+    "bo 1 08:02 pass in sara-1 calf male 1",
+  ])
+  expect corral.pen("corral").disputed_gates.has("in")
+}
+
 test "a helper's reports of one moment keep the order of their numbers" {
   corral = corral_after([
     "ann 11 08:00 pass east sara-1 calf male 2",
