@@ -5,6 +5,10 @@
   it can't. It compares whole tallies at a gate, and counts only the longest. So when one helper
   relieves another, somebody has to report the new shift. Until then the gate is disputed, and the
   shorter tally isn't counted.
+- **What if two helpers' clocks put one animal on opposite sides of a change of shift?** This is the
+  one exception to rule 4: it may be counted in both shifts. If the new crew names the helper who
+  saw it earlier, or leaves out the one who saw it later, the pens are disputed until its time is
+  fixed. So change shifts while the gate is shut.
 - **Is an animal with an unlisted earmark, or none, "another family's"?** We say that it is, so it
   holds up any family's pen until it's moved or its report is corrected.
 - **Who may correct whose report?** Any helper may correct any, since a handheld can die with a
@@ -17,3 +21,21 @@
 4. Two helpers watching one gate never double its count, and where they differ, we're shown.
 5. My pen isn't shown as ready while it holds another family's animal or a disputed count.
 6. Every handheld that stays in touch ends up showing the same pens.
+
+## Other rules that a user would notice
+- A roundup takes 300,000 reports, and 100,000 from any one helper. Corrections count too.
+- Handhelds' times are trusted, except that a report from over five minutes ahead is refused. The
+  counted tally's times decide which side of a merger an animal passed on.
+- Reports of the same moment are taken in the order of their helpers' names and then their numbers,
+  except that a shift includes every sighting from its own moment.
+- Of equally long tallies, the one that counts is the first in the crew, or else the first begun.
+- Of several corrections to one report, the one with the latest time wins. A fixed sighting stays in
+  the tally of the helper who first reported it.
+- An animal always arrives where it was reported to, even if the pen that it left didn't have it.
+  That pen's shortage is made up only by an arrival from before, and goes with it in a merger.
+- `ready` goes by the reports that have arrived. To have a gate's pens wait for a helper who may be
+  out of range, name that helper in the shift.
+- A `watch` that isn't partway through its pages is answered with every confirmed report taken in.
+- Changes are pushed to the one address that a helper last watched from.
+- An edit to the layout applies, after a restart, to the whole roundup. The server won't start if
+  the layout lacks a gate or a pen that a saved report names.

@@ -1,3 +1,111 @@
 # Reindeer corral tally
 
 A UDP server that keeps herders' handhelds agreed on the animals in each pen during a roundup.
+Helpers report animals as they pass each gate, along with pen mergers and corrections. The server
+saves each report, replays them all in the order that things happened, and mirrors the resulting
+*board* to every handheld. The board shows each pen's makeup, whether it's ready for release, and
+where two helpers at one gate differ.
+
+## Running it
+
+    stet build
+    TOKENS=ann:ann-0123456789abcdef,bo:bo-0123456789abcdef \
+      tmp/main --listen 127.0.0.1:7400 --layout layout.json --data data
+
+- **TOKENS** gives each handheld a helper's name and a token. Make real tokens with
+  `openssl rand -hex 16`. They travel in the clear, so use a network with its own encryption.
+- **--layout** names the pens, the gates and each family's earmarks, as [layout.json](layout.json)
+  does. A gate leads one way, and either end may be `outside`, which isn't counted.
+- **--data** holds one roundup. Use a new folder for the next.
+
+To play two handhelds, in bash:
+
+    exec 3<> /dev/udp/127.0.0.1/7400
+    say() { echo "$1-0123456789abcdef ${*:2}" >&3; dd bs=2000 count=1 status=none <&3; }
+    say ann report 1 2027-01-05T10:00:00Z pass in sara-1 calf male 2
+    say ann report 2 2027-01-05T10:05:00Z pass north sara-1 calf male 2
+    say bo report 1 2027-01-05T10:05:02Z pass north sara-1 calf male 1
+    say bo watch 0
+
+After three `ok`s comes the board, though its heading and the order of its lines will vary:
+
+    board 0 2720157492640423 end 2027-01-06T07:00:00.084Z
+    clear
+    pen corral = 0 working
+    pen sara-spare = 0 empty
+    pen gaup-pen = 0 empty
+    total = 2
+    disputed corral north = yes
+    pen sara-pen = 2 disputed
+    holds sara-pen sara-1 calf male = 2
+    disputed sara-pen north = yes
+    tally in first ann = 2 counted
+    tally north first ann = 2 counted
+    differs north first sara-1 calf male ann = 2
+    tally north first bo = 1 compared
+    differs north first sara-1 calf male bo = 1
+
+## The protocol
+A request is one datagram of UTF-8 words, at most 512 bytes, that begins with the handheld's token.
+Any other datagram gets no reply. If the token is valid but no request follows, the reply is `unknown`.
+Times are RFC 3339. A name is 1 to 32 bytes of letters, digits, `-` and `_`.
+
+### Reports
+Send `report NUMBER TIME WHAT`. Each handheld numbers its own reports from 1, and TIME is when the
+thing happened, however long ago.
+
+| WHAT | Means |
+|-|-|
+| `pass GATE EARMARK AGE SEX HEADS` | 1 to 10,000 animals went through a gate. AGE is `calf`, `yearling` or `adult`, and SEX is `female` or `male`. |
+| `merge PEN INTO` | A pen was emptied into another, and can be used again. |
+| `shift GATE HELPER…` | From now on these 1 to 4 helpers watch the gate, and their tallies start afresh. |
+| `fix HELPER NUMBER TIME WHAT` | That report should have been this `pass`, `merge` or `shift`. |
+| `void HELPER NUMBER` | That report never happened. |
+
+Resend the same report until the reply is `ok NUMBER`, which means that it's on disk, or
+`refused NUMBER REASON`. After `retry NUMBER REASON`, send it again later.
+[src/refusal.stet](src/refusal.stet) explains each reason.
+
+`list HELPER NUMBER` returns a page of a helper's reports from that number on, to find one to
+correct. Its heading is `reports HELPER NUMBER more|end`.
+
+### Two helpers at a gate
+Within a shift, everyone at a gate is taken to be counting the same animals. The longest tally is
+counted, and the others are compared with it by earmark, age and sex. Wherever they differ, the pens
+on both sides are disputed, until a late report or a correction makes the tallies agree. A dispute
+follows a pen into a merger. **Report a `shift` whenever a gate's crew changes,** even afterward.
+
+### The board
+Send `watch CURSOR`, with 0 at first. The reply is a page headed `board FROM TO more|end TIME`, and
+for the next 30 seconds further pages are pushed as the board changes. A handheld should:
+1. Ignore a page unless FROM is its cursor. Otherwise apply the lines, and take TO as its cursor.
+   `clear` empties its copy, `KEY = none` removes a key, and `KEY = VALUE` sets one.
+2. After `more`, send `watch` again at once. After `end`, its copy is whole, and can be shown.
+3. Send `watch` every few seconds anyway, which makes up for lost pages, and set its clock by TIME.
+
+| Line | Means |
+|-|-|
+| `total = N` | The animals counted in from outside, less those counted out. |
+| `pen PEN = HEADS STATUS` | STATUS is the first that applies of `working` (not a family's), `disputed`, `mixed` (has an animal that isn't the family's), `short`, `empty` and `ready`. |
+| `holds PEN EARMARK AGE SEX = N` | The pen's makeup. |
+| `short PEN EARMARK AGE SEX = N` | Animals that left the pen with no report of their coming in. The total is all that's held, less these. |
+| `disputed PEN GATE = yes` | The helpers at that gate differ about this pen's animals. |
+| `tally GATE SHIFT HELPER = HEADS counted\|compared` | SHIFT is `first`, or the report that began it, as in `ann/7`. |
+| `differs GATE SHIFT EARMARK AGE SEX HELPER = N` | One helper's count of a disputed kind. A helper with no such line saw none. |
+
+## What's proved
+- **The total.** A merger, or a move between pens, never changes it. After a replay, it's exactly
+  what came in less what went out, by one helper's tally for each shift, which is a longest one.
+- **Each pen.** A move adds its animals to the pen that they enter, and takes as many as were there
+  from the pen that they leave. A merger brings along every animal and every dispute. Neither
+  changes what any other pen holds.
+- **Resent reports.** Recording a report that's already saved succeeds and changes nothing, and a
+  saved report is never changed or removed.
+- **Disputes.** A kind of animal is disputed exactly when two of a shift's tallies differ on it.
+- **Release.** A pen is ready exactly when it's a family's, holds some animals and only that
+  family's, and has no shortage and no dispute marked on it.
+
+The rest is only tested. That includes sorting reports into shifts and into their order, applying
+corrections, marking the right pens as disputed and writing the board's lines, all of which are
+compared with a model that follows each animal. It also includes the parser, that handhelds catch
+up after lost or repeated pages, and that a confirmed report survives a crash.
