@@ -297,21 +297,29 @@ test "after a restart, a handheld's old copy is replaced by a board of several p
 
 test "helpers who report and watch at the same time end up with the same board" {
   with_server(() => {
-    var cai = Handheld {}
-    simulate(only: [], () => {
-      (replies, page) = tasks.all(
+    (replies, first_page) = simulate(
+      only: [],
+      () => tasks.all(
         () => tasks.map(["ann", "bo"], helper => report(helper, 1, 0, one_calf)),
         () => send("cai", "watch 0"),
-      )
-      expect replies == ["ok 1", "ok 1"]
-      _ = cai.receive(page)
-    })
+      ),
+    )
+    expect replies == ["ok 1", "ok 1"]
 
-    // Pushes alone bring it up to date.
+    var pages: List<Text> = [first_page]
     loop {
       page = exchange("cai", "")
       if page == "" { break }
-      _ = cai.receive(page)
+      pages.push(page)
+    }
+
+    // A push can overtake the reply to the `watch`. But once they're in order, the pages leave no
+    // gap, and bring the handheld up to date without its asking again.
+    var cai = Handheld {}
+    for _ in pages {
+      next = pages.first_where(page => page.starts_with("board {cai.cursor} "))
+        else panic("a page is missing")
+      _ = cai.receive(next)
     }
 
     var ann = Handheld {}
