@@ -32,7 +32,13 @@ pub type Corral { pens: Map<Name, Pen> = Map() }
 
 pub fn Corral.new() -> Corral { Corral {} }
 
-pub fn Corral.pen(self, name: Name) -> Pen { @pens.get(name) else Pen {} }
+pub fn Corral.pen(self, name: Name) -> Pen {
+  claim every kind: Kind { result.held.count(kind) == @held(name, kind) }
+  claim every kind: Kind { result.short.count(kind) == @short(name, kind) }
+  claim every gate: Name { result.disputed_gates.has(gate) == @is_disputed(name, gate) }
+
+  @pens.get(name) else Pen {}
+}
 
 pub spec fn Corral.sum_of_pens(self) -> Int {
   @pens.values().sum(pen => pen.held.heads - pen.short.heads)
@@ -40,6 +46,10 @@ pub spec fn Corral.sum_of_pens(self) -> Int {
 
 pub spec fn Corral.held(self, name: Name, kind: Kind) -> Int {
   if @pens.get(name) is some(pen) { pen.held.count(kind) } else { 0 }
+}
+
+pub spec fn Corral.short(self, name: Name, kind: Kind) -> Int {
+  if @pens.get(name) is some(pen) { pen.short.count(kind) } else { 0 }
 }
 
 pub spec fn Corral.is_disputed(self, name: Name, gate: Name) -> Bool {
@@ -74,6 +84,17 @@ pub fn Corral.move(edit self, from: Name, to: Name, kind: Kind, heads: Heads) {
     }
   }
 
+  // The pen that they leave is short of those that it didn't have, and no shortage is ever made up.
+  claim every pen: Name, other: Kind {
+    @short(pen, other)
+      == (old self).short(pen, other)
+        + if pen == from and pen != outside and other == kind {
+          max(heads - (old self).held(from, kind), 0)
+        } else {
+          0
+        }
+  }
+
   claim every pen: Name, gate: Name { @is_disputed(pen, gate) == (old self).is_disputed(pen, gate) }
 
   if from != outside { @pens.get_or_insert(from, Pen {}).let_out(kind, heads) }
@@ -94,11 +115,25 @@ pub fn Corral.merge(edit self, from: Name, into: Name) {
     if pen != from and pen != into { @held(pen, kind) == (old self).held(pen, kind) }
   }
 
-  // A merger doesn't hide a dispute.
-  claim every gate: Name {
-    if (old self).is_disputed(from, gate) or (old self).is_disputed(into, gate) {
-      @is_disputed(into, gate)
+  claim every kind: Kind {
+    if from != into {
+      @short(from, kind) == 0
+        and @short(into, kind) == (old self).short(into, kind) + (old self).short(from, kind)
     }
+  }
+
+  claim every pen: Name, kind: Kind {
+    if pen != from and pen != into { @short(pen, kind) == (old self).short(pen, kind) }
+  }
+
+  // A merger doesn't hide a dispute, or invent one.
+  claim every pen: Name, gate: Name {
+    @is_disputed(pen, gate)
+      == if pen == into {
+        (old self).is_disputed(from, gate) or (old self).is_disputed(into, gate)
+      } else {
+        pen != from and (old self).is_disputed(pen, gate)
+      }
   }
 
   emptied = @pens.swap_remove(from) else return
@@ -108,7 +143,12 @@ pub fn Corral.merge(edit self, from: Name, into: Name) {
 // Notes that the helpers at a gate differ about an animal that entered or left a pen.
 pub fn Corral.dispute(edit self, pen: Name, gate: Name) {
   claim @sum_of_pens() == (old self).sum_of_pens()
-  claim pen == outside or @is_disputed(pen, gate)
+  claim every name: Name, kind: Kind { @held(name, kind) == (old self).held(name, kind) }
+  claim every name: Name, kind: Kind { @short(name, kind) == (old self).short(name, kind) }
+  claim every name: Name, other: Name {
+    @is_disputed(name, other)
+      == ((old self).is_disputed(name, other) or (name == pen and pen != outside and other == gate))
+  }
 
   if pen != outside { @pens.get_or_insert(pen, Pen {}).disputed_gates.add(gate) }
 }

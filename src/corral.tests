@@ -30,3 +30,14 @@ test "a merger takes along both the animals and the shortage" {
   expect corral.pen("b").held.count(calf) == 3 and corral.pen("b").short.count(cow) == 1
   expect corral.total() == 3
 }
+
+test "a dispute stays on its pen through other pens' mergers, and moves no animal" {
+  var corral = Corral()
+  corral.move(outside, "a", calf, 2)
+  corral.move(outside, "b", calf, 1)
+  for gate in ["north", "east"] { corral.dispute("a", Name(gate)) }
+
+  corral.merge("b", "c")
+  expect corral.pen("a").disputed_gates.keys() == ["north", "east"]
+  expect corral.pen("a").held.count(calf) == 2 and corral.pen("c").disputed_gates.is_empty()
+}

@@ -9,7 +9,12 @@ pub fn Herd.new() -> Herd { Herd {} }
 
 pub fn Herd.count(self, kind: Kind) -> Int { @counts.get(kind) else 0 }
 
-pub fn Herd.is_empty(self) -> Bool { @counts.is_empty() }
+pub fn Herd.is_empty(self) -> Bool {
+  claim result == every kind: Kind { @count(kind) == 0 }
+
+  prove if @counts.size > 0 { @count(@counts.key_at(0)) > 0 }
+  @counts.is_empty()
+}
 
 pub fn Herd.add(edit self, kind: Kind, heads: Int) {
   require heads > 0

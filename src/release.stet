@@ -1,6 +1,6 @@
 // Decides whether a pen is ready for release.
 
-import ./corral { Pen }
+import ./corral { Corral, Pen }
 import ./layout { Layout }
 import ./reports { Kind, Name }
 
@@ -36,4 +36,26 @@ pub fn status(layout: Layout, name: Name, pen: Pen) -> Status {
   if pen.held.counts.any((kind, _) => layout.earmarks.get(kind.earmark) != family) { return :mixed }
   if not pen.short.is_empty() { return :short }
   if pen.held.is_empty() { :empty } else { :ready }
+}
+
+// What it takes for a pen to be ready, in terms of what the corral holds.
+pub spec fn is_ready(layout: Layout, corral: Corral, name: Name) -> Bool {
+  layout.family_pens.get(name) is some(family)
+    and (any kind: Kind { corral.held(name, kind) > 0 })
+    and (every kind: Kind {
+      if corral.held(name, kind) > 0 { layout.earmarks.get(kind.earmark) == family }
+    })
+    and (every kind: Kind { corral.short(name, kind) == 0 })
+    and every gate: Name { not corral.is_disputed(name, gate) }
+}
+
+pub proof fn status_goes_by_the_corral(layout: Layout, corral: Corral, name: Name) {
+  claim (status(layout, name, corral.pen(name)) is :ready) == is_ready(layout, corral, name)
+
+  pen = corral.pen(name)
+  prove pen.held.is_empty() == not any kind: Kind { pen.held.count(kind) > 0 }
+  prove pen.short.is_empty() == every kind: Kind { pen.short.count(kind) == 0 }
+  prove pen.disputed_gates.is_empty() == every gate: Name { not pen.disputed_gates.has(gate) }
+  prove every kind: Kind { pen.held.count(kind) == corral.held(name, kind) }
+  prove every kind: Kind { pen.short.count(kind) == corral.short(name, kind) }
 }
