@@ -10,6 +10,8 @@ import ./shift { Shift }
 pub type Board = Map<Text, Text>
 
 pub fn draw(layout: Layout, take reports: List<(ReportId, Report)>) -> Board {
+  proved require reports.all_distinct(entry => entry.0)
+
   roundup = replay(layout, corrections.apply(reports))
   var board = Map<Text, Text>()
   board["total"] = "{roundup.corral.total()}"

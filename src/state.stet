@@ -26,6 +26,13 @@ pub State is saved_state.Stored {
 pub fn State.report_count(self) -> Size { @reports.size() }
 
 pub fn State.all_reports(self) -> List<(ReportId, Report)> {
+  // Every saved report is listed once, and nothing else is.
+  claim result.all_distinct(entry => entry.0)
+  claim every (id, report) in result { @reports.row((id.helper, id.number)) == report }
+  claim every id: ReportId {
+    if @reports.row((id.helper, id.number)) is some(report) { result.has((id, report)) }
+  }
+
   @reports.all()
     .to_list()
     .map((((helper, number), report)) => (ReportId { helper, number }, report))
