@@ -3,16 +3,39 @@ import ./corral { Pen }
 import ./corrections
 import ./layout { Layout }
 import ./release
-import ./replay { replay }
+import ./replay { Roundup, replay }
 import ./reports { Name, Report, ReportId }
 import ./shift { Shift }
+import ./timeline { Timeline }
 
 pub type Board = Map<Text, Text>
 
 pub fn draw(layout: Layout, take reports: List<(ReportId, Report)>) -> Board {
   proved require reports.all_distinct(entry => entry.0)
 
-  roundup = replay(layout, corrections.apply(reports))
+  render(layout, replay(layout, Timeline(corrections.apply(reports))))
+}
+
+// The board is the same whatever order the reports are in.
+pub proof fn order_is_ignored(
+  layout: Layout,
+  reports: List<(ReportId, Report)>,
+  reordered: List<(ReportId, Report)>,
+) {
+  require reports.all_distinct(entry => entry.0), is_permutation(reordered, reports)
+  claim if draw(layout, reports) returns board and draw(layout, reordered) returns other {
+    identical(board, other)
+  }
+
+  prove reordered.all_distinct(entry => entry.0)
+
+  corrections.order_is_ignored(reports, reordered)
+  if corrections.apply(reports) returns a and corrections.apply(reordered) returns b {
+    timeline.order_is_ignored(a, b)
+  }
+}
+
+fn render(layout: Layout, roundup: Roundup) -> Board {
   var board = Map<Text, Text>()
   board["total"] = "{roundup.corral.total()}"
   for name in layout.pens() { add_pen(edit board, layout, name, roundup.corral.pen(name)) }

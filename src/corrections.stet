@@ -125,3 +125,16 @@ fn replace_observations(
     if latest.get(entry.0) is some(some(replacement)) { entry.1 = replacement }
   }
 }
+
+// The same reports leave the same observations standing.
+pub proof fn order_is_ignored(a: List<(ReportId, Report)>, b: List<(ReportId, Report)>) {
+  require is_permutation(b, a)
+  claim every id: ReportId, observation: Observation {
+    stands(a, id, observation) == stands(b, id, observation)
+  }
+
+  prove every entry in observations_in(a) { observations_in(b).has(entry) }
+  prove every entry in observations_in(b) { observations_in(a).has(entry) }
+  prove every entry in corrections_in(a) { corrections_in(b).has(entry) }
+  prove every entry in corrections_in(b) { corrections_in(a).has(entry) }
+}

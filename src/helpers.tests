@@ -3,6 +3,7 @@ import json
 import ./layout { Layout }
 import ./protocol
 import ./reports { Name, Observation, Report, ReportId }
+import ./timeline { Timeline }
 
 pub const sample_layout_json: Str = embed "../layout.json"
 
@@ -25,6 +26,8 @@ pub fn parse_observations(lines: [Str]) -> List<(ReportId, Observation)> {
     (id, observation)
   })
 }
+
+pub fn parse_timeline(lines: [Str]) -> Timeline { Timeline(parse_observations(lines)) }
 
 // Follows the board as README.md tells a handheld to.
 pub data Handheld {

@@ -1,9 +1,9 @@
-import ./helpers { parse_observations, sample_layout }
+import ./helpers { parse_timeline, sample_layout }
 import ./replay { replay }
 
 fn status_after(pen: Name, lines: [Str]) -> Status {
   layout = sample_layout()
-  status(layout, pen, replay(layout, parse_observations(lines)).corral.pen(pen))
+  status(layout, pen, replay(layout, parse_timeline(lines)).corral.pen(pen))
 }
 
 test "a family's pen is ready when it holds only animals with that family's earmarks" {

@@ -2,8 +2,9 @@
 // carries over from one replay to the next, so a late report falls into its place like any other.
 import ./corral { Corral }
 import ./layout { Gate, Layout, outside }
-import ./reports { Heads, Kind, Name, Observation, ReportId }
+import ./reports { Heads, Kind, Name, ReportId }
 import ./shift { Shift, Sighting }
+import ./timeline { Timeline }
 
 pub data Roundup { corral: Corral, shifts: List<Shift> }
 
@@ -29,14 +30,14 @@ spec fn gain_in(layout: Layout, shift: Shift) -> Int {
   gain_at(gate, shift.counted_heads())
 }
 
-// The layout has to have every gate that the observations name.
-pub fn replay(layout: Layout, take observations: List<(ReportId, Observation)>) -> Roundup {
+// The layout has to have every gate that the timeline names.
+pub fn replay(layout: Layout, take timeline: Timeline) -> Roundup {
   // The total is what came in less what went out, by one helper's tally for each shift. No move
   // between pens and no merger has any part in it.
   claim result.corral.sum_of_pens() == result.shifts.sum(shift => gain_in(layout, shift))
 
-  var steps = mergers(observations)
-  shifts = sort_into_shifts(observations)
+  var steps = mergers(timeline)
+  shifts = sort_into_shifts(timeline)
   for done, shift in shifts {
     invariant steps.sum(step => step.gain()) == shifts[..done].sum(each => gain_in(layout, each))
 
@@ -48,11 +49,11 @@ pub fn replay(layout: Layout, take observations: List<(ReportId, Observation)>) 
   Roundup { corral: run(steps), shifts }
 }
 
-fn mergers(observations: [(ReportId, Observation)]) -> List<Step> {
+fn mergers(timeline: Timeline) -> List<Step> {
   claim result.sum(step => step.gain()) == 0
 
   var steps = List<Step>()
-  for (id, observation) in observations {
+  for (id, observation) in timeline.entries {
     if observation.event is :merge(from, into) {
       steps.push(Step { at: observation.at, id, action: :merge(from, into) })
     }
@@ -61,20 +62,9 @@ fn mergers(observations: [(ReportId, Observation)]) -> List<Step> {
   steps
 }
 
-fn sort_into_shifts(take observations: List<(ReportId, Observation)>) -> List<Shift> {
-  // A shift comes first among the observations of its moment, so that it gets both helpers'
-  // sightings.
-  observations.sort_by(
-    ((id, observation)) => (
-      observation.at,
-      observation.event is not :shift(_, _),
-      id.helper[..],
-      id.number,
-    )
-  )
-
+fn sort_into_shifts(take timeline: Timeline) -> List<Shift> {
   var ended = List<Shift>(), current = Map<Name, Shift>()
-  for (id, observation) in observations {
+  for (id, observation) in timeline.entries {
     match observation.event {
       :pass(gate, kind, heads) => current
         .get_or_insert_by(gate, () => Shift(gate, none, []))

@@ -1,10 +1,8 @@
-import ./helpers { parse_observations, sample_layout }
+import ./helpers { parse_timeline, sample_layout }
 
 const calf = Kind { earmark: "sara-1", age: :calf, sex: :male }
 
-fn corral_after(lines: [Str]) -> Corral {
-  replay(sample_layout(), parse_observations(lines)).corral
-}
+fn corral_after(lines: [Str]) -> Corral { replay(sample_layout(), parse_timeline(lines)).corral }
 
 fn Corral.calves(self, pen: Name) -> Int { @pen(pen).held.count(calf) }
 
