@@ -3,7 +3,8 @@
 import ./corral { Corral }
 import ./layout { Gate, Layout, outside }
 import ./reports { Heads, Kind, Name, ReportId }
-import ./shift { Shift, Sighting }
+import ./roster { has_shifts, sort_into_shifts }
+import ./shift { Shift }
 import ./timeline { Timeline }
 
 pub data Roundup { corral: Corral, shifts: List<Shift> }
@@ -17,7 +18,7 @@ type Action =
   | dispute(name: Name, gate: Gate)
 
 // How much the total grows when animals pass a gate, which is 0 for a gate between two pens.
-spec fn gain_at(gate: Gate, heads: Int) -> Int {
+pub spec fn gain_at(gate: Gate, heads: Int) -> Int {
   (if gate.from == outside { heads } else { 0 }) - (if gate.to == outside { heads } else { 0 })
 }
 
@@ -25,7 +26,7 @@ spec fn Step.gain(self) -> Int {
   if @action is :move(gate, _, heads) { gain_at(gate, heads) } else { 0 }
 }
 
-spec fn gain_in(layout: Layout, shift: Shift) -> Int {
+pub spec fn gain_in(layout: Layout, shift: Shift) -> Int {
   gate = layout.gates.get(shift.gate) else return 0
   gain_at(gate, shift.counted_heads())
 }
@@ -35,6 +36,7 @@ pub fn replay(layout: Layout, take timeline: Timeline) -> Roundup {
   // The total is what came in less what went out, by one helper's tally for each shift. No move
   // between pens and no merger has any part in it.
   claim result.corral.sum_of_pens() == result.shifts.sum(shift => gain_in(layout, shift))
+  claim has_shifts(old timeline, result.shifts)
 
   var steps = mergers(timeline)
   shifts = sort_into_shifts(timeline)
@@ -60,25 +62,6 @@ fn mergers(timeline: Timeline) -> List<Step> {
   }
 
   steps
-}
-
-fn sort_into_shifts(take timeline: Timeline) -> List<Shift> {
-  var ended = List<Shift>(), current = Map<Name, Shift>()
-  for (id, observation) in timeline.entries {
-    match observation.event {
-      :pass(gate, kind, heads) => current
-        .get_or_insert_by(gate, () => Shift(gate, none, []))
-        .add(Sighting { id, at: observation.at, kind, heads })
-      :shift(gate, crew) => if current.put(gate, Shift(gate, id, crew)) is some(last) {
-        ended.push(last)
-      }
-      :merge(_, _) => {}
-    }
-  }
-
-  for (_, shift) in take current.into_list() { ended.push(shift) }
-
-  ended
 }
 
 fn moves(shift: Shift, gate: Gate) -> List<Step> {

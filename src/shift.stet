@@ -11,6 +11,7 @@ pub type Tally {
   pub readonly sightings: List<Sighting> = [],
   pub readonly seen: Herd = Herd(),
 }
+  claim every sighting in @sightings { sighting.id.helper == @helper }
   claim @seen.heads == @sightings.sum(sighting => sighting.heads)
   claim every kind: Kind {
     @seen.count(kind)
@@ -18,6 +19,8 @@ pub type Tally {
   }
 
 fn Tally.add(edit self, take sighting: Sighting) {
+  proved require sighting.id.helper == @helper
+
   @seen.add(sighting.kind, sighting.heads)
   @sightings.push(sighting)
 }
@@ -28,11 +31,33 @@ pub type Shift {
   pub readonly begun_by: ReportId?,
   pub readonly tallies: List<Tally> = [],
 }
+  claim @tallies.all_distinct(tally => tally.helper)
+
+pub spec fn Shift.has_tally(self, helper: Name) -> Bool {
+  any tally in @tallies { tally.helper == helper }
+}
+
+pub spec fn Shift.sightings_of(self, helper: Name) -> [Sighting] {
+  claim every tally in @tallies { tally.helper != helper or result == tally.sightings }
+  claim @has_tally(helper) or result.is_empty()
+
+  index = @tallies.find_where(tally => tally.helper == helper) else return []
+  @tallies[index].sightings
+}
 
 // Each of the crew has a tally from the start, so one who's silent differs from one who isn't.
 pub fn Shift.new(gate: Name, begun_by: ReportId?, crew: [Name]) -> Shift {
+  claim result.gate == gate and result.begun_by == begun_by
+  claim every helper: Name { result.has_tally(helper) == crew.has(helper) }
+  claim every helper: Name { result.sightings_of(helper).is_empty() }
+
   var shift = Shift { gate, begun_by }
-  for helper in crew { _ = shift.find_or_start_tally(helper) }
+  for done, helper in crew {
+    invariant every name: Name { shift.has_tally(name) == crew[..done].has(name) }
+    invariant every tally in shift.tallies { tally.sightings.is_empty() }
+
+    _ = shift.find_or_start_tally(helper)
+  }
 
   shift
 }
@@ -45,6 +70,18 @@ fn Shift.find_or_start_tally(edit self, helper: Name) -> Int {
 
 // A helper who isn't one of the crew gets a tally too.
 pub fn Shift.add(edit self, take sighting: Sighting) {
+  claim @gate == old @gate and @begun_by == old @begun_by
+  claim every helper: Name {
+    @has_tally(helper) == ((old self).has_tally(helper) or helper == sighting.id.helper)
+  }
+
+  // The sighting goes in its own helper's tally, and in no other.
+  claim every helper: Name {
+    @sightings_of(helper)
+      == (old self).sightings_of(helper)
+        + if helper == sighting.id.helper { [sighting] } else { [] }
+  }
+
   index = @find_or_start_tally(sighting.id.helper)
   @tallies[index].add(sighting)
 }

@@ -1,0 +1,104 @@
+// Sorts the timeline's sightings into shifts, and into each helper's tally.
+import ./reports { Name, ReportId }
+import ./shift { Shift, Sighting }
+import ./timeline { Entry, Timeline }
+
+part proofs/roster
+
+// The report that began the shift that's at a gate at some moment, or none in its first shift.
+pub spec fn shift_at(timeline: Timeline, gate: Name, at: Moment) -> ReportId? {
+  index =
+    try timeline.entries.find_last_where(entry => entry.1.at <= at and begins_shift(entry, gate))
+  timeline.entries[index].0
+}
+
+spec fn begins_shift(entry: Entry, gate: Name) -> Bool {
+  entry.1.event is :shift(it, _) and it == gate
+}
+
+// Whether an entry is a sighting, or the change of crew, that belongs to a shift.
+pub spec fn is_part_of(timeline: Timeline, entry: Entry, gate: Name, begun_by: ReportId?) -> Bool {
+  match entry.1.event {
+    :pass(it, _, _) => it == gate and shift_at(timeline, gate, entry.1.at) == begun_by
+    :shift(it, _) => it == gate and begun_by == entry.0
+    :merge(_, _) => false
+  }
+}
+
+// Whether an entry is a helper's sighting, or names them as one of a crew.
+pub spec fn involves(entry: Entry, helper: Name) -> Bool {
+  if entry.1.event is :shift(_, crew) { crew.has(helper) } else { entry.0.helper == helper }
+}
+
+pub spec fn sighting_by(helper: Name, entry: Entry) -> Sighting? {
+  :pass(_, kind, heads) = entry.1.event else return none
+  if entry.0.helper == helper {
+    Sighting { id: entry.0, at: entry.1.at, kind, heads }
+  } else {
+    none
+  }
+}
+
+// Whether a shift has a tally for just those helpers whom these entries involve, and each tally has
+// all of that helper's sightings and no others.
+pub spec fn is_made_of(shift: Shift, entries: [Entry]) -> Bool {
+  (every helper: Name {
+    shift.has_tally(helper) == entries.any(entry => involves(entry, helper))
+  })
+    and every helper: Name {
+      shift.sightings_of(helper) == entries.filter_map(entry => sighting_by(helper, entry))
+    }
+}
+
+// The entries that belong to a shift, of the first `size`.
+pub spec fn entries_of(timeline: Timeline, gate: Name, begun_by: ReportId?, size: Int) -> [Entry] {
+  require 0 <= size <= timeline.entries.size
+
+  timeline.entries[..size].filter(entry => is_part_of(timeline, entry, gate, begun_by))
+}
+
+// Every sighting is in exactly one tally: its own helper's, in the shift that was then at its gate.
+pub spec fn has_shifts(timeline: Timeline, shifts: [Shift]) -> Bool {
+  shifts.all_distinct(shift => (shift.gate, shift.begun_by))
+    and (every shift in shifts {
+      is_made_of(shift, entries_of(timeline, shift.gate, shift.begun_by, timeline.entries.size))
+    })
+    and every entry in timeline.entries {
+      entry.1.event is :merge(_, _)
+        or any shift in shifts { is_part_of(timeline, entry, shift.gate, shift.begun_by) }
+    }
+}
+
+pub fn sort_into_shifts(take timeline: Timeline) -> List<Shift> {
+  claim has_shifts(timeline, result)
+
+  var ended = List<Shift>(), current = Map<Name, Shift>()
+  for done, (id, observation) in timeline.entries {
+    invariant is_sorted_so_far(timeline, done, ended, current)
+
+    spec ended_before = ended
+    spec before = current
+    match observation.event {
+      :pass(gate, kind, heads) => {
+        current
+          .get_or_insert_by(gate, () => Shift(gate, none, []))
+          .add(Sighting { id, at: observation.at, kind, heads })
+        proof after_a_sighting(timeline, done, ended, before, current, gate)
+      }
+      :shift(gate, crew) => {
+        if current.put(gate, Shift(gate, id, crew)) is some(last) { ended.push(last) }
+        proof after_a_change_of_crew(timeline, done, ended_before, before, ended, current, gate)
+      }
+      :merge(_, _) => {
+        proof after_a_merger(timeline, done, ended, current)
+      }
+    }
+  }
+
+  proof at_the_end(timeline, ended, current)
+  spec all = ended + current.values()
+  for (_, shift) in take current.into_list() { ended.push(shift) }
+
+  prove identical(ended, all)
+  ended
+}
