@@ -56,6 +56,9 @@ pub spec fn Corral.is_disputed(self, name: Name, gate: Name) -> Bool {
   @pens.get(name) is some(pen) and pen.disputed_gates.has(gate)
 }
 
+// Whether a pen is at this end of a gate.
+spec fn is_end(pen: Name, end: Name) -> Bool { pen == end and end != outside }
+
 pub fn Corral.total(self) -> Int {
   claim result == @sum_of_pens()
 
@@ -73,22 +76,24 @@ pub fn Corral.move(edit self, from: Name, to: Name, kind: Kind, heads: Heads) {
     == (old self).sum_of_pens()
       + (if from == outside { heads } else { 0 })
       - (if to == outside { heads } else { 0 })
-  claim if to != outside and to != from { @held(to, kind) == (old self).held(to, kind) + heads }
-  claim if from != outside and to != from {
-    @held(from, kind) == max((old self).held(from, kind) - heads, 0)
-  }
 
+  // The pen that they leave loses as many as it had, and the pen that they enter gains them all.
   claim every pen: Name, other: Kind {
-    if other != kind or (pen != from and pen != to) {
-      @held(pen, other) == (old self).held(pen, other)
-    }
+    @held(pen, other)
+      == (old self).held(pen, other)
+        - (if is_end(pen, from) and other == kind {
+          min(heads, (old self).held(pen, kind))
+        } else {
+          0
+        })
+        + if is_end(pen, to) and other == kind { heads } else { 0 }
   }
 
   // The pen that they leave is short of those that it didn't have, and no shortage is ever made up.
   claim every pen: Name, other: Kind {
     @short(pen, other)
       == (old self).short(pen, other)
-        + if pen == from and pen != outside and other == kind {
+        + if is_end(pen, from) and other == kind {
           max(heads - (old self).held(from, kind), 0)
         } else {
           0
@@ -104,26 +109,16 @@ pub fn Corral.move(edit self, from: Name, to: Name, kind: Kind, heads: Heads) {
 // Empties one pen into another. The first can then be used again.
 pub fn Corral.merge(edit self, from: Name, into: Name) {
   claim @sum_of_pens() == (old self).sum_of_pens()
-  claim every kind: Kind {
-    if from != into {
-      @held(from, kind) == 0
-        and @held(into, kind) == (old self).held(into, kind) + (old self).held(from, kind)
-    }
+  claim every pen: Name, kind: Kind {
+    @held(pen, kind)
+      == (if pen == from { 0 } else { (old self).held(pen, kind) })
+        + if pen == into { (old self).held(from, kind) } else { 0 }
   }
 
   claim every pen: Name, kind: Kind {
-    if pen != from and pen != into { @held(pen, kind) == (old self).held(pen, kind) }
-  }
-
-  claim every kind: Kind {
-    if from != into {
-      @short(from, kind) == 0
-        and @short(into, kind) == (old self).short(into, kind) + (old self).short(from, kind)
-    }
-  }
-
-  claim every pen: Name, kind: Kind {
-    if pen != from and pen != into { @short(pen, kind) == (old self).short(pen, kind) }
+    @short(pen, kind)
+      == (if pen == from { 0 } else { (old self).short(pen, kind) })
+        + if pen == into { (old self).short(from, kind) } else { 0 }
   }
 
   // A merger doesn't hide a dispute, or invent one.
@@ -147,7 +142,7 @@ pub fn Corral.dispute(edit self, pen: Name, gate: Name) {
   claim every name: Name, kind: Kind { @short(name, kind) == (old self).short(name, kind) }
   claim every name: Name, other: Name {
     @is_disputed(name, other)
-      == ((old self).is_disputed(name, other) or (name == pen and pen != outside and other == gate))
+      == ((old self).is_disputed(name, other) or (is_end(name, pen) and other == gate))
   }
 
   if pen != outside { @pens.get_or_insert(pen, Pen {}).disputed_gates.add(gate) }

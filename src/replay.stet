@@ -1,30 +1,13 @@
 // Works out the pens from all of the reports, taken in the order that things happened. Nothing
 // carries over from one replay to the next, so a late report falls into its place like any other.
 import ./corral { Corral }
-import ./layout { Gate, Layout, outside }
-import ./reports { Heads, Kind, Name, ReportId }
+import ./layout { Gate, Layout }
 import ./roster { has_shifts, sort_into_shifts }
 import ./shift { Shift }
+import ./steps { Step, gain_at, run, sort }
 import ./timeline { Timeline }
 
 pub data Roundup { corral: Corral, shifts: List<Shift> }
-
-// Something that happens to the pens.
-data Step { at: Moment, id: ReportId, action: Action }
-
-type Action =
-  | move(Gate, Kind, Heads)
-  | merge(from: Name, into: Name)
-  | dispute(name: Name, gate: Gate)
-
-// How much the total grows when animals pass a gate, which is 0 for a gate between two pens.
-pub spec fn gain_at(gate: Gate, heads: Int) -> Int {
-  (if gate.from == outside { heads } else { 0 }) - (if gate.to == outside { heads } else { 0 })
-}
-
-spec fn Step.gain(self) -> Int {
-  if @action is :move(gate, _, heads) { gain_at(gate, heads) } else { 0 }
-}
 
 pub spec fn gain_in(layout: Layout, shift: Shift) -> Int {
   gate = layout.gates.get(shift.gate) else return 0
@@ -48,6 +31,7 @@ pub fn replay(layout: Layout, take timeline: Timeline) -> Roundup {
     steps.append(disputes(shift, gate))
   }
 
+  sort(edit steps)
   Roundup { corral: run(steps), shifts }
 }
 
@@ -90,25 +74,4 @@ fn disputes(shift: Shift, gate: Gate) -> List<Step> {
   }
 
   steps
-}
-
-fn run(take steps: List<Step>) -> Corral {
-  claim result.sum_of_pens() == (old steps).sum(step => step.gain())
-
-  steps.sort_by(step => (step.at, step.id.helper[..], step.id.number))
-  var corral = Corral()
-  for done, step in steps {
-    invariant corral.sum_of_pens() == steps[..done].sum(each => each.gain())
-
-    match step.action {
-      :move(gate, kind, heads) => corral.move(gate.from, gate.to, kind, heads)
-      :merge(from, into) => corral.merge(from, into)
-      :dispute(name, gate) => {
-        corral.dispute(gate.from, name)
-        corral.dispute(gate.to, name)
-      }
-    }
-  }
-
-  corral
 }

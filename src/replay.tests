@@ -1,4 +1,5 @@
 import ./helpers { parse_timeline, sample_layout }
+import ./reports { Kind, Name }
 
 const calf = Kind { earmark: "sara-1", age: :calf, sex: :male }
 

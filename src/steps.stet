@@ -1,0 +1,114 @@
+// The things that happen to the pens, and what they come to when they're taken in order.
+import ./corral { Corral }
+import ./layout { Gate, outside }
+import ./reports { Heads, Kind, Name, ReportId }
+
+pub data Step { at: Moment, id: ReportId, action: Action }
+
+pub type Action =
+  | move(Gate, Kind, Heads)
+  | merge(from: Name, into: Name)
+  | dispute(name: Name, gate: Gate)
+
+// How much the total grows when animals pass a gate, which is 0 for a gate between two pens.
+pub spec fn gain_at(gate: Gate, heads: Int) -> Int {
+  (if gate.from == outside { heads } else { 0 }) - (if gate.to == outside { heads } else { 0 })
+}
+
+pub spec fn Step.gain(self) -> Int {
+  if @action is :move(gate, _, heads) { gain_at(gate, heads) } else { 0 }
+}
+
+// A sighting's move comes before its dispute, though either order would leave the same pens.
+pub spec fn Step.is_before(self, other: Step) -> Bool {
+  (@at, @id.helper[..], @id.number, @action is :dispute(_, _))
+    < (other.at, other.id.helper[..], other.id.number, other.action is :dispute(_, _))
+}
+
+// How many animals of a kind a pen holds after these steps.
+pub spec fn held_after(steps: [Step], pen: Name, kind: Kind) -> Int {
+  claim result >= 0
+
+  last = steps.last() else return 0
+  earlier = steps[..steps.size - 1]
+  held = held_after(earlier, pen, kind)
+  match last.action {
+    :move(gate, moved, heads) if moved == kind and pen != outside => (if pen == gate.from {
+      max(held - heads, 0)
+    } else {
+      held
+    }) + if pen == gate.to { heads } else { 0 }
+    :merge(from, into) => (if pen == from { 0 } else { held })
+      + if pen == into { held_after(earlier, from, kind) } else { 0 }
+    else => held
+  }
+}
+
+// How many animals of a kind have left a pen, or one that was merged into it, without being there.
+pub spec fn short_after(steps: [Step], pen: Name, kind: Kind) -> Int {
+  claim result >= 0
+
+  last = steps.last() else return 0
+  earlier = steps[..steps.size - 1]
+  short = short_after(earlier, pen, kind)
+  match last.action {
+    :move(gate, moved, heads) if moved == kind and pen != outside and pen == gate.from =>
+      short + max(heads - held_after(earlier, pen, kind), 0)
+    :merge(from, into) => (if pen == from { 0 } else { short })
+      + if pen == into { short_after(earlier, from, kind) } else { 0 }
+    else => short
+  }
+}
+
+// Whether a pen is marked with a gate's dispute after these steps.
+pub spec fn is_disputed_after(steps: [Step], pen: Name, gate: Name) -> Bool {
+  last = steps.last() else return false
+  earlier = steps[..steps.size - 1]
+  was_disputed = is_disputed_after(earlier, pen, gate)
+  match last.action {
+    :dispute(name, ends) =>
+      was_disputed or (name == gate and pen != outside and (pen == ends.from or pen == ends.to))
+    :merge(from, into) =>
+      (pen != from and was_disputed) or (pen == into and is_disputed_after(earlier, from, gate))
+    :move(_, _, _) => was_disputed
+  }
+}
+
+pub spec fn lead_to(steps: [Step], corral: Corral) -> Bool {
+  (every pen: Name, kind: Kind { corral.held(pen, kind) == held_after(steps, pen, kind) })
+    and (every pen: Name, kind: Kind { corral.short(pen, kind) == short_after(steps, pen, kind) })
+    and every pen: Name, gate: Name {
+      corral.is_disputed(pen, gate) == is_disputed_after(steps, pen, gate)
+    }
+}
+
+pub fn sort(edit steps: List<Step>) {
+  claim is_permutation(steps, old steps)
+  claim steps.sorted((a, b) => a.is_before(b))
+
+  steps.sort_by(
+    step => (step.at, step.id.helper[..], step.id.number, step.action is :dispute(_, _))
+  )
+}
+
+pub fn run(steps: [Step]) -> Corral {
+  claim result.sum_of_pens() == steps.sum(step => step.gain())
+  claim lead_to(steps, result)
+
+  var corral = Corral()
+  for done, step in steps {
+    invariant corral.sum_of_pens() == steps[..done].sum(each => each.gain())
+    invariant lead_to(steps[..done], corral)
+
+    match step.action {
+      :move(gate, kind, heads) => corral.move(gate.from, gate.to, kind, heads)
+      :merge(from, into) => corral.merge(from, into)
+      :dispute(name, gate) => {
+        corral.dispute(gate.from, name)
+        corral.dispute(gate.to, name)
+      }
+    }
+  }
+
+  corral
+}
