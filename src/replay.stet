@@ -2,16 +2,50 @@
 // carries over from one replay to the next, so a late report falls into its place like any other.
 import ./corral { Corral }
 import ./layout { Gate, Layout }
-import ./roster { has_shifts, sort_into_shifts }
-import ./shift { Shift }
-import ./steps { Step, gain_at, run, sort }
-import ./timeline { Timeline }
+import ./reports { ReportId }
+import ./roster { has_shifts, is_part_of, sort_into_shifts }
+import ./shift { Shift, Sighting }
+import ./steps { Step, gain_at, lead_to, run, sort }
+import ./timeline { Entry, Timeline }
+
+part proofs/replay
 
 pub data Roundup { corral: Corral, shifts: List<Shift> }
 
 pub spec fn gain_in(layout: Layout, shift: Shift) -> Int {
   gate = layout.gates.get(shift.gate) else return 0
   gain_at(gate, shift.counted_heads())
+}
+
+// What an entry does to the pens. A sighting moves its animals if its helper's tally is the one
+// that's counted, and marks the pens if its shift's tallies differ on its kind.
+pub spec fn steps_for(layout: Layout, timeline: Timeline, shifts: [Shift], entry: Entry) -> [Step] {
+  claim every step in result { step.id == entry.0 and step.at == entry.1.at }
+  claim result.is_empty() or entry.1.event is not :shift(_, _)
+
+  (id, at) = (entry.0, entry.1.at)
+  match entry.1.event {
+    :merge(from, into) => [Step { at, id, action: :merge(from, into) }]
+    :shift(_, _) => []
+    :pass(name, kind, heads) => {
+      gate = layout.gates.get(name) else return []
+      index =
+        shifts.find_where(it => is_part_of(timeline, entry, it.gate, it.begun_by)) else return []
+      shift = shifts[index]
+      (if shift.counts(id.helper) {
+        [Step { at, id, action: :move(gate, kind, heads) }]
+      } else {
+        []
+      }) + if shift.disputes(kind) { [Step { at, id, action: :dispute(name, gate) }] } else { [] }
+    }
+  }
+}
+
+// The steps of the first `size` entries, in the timeline's order.
+pub spec fn script(layout: Layout, timeline: Timeline, shifts: [Shift], size: Int) -> [Step] {
+  require 0 <= size <= timeline.entries.size
+
+  timeline.entries[..size].flat_map(entry => steps_for(layout, timeline, shifts, entry))
 }
 
 // The layout has to have every gate that the timeline names.
@@ -21,22 +55,39 @@ pub fn replay(layout: Layout, take timeline: Timeline) -> Roundup {
   claim result.corral.sum_of_pens() == result.shifts.sum(shift => gain_in(layout, shift))
   claim has_shifts(old timeline, result.shifts)
 
+  // Each pen's animals, shortages and disputes come from taking every entry once, in its place.
+  claim lead_to(
+    script(layout, old timeline, result.shifts, old timeline.entries.size),
+    result.corral,
+  )
+
+  spec whole = timeline
   var steps = mergers(timeline)
   shifts = sort_into_shifts(timeline)
+  proof mergers_come_first(layout, whole, shifts)
   for done, shift in shifts {
     invariant steps.sum(step => step.gain()) == shifts[..done].sum(each => gain_in(layout, each))
+    invariant are_gathered(layout, whole, shifts, done, steps)
 
     gate = layout.gates.get(shift.gate) else panic("an observation's gate is in the layout")
+    spec added = moves_in(shift, gate) + disputes_in(shift, gate, shift.tallies.size)
+    proof steps_of_a_shift(layout, whole, shifts, done, gate)
+    proof one_more_shift(layout, whole, shifts, done, added, steps)
+    spec expected = steps + added
     steps.append(moves(shift, gate))
     steps.append(disputes(shift, gate))
+    prove identical(steps, expected)
   }
 
+  spec gathered = steps
   sort(edit steps)
+  proof sorted_is_script(layout, whole, shifts, gathered, steps)
   Roundup { corral: run(steps), shifts }
 }
 
 fn mergers(timeline: Timeline) -> List<Step> {
   claim result.sum(step => step.gain()) == 0
+  claim result == timeline.entries.filter_map(entry => merger_in(entry))
 
   var steps = List<Step>()
   for (id, observation) in timeline.entries {
@@ -50,6 +101,7 @@ fn mergers(timeline: Timeline) -> List<Step> {
 
 fn moves(shift: Shift, gate: Gate) -> List<Step> {
   claim result.sum(step => step.gain()) == gain_at(gate, shift.counted_heads())
+  claim result == moves_in(shift, gate)
 
   tally = shift.counted() else return []
   tally.sightings.map(seen => Step {
@@ -63,10 +115,17 @@ fn moves(shift: Shift, gate: Gate) -> List<Step> {
 // is a step of its own, so that the dispute follows those animals through later mergers.
 fn disputes(shift: Shift, gate: Gate) -> List<Step> {
   claim result.sum(step => step.gain()) == 0
+  claim result == disputes_in(shift, gate, shift.tallies.size)
 
   var steps = List<Step>()
-  for tally in shift.tallies {
-    for seen in tally.sightings {
+  for done, tally in shift.tallies {
+    invariant steps == disputes_in(shift, gate, done)
+
+    for at, seen in tally.sightings {
+      invariant steps
+        == disputes_in(shift, gate, done)
+          + tally.sightings[..at].filter_map(each => dispute_of(shift, gate, each))
+
       if shift.disputes(seen.kind) {
         steps.push(Step { at: seen.at, id: seen.id, action: :dispute(shift.gate, gate) })
       }

@@ -100,6 +100,8 @@ pub fn Shift.counted(self) -> read Tally? {
 
 pub spec fn Shift.counted_heads(self) -> Int { @counted()?.seen.heads else 0 }
 
+pub spec fn Shift.counts(self, helper: Name) -> Bool { @counted()?.helper == helper }
+
 // Whether two helpers have seen different numbers of this kind of animal.
 pub fn Shift.disputes(self, kind: Kind) -> Bool {
   claim result == any a in @tallies {
