@@ -1,0 +1,108 @@
+// A pen isn't ready while it holds another family's animal or a disputed count. This states that
+// from the helpers' reports, and not from the marks that a replay leaves on the pens.
+import ./layout { Layout, outside }
+import ./release { is_ready }
+import ./replay { replay, script, steps_for }
+import ./reports { Kind, Name, ReportId }
+import ./roster { entries_of, has_shifts, involves, is_part_of, shift_at, sighting_by }
+import ./shift { Shift }
+import ./steps { Step, held_after, is_disputed_after }
+import ./timeline { Entry, Timeline }
+
+part proofs/holdups
+
+// The pen that a pen's animals are in after these entries' mergers.
+spec fn ends_up(pen: Name, entries: [Entry]) -> Name {
+  last = entries.last() else return pen
+  before = ends_up(pen, entries[..entries.size - 1])
+  if last.1.event is :merge(from, into) and from == before { into } else { before }
+}
+
+// How many animals of a kind a helper reports in these entries.
+spec fn seen_by(helper: Name, kind: Kind, entries: [Entry]) -> Int {
+  entries.sum(((id, observation)) => {
+    if id.helper == helper and observation.event is :pass(_, it, heads) and it == kind {
+      heads
+    } else {
+      0
+    }
+  })
+}
+
+// Whether two helpers differ about the kind of animal in a sighting. Each reported in its shift, or
+// was named in its crew.
+spec fn is_contested(timeline: Timeline, entry: Entry) -> Bool {
+  :pass(gate, kind, _) = entry.1.event else return false
+  entries = entries_of(timeline, gate, shift_at(timeline, gate, entry.1.at), timeline.entries.size)
+  any a: Name, b: Name {
+    entries.any(each => involves(each, a))
+      and entries.any(each => involves(each, b))
+      and seen_by(a, kind, entries) != seen_by(b, kind, entries)
+  }
+}
+
+// A contested sighting holds up the pen on each side of its gate, or the one that it's merged into.
+pub proof fn a_dispute_holds_up_release(layout: Layout, timeline: Timeline, index: Int, pen: Name) {
+  require 0 <= index < timeline.entries.size, pen != outside
+
+  spec entry = timeline.entries[index]
+
+  require is_contested(timeline, entry)
+  require entry.1.event is :pass(name, _, _)
+    and layout.gates.get(name) is some(gate)
+    and (pen == gate.from or pen == gate.to)
+
+  claim if replay(layout, timeline) returns roundup {
+    not is_ready(layout, roundup.corral, ends_up(pen, timeline.entries[index + 1..]))
+  }
+
+  if replay(layout, timeline) returns roundup and entry.1.event is :pass(name, _, _) {
+    contest_is_found(timeline, roundup.shifts, entry)
+    dispute_is_kept(layout, timeline, roundup.shifts, index, timeline.entries.size, pen, name)
+    prove roundup.corral.is_disputed(ends_up(pen, timeline.entries[index + 1..]), name)
+  }
+}
+
+// Whether no later sighting has an animal of this kind leave the pen that `pen`'s are then in.
+spec fn stays(layout: Layout, pen: Name, kind: Kind, later: [Entry]) -> Bool {
+  every i in 0..later.size {
+    not (later[i].1.event is :pass(name, it, _)
+      and it == kind
+      and layout.gates.get(name)?.from == ends_up(pen, later[..i]))
+  }
+}
+
+// An animal that was counted into a pen holds up any other family's pen that it ends up in, unless
+// one like it is seen leaving.
+pub proof fn a_stray_holds_up_release(
+  layout: Layout,
+  timeline: Timeline,
+  index: Int,
+  pen: Name,
+  kind: Kind,
+) {
+  require 0 <= index < timeline.entries.size, pen != outside
+
+  spec entry = timeline.entries[index]
+  spec later = timeline.entries[index + 1..]
+
+  require entry.1.event is :pass(name, it, _) and it == kind and layout.gates.get(name)?.to == pen
+  require stays(layout, pen, kind, later)
+  require layout.earmarks.get(kind.earmark) != layout.family_pens.get(ends_up(pen, later))
+
+  claim if replay(layout, timeline) returns roundup
+      and is_counted(timeline, roundup.shifts, entry) {
+    not is_ready(layout, roundup.corral, ends_up(pen, later))
+  }
+
+  if replay(layout, timeline) returns roundup and is_counted(timeline, roundup.shifts, entry) {
+    animal_is_kept(layout, timeline, roundup.shifts, index, timeline.entries.size, pen, kind)
+    prove roundup.corral.held(ends_up(pen, later), kind) > 0
+  }
+}
+
+spec fn is_counted(timeline: Timeline, shifts: [Shift], entry: Entry) -> Bool {
+  any shift in shifts {
+    is_part_of(timeline, entry, shift.gate, shift.begun_by) and shift.counts(entry.0.helper)
+  }
+}

@@ -1,0 +1,116 @@
+// Why a dispute or an animal lasts through the rest of the script, an entry at a time.
+part of holdups
+
+spec fn is_disputed(timeline: Timeline, shifts: [Shift], entry: Entry) -> Bool {
+  any shift in shifts {
+    is_part_of(timeline, entry, shift.gate, shift.begun_by)
+      and entry.1.event is :pass(_, kind, _)
+      and shift.disputes(kind)
+  }
+}
+
+proof fn tally_adds_up(helper: Name, kind: Kind, entries: [Entry]) {
+  claim entries
+      .filter_map(entry => sighting_by(helper, entry))
+      .sum(seen => if seen.kind == kind { seen.heads } else { 0 })
+    == seen_by(helper, kind, entries)
+
+  if entries.size > 0 { tally_adds_up(helper, kind, entries[..entries.size - 1]) }
+}
+
+proof fn contest_is_found(timeline: Timeline, shifts: [Shift], entry: Entry) {
+  require has_shifts(timeline, shifts), timeline.entries.has(entry), is_contested(timeline, entry)
+  claim is_disputed(timeline, shifts, entry)
+
+  if entry.1.event is :pass(_, kind, _)
+      and shifts.find_where(it => is_part_of(timeline, entry, it.gate, it.begun_by))
+        is some(index) {
+    shift = shifts[index]
+    entries = entries_of(timeline, shift.gate, shift.begun_by, timeline.entries.size)
+    prove every tally in shift.tallies {
+      tally.seen.count(kind) == seen_by(tally.helper, kind, entries)
+    } by {
+      tally_adds_up(tally.helper, kind, entries)
+    }
+
+    prove every helper: Name {
+      if entries.any(each => involves(each, helper)) { shift.has_tally(helper) }
+    }
+
+    prove shift.disputes(kind)
+  }
+}
+
+// An entry adds at most two steps to the script.
+proof fn one_more_entry(layout: Layout, timeline: Timeline, shifts: [Shift], size: Int) {
+  require 0 < size <= timeline.entries.size
+
+  spec earlier = script(layout, timeline, shifts, size - 1)
+  spec added = steps_for(layout, timeline, shifts, timeline.entries[size - 1])
+  spec steps = script(layout, timeline, shifts, size)
+  claim steps == earlier + added and added.size <= 2
+  claim if added.size > 0 { steps[..steps.size - added.size] == earlier }
+  claim if added.size == 2 { steps[..steps.size - 1] == earlier + [added[0]] }
+}
+
+proof fn dispute_is_kept(
+  layout: Layout,
+  timeline: Timeline,
+  shifts: [Shift],
+  index: Int,
+  size: Int,
+  pen: Name,
+  name: Name,
+) {
+  require 0 <= index < size <= timeline.entries.size, pen != outside
+  require shifts.all_distinct(shift => (shift.gate, shift.begun_by))
+
+  spec entry = timeline.entries[index]
+
+  require is_disputed(timeline, shifts, entry), entry.1.event is :pass(it, _, _) and it == name
+  require layout.gates.get(name) is some(gate) and (pen == gate.from or pen == gate.to)
+
+  claim is_disputed_after(
+    script(layout, timeline, shifts, size),
+    ends_up(pen, timeline.entries[index + 1..size]),
+    name,
+  )
+
+  one_more_entry(layout, timeline, shifts, size)
+  if size > index + 1 {
+    dispute_is_kept(layout, timeline, shifts, index, size - 1, pen, name)
+  }
+}
+
+proof fn animal_is_kept(
+  layout: Layout,
+  timeline: Timeline,
+  shifts: [Shift],
+  index: Int,
+  size: Int,
+  pen: Name,
+  kind: Kind,
+) {
+  require 0 <= index < size <= timeline.entries.size, pen != outside
+  require shifts.all_distinct(shift => (shift.gate, shift.begun_by))
+
+  spec entry = timeline.entries[index]
+
+  require is_counted(timeline, shifts, entry)
+  require entry.1.event is :pass(name, it, _) and it == kind and layout.gates.get(name)?.to == pen
+  require stays(layout, pen, kind, timeline.entries[index + 1..])
+
+  claim held_after(
+    script(layout, timeline, shifts, size),
+    ends_up(pen, timeline.entries[index + 1..size]),
+    kind,
+  ) > 0
+
+  one_more_entry(layout, timeline, shifts, size)
+  if size > index + 1 {
+    animal_is_kept(layout, timeline, shifts, index, size - 1, pen, kind)
+    later = timeline.entries[index + 1..]
+    prove later[..size - index - 2] == timeline.entries[index + 1..size - 1]
+    prove later[size - index - 2] == timeline.entries[size - 1]
+  }
+}
