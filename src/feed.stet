@@ -1,6 +1,10 @@
 // Keeps the board as a list of numbered changes, so that a handheld can catch up a page at a time.
 // A cursor is the number of the last change that a handheld has. Only the latest change to each key
 // is kept, so a handheld's copy is whole once its cursor has reached the end.
+//
+// Changes are numbered in twos, and a page that isn't the last ends between two of them. Such a
+// page leaves out the keys that have changed again, so a push that was made before they did mustn't
+// be able to follow it. Pushes only start from cursors that were once the end.
 import ./board { Board }
 
 // This leaves room for a heading in a datagram that no network has to split.
@@ -40,7 +44,7 @@ pub fn Feed.update(edit self, take board: Board, max_removed: Size = max_removed
 
   @changes.retain(change => not changed.has(change.key))
   for key in changed {
-    @end += 1
+    @end += 2
     @changes.push(Change { number: @end, key, value: board.get(key) })
   }
 
