@@ -25,6 +25,8 @@ pub shared port Mirror = Audience { drawn_count, is_paging, watch, publish }
 // Reports are only ever added, so `drawn`, the number that the board takes in, says how fresh it
 // is.
 pub type Audience { feed: Feed, drawn: Size, watchers: Map<Name, Watcher> = Map() }
+  claim every _, watcher in @watchers { watcher.is_paging or @feed.can_push_from(watcher.cursor) }
+  claim every method { @feed.follows((old self).feed) }
 
 // Starts with the saved reports, so that no handheld is shown empty pens after a restart.
 pub fn Audience.new(layout: Layout) -> Audience {
@@ -49,6 +51,8 @@ pub fn Audience.watch(
   cursor: Cursor,
   now: MonotonicTime,
 ) -> Page {
+  claim result.from == cursor and @feed.has_page(result)
+
   page = @feed.page_after(cursor)
   @watchers[helper] = Watcher {
     address,
@@ -67,6 +71,9 @@ pub fn Audience.publish(
   drawn: Size,
   now: MonotonicTime,
 ) -> List<(net.Peer, Page)> {
+  claim identical(@feed.board, latest)
+  claim every (_, page) in result { @feed.has_page(page) and @feed.can_push_from(page.from) }
+
   @feed.update(latest)
   @drawn = drawn
   board_redrawn.wake_all()
