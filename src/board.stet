@@ -1,5 +1,5 @@
 // The board is all that a handheld shows, as lines that each have a key and a value.
-import ./corral { Pen }
+import ./corral { Corral, Pen }
 import ./corrections
 import ./layout { Layout }
 import ./release
@@ -10,8 +10,31 @@ import ./timeline { Timeline }
 
 pub type Board = Map<Text, Text>
 
+// Whether the board has this corral's total, and each pen's own count and status.
+spec fn shows(board: Board, layout: Layout, corral: Corral) -> Bool {
+  board.get("total") is some(total)
+    and total.bytes == signed_decimal(corral.sum_of_pens())
+    and every name in layout.pens() { shows_pen(board, layout, name, corral.pen(name)) }
+}
+
+spec fn shows_pen(board: Board, layout: Layout, name: Name, pen: Pen) -> Bool {
+  board.get("pen {name}") == "{pen.held.heads} {release.status(layout, name, pen).name}"
+}
+
+// Whether a key is the total's or a pen's own, and not that of one of the lines under them.
+spec fn is_headline(key: Str) -> Bool { key == "total" or key.starts_with("pen ") }
+
+spec fn keeps_headlines(before: Board, after: Board) -> Bool {
+  every key: Text {
+    if is_headline(key) { after.get(key) == before.get(key) }
+  }
+}
+
 pub fn draw(layout: Layout, take reports: List<(ReportId, Report)>) -> Board {
   proved require reports.all_distinct(entry => entry.0)
+  claim if replay(layout, Timeline(corrections.apply(old reports))) returns roundup {
+    shows(result, layout, roundup.corral)
+  }
 
   render(layout, replay(layout, Timeline(corrections.apply(reports))))
 }
@@ -36,6 +59,8 @@ pub proof fn order_is_ignored(
 }
 
 fn render(layout: Layout, roundup: Roundup) -> Board {
+  claim shows(result, layout, roundup.corral)
+
   var board = Map<Text, Text>()
   board["total"] = "{roundup.corral.total()}"
   for name in layout.pens() { add_pen(edit board, layout, name, roundup.corral.pen(name)) }
@@ -45,6 +70,11 @@ fn render(layout: Layout, roundup: Roundup) -> Board {
 }
 
 fn add_pen(edit board: Board, layout: Layout, name: Name, pen: Pen) {
+  claim shows_pen(board, layout, name, pen)
+  claim every key: Text {
+    if is_headline(key) and key != "pen {name}" { board.get(key) == (old board).get(key) }
+  }
+
   board["pen {name}"] = "{pen.held.heads} {release.status(layout, name, pen).name}"
   for kind, heads in pen.held.counts { board["holds {name} {kind.words()}"] = "{heads}" }
   for kind, heads in pen.short.counts { board["short {name} {kind.words()}"] = "{heads}" }
@@ -52,6 +82,8 @@ fn add_pen(edit board: Board, layout: Layout, name: Name, pen: Pen) {
 }
 
 fn add_shift(edit board: Board, shift: Shift) {
+  claim keeps_headlines(old board, board)
+
   counted = shift.counted() else return
   label = if shift.begun_by is some(id) {
     "{shift.gate} {id.helper}/{id.number}"
@@ -60,10 +92,16 @@ fn add_shift(edit board: Board, shift: Shift) {
   }
 
   for tally in shift.tallies {
+    invariant keeps_headlines(old board, board)
+
     role = if tally.helper == counted.helper { "counted" } else { "compared" }
+    prove not is_headline("tally {label} {tally.helper}")
     board["tally {label} {tally.helper}"] = "{tally.seen.heads} {role}"
     for kind, heads in tally.seen.counts {
+      invariant keeps_headlines(old board, board)
+
       if shift.disputes(kind) {
+        prove not is_headline("differs {label} {kind.words()} {tally.helper}")
         board["differs {label} {kind.words()} {tally.helper}"] = "{heads}"
       }
     }
