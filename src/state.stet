@@ -65,6 +65,15 @@ pub fn State.record(edit self, id: ReportId, report: Report, now: Moment, quota:
 
   claim if fails { identical(self, old self) }
 
+  // A new observation is taken however late it is, while there's room.
+  claim if (old @reports).row(key) is none
+      and report is :observation(observation)
+      and observation.at <= now
+      and (old @reports).count_in(:all) < quota.in_all
+      and (old @reports).count_in(:under(id.helper)) < quota.per_helper {
+    succeeds
+  }
+
   if @reports.get((id.helper, id.number)) is some(saved) {
     if saved != report { fail Refusal.reused }
     return

@@ -5,6 +5,7 @@ import tasks
 import server/auth
 import server/config
 import server/rules
+import server/saved_state
 import ./layout { Layout }
 import ./mirror
 import ./protocol
@@ -68,6 +69,13 @@ fn handle_datagram(socket: net.Socket, setup: Setup, datagram: Datagram) {
 
 // Returns the reply, which confirms the report only once it's on disk.
 fn save(layout: Layout, id: ReportId, report: Report) -> Text {
+  claim before protocol.confirmation(number) {
+    number == id.number and saved_state.Database.change returned _
+  }
+
+  // A replay couldn't place a report of a gate that isn't in the layout.
+  claim before saved_state.Database.change(_, _, _) { layout.refusal(report) is none }
+
   if layout.refusal(report) is some(reason) { return protocol.refusal(id.number, reason) }
 
   tasks.uncanceled(save_timeout, () => {
