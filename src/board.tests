@@ -1,4 +1,7 @@
-import ./helpers { parse_reports, sample_layout }
+import json
+import ./feed { Page, max_page_size }
+import ./helpers { parse_reports, sample_layout, sample_layout_json }
+import ./protocol
 
 fn lines_after(reports: [Str]) -> Text {
   draw(sample_layout(), parse_reports(reports)).map((key, value) => "{key} = {value}").join("\n")
@@ -33,4 +36,21 @@ test "the board shows each pen's makeup, and where two helpers differ" {
     differs north ann/1 sara-1 calf female bo = 1
     tally south first cai = 1 counted
     """
+}
+
+// The feed can't get past a line that doesn't fit on a page.
+test "the longest line fits on a page, and the fullest page in a datagram" {
+  (gate, ann, bo, mark) = ("g".repeat(32), "a".repeat(32), "b".repeat(32), "m".repeat(32))
+  layout = json.decode<Layout>(sample_layout_json.replace("north", gate))
+  reports = parse_reports([
+    "{ann} {Int.max_value()} 08:00 shift {gate} {ann} {bo}",
+    "{bo} 1 08:01 pass {gate} {mark} yearling female 10000",
+  ])
+  board = draw(layout, reports)
+  expect board.any((key, _) => key.starts_with("differs"))
+  expect board.all((key, value) => "clear\n{key} = {value}\n".size <= max_page_size)
+
+  far = Int.max_value()
+  page = Page { from: far, to: far, is_last: false, lines: "x".repeat(max_page_size) }
+  expect protocol.page(page, Moment.epoch()).size <= 1_200
 }

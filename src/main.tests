@@ -1,10 +1,12 @@
 // These tests run the real main on a simulated network, disk and clock.
+import random
 import tasks
 import server/scenarios {
   checkpoint, power_loss, send_sigterm, set_disk_fault, start, stored_rows, udp_connect_to, wait,
   write_bytes, write_file,
 }
 import ./helpers { Handheld, sample_layout_json }
+import ./model { Draw, model_board, play }
 
 with scenarios
 
@@ -12,7 +14,7 @@ fn token(helper: Str) -> Text { "{helper}-0123456789abcdef" }
 
 // The server's clock starts just after 09:00 on 2027-03-01.
 fn with_server(scenario: fn()) {
-  helpers = ["ann", "bo", "cai"]
+  helpers = ["ann", "bo", "cai", "dag"]
   tokens = helpers.map(helper => "{helper}:{token(helper)}").join(",")
   arguments: List<Str> = ["--listen", "127.0.0.1:8090", "--layout", "layout.json"]
   scenarios.run(
@@ -326,5 +328,104 @@ test "helpers who report and watch at the same time end up with the same board" 
     ann.catch_up("ann")
     expect cai.shown == ann.shown
     expect ann.shown["total"] == "1" and ann.shown["tally in first bo"] == "1 compared"
+  })
+}
+
+test "a watch isn't answered from a board that lacks a confirmed report" {
+  with_server(() => {
+    // The first report's redraw is followed by a pause, which the second and the watch fall in.
+    (_, reply, page) = tasks.all(
+      () => report("ann", 1, 0, "pass north sara-1 calf male 1"),
+      () => {
+        wait(30ms)
+        report("bo", 1, 1, "pass north gaup-1 calf male 1")
+      },
+      () => {
+        wait(60ms)
+        send("cai", "watch 0")
+      },
+    )
+    expect reply == "ok 1"
+    expect page.contains("pen sara-pen = 1 disputed")
+  })
+}
+
+test "a change of several pages is pushed one page at a time, and isn't shown until it's whole" {
+  with_server(() => {
+    for number in 1..=40 {
+      expect report("ann", number, 0, "pass east mark-{number} calf male 1") == "ok {number}"
+    }
+
+    var bo = Handheld {}
+    bo.catch_up("bo")
+    expect report("ann", 41, 1, "merge sara-spare sara-pen") == "ok 41"
+    expect bo.receive(exchange("bo", ""))
+    expect bo.shown["pen sara-pen"] == "0 empty"
+
+    expect report("ann", 42, 2, one_calf) == "ok 42"
+    expect exchange("bo", "") == ""
+    bo.catch_up("bo")
+    expect bo.shown["pen sara-pen"] == "40 mixed" and bo.shown["total"] == "1"
+  })
+}
+
+test "a report whose time is finer than a millisecond is known again after a restart" {
+  with_server(() => {
+    request = "report 1 2027-03-01T08:00:00.123456789Z {one_calf}"
+    expect send("ann", request) == "ok 1"
+    power_loss()
+    start([])
+    expect send("ann", request) == "ok 1"
+  })
+}
+
+// ## Against the model
+
+type Draws = List<Draw> where it.size <= 12
+
+// Sends one of the model's lines, such as "ann 1 08:05 merge a b", and says whether it was
+// confirmed. A correction that has overtaken its target isn't.
+fn send_line(line: Str) -> Bool {
+  words = line.words().list()
+  reply = send(words[0], "report {words[1]} 2027-03-01T{words[2]}:00Z {words[3..].join(" ")}")
+  expect reply == "ok {words[1]}" or reply == "retry {words[1]} no_such_report"
+  reply.starts_with("ok")
+}
+
+test "handhelds end up with the model's board, through late reports, resends and power cuts" (
+  draws: Draws,
+  seed: u32,
+) {
+  (lines, facts) = play(draws)
+  var arrivals = lines + lines, rng = random.new(seed)
+  rng.shuffle(edit arrivals)
+  with_server(() => {
+    // Dag only watches, and reads one datagram for each `watch`, so his pages pile up and go stale.
+    var dag = Handheld {}, unconfirmed = List<Text>()
+    for line in arrivals {
+      if not send_line(line) { unconfirmed.push(line) }
+      match rng.below(8) {
+        0 => {
+          power_loss()
+          start([])
+        }
+        1 | 2 => _ = dag.receive(send("dag", "watch {dag.cursor}"))
+        else => {}
+      }
+    }
+
+    for line in unconfirmed { expect send_line(line) }
+
+    loop {
+      page = exchange("dag", "")
+      if page == "" { break }
+      _ = dag.receive(page)
+    }
+
+    var ann = Handheld {}
+    ann.catch_up("ann")
+    dag.catch_up("dag")
+    expect ann.shown == model_board(facts) and dag.shown == ann.shown
+    expect stored_rows("reports").size == lines.size
   })
 }

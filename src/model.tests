@@ -4,41 +4,41 @@ import random
 import ./board
 import ./helpers { parse_reports, sample_layout }
 
-table Gate | from: Str  | to: Str {
-  north    | "corral"   | "sara-pen"
-  east     | "corral"   | "sara-spare"
-  back     | "sara-pen" | "corral"
-  entrance | "outside"  | "corral"
-  out      | "sara-pen" | "outside"
+pub table Gate | from: Str  | to: Str {
+  north        | "corral"   | "sara-pen"
+  east         | "corral"   | "sara-spare"
+  back         | "sara-pen" | "corral"
+  entrance     | "outside"  | "corral"
+  out          | "sara-pen" | "outside"
 }
 
 fn Gate.word(self) -> Str {
   if self is :entrance { "in" } else { @name }
 }
 
-table Pen | word: Str {
-  corral  | "corral"
-  main    | "sara-pen"
-  spare   | "sara-spare"
-  other   | "gaup-pen"
+pub table Pen | word: Str {
+  corral      | "corral"
+  main        | "sara-pen"
+  spare       | "sara-spare"
+  other       | "gaup-pen"
 }
 
-table Animal | words: Str            | pens: Str {
-  sara_calf  | "sara-1 calf male"    | "sara-"
-  sara_cow   | "sara-2 adult female" | "sara-"
-  gaup_calf  | "gaup-1 calf male"    | "gaup-"
+pub table Animal | words: Str            | pens: Str {
+  sara_calf      | "sara-1 calf male"    | "sara-"
+  sara_cow       | "sara-2 adult female" | "sara-"
+  gaup_calf      | "gaup-1 calf male"    | "gaup-"
 }
 
-type Helper = ann | bo | cai
-type Minute = Int where 0 <= it <= 7
-type Few = Int where 1 <= it <= 3
+pub type Helper = ann | bo | cai
+pub type Minute = Int where 0 <= it <= 7
+pub type Few = Int where 1 <= it <= 3
 
-type Event = pass(Gate, Animal, Few) | merge(Pen, Pen) | shift(Gate, Helper, Helper)
-type Deed = observe(Event) | void(target: u8) | fix(target: u8, Minute, Event)
-data Draw { helper: Helper, minute: Minute, deed: Deed }
+pub type Event = pass(Gate, Animal, Few) | merge(Pen, Pen) | shift(Gate, Helper, Helper)
+pub type Deed = observe(Event) | void(target: u8) | fix(target: u8, Minute, Event)
+pub data Draw { helper: Helper, minute: Minute, deed: Deed }
 
 // An observation. Its number is its place among all the draws.
-data Fact { minute: Minute, helper: Helper, number: Int, event: Event }
+pub data Fact { minute: Minute, helper: Helper, number: Int, event: Event }
 
 fn Fact.order(self) -> (Int, Int, Int) { (@minute, Int(@helper), @number) }
 
@@ -52,7 +52,7 @@ fn Event.words(self) -> Text {
 
 // Returns the reports to send, and the facts that stand once they're corrected. It leaves out the
 // two things that the server refuses: a merger of a pen with itself, and a correction of nothing.
-fn play(draws: [Draw]) -> (List<Text>, List<Fact>) {
+pub fn play(draws: [Draw]) -> (List<Text>, List<Fact>) {
   var lines = List<Text>()
   var facts = List<Fact>()
   var corrections = List<((Int, Int, Int), Int, Fact?)>()
@@ -180,7 +180,7 @@ fn add_pen(edit lines: Map<Text, Text>, pen: Pen, things: [Thing]) {
   lines["pen {pen.word}"] = "{things.count(thing => thing is :animal(_))} {status}"
 }
 
-fn model_board(facts: [Fact]) -> Map<Text, Text> {
+pub fn model_board(facts: [Fact]) -> Map<Text, Text> {
   var lines = Map<Text, Text>(), total = 0
   things = things_in_pens(facts)
   for pen in Pen.all {
