@@ -98,10 +98,7 @@ fn add_shift(edit board: Board, shift: Shift) {
     prove not is_headline("tally {label} {tally.helper}")
     board["tally {label} {tally.helper}"] = "{tally.seen.heads} {role}"
     for kind, heads in tally.seen.counts {
-      invariant keeps_headlines(old board, board)
-
       if shift.disputes(kind) {
-        prove not is_headline("differs {label} {kind.words()} {tally.helper}")
         board["differs {label} {kind.words()} {tally.helper}"] = "{heads}"
       }
     }

@@ -60,8 +60,6 @@ pub fn apply(take reports: List<(ReportId, Report)>) -> List<(ReportId, Observat
     }
   }
 
-  prove corrections.all_distinct(entry => entry.0)
-  prove standing.all_distinct(entry => entry.0)
   latest = last_words(corrections)
   replace_observations(edit standing, latest)
   standing

@@ -60,8 +60,6 @@ pub fn Feed.update(edit self, take board: Board, max_removed: Size = max_removed
       any change in @changes { change.key == key and change.number > before.end }
     }
   }
-
-  prove every key: Text { @is_pending(key, before.end) == changed.has(key) }
 }
 
 fn changed_keys(before: Board, after: Board) -> Set<Text> {
@@ -125,7 +123,6 @@ pub fn Feed.page_after(self, from: Cursor) -> Page {
   prove every i in 0..@changes.size { (i >= next) == (not is_known or @changes[i].number > from) }
   for done, change in @changes[next..] {
     invariant lines.bytes == text_for(not is_known, @changes[next..next + done])
-    invariant lines.size <= max_page_size
 
     line = "{change.key} = {change.value else "none"}\n"
     if lines.size + line.size > max_page_size {

@@ -83,12 +83,6 @@ pub proof fn a_page_keeps_it_in_step(
   require feed.has_page(page), page.from == previous.to
   require feed.follows(had) or (had.follows(feed) and feed.can_push_from(page.from))
   claim feed.is_in_step(page.to, key, feed.value_after(page, key, value))
-
-  if feed.knows(page.from) {
-    prove feed.is_in_step(page.from, key, value)
-  } else {
-    a_first_page_starts_afresh(feed, page, key, value)
-  }
 }
 
 // So after a last page, it has the board that the server had when it made that page.
@@ -107,16 +101,8 @@ proof fn page_is_a_slice(feed: Feed, from: Int, to: Int, first: Int, end: Int) {
 
   changes = feed.changes
   prove changes == changes[..first] + changes[first..end] + changes[end..]
-  filter_none(
-    changes[..first],
-    change => (change.number > from or not feed.knows(from)) and change.number <= to,
-  )
   filter_all(
     changes[first..end],
-    change => (change.number > from or not feed.knows(from)) and change.number <= to,
-  )
-  filter_none(
-    changes[end..],
     change => (change.number > from or not feed.knows(from)) and change.number <= to,
   )
 }

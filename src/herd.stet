@@ -12,7 +12,6 @@ pub fn Herd.count(self, kind: Kind) -> Int { @counts.get(kind) else 0 }
 pub fn Herd.is_empty(self) -> Bool {
   claim result == every kind: Kind { @count(kind) == 0 }
 
-  prove if @counts.size > 0 { @count(@counts.key_at(0)) > 0 }
   @counts.is_empty()
 }
 

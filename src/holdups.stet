@@ -59,6 +59,8 @@ pub proof fn a_dispute_holds_up_release(layout: Layout, timeline: Timeline, inde
   if replay(layout, timeline) returns roundup and entry.1.event is :pass(name, _, _) {
     contest_is_found(timeline, roundup.shifts, entry)
     dispute_is_kept(layout, timeline, roundup.shifts, index, timeline.entries.size, pen, name)
+
+    // It's this gate's own dispute that holds the pen up.
     prove roundup.corral.is_disputed(ends_up(pen, timeline.entries[index + 1..]), name)
   }
 }

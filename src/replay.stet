@@ -66,17 +66,16 @@ pub fn replay(layout: Layout, take timeline: Timeline) -> Roundup {
   shifts = sort_into_shifts(timeline)
   proof mergers_come_first(layout, whole, shifts)
   for done, shift in shifts {
-    invariant steps.sum(step => step.gain()) == shifts[..done].sum(each => gain_in(layout, each))
+    // The steps so far are those of the mergers and of the shifts that are done, each once.
     invariant are_gathered(layout, whole, shifts, done, steps)
+    invariant steps.sum(step => step.gain()) == shifts[..done].sum(each => gain_in(layout, each))
 
     gate = layout.gates.get(shift.gate) else panic("an observation's gate is in the layout")
     spec added = moves_in(shift, gate) + disputes_in(shift, gate, shift.tallies.size)
     proof steps_of_a_shift(layout, whole, shifts, done, gate)
     proof one_more_shift(layout, whole, shifts, done, added, steps)
-    spec expected = steps + added
     steps.append(moves(shift, gate))
     steps.append(disputes(shift, gate))
-    prove identical(steps, expected)
   }
 
   spec gathered = steps

@@ -52,12 +52,7 @@ pub fn Shift.new(gate: Name, begun_by: ReportId?, crew: [Name]) -> Shift {
   claim every helper: Name { result.sightings_of(helper).is_empty() }
 
   var shift = Shift { gate, begun_by }
-  for done, helper in crew {
-    invariant every name: Name { shift.has_tally(name) == crew[..done].has(name) }
-    invariant every tally in shift.tallies { tally.sightings.is_empty() }
-
-    _ = shift.find_or_start_tally(helper)
-  }
+  for helper in crew { _ = shift.find_or_start_tally(helper) }
 
   shift
 }

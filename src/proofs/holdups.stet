@@ -36,8 +36,6 @@ proof fn contest_is_found(timeline: Timeline, shifts: [Shift], entry: Entry) {
     prove every helper: Name {
       if entries.any(each => involves(each, helper)) { shift.has_tally(helper) }
     }
-
-    prove shift.disputes(kind)
   }
 }
 

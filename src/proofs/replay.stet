@@ -51,10 +51,6 @@ proof fn picks_are_distinct<T: Exact, U: Exact>(
     earlier = items[..items.size - 1]
     picks_are_distinct(earlier, pick, id_of_item, id_of_pick)
     prove every it in earlier.filter_map(pick) { id_of_pick(it) != id_of_item(last) }
-    prove identical(
-      items.filter_map(pick),
-      earlier.filter_map(pick) + if pick(last) is some(it) { [it] } else { [] },
-    )
   }
 }
 
@@ -268,10 +264,6 @@ proof fn one_more_shift(
     not (is_done(timeline, shifts, done, entry)
       and is_part_of(timeline, entry, shifts[done].gate, shifts[done].begun_by))
   }
-
-  prove every a in earlier {
-    every b in added { a.id != b.id }
-  }
 }
 
 proof fn script_is_in_order(layout: Layout, timeline: Timeline, shifts: [Shift], size: Int) {
@@ -294,10 +286,6 @@ proof fn script_is_in_order(layout: Layout, timeline: Timeline, shifts: [Shift],
     earlier = script(layout, timeline, shifts, size - 1)
     added = steps_for(layout, timeline, shifts, timeline.entries[size - 1])
     prove steps == earlier + added
-    prove added.strictly_sorted((a, b) => a.is_before(b))
-    prove every a in earlier {
-      every b in added { a.is_before(b) and not b.is_before(a) }
-    }
   }
 }
 
@@ -317,9 +305,6 @@ proof fn sorted_is_script(
 
   script_is_in_order(layout, timeline, shifts, timeline.entries.size)
   prove has_no_repeats(sorted)
-  prove sorted.strictly_sorted((a, b) => a.is_before(b))
-  prove every entry in timeline.entries { is_done(timeline, shifts, shifts.size, entry) }
   prove every step in gathered { steps.has(step) }
-  prove every step in steps { gathered.has(step) }
   same_members_sorted(sorted, steps, (a, b) => a.is_before(b))
 }

@@ -73,8 +73,6 @@ proof fn after_a_merger(timeline: Timeline, done: Int, ended: [Shift], current: 
   require is_sorted_so_far(timeline, done, ended, current), done < timeline.entries.size
   require timeline.entries[done].1.event is :merge(_, _)
   claim is_sorted_so_far(timeline, done + 1, ended, current)
-
-  one_more_entry(timeline, done)
 }
 
 proof fn after_a_sighting(
