@@ -331,31 +331,60 @@ test "helpers who report and watch at the same time end up with the same board" 
   })
 }
 
+// Has Cai watch after Bo's report is confirmed and before it's drawn, and returns any reply that
+// comes in time. Ann's merger of two empty pens changes no line, but starts the pause between
+// redraws.
+fn watch_before_redraw(event: Str, cursor: Int, patience: Duration) -> Text {
+  wait(1s)
+  (_, reply, page) = tasks.all(
+    () => report("ann", 100, 0, "merge gaup-pen corral"),
+    () => {
+      wait(20ms)
+      report("bo", 1, 1, event)
+    },
+    () => {
+      wait(40ms)
+      write_bytes("cai", "{token("cai")} watch {cursor}", patience).bytes().utf8_lossy()
+    },
+  )
+  expect reply == "ok 1"
+  page
+}
+
+// Fills the spare pen with enough kinds of animal that the board takes several pages.
+fn fill_spare_pen() {
+  for number in 1..=40 {
+    expect report("ann", number, 0, "pass east mark-{number} calf male 1") == "ok {number}"
+  }
+}
+
 test "a watch isn't answered from a board that lacks a confirmed report" {
+  has_watched = each(false, true)
   with_server(() => {
-    // The first report's redraw is followed by a pause, which the second and the watch fall in.
-    (_, reply, page) = tasks.all(
-      () => report("ann", 1, 0, "pass north sara-1 calf male 1"),
-      () => {
-        wait(30ms)
-        report("bo", 1, 1, "pass north gaup-1 calf male 1")
-      },
-      () => {
-        wait(60ms)
-        send("cai", "watch 0")
-      },
-    )
-    expect reply == "ok 1"
-    expect page.contains("pen sara-pen = 1 disputed")
+    var cai = Handheld {}
+    expect report("ann", 1, 0, "pass north sara-1 calf male 1") == "ok 1"
+    if has_watched { cai.catch_up("cai") }
+
+    _ = cai.receive(watch_before_redraw("pass north gaup-1 calf male 1", cai.cursor, 3s))
+    expect cai.shown["pen sara-pen"] == "1 disputed"
+  })
+}
+
+test "a handheld that's partway through its pages waits for a redraw only if it starts again" {
+  starts_again = each(false, true)
+  with_server(() => {
+    fill_spare_pen()
+    var cai = Handheld {}
+    expect cai.receive(send("cai", "watch 0"))
+
+    page = watch_before_redraw(one_calf, if starts_again { 0 } else { cai.cursor }, 30ms)
+    expect page.is_empty() == starts_again
   })
 }
 
 test "a change of several pages is pushed one page at a time, and isn't shown until it's whole" {
   with_server(() => {
-    for number in 1..=40 {
-      expect report("ann", number, 0, "pass east mark-{number} calf male 1") == "ok {number}"
-    }
-
+    fill_spare_pen()
     var bo = Handheld {}
     bo.catch_up("bo")
     expect report("ann", 41, 1, "merge sara-spare sara-pen") == "ok 41"
@@ -366,6 +395,27 @@ test "a change of several pages is pushed one page at a time, and isn't shown un
     expect exchange("bo", "") == ""
     bo.catch_up("bo")
     expect bo.shown["pen sara-pen"] == "40 mixed" and bo.shown["total"] == "1"
+  })
+}
+
+test "a watch keeps the changes coming for nearly all of its 30 seconds" {
+  with_server(() => {
+    var bo = Handheld {}
+    bo.catch_up("bo")
+    wait(29s)
+    expect report("ann", 1, 0, one_calf) == "ok 1"
+    bo.await_push("bo")
+    expect bo.shown["total"] == "1"
+  })
+}
+
+test "a cursor from before a restart isn't taken for one of the new feed's" {
+  with_server(() => {
+    var bo = Handheld {}
+    bo.catch_up("bo")
+    power_loss()
+    start([])
+    expect send("bo", "watch {bo.cursor}").lines()[1] == "clear"
   })
 }
 
