@@ -20,7 +20,8 @@
 3. The pens come out the same whatever order the reports arrive in.
 4. Two helpers watching one gate never double its count, and where they differ, we're shown.
 5. My pen isn't shown as ready while it holds another family's animal or a disputed count.
-6. Every handheld that stays in touch ends up showing the same pens.
+6. Every handheld that stays in touch ends up showing the same pens, and never shows a board that
+   the server didn't have.
 
 ## Other rules that a user would notice
 - A roundup takes 300,000 reports, and 100,000 from any one helper. Corrections count too.

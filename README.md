@@ -96,16 +96,42 @@ for the next 30 seconds further pages are pushed as the board changes. A handhel
 ## What's proved
 - **The total.** A merger, or a move between pens, never changes it. After a replay, it's exactly
   what came in less what went out, by one helper's tally for each shift, which is a longest one.
-- **Each pen.** A move adds its animals to the pen that they enter, and takes as many as were there
-  from the pen that they leave. A merger brings along every animal and every dispute. Neither
-  changes what any other pen holds.
 - **Resent reports.** Recording a report that's already saved succeeds and changes nothing, and a
-  saved report is never changed or removed.
+  saved report is never changed or removed. That last rule is also checked at each save. The code
+  that saves a report says `ok` only after the store has. Recording a new observation succeeds
+  however late it is, while there's room.
+- **Corrections.** The observations that are replayed are just the saved ones, each once, as its
+  latest correction leaves it.
+- **Late reports.** The same reports give the same board in any order. Which reports get saved can
+  still depend on their order, when a number is reused or a quota is reached.
+- **Never double.** Each sighting is in exactly one tally: its own helper's, in the shift that was
+  at its gate at its time. Only one tally of a shift moves animals. So with one entrance that has no
+  change of shift, and no animal let out, the total is the most that any one helper saw there,
+  whatever happens between the pens. An animal that's reported in two shifts counts in both
+  (NOTES.md).
+- **Each pen.** Its animals and its shortages, kind by kind, and its disputes are just what comes of
+  taking every counted sighting, disputed sighting and merger once, in the order of their times.
 - **Disputes.** A kind of animal is disputed exactly when two of a shift's tallies differ on it.
+  Each of the crew has a tally, even one who's silent.
 - **Release.** A pen is ready exactly when it's a family's, holds some animals and only that
-  family's, and has no shortage and no dispute marked on it.
+  family's, and has no shortage and no dispute. If two helpers' reports differ on a kind, the pens on
+  both sides of each such sighting aren't ready, or else those that they were later merged into. Nor
+  is a pen that another family's animal was counted or merged into, unless one of its kind is later
+  reported leaving.
+- **The board.** Its `total` and `pen` lines are the replay's.
+- **Agreed handhelds.** A handheld that applies each page's changes by the rules above holds, after
+  an `end`, the board that the server had when it made that page. Pages may be lost, repeated or
+  held back. This supposes that a restarted server's random cursors don't meet the old ones.
 
-The rest is only tested. That includes sorting reports into shifts and into their order, applying
-corrections, marking the right pens as disputed and writing the board's lines, all of which are
-compared with a model that follows each animal. It also includes the parser, that handhelds catch
-up after lost or repeated pages, and that a confirmed report survives a crash.
+The proofs cover calls that return, and take the store's word for its rows. A replay panics on a gate
+that isn't in the layout. A report is proved to be checked against the layout before it's saved, but
+the same check at startup is only tested.
+
+## What's only tested
+- The parser, the tokens and the checks on a layout.
+- That a confirmed report survives a crash, and that a request reaches the right proved function.
+- Which of two equally long tallies counts, and the board's other lines. These are compared with a
+  model that follows each animal, both directly and through the running server.
+- That a page's text reads back as the changes that were written in it, and that every line fits on
+  a page. There's no handheld here, so the proof and the tests each have their own model of one.
+- That the board is redrawn after a report, that a `watch` waits for that, and when pages are pushed.
