@@ -108,14 +108,31 @@ test "a report that can't be saved isn't confirmed, and can be sent again" {
   })
 }
 
-test "whatever fails, a confirmed report is kept, and a resent one is saved once" {
-  with_server(() => {
-    reply = simulate(() => report("ann", 1, 0, one_calf))
-    if reply != "ok 1" { expect report("ann", 1, 0, one_calf) == "ok 1" }
+// The resend has a socket of its own, since the first may still hold the reply to a repeated
+// datagram.
+fn expect_saved_once(first_reply: Str) {
+  if first_reply != "ok 1" {
+    udp_connect_to("relay", 8090)
+    expect exchange("relay", "{token("ann")} report 1 2027-03-01T08:00:00Z {one_calf}") == "ok 1"
+  }
 
-    power_loss()
-    start([])
-    expect stored_rows("reports").size == 1
+  power_loss()
+  start([])
+  expect stored_rows("reports").size == 1
+}
+
+test "whatever fails, a confirmed report is kept, and a resent one is saved once" {
+  with_server(() => expect_saved_once(simulate(() => report("ann", 1, 0, one_calf))))
+}
+
+test "a report that's repeated while the disk is full is saved once when it's resent" {
+  with_server(() => {
+    reply = simulate(
+      replay: "disk_full(write, 1), repeated(datagram, 2)",
+      () => report("ann", 1, 0, one_calf),
+    )
+    expect reply == "retry 1 unsaved" and exchange("ann", "") == "retry 1 unsaved"
+    expect_saved_once(reply)
   })
 }
 
