@@ -71,3 +71,40 @@ test "a pen that was merged away starts again without its dispute" {
   expect status_after("sara-pen", lines) == :disputed
   expect status_after("sara-spare", lines) == :ready
 }
+
+test "a stray that two helpers put on opposite sides of a merger holds up both pens" {
+  crew = each("ann bo", "bo ann")
+  lines: List<Str> = [
+    "ann 1 08:00 pass east gaup-1 calf male 1",
+    "cai 2 08:01 merge sara-spare gaup-pen",
+    "bo 1 08:02 pass east gaup-1 calf male 1",
+    "ann 2 08:10 pass east sara-1 calf male 5",
+    "bo 2 08:10 pass east sara-1 calf male 5",
+  ]
+  shift = "cai 1 07:00 shift east {crew}"
+  expect status_after("sara-spare", lines + [shift[..]]) == :disputed
+  expect status_after("gaup-pen", lines + [shift[..]]) == :disputed
+}
+
+test "a miss before a merger isn't made up for by the other helper's miss after it" {
+  lines: List<Str> = [
+    "ann 1 08:00 pass east sara-1 calf male 5",
+    "bo 1 08:00 pass east sara-1 calf male 4",
+    "cai 1 09:00 merge sara-spare sara-pen",
+    "ann 2 10:00 pass east sara-1 calf male 3",
+    "bo 2 10:00 pass east sara-1 calf male 4",
+  ]
+  expect status_after("sara-pen", lines) == :disputed
+  expect status_after("sara-spare", lines) == :disputed
+}
+
+test "a stray that was taken out doesn't hide a later one that only the other helper saw" {
+  lines: List<Str> = [
+    "ann 1 08:00 pass north sara-1 calf male 5",
+    "bo 1 08:00 pass north sara-1 calf male 5",
+    "ann 2 08:01 pass north gaup-1 calf male 1",
+    "cai 1 08:30 pass back gaup-1 calf male 1",
+    "bo 2 10:00 pass north gaup-1 calf male 1",
+  ]
+  expect status_after("sara-pen", lines) == :disputed
+}
