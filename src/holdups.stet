@@ -74,8 +74,16 @@ spec fn stays(layout: Layout, pen: Name, kind: Kind, later: [Entry]) -> Bool {
   }
 }
 
-// An animal that was counted into a pen holds up any other family's pen that it ends up in, unless
-// one like it is seen leaving.
+// Whether any of these sightings has an animal of this kind leave a pen.
+spec fn has_left(layout: Layout, pen: Name, kind: Kind, entries: [Entry]) -> Bool {
+  any entry in entries {
+    entry.1.event is :pass(name, it, _) and it == kind and layout.gates.get(name)?.from == pen
+  }
+}
+
+// An animal that any helper saw go into a pen holds up any other family's pen that it ends up in,
+// unless one like it is seen leaving. The exception is an uncounted sighting into a working pen, or
+// the owner's own, that one like it had already left. It may be of that same animal.
 pub proof fn a_stray_holds_up_release(
   layout: Layout,
   timeline: Timeline,
@@ -93,7 +101,10 @@ pub proof fn a_stray_holds_up_release(
   require layout.earmarks.get(kind.earmark) != layout.family_pens.get(ends_up(pen, later))
 
   claim if replay(layout, timeline) returns roundup
-      and is_counted(timeline, roundup.shifts, entry) {
+      and (is_counted(timeline, roundup.shifts, entry)
+        or (layout.family_pens.has(pen)
+          and layout.family_pens.get(pen) != layout.earmarks.get(kind.earmark))
+        or not has_left(layout, pen, kind, timeline.entries[..index])) {
     not is_ready(layout, roundup.corral, ends_up(pen, later))
   }
 
