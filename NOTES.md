@@ -25,8 +25,9 @@
 
 ## Other rules that a user would notice
 - A roundup takes 300,000 reports, and 100,000 from any one helper. Corrections count too.
-- Handhelds' times are trusted, except that a report from over five minutes ahead is refused. The
-  counted tally's times decide which side of a merger an animal passed on.
+- Handhelds' times are trusted, except that a report from over five minutes ahead is refused. If two
+  helpers put an animal on opposite sides of a merger, both pens are disputed, and meanwhile the
+  counted tally's time decides which of them shows it.
 - Reports of the same moment are taken in the order of their helpers' names and then their numbers,
   except that a shift includes every sighting from its own moment.
 - Of equally long tallies, the one that counts is the first in the crew, or else the first begun.

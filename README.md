@@ -75,6 +75,11 @@ counted, and the others are compared with it by earmark, age and sex. Wherever t
 on both sides are disputed, until a late report or a correction makes the tallies agree. A dispute
 follows a pen into a merger. **Report a `shift` whenever a gate's crew changes,** even afterward.
 
+Equal sums aren't enough if a pen lost animals partway through, so the tallies also have to agree in
+each *stretch*. A new stretch begins when either of the gate's pens is merged away, and for one kind
+of animal, when such a stray is taken out of the family's pen that the gate leads to. If two helpers'
+clocks put one animal in different stretches, fix the time of either report.
+
 ### The board
 Send `watch CURSOR`, with 0 at first. The reply is a page headed `board FROM TO more|end TIME`, and
 for the next 30 seconds further pages are pushed as the board changes. A handheld should:
@@ -91,7 +96,8 @@ for the next 30 seconds further pages are pushed as the board changes. A handhel
 | `short PEN EARMARK AGE SEX = N` | Animals that left the pen with no report of their coming in. The total is all that's held, less these. |
 | `disputed PEN GATE = yes` | The helpers at that gate differ about this pen's animals. |
 | `tally GATE SHIFT HELPER = HEADS counted\|compared` | SHIFT is `first`, or the report that began it, as in `ann/7`. |
-| `differs GATE SHIFT EARMARK AGE SEX HELPER = N` | One helper's count of a disputed kind. A helper with no such line saw none. |
+| `differs GATE SHIFT EARMARK AGE SEX HELPER = N` | One helper's count of a kind whose sums differ. A helper with no such line saw none. |
+| `split GATE SHIFT STRETCH EARMARK AGE SEX HELPER = N` | The same for one stretch, if the helpers' sums are equal. STRETCH is `first`, or the report that began it. |
 
 ## What's proved
 - **The total.** A merger, or a move between pens, never changes it. After a replay, it's exactly
@@ -111,13 +117,15 @@ for the next 30 seconds further pages are pushed as the board changes. A handhel
   (NOTES.md).
 - **Each pen.** Its animals and its shortages, kind by kind, and its disputes are just what comes of
   taking every counted sighting, disputed sighting and merger once, in the order of their times.
-- **Disputes.** A kind of animal is disputed exactly when two of a shift's tallies differ on it.
-  Each of the crew has a tally, even one who's silent.
+- **Disputes.** A kind of animal is disputed exactly when two of a shift's tallies differ on it,
+  in all or in some stretch. Each of the crew has a tally, even one who's silent.
 - **Release.** A pen is ready exactly when it's a family's, holds some animals and only that
-  family's, and has no shortage and no dispute. If two helpers' reports differ on a kind, the pens on
-  both sides of each such sighting aren't ready, or else those that they were later merged into. Nor
-  is a pen that another family's animal was counted or merged into, unless one of its kind is later
-  reported leaving.
+  family's, and has no shortage and no dispute. If a kind is disputed, the pens on both sides of
+  each such sighting aren't ready, or else those that they were later merged into.
+- **Strays.** If any helper reports another family's animal going into a family's pen, that pen
+  isn't ready, unless it's merged away or one of that kind is later reported leaving. The same goes
+  for a pen that the animal reaches by mergers, with one exception: the sighting isn't in the counted
+  tally, and one of its kind had already left the pen that it first went into (NOTES.md).
 - **The board.** Its `total` and `pen` lines are the replay's.
 - **Agreed handhelds.** A handheld that applies each page's changes by the rules above holds, after
   an `end`, the board that the server had when it made that page. Pages may be lost, repeated or
@@ -132,6 +140,7 @@ the same check at startup is only tested.
 - That a confirmed report survives a crash, and that a request reaches the right proved function.
 - Which of two equally long tallies counts, and the board's other lines. These are compared with a
   model that follows each animal, both directly and through the running server.
+- That a ready pen's count is the same whichever of two helpers is believed.
 - That a page's text reads back as the changes that were written in it, and that every line fits on
   a page. There's no handheld here, so the proof and the tests each have their own model of one.
 - That the board is redrawn after a report, that a `watch` waits for that, and when pages are pushed.

@@ -85,12 +85,7 @@ fn add_shift(edit board: Board, shift: Shift) {
   claim keeps_headlines(old board, board)
 
   counted = shift.counted() else return
-  label = if shift.begun_by is some(id) {
-    "{shift.gate} {id.helper}/{id.number}"
-  } else {
-    "{shift.gate} first"
-  }
-
+  label = "{shift.gate} {beginning(shift.begun_by)}"
   for tally in shift.tallies {
     invariant keeps_headlines(old board, board)
 
@@ -98,9 +93,21 @@ fn add_shift(edit board: Board, shift: Shift) {
     prove not is_headline("tally {label} {tally.helper}")
     board["tally {label} {tally.helper}"] = "{tally.seen.heads} {role}"
     for kind, heads in tally.seen.counts {
-      if shift.disputes(kind) {
+      if shift.sums_differ(kind) {
         board["differs {label} {kind.words()} {tally.helper}"] = "{heads}"
       }
     }
   }
+
+  for kind, splits in shift.splits {
+    for split in splits {
+      board["split {label} {beginning(split.stretch)} {kind.words()} {split.helper}"] =
+        "{split.heads}"
+    }
+  }
+}
+
+// Names a shift or a stretch by the report that began it.
+fn beginning(begun_by: ReportId?) -> Text {
+  if begun_by is some(id) { "{id.helper}/{id.number}" } else { "first" }
 }

@@ -38,6 +38,24 @@ test "the board shows each pen's makeup, and where two helpers differ" {
     """
 }
 
+test "the board shows the stretches in which two helpers differ, until a time is fixed" {
+  reports: List<Str> = [
+    "ann 1 08:00 pass east gaup-1 calf male 1",
+    "cai 1 08:01 merge sara-spare gaup-pen",
+    "bo 1 08:02 pass east gaup-1 calf male 1",
+  ]
+  expect lines_after(reports).ends_with("""
+    tally east first ann = 1 counted
+    tally east first bo = 1 compared
+    split east first first gaup-1 calf male ann = 1
+    split east first cai/1 gaup-1 calf male bo = 1
+    """)
+
+  fixed =
+    lines_after(reports + ["bo 2 08:30 fix bo 1 2027-03-01T08:00:00Z pass east gaup-1 calf male 1"])
+  expect fixed.contains("pen gaup-pen = 1 ready") and not fixed.contains("split")
+}
+
 // The feed can't get past a line that doesn't fit on a page.
 test "the longest line fits on a page, and the fullest page in a datagram" {
   (gate, ann, bo, mark) = ("g".repeat(32), "a".repeat(32), "b".repeat(32), "m".repeat(32))
@@ -45,9 +63,13 @@ test "the longest line fits on a page, and the fullest page in a datagram" {
   reports = parse_reports([
     "{ann} {Int.max_value()} 08:00 shift {gate} {ann} {bo}",
     "{bo} 1 08:01 pass {gate} {mark} yearling female 10000",
+    "{bo} 2 08:01 pass {gate} {mark} yearling male 10000",
+    "{bo} {Int.max_value()} 08:02 merge sara-pen corral",
+    "{ann} 1 08:03 pass {gate} {mark} yearling male 10000",
   ])
   board = draw(layout, reports)
   expect board.any((key, _) => key.starts_with("differs"))
+  expect board.any((key, _) => key.starts_with("split"))
   expect board.all((key, value) => "clear\n{key} = {value}\n".size <= max_page_size)
 
   far = Int.max_value()

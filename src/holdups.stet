@@ -2,11 +2,12 @@
 // from the helpers' reports, and not from the marks that a replay leaves on the pens.
 import ./layout { Layout, outside }
 import ./release { is_ready }
-import ./replay { replay, script, steps_for }
+import ./replay { are_compared, is_source, replay, script, steps_for, tallies_match_entries }
 import ./reports { Kind, Name, ReportId }
 import ./roster { entries_of, has_shifts, involves, is_part_of, shift_at, sighting_by }
-import ./shift { Shift }
+import ./shift { Shift, Sighting, heads_in }
 import ./steps { Step, held_after, is_disputed_after }
+import ./stretches { Stretches, begins_stretch, divides, stretch_at }
 import ./timeline { Entry, Timeline }
 
 part proofs/holdups
@@ -108,9 +109,19 @@ pub proof fn a_stray_holds_up_release(
     not is_ready(layout, roundup.corral, ends_up(pen, later))
   }
 
-  if replay(layout, timeline) returns roundup and is_counted(timeline, roundup.shifts, entry) {
-    animal_is_kept(layout, timeline, roundup.shifts, index, timeline.entries.size, pen, kind)
-    prove roundup.corral.held(ends_up(pen, later), kind) > 0
+  if replay(layout, timeline) returns roundup and entry.1.event is :pass(name, _, _) {
+    (shifts, size) = (roundup.shifts, timeline.entries.size)
+    if is_counted(timeline, shifts, entry) {
+      animal_is_kept(layout, timeline, shifts, index, size, pen, kind)
+      prove roundup.corral.held(ends_up(pen, later), kind) > 0
+    } else if is_disputed(timeline, shifts, entry) {
+      dispute_is_kept(layout, timeline, shifts, index, size, pen, name)
+      prove roundup.corral.is_disputed(ends_up(pen, later), name)
+    } else if layout.is_stray(pen, kind)
+        or not has_left(layout, pen, kind, timeline.entries[..index]) {
+      twin_is_kept(layout, timeline, shifts, index, pen, kind)
+      prove roundup.corral.held(ends_up(pen, later), kind) > 0
+    }
   }
 }
 

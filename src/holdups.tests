@@ -1,6 +1,6 @@
 import ./board { Board }
 import ./helpers { parse_reports, sample_layout }
-import ./model { Animal, Draw, Event, Gate, Helper, Minute, Pen, play }
+import ./model { Animal, Draw, Event, Gate, Helper, Minute, Pen, model_board, play }
 
 // An animal that Ann and Bo both report, each by their own clock.
 data Passage { animal: Animal, by_ann: Minute, by_bo: Minute }
@@ -30,7 +30,11 @@ fn board_by(watchers: [Helper], gate: Gate, passages: [Passage], asides: [Aside]
     }
   }
 
-  board.draw(sample_layout(), parse_reports(play(draws).0.map(line => line[..])))
+  // The model's own draws seldom give two tallies the same sums.
+  (lines, facts) = play(draws)
+  drawn = board.draw(sample_layout(), parse_reports(lines.map(line => line[..])))
+  expect drawn == model_board(facts)
+  drawn
 }
 
 fn count_at(lines: Board, key: Str) -> Int {

@@ -1,7 +1,7 @@
 // The corral's pens and gates, and which family owns what. The operator writes it as a JSON file.
 import json { Json }
 import ./refusal { Refusal }
-import ./reports { Name, Report }
+import ./reports { Kind, Name, Report }
 
 // The open range, where animals come from and are released to. It isn't a pen, and isn't counted.
 pub const outside: Name = "outside"
@@ -19,6 +19,11 @@ pub data Layout is Json {
 pub fn Layout.pens(self) -> List<Name> { @working_pens + @family_pens.keys() }
 
 fn Layout.has_pen(self, name: Name) -> Bool { @family_pens.has(name) or @working_pens.has(name) }
+
+// Whether a pen is a family's, and an animal isn't.
+pub fn Layout.is_stray(self, pen: Name, kind: Kind) -> Bool {
+  @family_pens.get(pen) is some(family) and @earmarks.get(kind.earmark) != family
+}
 
 // Describes the first mistake in the layout, if it has one.
 pub fn Layout.mistake(self) -> LogLine? {

@@ -121,6 +121,43 @@ fn differ(seen: Map<Helper, List<Animal>>, animal: Animal) -> Bool {
   Set.of(seen.map((_, animals) => animals.count(each => each == animal))).size > 1
 }
 
+// The report that began the stretch of a sighting.
+fn stretch_of(facts: [Fact], sighting: Fact, gate: Gate, animal: Animal) -> Fact? {
+  is_stray = gate.to.starts_with("sara-") and not gate.to.starts_with(animal.pens)
+  facts.last_where(
+    fact => fact.order() < sighting.order() and match fact.event {
+      :merge(from, _) => from.word == gate.from or from.word == gate.to
+      :pass(exit, taken, _) => is_stray and taken == animal and exit.from == gate.to
+      :shift(_, _, _) => false
+    }
+  )
+}
+
+// Each helper's count of an animal in the stretches where they differ, if their sums don't.
+fn splits(facts: [Fact], gate: Gate, shift: Fact?, animal: Animal) -> List<(Fact?, Helper, Int)> {
+  seen = tallies(facts, gate, shift)
+  if differ(seen, animal) { return [] }
+
+  var each_animal = List<(Fact?, Helper)>()
+  for fact in facts {
+    if fact.event is :pass(g, a, heads)
+        and g == gate
+        and a == animal
+        and shift_at(facts, g, fact.minute) == shift {
+      each_animal.extend(List.filled(heads, (stretch_of(facts, fact, gate, animal), fact.helper)))
+    }
+  }
+
+  each_animal.filter_map(((stretch, helper)) => {
+    counts = Map.of(seen.keys(), other => (other, each_animal.count(it => it == (stretch, other))))
+    if Set.of(counts.values()).size > 1 { (stretch, helper, counts[helper]) } else { none }
+  })
+}
+
+fn name_of(begun_by: Fact?) -> Text {
+  begun_by.map(fact => "{fact.helper.name}/{fact.number}") else "first"
+}
+
 // A thing that's in a pen, and goes with it in a merger.
 type Thing = animal(Animal) | missing(Animal) | dispute(Gate)
 
@@ -134,8 +171,9 @@ fn things_in_pens(facts: [Fact]) -> List<(Str, Thing)> {
     }
 
     :pass(gate, animal, heads) = fact.event else continue
-    seen = tallies(facts, gate, shift_at(facts, gate, fact.minute))
-    if differ(seen, animal) {
+    shift = shift_at(facts, gate, fact.minute)
+    seen = tallies(facts, gate, shift)
+    if differ(seen, animal) or not splits(facts, gate, shift, animal).is_empty() {
       for end in [gate.from, gate.to] { things.push((end, :dispute(gate))) }
     }
 
@@ -194,7 +232,13 @@ pub fn model_board(facts: [Fact]) -> Map<Text, Text> {
     }
 
     for shift in shifts {
-      label = "{gate.word()} {shift.map(fact => "{fact.helper.name}/{fact.number}") else "first"}"
+      label = "{gate.word()} {name_of(shift)}"
+      for animal in Animal.all {
+        for (stretch, helper, heads) in splits(facts, gate, shift, animal) {
+          lines["split {label} {name_of(stretch)} {animal.words} {helper.name}"] = "{heads}"
+        }
+      }
+
       seen = tallies(facts, gate, shift)
       for helper, animals in seen {
         is_counted = counted(seen) == helper

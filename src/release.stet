@@ -31,9 +31,9 @@ pub fn status(layout: Layout, name: Name, pen: Pen) -> Status {
       and not pen.held.is_empty()
       and every kind, _ in pen.held.counts { layout.earmarks.get(kind.earmark) == family })
 
-  family = layout.family_pens.get(name) else return :working
+  if not layout.family_pens.has(name) { return :working }
   if not pen.disputed_gates.is_empty() { return :disputed }
-  if pen.held.counts.any((kind, _) => layout.earmarks.get(kind.earmark) != family) { return :mixed }
+  if pen.held.counts.any((kind, _) => layout.is_stray(name, kind)) { return :mixed }
   if not pen.short.is_empty() { return :short }
   if pen.held.is_empty() { :empty } else { :ready }
 }

@@ -108,3 +108,15 @@ test "a stray that was taken out doesn't hide a later one that only the other he
   ]
   expect status_after("sara-pen", lines) == :disputed
 }
+
+test "two helpers' clocks may differ while animals go on through a working pen, or are released" {
+  lines: List<Str> = [
+    "ann 1 08:00 pass in sara-1 calf male 3",
+    "cai 1 08:01 pass north sara-1 calf male 2",
+    "bo 1 08:02 pass in sara-1 calf male 3",
+    "ann 2 08:03 pass out sara-1 calf male 1",
+    "bo 2 08:04 pass north sara-1 calf male 2",
+    "cai 2 08:05 merge corral sara-pen",
+  ]
+  expect status_after("sara-pen", lines) == :ready
+}

@@ -6,6 +6,7 @@ import ./reports { ReportId }
 import ./roster { has_shifts, is_part_of, sort_into_shifts }
 import ./shift { Shift, Sighting }
 import ./steps { Step, gain_at, lead_to, run, sort }
+import ./stretches { Stretches, divide, divides }
 import ./timeline { Entry, Timeline }
 
 part proofs/replay
@@ -48,12 +49,20 @@ pub spec fn script(layout: Layout, timeline: Timeline, shifts: [Shift], size: In
   timeline.entries[..size].flat_map(entry => steps_for(layout, timeline, shifts, entry))
 }
 
+// Whether each shift's tallies have been compared in every stretch.
+pub spec fn are_compared(layout: Layout, timeline: Timeline, shifts: [Shift]) -> Bool {
+  any stretches: Stretches {
+    divides(layout, timeline, stretches) and every shift in shifts { shift.is_compared(stretches) }
+  }
+}
+
 // The layout has to have every gate that the timeline names.
 pub fn replay(layout: Layout, take timeline: Timeline) -> Roundup {
   // The total is what came in less what went out, by one helper's tally for each shift. No move
   // between pens and no merger has any part in it.
   claim result.corral.sum_of_pens() == result.shifts.sum(shift => gain_in(layout, shift))
   claim has_shifts(old timeline, result.shifts)
+    and are_compared(layout, old timeline, result.shifts)
 
   // Each pen's animals, shortages and disputes come from taking every entry once, in its place.
   claim lead_to(
@@ -63,7 +72,7 @@ pub fn replay(layout: Layout, take timeline: Timeline) -> Roundup {
 
   spec whole = timeline
   var steps = mergers(timeline)
-  shifts = sort_into_shifts(timeline)
+  shifts = compared_shifts(layout, timeline)
   proof mergers_come_first(layout, whole, shifts)
   for done, shift in shifts {
     // The steps so far are those of the mergers and of the shifts that are done, each once.
@@ -82,6 +91,16 @@ pub fn replay(layout: Layout, take timeline: Timeline) -> Roundup {
   sort(edit steps)
   proof sorted_is_script(layout, whole, shifts, gathered, steps)
   Roundup { corral: run(steps), shifts }
+}
+
+fn compared_shifts(layout: Layout, take timeline: Timeline) -> List<Shift> {
+  claim has_shifts(old timeline, result) and are_compared(layout, old timeline, result)
+
+  stretches = divide(layout, timeline)
+  var shifts = sort_into_shifts(timeline)
+  for edit shift in shifts { shift.compare_stretches(stretches) }
+
+  shifts
 }
 
 fn mergers(timeline: Timeline) -> List<Step> {

@@ -178,4 +178,18 @@ proof fn at_the_end(timeline: Timeline, ended: [Shift], current: Map<Name, Shift
   prove every entry in timeline.entries {
     if entry.1.event is :shift(gate, _) { is_part_of(timeline, entry, gate, entry.0) }
   }
+
+  prove every i, entry in timeline.entries {
+    entry.1.event is :merge(_, _)
+      or any shift in all { is_part_of(timeline, entry, shift.gate, shift.begun_by) }
+  } by {
+    if entry.1.event is :pass(gate, _, _) {
+      begun_by = shift_at(timeline, gate, entry.1.at)
+      prove is_part_of(timeline, timeline.entries[i], gate, begun_by)
+      prove any shift in all { shift.gate == gate and shift.begun_by == begun_by }
+    } else if entry.1.event is :shift(gate, _) {
+      prove is_part_of(timeline, timeline.entries[i], gate, entry.0)
+      prove any shift in all { shift.gate == gate and shift.begun_by == entry.0 }
+    }
+  }
 }
