@@ -90,7 +90,6 @@ fn add_shift(edit board: Board, shift: Shift) {
     invariant keeps_headlines(old board, board)
 
     role = if tally.helper == counted.helper { "counted" } else { "compared" }
-    prove not is_headline("tally {label} {tally.helper}")
     board["tally {label} {tally.helper}"] = "{tally.seen.heads} {role}"
     for kind, heads in tally.seen.counts {
       if shift.sums_differ(kind) {

@@ -116,6 +116,8 @@ pub proof fn a_stray_holds_up_release(
       prove roundup.corral.held(ends_up(pen, later), kind) > 0
     } else if is_disputed(timeline, shifts, entry) {
       dispute_is_kept(layout, timeline, shifts, index, size, pen, name)
+
+      // Here it's the dispute that holds the pen up, and not the animal.
       prove roundup.corral.is_disputed(ends_up(pen, later), name)
     } else if layout.is_stray(pen, kind)
         or not has_left(layout, pen, kind, timeline.entries[..index]) {

@@ -165,13 +165,11 @@ proof fn twin_is_found(
 
   claim any twin in 0..timeline.entries.size { is_twin(layout, timeline, shifts, index, twin) }
 
-  prove any shift in shifts { is_part_of(timeline, entry, shift.gate, shift.begun_by) }
   if sighting_by(entry.0.helper, entry) is some(seen)
       and shifts.find_where(it => is_part_of(timeline, entry, it.gate, it.begun_by)) is some(at) {
     shift = shifts[at]
     stretch = stretches.get(entry.0)
     tallies_match_entries(timeline, shift)
-    prove is_source(timeline, shift, entry, seen)
     prove any tally in shift.tallies { tally.sightings.has(seen) }
     prove every tally in shift.tallies {
       (heads_in(tally.sightings, stretches, seen.kind, stretch) > 0)
@@ -187,33 +185,16 @@ proof fn twin_is_found(
         it => it.kind == seen.kind and stretches.get(it.id) == stretch
       ) is some(found) {
         other = counted.sightings[found]
-        prove any each in timeline.entries { is_source(timeline, shift, each, other) }
         if timeline.entries.find_where(each => is_source(timeline, shift, each, other))
             is some(twin) {
           prove is_counted(timeline, shifts, timeline.entries[twin])
-          prove is_twin(layout, timeline, shifts, index, twin)
         }
       }
     }
   }
 }
 
-// Entries that don't merge a pen away make no difference to where its animals end up.
-proof fn pen_is_unmoved(pen: Name, entries: [Entry], low: Int, high: Int, end: Int) {
-  require 0 <= low <= high <= entries.size, low <= end <= entries.size
-  require every i in low..high { not (entries[i].1.event is :merge(from, _) and from == pen) }
-  claim ends_up(pen, entries[low..end])
-    == if end <= high { pen } else { ends_up(pen, entries[high..end]) }
-
-  if end > low {
-    pen_is_unmoved(pen, entries, low, high, end - 1)
-    prove entries[low..end][..end - low - 1] == entries[low..end - 1]
-    if end > high {
-      prove entries[high..end][..end - high - 1] == entries[high..end - 1]
-    }
-  }
-}
-
+// Whether the entry at `i` takes such an animal out of the pen that `pen`'s at `low` are then in.
 spec fn leaves_at(
   layout: Layout,
   pen: Name,
@@ -226,31 +207,6 @@ spec fn leaves_at(
     and entries[i].1.event is :pass(name, it, _)
     and it == kind
     and layout.gates.get(name)?.from == ends_up(pen, entries[low..i])
-}
-
-proof fn stays_by_index(layout: Layout, pen: Name, kind: Kind, entries: [Entry], low: Int) {
-  require 0 <= low <= entries.size
-  claim stays(layout, pen, kind, entries[low..])
-    == every i in low..entries.size { not leaves_at(layout, pen, kind, entries, low, i) }
-
-  later = entries[low..]
-  prove every i in 0..later.size {
-    later[..i] == entries[low..low + i] and later[i] == entries[low + i]
-  }
-
-  prove every i in 0..later.size {
-    leaves_at(layout, pen, kind, entries, low, low + i)
-      == (later[i].1.event is :pass(name, it, _)
-        and it == kind
-        and layout.gates.get(name)?.from == ends_up(pen, later[..i]))
-  }
-
-  prove every i in low..entries.size {
-    leaves_at(layout, pen, kind, entries, low, i)
-      == (later[i - low].1.event is :pass(name, it, _)
-        and it == kind
-        and layout.gates.get(name)?.from == ends_up(pen, later[..i - low]))
-  }
 }
 
 // Between twins the pen isn't merged away, so their animals end up together, and stay there alike.
@@ -278,23 +234,12 @@ proof fn twins_stay_together(
 
   if entries[index].1.event is :pass(name, _, _) and layout.gates.get(name) is some(gate) {
     (low, high) = (min(index, twin), max(index, twin))
-    prove entries[..low].find_last_where(entry => begins_stretch(layout, gate, kind, entry))
-      == entries[..high].find_last_where(entry => begins_stretch(layout, gate, kind, entry))
+
+    // They're in one stretch, so nothing between them begins another.
     prove every i in low..high { not begins_stretch(layout, gate, kind, entries[i]) }
-    pen_is_unmoved(pen, entries, low + 1, high + 1, entries.size)
     prove every i in low + 1..entries.size {
       ends_up(pen, entries[low + 1..i])
         == if i <= high + 1 { pen } else { ends_up(pen, entries[high + 1..i]) }
-    } by {
-      pen_is_unmoved(pen, entries, low + 1, high + 1, i)
-    }
-
-    stays_by_index(layout, pen, kind, entries, index + 1)
-    stays_by_index(layout, pen, kind, entries, twin + 1)
-    prove every i in twin..index {
-      not (entries[i].1.event is :pass(exit, it, _)
-        and it == kind
-        and layout.gates.get(exit)?.from == pen)
     }
 
     prove every i in twin + 1..entries.size {

@@ -281,12 +281,7 @@ proof fn script_is_in_order(layout: Layout, timeline: Timeline, shifts: [Shift],
     every step in steps_for(layout, timeline, shifts, timeline.entries[i]) { steps.has(step) }
   }
 
-  if size > 0 {
-    script_is_in_order(layout, timeline, shifts, size - 1)
-    earlier = script(layout, timeline, shifts, size - 1)
-    added = steps_for(layout, timeline, shifts, timeline.entries[size - 1])
-    prove steps == earlier + added
-  }
+  if size > 0 { script_is_in_order(layout, timeline, shifts, size - 1) }
 }
 
 proof fn sorted_is_script(

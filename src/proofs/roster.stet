@@ -157,24 +157,6 @@ proof fn at_the_end(timeline: Timeline, ended: [Shift], current: Map<Name, Shift
     }
   }
 
-  prove every shift in ended {
-    any other in all {
-      other.gate == shift.gate and other.begun_by == shift.begun_by
-    }
-  }
-
-  prove every i in 0..timeline.entries.size, gate: Name, begun_by: ReportId? {
-    if is_part_of(timeline, timeline.entries[i], gate, begun_by) {
-      any shift in all { shift.gate == gate and shift.begun_by == begun_by }
-    }
-  }
-
-  prove every entry in timeline.entries {
-    if entry.1.event is :pass(gate, _, _) {
-      is_part_of(timeline, entry, gate, shift_at(timeline, gate, entry.1.at))
-    }
-  }
-
   prove every entry in timeline.entries {
     if entry.1.event is :shift(gate, _) { is_part_of(timeline, entry, gate, entry.0) }
   }
@@ -186,10 +168,9 @@ proof fn at_the_end(timeline: Timeline, ended: [Shift], current: Map<Name, Shift
     if entry.1.event is :pass(gate, _, _) {
       begun_by = shift_at(timeline, gate, entry.1.at)
       prove is_part_of(timeline, timeline.entries[i], gate, begun_by)
-      prove any shift in all { shift.gate == gate and shift.begun_by == begun_by }
     } else if entry.1.event is :shift(gate, _) {
+      // A change of crew belongs to the shift that it begins.
       prove is_part_of(timeline, timeline.entries[i], gate, entry.0)
-      prove any shift in all { shift.gate == gate and shift.begun_by == entry.0 }
     }
   }
 }
