@@ -8,6 +8,10 @@ data Passage { animal: Animal, by_ann: Minute, by_bo: Minute }
 // What Cai reports meanwhile.
 type Aside = merge(Minute, Pen, Pen) | pass(Minute, Gate, Animal)
 
+// Longer lists are slow for the model, and leave almost every pen disputed.
+type Passages = List<Passage> where it.size <= 16
+type Asides = List<Aside> where it.size <= 16
+
 fn observed(helper: Helper, minute: Minute, event: Event) -> Draw {
   Draw { helper, minute, deed: :observe(event) }
 }
@@ -50,8 +54,8 @@ fn balance(lines: Board, pen: Pen, animal: Animal) -> Int {
 
 test "a ready pen's count doesn't depend on which helper is believed" (
   gate: Gate,
-  passages: List<Passage>,
-  asides: List<Aside>,
+  passages: Passages,
+  asides: Asides,
 ) {
   both = board_by([:ann, :bo], gate, passages, asides)
   alone = board_by([each(Helper.ann, Helper.bo)], gate, passages, asides)
