@@ -3,12 +3,35 @@
 ## Open questions about the spec
 - **How does the server know that two helpers saw the same animal?** Earmarks belong to owners, so
   it can't. It compares whole tallies at a gate, and counts only the longest. So when one helper
-  relieves another, somebody has to report the new shift. Until then the gate is disputed, and the
-  shorter tally isn't counted.
+  relieves another, somebody has to report the new shift. Until then the shorter tally isn't
+  counted. That shows as a dispute, unless the two happen to be equal: 3 calves at 08:00 and another
+  helper's 3 at 11:00 make a pen `3 ready`. Likewise, two helpers' misses of one kind in one stretch
+  cancel out. Should sightings be matched by time too? That would catch both, but would dispute a
+  helper whose clock is off, or who reports a whole group afterward.
+- **Should every animal that leaves a pen begin a stretch?** Only a stray that leaves a family's pen
+  does, since otherwise clocks a second apart would keep the working pen disputed. So if one helper
+  alone sees a Gaup calf enter the working pen, it leaves, and the other alone sees a second one
+  enter, their tallies agree. If that pen is then merged into Sara's, hers can be shown as ready.
 - **What if two helpers' clocks put one animal on opposite sides of a change of shift?** This is the
   one exception to rule 4: it may be counted in both shifts. If the new crew names the helper who
   saw it earlier, or leaves out the one who saw it later, the pens are disputed until its time is
-  fixed. So change shifts while the gate is shut.
+  fixed. Otherwise nothing shows, and at an exit, one stray that's counted out twice can clear a pen
+  that had two. So change shifts while the gate is shut. Should the server dispute like sightings
+  that are within a few seconds of a change?
+- **Should a dispute follow animals through a gate?** It follows only mergers. If two helpers differ
+  on an earmark at the entrance, one helper at the next gate is believed, and that pen can be ready.
+- **What if a clock is wrong?** A report from over five minutes ahead is refused for good, so a
+  server whose clock is behind turns away true reports. Yet a delayed copy is saved if its time has
+  come, and counts twice if it was also entered again. A report dated 1970 is taken as the roundup's
+  first. And a helper's second correction loses to their first if their clock was set back in
+  between. Should these be retried, or marked on the board?
+- **How long may a handheld that's out of range show `ready`?** The protocol sets no limit. It could
+  grey out its board some time after its last `end`.
+- **Should an earmark that only looks like the layout's be refused?** One with a no-break space, or
+  with Á written as two characters, is taken as unlisted, and so holds up the pen. Refusing it would
+  lose the sighting.
+- **Should corrections be allowed beyond the quota?** They aren't, so a full roundup can't be put
+  right.
 - **Is an animal with an unlisted earmark, or none, "another family's"?** We say that it is, so it
   holds up any family's pen until it's moved or its report is corrected.
 - **Who may correct whose report?** Any helper may correct any, since a handheld can die with a

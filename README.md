@@ -48,7 +48,9 @@ After three `ok`s comes the board, though its heading and the order of its lines
 ## The protocol
 A request is one datagram of UTF-8 words, at most 512 bytes, that begins with the handheld's token.
 Any other datagram gets no reply. If the token is valid but no request follows, the reply is `unknown`.
-Times are RFC 3339. A name is 1 to 32 bytes of letters, digits, `-` and `_`.
+Times are RFC 3339. A name is 1 to 32 bytes of letters, digits, `-` and `_`. Outside ASCII, any
+printable character counts as a letter, even a no-break space, and names are compared byte by byte.
+So split a reply only at ASCII spaces, and spell an earmark just as the layout does.
 
 ### Reports
 Send `report NUMBER TIME WHAT`. Each handheld numbers its own reports from 1, and TIME is when the
@@ -87,6 +89,8 @@ for the next 30 seconds further pages are pushed as the board changes. A handhel
    `clear` empties its copy, `KEY = none` removes a key, and `KEY = VALUE` sets one.
 2. After `more`, send `watch` again at once. After `end`, its copy is whole, and can be shown.
 3. Send `watch` every few seconds anyway, which makes up for lost pages, and set its clock by TIME.
+4. Use a new port whenever it goes back to cursor 0, as when it restarts. Otherwise a held-back reply
+   from before can complete its new pages, and leave lines missing until its next `watch`.
 
 | Line | Means |
 |-|-|
@@ -129,7 +133,8 @@ for the next 30 seconds further pages are pushed as the board changes. A handhel
 - **The board.** Its `total` and `pen` lines are the replay's.
 - **Agreed handhelds.** A handheld that applies each page's changes by the rules above holds, after
   an `end`, the board that the server had when it made that page. Pages may be lost, repeated or
-  held back. This supposes that a restarted server's random cursors don't meet the old ones.
+  held back. This supposes that a restarted server's random cursors don't meet the old ones, and that
+  a restarted handheld gets no reply from before (its rule 4).
 
 The proofs cover calls that return, and take the store's word for its rows. A replay panics on a gate
 that isn't in the layout. A report is proved to be checked against the layout before it's saved, but
@@ -140,7 +145,8 @@ the same check at startup is only tested.
 - That a confirmed report survives a crash, and that a request reaches the right proved function.
 - Which of two equally long tallies counts, and the board's other lines. These are compared with a
   model that follows each animal, both directly and through the running server.
-- That a ready pen's count is the same whichever of two helpers is believed.
+- That a ready pen's count is the same whichever of two helpers is believed, if they saw the same
+  animals at different times.
 - That a page's text reads back as the changes that were written in it, and that every line fits on
   a page. There's no handheld here, so the proof and the tests each have their own model of one.
 - That the board is redrawn after a report, that a `watch` waits for that, and when pages are pushed.
