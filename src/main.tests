@@ -99,6 +99,31 @@ test "a handheld is told what the server can't read" {
   })
 }
 
+test "a report from ahead of the server's clock is retried, and is saved once its time has come" {
+  with_server(() => {
+    request = "report 1 2027-03-01T09:10:00Z {one_calf}"
+    expect send("ann", request) == "retry 1 future"
+    expect stored_rows("reports").is_empty()
+
+    wait(6m)
+    expect send("ann", request) == "ok 1"
+  })
+}
+
+test "a report whose time is put right under the same number shuts out its delayed copy" {
+  delay = each(0s, 1h)
+  with_server(() => {
+    ahead = "report 1 2027-03-01T10:00:00Z {one_calf}"
+    expect send("ann", ahead) == "retry 1 future"
+    expect send("bo", "watch 0").lines().has("total = 0")
+
+    expect report("ann", 1, 0, one_calf) == "ok 1"
+    wait(delay)
+    expect send("ann", ahead) == "refused 1 reused"
+    expect send("cai", "watch 0").lines().has("total = 1")
+  })
+}
+
 test "a report that can't be saved isn't confirmed, and can be sent again" {
   with_server(() => {
     set_disk_fault(:full)
