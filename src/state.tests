@@ -48,3 +48,33 @@ test "a correction waits for the observation that it names, and can't be correct
   void_of_bo = Report.correction(Correction { at: noon, target: id("bo", 1), replacement: none })
   expect state.record(id("bo", 2), void_of_bo, noon) fails :not_correctable
 }
+
+type Few = Int where 1 <= it <= 3
+type Minutes = Int where 0 <= it <= 15
+
+// A sighting, or else the void of another report.
+data Attempt { number: Few, dated: Minutes, voids: Few? }
+
+fn Attempt.report(self) -> Report {
+  at = noon + 1m * @dated
+  target = @voids else return sighting(1, at)
+  :correction(Correction { at, target: id("ann", target), replacement: none })
+}
+
+test "a handheld is never told to give up on a report that would be saved later" (
+  attempts: List<Attempt>,
+  clocks: [Minutes; 3],
+) {
+  var state = State {}, given_up = Set<Attempt>()
+  for clock in clocks {
+    for attempt in attempts {
+      now = noon + 1m * clock
+      state.record(id("ann", attempt.number), attempt.report(), now, Quota { in_all: 2 }) catch e {
+        if e.is_final { given_up.add(attempt) }
+        continue
+      }
+
+      expect not given_up.has(attempt)
+    }
+  }
+}
