@@ -20,11 +20,8 @@
   that are within a few seconds of a change?
 - **Should a dispute follow animals through a gate?** It follows only mergers. If two helpers differ
   on an earmark at the entrance, one helper at the next gate is believed, and that pen can be ready.
-- **What if a clock is wrong?** A report from over five minutes ahead is refused for good, so a
-  server whose clock is behind turns away true reports. Yet a delayed copy is saved if its time has
-  come, and counts twice if it was also entered again. A report dated 1970 is taken as the roundup's
-  first. And a helper's second correction loses to their first if their clock was set back in
-  between. Should these be retried, or marked on the board?
+- **What if a clock is wrong?** A report dated 1970 is taken as the roundup's first. And a helper's
+  second correction loses to their first if their clock was set back in between.
 - **How long may a handheld that's out of range show `ready`?** The protocol sets no limit. It could
   grey out its board some time after its last `end`.
 - **Should an earmark that only looks like the layout's be refused?** One with a no-break space, or
@@ -48,9 +45,9 @@
 
 ## Other rules that a user would notice
 - A roundup takes 300,000 reports, and 100,000 from any one helper. Corrections count too.
-- Handhelds' times are trusted, except that a report from over five minutes ahead is refused. If two
-  helpers put an animal on opposite sides of a merger, both pens are disputed, and meanwhile the
-  counted tally's time decides which of them shows it.
+- Handhelds' times are trusted, except that a report from over five minutes ahead has to be sent
+  again. If two helpers put an animal on opposite sides of a merger, both pens are disputed, and
+  meanwhile the counted tally's time decides which of them shows it.
 - Reports of the same moment are taken in the order of their helpers' names and then their numbers,
   except that a shift includes every sighting from its own moment.
 - Of equally long tallies, the one that counts is the first in the crew, or else the first begun.

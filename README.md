@@ -68,6 +68,11 @@ Resend the same report until the reply is `ok NUMBER`, which means that it's on 
 `refused NUMBER REASON`. After `retry NUMBER REASON`, send it again later.
 [src/refusal.stet](src/refusal.stet) explains each reason.
 
+`retry NUMBER future` means that the report is dated over five minutes ahead of the server's clock,
+and wasn't saved. If the handheld's own clock was ahead, **put the report's time right and keep its
+number,** so that a delayed copy can't count as well. If the reply is then `refused NUMBER reused`,
+such a copy was saved first, so `fix` its time.
+
 `list HELPER NUMBER` returns a page of a helper's reports from that number on, to find one to
 correct. Its heading is `reports HELPER NUMBER more|end`.
 

@@ -95,7 +95,7 @@ test "a handheld is told what the server can't read" {
     }
 
     expect send("ann", "report 1 noon {one_calf}") == "refused 1 malformed"
-    expect send("ann", "report 1 9999-12-31T23:59:59Z {one_calf}") == "refused 1 future"
+    expect send("ann", "report 1 9999-12-31T23:59:59Z {one_calf}") == "retry 1 future"
   })
 }
 
@@ -217,7 +217,7 @@ test "a fix is checked as a new report would be, and is retried until its target
     expect report("bo", 1, 30, fix) == "retry 1 no_such_report"
     expect report("ann", 1, 0, one_calf) == "ok 1"
     expect report("bo", 1, 30, fix.replace(" in ", " west ")) == "refused 1 no_such_gate"
-    expect report("bo", 1, 30, fix.replace("2027", "2028")) == "refused 1 future"
+    expect report("bo", 1, 30, fix.replace("2027", "2028")) == "retry 1 future"
     expect report("bo", 1, 30, fix) == "ok 1"
   })
 }
