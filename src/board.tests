@@ -56,6 +56,19 @@ test "the board shows the stretches in which two helpers differ, until a time is
   expect fixed.contains("pen gaup-pen = 1 ready") and not fixed.contains("split")
 }
 
+test "a correction that its own helper replaced doesn't overrule another helper's" {
+  fix = "fix ann 1 2027-03-01T08:00:00Z pass in sara-1 calf male"
+  var reports: List<Str> = [
+    "ann 1 08:00 pass in sara-1 calf male 5",
+    "ann 2 08:10 {fix} 6",
+    "ann 3 08:08 {fix} 7",
+  ]
+  if each(false, true) { reports.swap(1, 2) }
+
+  expect lines_after(reports).lines().has("total = 7")
+  expect lines_after(reports + ["bo 1 08:09 {fix} 8"]).lines().has("total = 8")
+}
+
 // The feed can't get past a line that doesn't fit on a page.
 test "the longest line fits on a page, and the fullest page in a datagram" {
   (gate, ann, bo, mark) = ("g".repeat(32), "a".repeat(32), "b".repeat(32), "m".repeat(32))

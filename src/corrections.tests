@@ -25,3 +25,9 @@ test "of two corrections made at one moment, the later name and number wins" {
     == parse_observations([fixed])
   expect apply(parse_reports([sighting, "bo 2 08:30 void ann 1", fix])).is_empty()
 }
+
+test "a helper's second correction replaces their first, though their clock was set back" {
+  expect apply(parse_reports([sighting, fix, "bo 2 08:20 void ann 1"])).is_empty()
+  expect apply(parse_reports([sighting, "bo 1 08:40 void ann 1", fix.replace("bo 1", "bo 2")]))
+    == parse_observations([fixed])
+}
