@@ -1,7 +1,24 @@
 // Applies the corrections to the observations that they name.
 import ./reports { Correction, Observation, Report, ReportId }
 
-// Of several corrections, the last to be made wins. Names and numbers only settle a tie.
+// Whether its helper has corrected the same report again. That goes by their numbers, which keep
+// their order even if the helper's clock is set back.
+spec fn is_superseded(
+  entry: (ReportId, Correction),
+  corrections: [(ReportId, Correction)],
+) -> Bool {
+  any (id, correction) in corrections {
+    id.helper == entry.0.helper
+      and correction.target == entry.1.target
+      and id.number > entry.0.number
+  }
+}
+
+spec fn current(corrections: [(ReportId, Correction)]) -> [(ReportId, Correction)] {
+  corrections.filter(entry => not is_superseded(entry, corrections))
+}
+
+// Of different helpers' corrections, the last to be made wins. Their ids only settle a tie.
 spec fn overrules(a: (ReportId, Correction), b: (ReportId, Correction)) -> Bool {
   (a.1.at, a.0.helper[..], a.0.number) > (b.1.at, b.0.helper[..], b.0.number)
 }
@@ -32,7 +49,7 @@ pub spec fn stands(reports: [(ReportId, Report)], id: ReportId, observation: Obs
   any (reported, original) in observations_in(reports) {
     reported == id
       and if corrections_in(reports).any(entry => entry.1.target == id) {
-        is_last_word(corrections_in(reports), id, observation)
+        is_last_word(current(corrections_in(reports)), id, observation)
       } else {
         observation == original
       }

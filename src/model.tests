@@ -83,7 +83,11 @@ pub fn play(draws: [Draw]) -> (List<Text>, List<Fact>) {
   }
 
   standing = facts.filter_map(fact => {
-    last = corrections.filter(each => each.1 == fact.number).max_by(each => each.0) else return fact
+    // The corrections are in the order of their numbers.
+    by_helper = Helper.all.filter_map(
+      helper => corrections.last_where(each => each.1 == fact.number and each.0.1 == Int(helper))
+    )
+    last = by_helper.max_by(each => each.0) else return fact
     last.2
   })
 
