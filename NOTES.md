@@ -20,8 +20,7 @@
   that are within a few seconds of a change?
 - **Should a dispute follow animals through a gate?** It follows only mergers. If two helpers differ
   on an earmark at the entrance, one helper at the next gate is believed, and that pen can be ready.
-- **What if a clock is wrong?** A report dated 1970 is taken as the roundup's first. And a helper's
-  second correction loses to their first if their clock was set back in between.
+- **What if a clock is wrong?** A report dated 1970 is taken as the roundup's first.
 - **How long may a handheld that's out of range show `ready`?** The protocol sets no limit. It could
   grey out its board some time after its last `end`.
 - **Should an earmark that only looks like the layout's be refused?** One with a no-break space, or
@@ -51,8 +50,9 @@
 - Reports of the same moment are taken in the order of their helpers' names and then their numbers,
   except that a shift includes every sighting from its own moment.
 - Of equally long tallies, the one that counts is the first in the crew, or else the first begun.
-- Of several corrections to one report, the one with the latest time wins. A fixed sighting stays in
-  the tally of the helper who first reported it.
+- Of one helper's corrections to a report, only the highest-numbered stands, whether it's a `fix` or
+  a `void`. Of different helpers' that stand, the latest time wins, and then the later name. A fixed
+  sighting stays in the tally of the helper who first reported it.
 - An animal always arrives where it was reported to, even if the pen that it left didn't have it.
   That pen's shortage is made up only by an arrival from before, and goes with it in a merger.
 - `ready` goes by the reports that have arrived. To have a gate's pens wait for a helper who may be

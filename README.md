@@ -115,8 +115,8 @@ for the next 30 seconds further pages are pushed as the board changes. A handhel
   saved report is never changed or removed. That last rule is also checked at each save. The code
   that saves a report says `ok` only after the store has. Recording a new observation succeeds
   however late it is, while there's room.
-- **Corrections.** The observations that are replayed are just the saved ones, each once, as its
-  latest correction leaves it.
+- **Corrections.** The observations that are replayed are just the saved ones, each once, as the
+  winning correction leaves it. That's the latest in time of each helper's highest-numbered.
 - **Late reports.** The same reports give the same board in any order. Which reports get saved can
   still depend on their order, when a number is reused or a quota is reached.
 - **Never double.** Each sighting is in exactly one tally: its own helper's, in the shift that was

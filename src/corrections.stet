@@ -1,5 +1,5 @@
 // Applies the corrections to the observations that they name.
-import ./reports { Correction, Observation, Report, ReportId }
+import ./reports { Correction, Name, Observation, Report, ReportId }
 
 // Whether its helper has corrected the same report again. That goes by their numbers, which keep
 // their order even if the helper's clock is set back.
@@ -77,9 +77,39 @@ pub fn apply(take reports: List<(ReportId, Report)>) -> List<(ReportId, Observat
     }
   }
 
+  drop_superseded(edit corrections)
   latest = last_words(corrections)
   replace_observations(edit standing, latest)
   standing
+}
+
+fn drop_superseded(edit corrections: List<(ReportId, Correction)>) {
+  proved require corrections.all_distinct(entry => entry.0)
+  claim corrections == current(old corrections) and corrections.all_distinct(entry => entry.0)
+  claim every entry in old corrections { corrections.any(kept => kept.1.target == entry.1.target) }
+
+  var highest = Map<(Name, ReportId), Int>()
+  for done, (id, correction) in corrections {
+    invariant every entry in corrections[..done] {
+      highest.get((entry.0.helper, entry.1.target)) is some(number) and number >= entry.0.number
+    }
+
+    invariant every key, number in highest {
+      any entry in corrections {
+        key == (entry.0.helper, entry.1.target) and number == entry.0.number
+      }
+    }
+
+    edit so_far = highest.get_or_insert((id.helper, correction.target), id.number)
+    so_far = max(so_far, id.number)
+  }
+
+  prove every entry in corrections {
+    (highest.get((entry.0.helper, entry.1.target)) == entry.0.number)
+      == not is_superseded(entry, corrections)
+  }
+
+  corrections.retain(((id, correction)) => highest.get((id.helper, correction.target)) == id.number)
 }
 
 // Returns what each corrected report should have said, which is none if it was taken back.
@@ -152,4 +182,6 @@ pub proof fn order_is_ignored(a: List<(ReportId, Report)>, b: List<(ReportId, Re
   prove every entry in observations_in(b) { observations_in(a).has(entry) }
   prove every entry in corrections_in(a) { corrections_in(b).has(entry) }
   prove every entry in corrections_in(b) { corrections_in(a).has(entry) }
+  prove every entry in current(corrections_in(a)) { current(corrections_in(b)).has(entry) }
+  prove every entry in current(corrections_in(b)) { current(corrections_in(a)).has(entry) }
 }
