@@ -10,10 +10,12 @@ pub const sample_layout_json: Str = embed "../layout.json"
 pub fn sample_layout() -> Layout { json.decode<Layout>(sample_layout_json) }
 
 // Reads reports such as "ann 1 08:05 merge a b", which is a helper, a number, a time and the rest.
+// The time may have seconds.
 pub fn parse_reports(lines: [Str]) -> List<(ReportId, Report)> {
   lines.map(line => {
     words = line.words().list()
-    request = "report {words[1]} 2027-03-01T{words[2]}:00Z {words[3..].join(" ")}"
+    at = if words[2].count(":") == 1 { "{words[2]}:00" } else { "{words[2]}" }
+    request = "report {words[1]} 2027-03-01T{at}Z {words[3..].join(" ")}"
     some(:report(number, report)) =
       protocol.parse(request.words().list()) else panic("it's a report")
     (ReportId { helper: Name(words[0]), number }, report)
