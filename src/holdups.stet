@@ -66,6 +66,35 @@ pub proof fn a_dispute_holds_up_release(layout: Layout, timeline: Timeline, inde
   }
 }
 
+// Two helpers' sightings of one kind, within 10 seconds across a change of shift, never both count
+// without a dispute. It's on each side of the gate, or in the pen that that side is merged into.
+pub proof fn a_change_of_shift_hides_no_double(
+  layout: Layout,
+  timeline: Timeline,
+  index: Int,
+  other: Entry,
+  name: Name,
+  pen: Name,
+) {
+  require 0 <= index < timeline.entries.size, timeline.entries.has(other), pen != outside
+
+  spec entry = timeline.entries[index]
+
+  require entry.1.event is :pass(its_gate, kind, _)
+    and other.1.event is :pass(other_gate, other_kind, _)
+    and its_gate == name
+    and other_gate == name
+    and kind == other_kind
+  require entry.0.helper != other.0.helper
+  require entry.1.at - other.1.at <= 10s, other.1.at - entry.1.at <= 10s
+  require shift_at(timeline, name, entry.1.at) != shift_at(timeline, name, other.1.at)
+  require layout.gates.get(name) is some(gate) and (pen == gate.from or pen == gate.to)
+
+  claim if replay(layout, timeline) returns roundup {
+    roundup.corral.is_disputed(ends_up(pen, timeline.entries[index + 1..]), name)
+  }
+}
+
 // Whether no later sighting has an animal of this kind leave the pen that `pen`'s are then in.
 spec fn stays(layout: Layout, pen: Name, kind: Kind, later: [Entry]) -> Bool {
   every i in 0..later.size {

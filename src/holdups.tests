@@ -1,44 +1,49 @@
 import ./board { Board }
 import ./helpers { parse_reports, sample_layout }
-import ./model { Animal, Draw, Event, Gate, Helper, Minute, Pen, model_board, play }
+import ./model { Animal, Draw, Event, Gate, Helper, Tick, Pen, model_board, play }
 
 // An animal that Ann and Bo both report, each by their own clock.
-data Passage { animal: Animal, by_ann: Minute, by_bo: Minute }
+data Passage { animal: Animal, by_ann: Tick, by_bo: Tick }
 
 // What Cai reports meanwhile.
-type Aside = merge(Minute, Pen, Pen) | pass(Minute, Gate, Animal)
+type Aside = merge(Tick, Pen, Pen) | pass(Tick, Gate, Animal)
 
 // Longer lists are slow for the model, and leave almost every pen disputed.
 type Passages = List<Passage> where it.size <= 16
 type Asides = List<Aside> where it.size <= 16
 
-fn observed(helper: Helper, minute: Minute, event: Event) -> Draw {
-  Draw { helper, minute, deed: :observe(event) }
+fn observed(helper: Helper, tick: Tick, event: Event) -> Draw {
+  Draw { helper, tick, deed: :observe(event) }
+}
+
+// Draws the board, and expects it to be the model's.
+fn checked_board(draws: [Draw]) -> Board {
+  (lines, facts) = play(draws)
+  drawn = board.draw(sample_layout(), parse_reports(lines.map(line => line[..])))
+  expect drawn == model_board(facts)
+  drawn
 }
 
 fn board_by(watchers: [Helper], gate: Gate, passages: [Passage], asides: [Aside]) -> Board {
   var draws = List<Draw>()
   for helper in watchers {
     for passage in passages {
-      minute = if helper is :ann { passage.by_ann } else { passage.by_bo }
-      draws.push(observed(helper, minute, :pass(gate, passage.animal, 1)))
+      tick = if helper is :ann { passage.by_ann } else { passage.by_bo }
+      draws.push(observed(helper, tick, :pass(gate, passage.animal, 1)))
     }
   }
 
   for aside in asides {
     match aside {
-      :merge(minute, from, into) => draws.push(observed(:cai, minute, :merge(from, into)))
-      :pass(minute, other, animal) => if other != gate {
-        draws.push(observed(:cai, minute, :pass(other, animal, 1)))
+      :merge(tick, from, into) => draws.push(observed(:cai, tick, :merge(from, into)))
+      :pass(tick, other, animal) => if other != gate {
+        draws.push(observed(:cai, tick, :pass(other, animal, 1)))
       }
     }
   }
 
   // The model's own draws seldom give two tallies the same sums.
-  (lines, facts) = play(draws)
-  drawn = board.draw(sample_layout(), parse_reports(lines.map(line => line[..])))
-  expect drawn == model_board(facts)
-  drawn
+  checked_board(draws)
 }
 
 fn count_at(lines: Board, key: Str) -> Int {
@@ -64,4 +69,19 @@ test "a ready pen's count doesn't depend on which helper is believed" (
       expect balance(alone, pen, animal) == balance(both, pen, animal)
     }
   }
+}
+
+// The model's own draws seldom put two sightings around a change of shift at one gate.
+type Turn = see(Helper, Tick, Animal) | relieve(Helper, Tick) | merge(Tick, Pen, Pen)
+type Turns = List<Turn> where it.size <= 16
+
+test "the board is the model's while the crew of one gate keeps changing" (
+  gate: Gate,
+  turns: Turns,
+) {
+  _ = checked_board(turns.map(turn => match turn {
+    :see(helper, tick, animal) => observed(helper, tick, :pass(gate, animal, 1))
+    :relieve(helper, tick) => observed(helper, tick, :shift(gate, helper, helper))
+    :merge(tick, from, into) => observed(:cai, tick, :merge(from, into))
+  }))
 }

@@ -475,11 +475,11 @@ test "a report whose time is finer than a millisecond is known again after a res
 
 type Draws = List<Draw> where it.size <= 12
 
-// Sends one of the model's lines, such as "ann 1 08:05 merge a b", and says whether it was
+// Sends one of the model's lines, such as "ann 1 08:00:05 merge a b", and says whether it was
 // confirmed. A correction that has overtaken its target isn't.
 fn send_line(line: Str) -> Bool {
   words = line.words().list()
-  reply = send(words[0], "report {words[1]} 2027-03-01T{words[2]}:00Z {words[3..].join(" ")}")
+  reply = send(words[0], "report {words[1]} 2027-03-01T{words[2]}Z {words[3..].join(" ")}")
   expect reply == "ok {words[1]}" or reply == "retry {words[1]} no_such_report"
   reply.starts_with("ok")
 }

@@ -30,17 +30,23 @@ pub table Animal | words: Str            | pens: Str {
 }
 
 pub type Helper = ann | bo | cai
-pub type Minute = Int where 0 <= it <= 7
 pub type Few = Int where 1 <= it <= 3
 
+// The ticks are close enough together that only some are over 10 seconds apart.
+pub type Tick = Int where 0 <= it <= 7
+
+fn seconds(tick: Tick) -> Int { 5 * tick }
+
+fn time_of(tick: Tick) -> Text { "08:00:{seconds(tick).zero_pad(2)}" }
+
 pub type Event = pass(Gate, Animal, Few) | merge(Pen, Pen) | shift(Gate, Helper, Helper)
-pub type Deed = observe(Event) | void(target: u8) | fix(target: u8, Minute, Event)
-pub data Draw { helper: Helper, minute: Minute, deed: Deed }
+pub type Deed = observe(Event) | void(target: u8) | fix(target: u8, Tick, Event)
+pub data Draw { helper: Helper, tick: Tick, deed: Deed }
 
 // An observation. Its number is its place among all the draws.
-pub data Fact { minute: Minute, helper: Helper, number: Int, event: Event }
+pub data Fact { tick: Tick, helper: Helper, number: Int, event: Event }
 
-fn Fact.order(self) -> (Int, Int, Int) { (@minute, Int(@helper), @number) }
+fn Fact.order(self) -> (Int, Int, Int) { (@tick, Int(@helper), @number) }
 
 fn Event.words(self) -> Text {
   match self {
@@ -59,12 +65,12 @@ pub fn play(draws: [Draw]) -> (List<Text>, List<Fact>) {
   for index, draw in draws {
     number = index + 1
     if draw.deed is :observe(:merge(a, b)) | :fix(_, _, :merge(a, b)) and a == b { continue }
-    start = "{draw.helper.name} {number} 08:0{draw.minute}"
-    made = (draw.minute, Int(draw.helper), number)
+    start = "{draw.helper.name} {number} {time_of(draw.tick)}"
+    made = (draw.tick, Int(draw.helper), number)
     match draw.deed {
       :observe(event) => {
         lines.push("{start} {event.words()}")
-        facts.push(Fact { minute: draw.minute, helper: draw.helper, number, event })
+        facts.push(Fact { tick: draw.tick, helper: draw.helper, number, event })
       }
       :void(_) | :fix(_, _, _) if facts.is_empty() => {}
       :void(pick) => {
@@ -72,12 +78,12 @@ pub fn play(draws: [Draw]) -> (List<Text>, List<Fact>) {
         lines.push("{start} void {target.helper.name} {target.number}")
         corrections.push((made, target.number, none))
       }
-      :fix(pick, minute, event) => {
+      :fix(pick, tick, event) => {
         target = facts[Int(pick) % facts.size]
         lines.push(
-          "{start} fix {target.helper.name} {target.number} 2027-03-01T08:0{minute}:00Z {event.words()}"
+          "{start} fix {target.helper.name} {target.number} 2027-03-01T{time_of(tick)}Z {event.words()}"
         )
-        corrections.push((made, target.number, Fact { ..target, minute, event }))
+        corrections.push((made, target.number, Fact { ..target, tick, event }))
       }
     }
   }
@@ -94,9 +100,9 @@ pub fn play(draws: [Draw]) -> (List<Text>, List<Fact>) {
   (lines, standing.sorted_by(fact => fact.order()))
 }
 
-// The report that began the shift that's at a gate in some minute.
-fn shift_at(facts: [Fact], gate: Gate, minute: Minute) -> Fact? {
-  facts.last_where(fact => fact.minute <= minute and fact.event is :shift(g, _, _) and g == gate)
+// The report that began the shift that's at a gate at some tick.
+fn shift_at(facts: [Fact], gate: Gate, tick: Tick) -> Fact? {
+  facts.last_where(fact => fact.tick <= tick and fact.event is :shift(g, _, _) and g == gate)
 }
 
 // Each helper of that shift with the animals that they saw, in the order that they joined it.
@@ -109,7 +115,7 @@ fn tallies(facts: [Fact], gate: Gate, shift: Fact?) -> Map<Helper, List<Animal>>
   for fact in facts {
     if fact.event is :pass(g, animal, heads)
         and g == gate
-        and shift_at(facts, g, fact.minute) == shift {
+        and shift_at(facts, g, fact.tick) == shift {
       seen.get_or_insert(fact.helper, []).extend(List.filled(heads, animal))
     }
   }
@@ -147,7 +153,7 @@ fn splits(facts: [Fact], gate: Gate, shift: Fact?, animal: Animal) -> List<(Fact
     if fact.event is :pass(g, a, heads)
         and g == gate
         and a == animal
-        and shift_at(facts, g, fact.minute) == shift {
+        and shift_at(facts, g, fact.tick) == shift {
       each_animal.extend(List.filled(heads, (stretch_of(facts, fact, gate, animal), fact.helper)))
     }
   }
@@ -160,6 +166,18 @@ fn splits(facts: [Fact], gate: Gate, shift: Fact?, animal: Animal) -> List<(Fact
 
 fn name_of(begun_by: Fact?) -> Text {
   begun_by.map(fact => "{fact.helper.name}/{fact.number}") else "first"
+}
+
+fn may_count_twice(facts: [Fact], fact: Fact) -> Bool {
+  :pass(gate, animal, _) = fact.event else return false
+  facts.any(
+    other => other.event is :pass(g, a, _)
+      and g == gate
+      and a == animal
+      and other.helper != fact.helper
+      and (seconds(other.tick) - seconds(fact.tick)).abs() <= 10
+      and shift_at(facts, gate, other.tick) != shift_at(facts, gate, fact.tick)
+  )
 }
 
 // A thing that's in a pen, and goes with it in a merger.
@@ -175,9 +193,11 @@ fn things_in_pens(facts: [Fact]) -> List<(Str, Thing)> {
     }
 
     :pass(gate, animal, heads) = fact.event else continue
-    shift = shift_at(facts, gate, fact.minute)
+    shift = shift_at(facts, gate, fact.tick)
     seen = tallies(facts, gate, shift)
-    if differ(seen, animal) or not splits(facts, gate, shift, animal).is_empty() {
+    if differ(seen, animal)
+        or not splits(facts, gate, shift, animal).is_empty()
+        or may_count_twice(facts, fact) {
       for end in [gate.from, gate.to] { things.push((end, :dispute(gate))) }
     }
 
@@ -255,6 +275,12 @@ pub fn model_board(facts: [Fact]) -> Map<Text, Text> {
             "{animals.count(each => each == animal)}"
         }
       }
+    }
+  }
+
+  for fact in facts {
+    if fact.event is :pass(gate, _, _) and may_count_twice(facts, fact) {
+      lines["doubt {gate.word()} {name_of(fact)} twice"] = "yes"
     }
   }
 
