@@ -12,12 +12,6 @@
   does, since otherwise clocks a second apart would keep the working pen disputed. So if one helper
   alone sees a Gaup calf enter the working pen, it leaves, and the other alone sees a second one
   enter, their tallies agree. If that pen is then merged into Sara's, hers can be shown as ready.
-- **What if two helpers' clocks put one animal on opposite sides of a change of shift?** This is the
-  one exception to rule 4: it may be counted in both shifts. If the new crew names the helper who
-  saw it earlier, or leaves out the one who saw it later, the pens are disputed until its time is
-  fixed. Otherwise nothing shows, and at an exit, one stray that's counted out twice can clear a pen
-  that had two. So change shifts while the gate is shut. Should the server dispute like sightings
-  that are within a few seconds of a change?
 - **Should a dispute follow animals through a gate?** It follows only mergers. If two helpers differ
   on an earmark at the entrance, one helper at the next gate is believed, and that pen can be ready.
 - **What if a clock is wrong?** A report dated 1970 is taken as the roundup's first.
@@ -41,6 +35,8 @@
 5. My pen isn't shown as ready while it holds another family's animal or a disputed count.
 6. Every handheld that stays in touch ends up showing the same pens, and never shows a board that
    the server didn't have.
+7. Two helpers' sightings of one kind, within 10 seconds across a change of shift, never both count
+   without a dispute.
 
 ## Other rules that a user would notice
 - A roundup takes 300,000 reports, and 100,000 from any one helper. Corrections count too.

@@ -87,6 +87,12 @@ each *stretch*. A new stretch begins when either of the gate's pens is merged aw
 of animal, when such a stray is taken out of the family's pen that the gate leads to. If two helpers'
 clocks put one animal in different stretches, fix the time of either report.
 
+### Doubts
+**An animal that may have counted twice.** Two sightings are in doubt when they're of one kind, at
+one gate, by different helpers, in different shifts, and at most 10 seconds apart, whatever their
+heads. Each disputes the pens on both sides of the gate, and that follows mergers too. The counts
+stay as they are until somebody voids a sighting or fixes a time.
+
 ### The board
 Send `watch CURSOR`, with 0 at first. The reply is a page headed `board FROM TO more|end TIME`, and
 for the next 30 seconds further pages are pushed as the board changes. A handheld should:
@@ -103,7 +109,8 @@ for the next 30 seconds further pages are pushed as the board changes. A handhel
 | `pen PEN = HEADS STATUS` | STATUS is the first that applies of `working` (not a family's), `disputed`, `mixed` (has an animal that isn't the family's), `short`, `empty` and `ready`. |
 | `holds PEN EARMARK AGE SEX = N` | The pen's makeup. |
 | `short PEN EARMARK AGE SEX = N` | Animals that left the pen with no report of their coming in. The total is all that's held, less these. |
-| `disputed PEN GATE = yes` | The helpers at that gate differ about this pen's animals. |
+| `disputed PEN GATE = yes` | The helpers at that gate differ about this pen's animals, or a sighting there is in doubt. |
+| `doubt GATE HELPER/NUMBER twice = yes` | That sighting may be of an animal that was also reported in another shift. |
 | `tally GATE SHIFT HELPER = HEADS counted\|compared` | SHIFT is `first`, or the report that began it, as in `ann/7`. |
 | `differs GATE SHIFT EARMARK AGE SEX HELPER = N` | One helper's count of a kind whose sums differ. A helper with no such line saw none. |
 | `split GATE SHIFT STRETCH EARMARK AGE SEX HELPER = N` | The same for one stretch, if the helpers' sums are equal. STRETCH is `first`, or the report that began it. |
@@ -122,8 +129,10 @@ for the next 30 seconds further pages are pushed as the board changes. A handhel
 - **Never double.** Each sighting is in exactly one tally: its own helper's, in the shift that was
   at its gate at its time. Only one tally of a shift moves animals. So with one entrance that has no
   change of shift, and no animal let out, the total is the most that any one helper saw there,
-  whatever happens between the pens. An animal that's reported in two shifts counts in both
-  (NOTES.md).
+  whatever happens between the pens. An animal that's reported in two shifts counts in both.
+- **A change of shift.** Two helpers' sightings of one kind, within 10 seconds across a change of
+  shift, always dispute the pens on both sides, or those that they were later merged into. No other
+  sighting is doubted as `twice`.
 - **Each pen.** Its animals and its shortages, kind by kind, and its disputes are just what comes of
   taking every counted sighting, disputed sighting and merger once, in the order of their times.
 - **Disputes.** A kind of animal is disputed exactly when two of a shift's tallies differ on it,

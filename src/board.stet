@@ -6,7 +6,7 @@ import ./release
 import ./replay { Roundup, replay }
 import ./reports { Name, Report, ReportId }
 import ./shift { Shift }
-import ./timeline { Timeline }
+import ./timeline { Doubts, Timeline }
 
 pub type Board = Map<Text, Text>
 
@@ -65,6 +65,7 @@ fn render(layout: Layout, roundup: Roundup) -> Board {
   board["total"] = "{roundup.corral.total()}"
   for name in layout.pens() { add_pen(edit board, layout, name, roundup.corral.pen(name)) }
   for shift in roundup.shifts { add_shift(edit board, shift) }
+  add_doubts(edit board, roundup.doubles, "twice")
 
   board
 }
@@ -103,6 +104,14 @@ fn add_shift(edit board: Board, shift: Shift) {
       board["split {label} {beginning(split.stretch)} {kind.words()} {split.helper}"] =
         "{split.heads}"
     }
+  }
+}
+
+fn add_doubts(edit board: Board, doubts: Doubts, reason: Str) {
+  claim keeps_headlines(old board, board)
+
+  for id, gate in doubts {
+    board["doubt {gate} {id.helper}/{id.number} {reason}"] = "yes"
   }
 }
 

@@ -135,7 +135,7 @@ pub fn Corral.merge(edit self, from: Name, into: Name) {
   @pens.get_or_insert(into, Pen {}).take_in(emptied)
 }
 
-// Notes that the helpers at a gate differ about an animal that entered or left a pen.
+// Notes that there's a question about an animal that entered or left a pen, as seen at a gate.
 pub fn Corral.dispute(edit self, pen: Name, gate: Name) {
   claim @sum_of_pens() == (old self).sum_of_pens()
   claim every name: Name, kind: Kind { @held(name, kind) == (old self).held(name, kind) }

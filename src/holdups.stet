@@ -1,5 +1,6 @@
 // A pen isn't ready while it holds another family's animal or a disputed count. This states that
 // from the helpers' reports, and not from the marks that a replay leaves on the pens.
+import ./handover { may_be_one_animal, may_count_twice }
 import ./layout { Layout, outside }
 import ./release { is_ready }
 import ./replay { are_compared, is_source, replay, script, steps_for, tallies_match_entries }
@@ -92,6 +93,12 @@ pub proof fn a_change_of_shift_hides_no_double(
 
   claim if replay(layout, timeline) returns roundup {
     roundup.corral.is_disputed(ends_up(pen, timeline.entries[index + 1..]), name)
+  }
+
+  prove may_be_one_animal(timeline, entry, other)
+  prove may_count_twice(timeline, entry)
+  if replay(layout, timeline) returns roundup {
+    dispute_is_kept(layout, timeline, roundup.shifts, index, timeline.entries.size, pen, name)
   }
 }
 

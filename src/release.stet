@@ -7,7 +7,7 @@ import ./reports { Kind, Name }
 // A pen has the first of these that applies.
 pub type Status =
   | working   // It isn't a family's pen.
-  | disputed  // Two helpers differ about an animal that came or went.
+  | disputed  // Two helpers differ about an animal that came or went, or it's in doubt.
   | mixed     // It holds an animal that isn't the family's.
   | short     // An animal left that nobody saw come in, so there may be others.
   | empty

@@ -1,17 +1,18 @@
 // Works out the pens from all of the reports, taken in the order that things happened. Nothing
 // carries over from one replay to the next, so a late report falls into its place like any other.
 import ./corral { Corral }
+import ./handover { are_doubles, find_doubles, may_count_twice }
 import ./layout { Gate, Layout }
 import ./reports { ReportId }
 import ./roster { has_shifts, is_part_of, sort_into_shifts }
 import ./shift { Shift, Sighting }
 import ./steps { Step, gain_at, lead_to, run, sort }
 import ./stretches { Stretches, divide, divides }
-import ./timeline { Entry, Timeline }
+import ./timeline { Doubts, Entry, Timeline }
 
 part proofs/replay
 
-pub data Roundup { corral: Corral, shifts: List<Shift> }
+pub data Roundup { corral: Corral, shifts: List<Shift>, doubles: Doubts }
 
 pub spec fn gain_in(layout: Layout, shift: Shift) -> Int {
   gate = layout.gates.get(shift.gate) else return 0
@@ -19,7 +20,8 @@ pub spec fn gain_in(layout: Layout, shift: Shift) -> Int {
 }
 
 // What an entry does to the pens. A sighting moves its animals if its helper's tally is the one
-// that's counted, and marks the pens if its shift's tallies differ on its kind.
+// that's counted, and marks the pens if its shift's tallies differ on its kind, or it may count
+// twice.
 pub spec fn steps_for(layout: Layout, timeline: Timeline, shifts: [Shift], entry: Entry) -> [Step] {
   claim every step in result { step.id == entry.0 and step.at == entry.1.at }
   claim result.is_empty() or entry.1.event is not :shift(_, _)
@@ -37,7 +39,12 @@ pub spec fn steps_for(layout: Layout, timeline: Timeline, shifts: [Shift], entry
         [Step { at, id, action: :move(gate, kind, heads) }]
       } else {
         []
-      }) + if shift.disputes(kind) { [Step { at, id, action: :dispute(name, gate) }] } else { [] }
+      })
+        + if shift.disputes(kind) or may_count_twice(timeline, entry) {
+          [Step { at, id, action: :dispute(name, gate) }]
+        } else {
+          []
+        }
     }
   }
 }
@@ -63,6 +70,7 @@ pub fn replay(layout: Layout, take timeline: Timeline) -> Roundup {
   claim result.corral.sum_of_pens() == result.shifts.sum(shift => gain_in(layout, shift))
   claim has_shifts(old timeline, result.shifts)
     and are_compared(layout, old timeline, result.shifts)
+  claim are_doubles(old timeline, result.doubles)
 
   // Each pen's animals, shortages and disputes come from taking every entry once, in its place.
   claim lead_to(
@@ -72,6 +80,7 @@ pub fn replay(layout: Layout, take timeline: Timeline) -> Roundup {
 
   spec whole = timeline
   var steps = mergers(timeline)
+  doubles = find_doubles(timeline)
   shifts = compared_shifts(layout, timeline)
   proof mergers_come_first(layout, whole, shifts)
   for done, shift in shifts {
@@ -80,17 +89,17 @@ pub fn replay(layout: Layout, take timeline: Timeline) -> Roundup {
     invariant steps.sum(step => step.gain()) == shifts[..done].sum(each => gain_in(layout, each))
 
     gate = layout.gates.get(shift.gate) else panic("an observation's gate is in the layout")
-    spec added = moves_in(shift, gate) + disputes_in(shift, gate, shift.tallies.size)
-    proof steps_of_a_shift(layout, whole, shifts, done, gate)
+    spec added = moves_in(shift, gate) + disputes_in(shift, gate, doubles, shift.tallies.size)
+    proof steps_of_a_shift(layout, whole, shifts, done, gate, doubles)
     proof one_more_shift(layout, whole, shifts, done, added, steps)
     steps.append(moves(shift, gate))
-    steps.append(disputes(shift, gate))
+    steps.append(disputes(shift, gate, doubles))
   }
 
   spec gathered = steps
   sort(edit steps)
   proof sorted_is_script(layout, whole, shifts, gathered, steps)
-  Roundup { corral: run(steps), shifts }
+  Roundup { corral: run(steps), shifts, doubles }
 }
 
 fn compared_shifts(layout: Layout, take timeline: Timeline) -> List<Shift> {
@@ -129,22 +138,23 @@ fn moves(shift: Shift, gate: Gate) -> List<Step> {
   })
 }
 
-// Any sighting of a disputed kind may be the wrong one, whether or not its tally is counted. Each
-// is a step of its own, so that the dispute follows those animals through later mergers.
-fn disputes(shift: Shift, gate: Gate) -> List<Step> {
+// Any sighting of a disputed kind may be the wrong one, whether or not its tally is counted, and so
+// may one of the doubles. Each is a step of its own, so that the dispute follows those animals
+// through later mergers.
+fn disputes(shift: Shift, gate: Gate, doubles: Doubts) -> List<Step> {
   claim result.sum(step => step.gain()) == 0
-  claim result == disputes_in(shift, gate, shift.tallies.size)
+  claim result == disputes_in(shift, gate, doubles, shift.tallies.size)
 
   var steps = List<Step>()
   for done, tally in shift.tallies {
-    invariant steps == disputes_in(shift, gate, done)
+    invariant steps == disputes_in(shift, gate, doubles, done)
 
     for at, seen in tally.sightings {
       invariant steps
-        == disputes_in(shift, gate, done)
-          + tally.sightings[..at].filter_map(each => dispute_of(shift, gate, each))
+        == disputes_in(shift, gate, doubles, done)
+          + tally.sightings[..at].filter_map(each => dispute_of(shift, gate, doubles, each))
 
-      if shift.disputes(seen.kind) {
+      if shift.disputes(seen.kind) or doubles.has(seen.id) {
         steps.push(Step { at: seen.at, id: seen.id, action: :dispute(shift.gate, gate) })
       }
     }

@@ -12,7 +12,7 @@ pub spec fn shift_at(timeline: Timeline, gate: Name, at: Moment) -> ReportId? {
   timeline.entries[index].0
 }
 
-spec fn begins_shift(entry: Entry, gate: Name) -> Bool {
+pub spec fn begins_shift(entry: Entry, gate: Name) -> Bool {
   entry.1.event is :shift(it, _) and it == gate
 }
 

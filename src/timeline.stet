@@ -1,7 +1,10 @@
 // The observations in the order that things happened, which is all that a replay goes by.
-import ./reports { Observation, ReportId }
+import ./reports { Name, Observation, ReportId }
 
 pub type Entry = (ReportId, Observation)
+
+// Sightings that are in doubt, each with its gate.
+pub type Doubts = Map<ReportId, Name>
 
 // A shift comes first among the observations of its moment, so that it gets both helpers'
 // sightings.

@@ -5,7 +5,7 @@ spec fn is_disputed(timeline: Timeline, shifts: [Shift], entry: Entry) -> Bool {
   any shift in shifts {
     is_part_of(timeline, entry, shift.gate, shift.begun_by)
       and entry.1.event is :pass(_, kind, _)
-      and shift.disputes(kind)
+      and (shift.disputes(kind) or may_count_twice(timeline, entry))
   }
 }
 

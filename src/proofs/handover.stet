@@ -1,0 +1,113 @@
+// Why trying two neighbors of each sighting, in each direction, finds all that may count twice.
+part of handover
+
+spec fn shift_place(timeline: Timeline, gate: Name, at: Moment) -> Int {
+  timeline.entries.find_last_where(entry => entry.1.at <= at and begins_shift(entry, gate)) else -1
+}
+
+// Whether this is the timeline's sighting at its index, and belongs in the group with this key.
+spec fn describes(timeline: Timeline, key: (Name, Kind), seen: Seen) -> Bool {
+  (id, observation) = timeline.entries.get(seen.index) else return false
+  observation.event is :pass(gate, kind, _)
+    and key == (gate, kind)
+    and seen.helper == id.helper
+    and seen.at == observation.at
+    and seen.shift == shift_place(timeline, gate, observation.at)
+}
+
+spec fn is_in_order(group: [Seen]) -> Bool {
+  every j in 0..group.size, i in 0..j {
+    group[i].at <= group[j].at and group[i].shift <= group[j].shift
+  }
+}
+
+spec fn is_in_reverse(group: [Seen]) -> Bool {
+  every j in 0..group.size, i in 0..j {
+    group[i].at >= group[j].at and group[i].shift >= group[j].shift
+  }
+}
+
+// Whether the groups have just the sightings among the first `done` entries.
+spec fn are_grouped(timeline: Timeline, done: Int, groups: Groups) -> Bool {
+  (every key, group in groups {
+    is_in_order(group)
+      and every seen in group { seen.index < done and describes(timeline, key, seen) }
+  })
+    and every i, entry in timeline.entries {
+      if i < done and entry.1.event is :pass(gate, kind, _) {
+        groups.get((gate, kind)) is some(group) and any seen in group { seen.index == i }
+      }
+    }
+}
+
+spec fn has_pair(group: [Seen], index: Int) -> Bool {
+  any a in group, b in group { a.index == index and is_pair(a, b) }
+}
+
+// Whether a sighting is among the first `done`, and pairs with one before it.
+spec fn is_second(group: [Seen], done: Int, index: Int) -> Bool {
+  any j in 0..group.size, i in 0..j {
+    j < done and group[j].index == index and is_pair(group[j], group[i])
+  }
+}
+
+// The last place before `at` that has another helper, or else 0.
+spec fn before_helper(group: [Seen], at: Int) -> Int {
+  require at <= 0 or at < group.size
+  claim 0 <= result and (result == 0 or (result < at and group[result].helper != group[at].helper))
+  claim every i in result + 1..at { group[i].helper == group[at].helper }
+
+  if at <= 0 { return 0 }
+  if group[at - 1].helper != group[at].helper { at - 1 } else { before_helper(group, at - 1) }
+}
+
+// The last place before `at` that has another shift, or else 0.
+spec fn before_shift(group: [Seen], at: Int) -> Int {
+  require at <= 0 or at < group.size
+  claim 0 <= result and (result == 0 or (result < at and group[result].shift != group[at].shift))
+  claim every i in result + 1..at { group[i].shift == group[at].shift }
+
+  if at <= 0 { return 0 }
+  if group[at - 1].shift != group[at].shift { at - 1 } else { before_shift(group, at - 1) }
+}
+
+proof fn two_are_enough(group: [Seen], at: Int) {
+  require 0 < at < group.size, is_in_order(group) or is_in_reverse(group)
+
+  spec last = before_shift(group, at)
+  claim (any i in 0..at { is_pair(group[at], group[i]) })
+    == (is_pair(group[at], group[last]) or is_pair(group[at], group[before_helper(group, last)]))
+}
+
+proof fn first_or_second(group: [Seen], backward: [Seen], index: Int) {
+  spec size = group.size
+
+  require backward.size == size, every i in 0..size { identical(backward[i], group[size - 1 - i]) }
+
+  claim has_pair(group, index)
+    == (is_second(group, size, index) or is_second(backward, size, index))
+
+  prove every j in 0..size, i in 0..j {
+    if group[i].index == index and is_pair(group[i], group[j]) { is_second(backward, size, index) }
+  } by {
+    prove backward[size - 1 - i].index == index
+      and is_pair(backward[size - 1 - i], backward[size - 1 - j])
+  }
+}
+
+proof fn pairs_are_doubles(timeline: Timeline, groups: Groups, index: Int) {
+  require are_grouped(timeline, timeline.entries.size, groups), 0 <= index < timeline.entries.size
+  claim may_count_twice(timeline, timeline.entries[index])
+    == any at in 0..groups.size { has_pair(groups.value_at(at), index) }
+
+  entries = timeline.entries
+  prove every _, group in groups {
+    every a in group, b in group {
+      is_pair(a, b) == may_be_one_animal(timeline, entries[a.index], entries[b.index])
+    }
+  }
+
+  if entries[index].1.event is :pass(gate, kind, _) and groups.position((gate, kind)) is some(at) {
+    prove may_count_twice(timeline, entries[index]) == has_pair(groups.value_at(at), index)
+  }
+}
