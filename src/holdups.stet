@@ -119,8 +119,7 @@ spec fn has_left(layout: Layout, pen: Name, kind: Kind, entries: [Entry]) -> Boo
 }
 
 // An animal that any helper saw go into a pen holds up any other family's pen that it ends up in,
-// unless one like it is seen leaving. The exception is an uncounted sighting into a working pen, or
-// the owner's own, that one like it had already left. It may be of that same animal.
+// unless one like it is seen leaving on the way.
 pub proof fn a_stray_holds_up_release(
   layout: Layout,
   timeline: Timeline,
@@ -137,11 +136,7 @@ pub proof fn a_stray_holds_up_release(
   require stays(layout, pen, kind, later)
   require layout.earmarks.get(kind.earmark) != layout.family_pens.get(ends_up(pen, later))
 
-  claim if replay(layout, timeline) returns roundup
-      and (is_counted(timeline, roundup.shifts, entry)
-        or (layout.family_pens.has(pen)
-          and layout.family_pens.get(pen) != layout.earmarks.get(kind.earmark))
-        or not has_left(layout, pen, kind, timeline.entries[..index])) {
+  claim if replay(layout, timeline) returns roundup {
     not is_ready(layout, roundup.corral, ends_up(pen, later))
   }
 

@@ -215,6 +215,23 @@ fn things_in_pens(facts: [Fact]) -> List<(Str, Thing)> {
   things.filter(thing => thing.0 != "outside")
 }
 
+// The family's pen that a sighting ends in, if it's a stray there and the pen shows none like it.
+fn pen_hiding(facts: [Fact], things: [(Str, Thing)], sighting: Fact) -> Pen? {
+  :pass(gate, animal, _) = sighting.event else return none
+  var pen = gate.to
+  for fact in facts.filter(fact => fact.order() > sighting.order()) {
+    match fact.event {
+      :merge(from, into) if from.word == pen => pen = into.word
+      :pass(exit, taken, _) if exit.from == pen and taken == animal => return none
+      else => {}
+    }
+  }
+
+  is_stray = pen != "outside" and pen != "corral" and not pen.starts_with(animal.pens)
+  if not is_stray or things.has((pen, :animal(animal))) { return none }
+  Pen.all.first_where(it => it.word == pen)
+}
+
 fn add_pen(edit lines: Map<Text, Text>, pen: Pen, things: [Thing]) {
   for thing in things {
     count = things.count(each => each == thing)
@@ -244,7 +261,17 @@ fn add_pen(edit lines: Map<Text, Text>, pen: Pen, things: [Thing]) {
 
 pub fn model_board(facts: [Fact]) -> Map<Text, Text> {
   var lines = Map<Text, Text>(), total = 0
-  things = things_in_pens(facts)
+  var things = things_in_pens(facts)
+  for fact in facts {
+    :pass(gate, _, _) = fact.event else continue
+    doubt = "doubt {gate.word()} {name_of(fact)}"
+    if may_count_twice(facts, fact) { lines["{doubt} twice"] = "yes" }
+    if pen_hiding(facts, things, fact) is some(pen) {
+      lines["{doubt} stray"] = "yes"
+      things.push((pen.word, :dispute(gate)))
+    }
+  }
+
   for pen in Pen.all {
     add_pen(edit lines, pen, things.filter(it => it.0 == pen.word).map(it => it.1))
   }
@@ -275,12 +302,6 @@ pub fn model_board(facts: [Fact]) -> Map<Text, Text> {
             "{animals.count(each => each == animal)}"
         }
       }
-    }
-  }
-
-  for fact in facts {
-    if fact.event is :pass(gate, _, _) and may_count_twice(facts, fact) {
-      lines["doubt {gate.word()} {name_of(fact)} twice"] = "yes"
     }
   }
 
