@@ -8,10 +8,6 @@
   helper's 3 at 11:00 make a pen `3 ready`. Likewise, two helpers' misses of one kind in one stretch
   cancel out. Should sightings be matched by time too? That would catch both, but would dispute a
   helper whose clock is off, or who reports a whole group afterward.
-- **Should every animal that leaves a pen begin a stretch?** Only a stray that leaves a family's pen
-  does, since otherwise clocks a second apart would keep the working pen disputed. So if one helper
-  alone sees a Gaup calf enter the working pen, it leaves, and the other alone sees a second one
-  enter, their tallies agree. If that pen is then merged into Sara's, hers can be shown as ready.
 - **Should a dispute follow animals through a gate?** It follows only mergers. If two helpers differ
   on an earmark at the entrance, one helper at the next gate is believed, and that pen can be ready.
 - **What if a clock is wrong?** A report dated 1970 is taken as the roundup's first.
@@ -37,6 +33,8 @@
    the server didn't have.
 7. Two helpers' sightings of one kind, within 10 seconds across a change of shift, never both count
    without a dispute.
+8. My pen isn't ready if any helper reported a stray that reaches it, directly or by mergers, and
+   none of that kind was later reported leaving on the way.
 
 ## Other rules that a user would notice
 - A roundup takes 300,000 reports, and 100,000 from any one helper. Corrections count too.

@@ -93,6 +93,11 @@ one gate, by different helpers, in different shifts, and at most 10 seconds apar
 heads. Each disputes the pens on both sides of the gate, and that follows mergers too. The counts
 stay as they are until somebody voids a sighting or fixes a time.
 
+**A stray that nobody saw leave.** Any helper's sighting, counted or not, is followed from the pen
+that it entered through later mergers, until somebody reports one of its kind leaving the pen that
+it's then in. If it ends in a family's pen where it's a stray, and which holds none of its kind, it's
+in doubt. That disputes just that pen, and changes no count.
+
 ### The board
 Send `watch CURSOR`, with 0 at first. The reply is a page headed `board FROM TO more|end TIME`, and
 for the next 30 seconds further pages are pushed as the board changes. A handheld should:
@@ -111,6 +116,7 @@ for the next 30 seconds further pages are pushed as the board changes. A handhel
 | `short PEN EARMARK AGE SEX = N` | Animals that left the pen with no report of their coming in. The total is all that's held, less these. |
 | `disputed PEN GATE = yes` | The helpers at that gate differ about this pen's animals, or a sighting there is in doubt. |
 | `doubt GATE HELPER/NUMBER twice = yes` | That sighting may be of an animal that was also reported in another shift. |
+| `doubt GATE HELPER/NUMBER stray = yes` | That sighting may be of a stray that a family's pen doesn't show. Both kinds of `doubt` line show even where the pen is already disputed. |
 | `tally GATE SHIFT HELPER = HEADS counted\|compared` | SHIFT is `first`, or the report that began it, as in `ann/7`. |
 | `differs GATE SHIFT EARMARK AGE SEX HELPER = N` | One helper's count of a kind whose sums differ. A helper with no such line saw none. |
 | `split GATE SHIFT STRETCH EARMARK AGE SEX HELPER = N` | The same for one stretch, if the helpers' sums are equal. STRETCH is `first`, or the report that began it. |
@@ -134,16 +140,16 @@ for the next 30 seconds further pages are pushed as the board changes. A handhel
   shift, always dispute the pens on both sides, or those that they were later merged into. No other
   sighting is doubted as `twice`.
 - **Each pen.** Its animals and its shortages, kind by kind, and its disputes are just what comes of
-  taking every counted sighting, disputed sighting and merger once, in the order of their times.
+  taking every counted sighting, disputed sighting and merger once, in the order of their times. Its
+  only other disputes are about the doubted strays that end in it.
 - **Disputes.** A kind of animal is disputed exactly when two of a shift's tallies differ on it,
   in all or in some stretch. Each of the crew has a tally, even one who's silent.
 - **Release.** A pen is ready exactly when it's a family's, holds some animals and only that
   family's, and has no shortage and no dispute. If a kind is disputed, the pens on both sides of
   each such sighting aren't ready, or else those that they were later merged into.
-- **Strays.** If any helper reports another family's animal going into a family's pen, that pen
-  isn't ready, unless it's merged away or one of that kind is later reported leaving. The same goes
-  for a pen that the animal reaches by mergers, with one exception: the sighting isn't in the counted
-  tally, and one of its kind had already left the pen that it first went into (NOTES.md).
+- **Strays.** A family's pen isn't ready if any helper reported another family's animal that reaches
+  it, directly or by mergers, and none of that kind was later reported leaving on the way. Such a
+  sighting is doubted as a `stray` exactly when the pen holds none of its kind.
 - **The board.** Its `total` and `pen` lines are the replay's.
 - **Agreed handhelds.** A handheld that applies each page's changes by the rules above holds, after
   an `end`, the board that the server had when it made that page. Pages may be lost, repeated or

@@ -66,6 +66,7 @@ fn render(layout: Layout, roundup: Roundup) -> Board {
   for name in layout.pens() { add_pen(edit board, layout, name, roundup.corral.pen(name)) }
   for shift in roundup.shifts { add_shift(edit board, shift) }
   add_doubts(edit board, roundup.doubles, "twice")
+  add_doubts(edit board, roundup.strays, "stray")
 
   board
 }

@@ -49,6 +49,7 @@ test "the board shows the stretches in which two helpers differ, until a time is
     tally east first bo = 1 compared
     split east first first gaup-1 calf male ann = 1
     split east first cai/1 gaup-1 calf male bo = 1
+    doubt east bo/1 stray = yes
     """)
 
   fixed =
@@ -83,6 +84,7 @@ test "the longest line fits on a page, and the fullest page in a datagram" {
   board = draw(layout, reports)
   expect board.any((key, _) => key.starts_with("differs"))
   expect board.any((key, _) => key.starts_with("split"))
+  expect board.any((key, _) => key.starts_with("doubt"))
   expect board.all((key, value) => "clear\n{key} = {value}\n".size <= max_page_size)
 
   far = Int.max_value()

@@ -56,6 +56,18 @@ pub spec fn Corral.is_disputed(self, name: Name, gate: Name) -> Bool {
   @pens.get(name) is some(pen) and pen.disputed_gates.has(gate)
 }
 
+pub fn Corral.holds(self, name: Name, kind: Kind) -> Bool {
+  claim result == (@held(name, kind) != 0)
+
+  @pens.get(name) is some(pen) and pen.held.count(kind) > 0
+}
+
+pub spec fn Corral.has_counts_of(self, other: Corral) -> Bool {
+  @sum_of_pens() == other.sum_of_pens()
+    and (every pen: Name, kind: Kind { @held(pen, kind) == other.held(pen, kind) })
+    and every pen: Name, kind: Kind { @short(pen, kind) == other.short(pen, kind) }
+}
+
 // Whether a pen is at this end of a gate.
 spec fn is_end(pen: Name, end: Name) -> Bool { pen == end and end != outside }
 
@@ -137,13 +149,11 @@ pub fn Corral.merge(edit self, from: Name, into: Name) {
 
 // Notes that there's a question about an animal that entered or left a pen, as seen at a gate.
 pub fn Corral.dispute(edit self, pen: Name, gate: Name) {
-  claim @sum_of_pens() == (old self).sum_of_pens()
-  claim every name: Name, kind: Kind { @held(name, kind) == (old self).held(name, kind) }
-  claim every name: Name, kind: Kind { @short(name, kind) == (old self).short(name, kind) }
+  claim @has_counts_of(old self)
   claim every name: Name, other: Name {
     @is_disputed(name, other)
-      == ((old self).is_disputed(name, other) or (is_end(name, pen) and other == gate))
+      == ((old self).is_disputed(name, other) or (name == pen and other == gate))
   }
 
-  if pen != outside { @pens.get_or_insert(pen, Pen {}).disputed_gates.add(gate) }
+  @pens.get_or_insert(pen, Pen {}).disputed_gates.add(gate)
 }

@@ -3,22 +3,15 @@
 import ./handover { may_be_one_animal, may_count_twice }
 import ./layout { Layout, outside }
 import ./release { is_ready }
-import ./replay { are_compared, is_source, replay, script, steps_for, tallies_match_entries }
-import ./reports { Kind, Name, ReportId }
+import ./replay { replay, script, steps_for }
+import ./reports { Kind, Name }
 import ./roster { entries_of, has_shifts, involves, is_part_of, shift_at, sighting_by }
-import ./shift { Shift, Sighting, heads_in }
-import ./steps { Step, held_after, is_disputed_after }
-import ./stretches { Stretches, begins_stretch, divides, stretch_at }
+import ./shift { Shift }
+import ./steps { is_disputed_after }
+import ./strays { ends_up, is_at, is_hidden_in, is_left_in, stays }
 import ./timeline { Entry, Timeline }
 
 part proofs/holdups
-
-// The pen that a pen's animals are in after these entries' mergers.
-spec fn ends_up(pen: Name, entries: [Entry]) -> Name {
-  last = entries.last() else return pen
-  before = ends_up(pen, entries[..entries.size - 1])
-  if last.1.event is :merge(from, into) and from == before { into } else { before }
-}
 
 // How many animals of a kind a helper reports in these entries.
 spec fn seen_by(helper: Name, kind: Kind, entries: [Entry]) -> Int {
@@ -102,22 +95,6 @@ pub proof fn a_change_of_shift_hides_no_double(
   }
 }
 
-// Whether no later sighting has an animal of this kind leave the pen that `pen`'s are then in.
-spec fn stays(layout: Layout, pen: Name, kind: Kind, later: [Entry]) -> Bool {
-  every i in 0..later.size {
-    not (later[i].1.event is :pass(name, it, _)
-      and it == kind
-      and layout.gates.get(name)?.from == ends_up(pen, later[..i]))
-  }
-}
-
-// Whether any of these sightings has an animal of this kind leave a pen.
-spec fn has_left(layout: Layout, pen: Name, kind: Kind, entries: [Entry]) -> Bool {
-  any entry in entries {
-    entry.1.event is :pass(name, it, _) and it == kind and layout.gates.get(name)?.from == pen
-  }
-}
-
 // An animal that any helper saw go into a pen holds up any other family's pen that it ends up in,
 // unless one like it is seen leaving on the way.
 pub proof fn a_stray_holds_up_release(
@@ -141,25 +118,14 @@ pub proof fn a_stray_holds_up_release(
   }
 
   if replay(layout, timeline) returns roundup and entry.1.event is :pass(name, _, _) {
-    (shifts, size) = (roundup.shifts, timeline.entries.size)
-    if is_counted(timeline, shifts, entry) {
-      animal_is_kept(layout, timeline, shifts, index, size, pen, kind)
-      prove roundup.corral.held(ends_up(pen, later), kind) > 0
-    } else if is_disputed(timeline, shifts, entry) {
-      dispute_is_kept(layout, timeline, shifts, index, size, pen, name)
+    end = ends_up(pen, later)
+    prove is_left_in(layout, timeline.entries, index, end, kind)
+    if layout.is_stray(end, kind) and roundup.corral.held(end, kind) == 0 {
+      prove is_at(timeline, index, name)
+        and is_hidden_in(layout, timeline, roundup.corral, index, end)
 
       // Here it's the dispute that holds the pen up, and not the animal.
-      prove roundup.corral.is_disputed(ends_up(pen, later), name)
-    } else if layout.is_stray(pen, kind)
-        or not has_left(layout, pen, kind, timeline.entries[..index]) {
-      twin_is_kept(layout, timeline, shifts, index, pen, kind)
-      prove roundup.corral.held(ends_up(pen, later), kind) > 0
+      prove roundup.corral.is_disputed(end, name)
     }
-  }
-}
-
-spec fn is_counted(timeline: Timeline, shifts: [Shift], entry: Entry) -> Bool {
-  any shift in shifts {
-    is_part_of(timeline, entry, shift.gate, shift.begun_by) and shift.counts(entry.0.helper)
   }
 }

@@ -3,16 +3,17 @@
 import ./corral { Corral }
 import ./handover { are_doubles, find_doubles, may_count_twice }
 import ./layout { Gate, Layout }
-import ./reports { ReportId }
+import ./reports { Name, ReportId }
 import ./roster { has_shifts, is_part_of, sort_into_shifts }
 import ./shift { Shift, Sighting }
-import ./steps { Step, gain_at, lead_to, run, sort }
+import ./steps { Step, gain_at, give_counts, is_disputed_after, run, sort }
+import ./strays { are_hidden, dispute_hidden, hides_stray }
 import ./stretches { Stretches, divide, divides }
 import ./timeline { Doubts, Entry, Timeline }
 
 part proofs/replay
 
-pub data Roundup { corral: Corral, shifts: List<Shift>, doubles: Doubts }
+pub data Roundup { corral: Corral, shifts: List<Shift>, doubles: Doubts, strays: Doubts }
 
 pub spec fn gain_in(layout: Layout, shift: Shift) -> Int {
   gate = layout.gates.get(shift.gate) else return 0
@@ -64,46 +65,51 @@ pub spec fn are_compared(layout: Layout, timeline: Timeline, shifts: [Shift]) ->
 }
 
 // The layout has to have every gate that the timeline names.
-pub fn replay(layout: Layout, take timeline: Timeline) -> Roundup {
+pub fn replay(layout: Layout, timeline: Timeline) -> Roundup {
   // The total is what came in less what went out, by one helper's tally for each shift. No move
   // between pens and no merger has any part in it.
   claim result.corral.sum_of_pens() == result.shifts.sum(shift => gain_in(layout, shift))
-  claim has_shifts(old timeline, result.shifts)
-    and are_compared(layout, old timeline, result.shifts)
-  claim are_doubles(old timeline, result.doubles)
+  claim has_shifts(timeline, result.shifts) and are_compared(layout, timeline, result.shifts)
+  claim are_doubles(timeline, result.doubles)
+  claim are_hidden(layout, timeline, result.corral, result.strays)
 
-  // Each pen's animals, shortages and disputes come from taking every entry once, in its place.
-  claim lead_to(
-    script(layout, old timeline, result.shifts, old timeline.entries.size),
-    result.corral,
-  )
+  // Each pen's animals, shortages and disputes come from taking every entry once, in its place. Its
+  // only other disputes are about the strays that it hides.
+  spec in_order = script(layout, timeline, result.shifts, timeline.entries.size)
+  claim give_counts(in_order, result.corral)
+  claim every pen: Name, gate: Name {
+    result.corral.is_disputed(pen, gate)
+      == (is_disputed_after(in_order, pen, gate)
+        or hides_stray(layout, timeline, result.corral, pen, gate))
+  }
 
-  spec whole = timeline
   var steps = mergers(timeline)
   doubles = find_doubles(timeline)
   shifts = compared_shifts(layout, timeline)
-  proof mergers_come_first(layout, whole, shifts)
+  proof mergers_come_first(layout, timeline, shifts)
   for done, shift in shifts {
     // The steps so far are those of the mergers and of the shifts that are done, each once.
-    invariant are_gathered(layout, whole, shifts, done, steps)
+    invariant are_gathered(layout, timeline, shifts, done, steps)
     invariant steps.sum(step => step.gain()) == shifts[..done].sum(each => gain_in(layout, each))
 
     gate = layout.gates.get(shift.gate) else panic("an observation's gate is in the layout")
     spec added = moves_in(shift, gate) + disputes_in(shift, gate, doubles, shift.tallies.size)
-    proof steps_of_a_shift(layout, whole, shifts, done, gate, doubles)
-    proof one_more_shift(layout, whole, shifts, done, added, steps)
+    proof steps_of_a_shift(layout, timeline, shifts, done, gate, doubles)
+    proof one_more_shift(layout, timeline, shifts, done, added, steps)
     steps.append(moves(shift, gate))
     steps.append(disputes(shift, gate, doubles))
   }
 
   spec gathered = steps
   sort(edit steps)
-  proof sorted_is_script(layout, whole, shifts, gathered, steps)
-  Roundup { corral: run(steps), shifts, doubles }
+  proof sorted_is_script(layout, timeline, shifts, gathered, steps)
+  var corral = run(steps)
+  strays = dispute_hidden(layout, timeline, edit corral)
+  Roundup { corral, shifts, doubles, strays }
 }
 
-fn compared_shifts(layout: Layout, take timeline: Timeline) -> List<Shift> {
-  claim has_shifts(old timeline, result) and are_compared(layout, old timeline, result)
+fn compared_shifts(layout: Layout, timeline: Timeline) -> List<Shift> {
+  claim has_shifts(timeline, result) and are_compared(layout, timeline, result)
 
   stretches = divide(layout, timeline)
   var shifts = sort_into_shifts(timeline)

@@ -69,7 +69,7 @@ pub spec fn has_shifts(timeline: Timeline, shifts: [Shift]) -> Bool {
     }
 }
 
-pub fn sort_into_shifts(take timeline: Timeline) -> List<Shift> {
+pub fn sort_into_shifts(timeline: Timeline) -> List<Shift> {
   claim has_shifts(timeline, result)
 
   var ended = List<Shift>(), current = Map<Name, Shift>()

@@ -26,7 +26,7 @@ fn Tally.add(edit self, take sighting: Sighting) {
   @sightings.push(sighting)
 }
 
-pub spec fn heads_in(
+spec fn heads_in(
   sightings: [Sighting],
   stretches: Stretches,
   kind: Kind,

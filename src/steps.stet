@@ -74,12 +74,15 @@ pub spec fn is_disputed_after(steps: [Step], pen: Name, gate: Name) -> Bool {
   }
 }
 
-pub spec fn lead_to(steps: [Step], corral: Corral) -> Bool {
+pub spec fn give_counts(steps: [Step], corral: Corral) -> Bool {
   (every pen: Name, kind: Kind { corral.held(pen, kind) == held_after(steps, pen, kind) })
-    and (every pen: Name, kind: Kind { corral.short(pen, kind) == short_after(steps, pen, kind) })
-    and every pen: Name, gate: Name {
-      corral.is_disputed(pen, gate) == is_disputed_after(steps, pen, gate)
-    }
+    and every pen: Name, kind: Kind { corral.short(pen, kind) == short_after(steps, pen, kind) }
+}
+
+pub spec fn lead_to(steps: [Step], corral: Corral) -> Bool {
+  give_counts(steps, corral) and every pen: Name, gate: Name {
+    corral.is_disputed(pen, gate) == is_disputed_after(steps, pen, gate)
+  }
 }
 
 pub fn sort(edit steps: List<Step>) {
@@ -104,8 +107,8 @@ pub fn run(steps: [Step]) -> Corral {
       :move(gate, kind, heads) => corral.move(gate.from, gate.to, kind, heads)
       :merge(from, into) => corral.merge(from, into)
       :dispute(name, gate) => {
-        corral.dispute(gate.from, name)
-        corral.dispute(gate.to, name)
+        if gate.from != outside { corral.dispute(gate.from, name) }
+        if gate.to != outside { corral.dispute(gate.to, name) }
       }
     }
   }

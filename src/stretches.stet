@@ -10,7 +10,7 @@ pub type Stretches = Map<ReportId, ReportId>
 // A stretch begins when either of a gate's pens is merged away, or when a stray of that kind is
 // taken out of the family's pen that it leads to. Other animals leave all the time, and a second
 // between two helpers' clocks would make a dispute of each.
-pub spec fn begins_stretch(layout: Layout, gate: Gate, kind: Kind, entry: Entry) -> Bool {
+spec fn begins_stretch(layout: Layout, gate: Gate, kind: Kind, entry: Entry) -> Bool {
   empties(entry, gate.from)
     or empties(entry, gate.to)
     or removes_stray(layout, entry, gate.to, kind)
@@ -28,7 +28,7 @@ spec fn removes_stray(layout: Layout, entry: Entry, pen: Name, kind: Kind) -> Bo
 }
 
 // The report that began the stretch of the sighting at an index, or none in the first stretch.
-pub spec fn stretch_at(layout: Layout, timeline: Timeline, index: Int) -> ReportId? {
+spec fn stretch_at(layout: Layout, timeline: Timeline, index: Int) -> ReportId? {
   require 0 <= index < timeline.entries.size
 
   :pass(name, kind, _) = timeline.entries[index].1.event else return none

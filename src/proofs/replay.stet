@@ -98,13 +98,13 @@ spec fn are_gathered(
 }
 
 // Whether an entry reports this sighting, in this shift.
-pub spec fn is_source(timeline: Timeline, shift: Shift, entry: Entry, seen: Sighting) -> Bool {
+spec fn is_source(timeline: Timeline, shift: Shift, entry: Entry, seen: Sighting) -> Bool {
   is_part_of(timeline, entry, shift.gate, shift.begun_by)
     and roster.sighting_by(entry.0.helper, entry) == seen
 }
 
 // A shift's tallies have the sightings of its entries, and none twice.
-pub proof fn tallies_match_entries(timeline: Timeline, shift: Shift) {
+proof fn tallies_match_entries(timeline: Timeline, shift: Shift) {
   spec entries = roster.entries_of(timeline, shift.gate, shift.begun_by, timeline.entries.size)
 
   require roster.is_made_of(shift, entries)

@@ -1,0 +1,242 @@
+// A pen's makeup comes from the counted tallies alone, so it can lack a stray that another helper
+// saw. This follows every sighting through the mergers, to find those that the pens don't show.
+import ./corral { Corral }
+import ./layout { Layout }
+import ./reports { Kind, Name, ReportId }
+import ./timeline { Doubts, Entry, Timeline }
+
+part proofs/strays
+
+// The pen that a pen's animals are in after these entries' mergers.
+pub spec fn ends_up(pen: Name, entries: [Entry]) -> Name {
+  last = entries.last() else return pen
+  before = ends_up(pen, entries[..entries.size - 1])
+  if last.1.event is :merge(from, into) and from == before { into } else { before }
+}
+
+// Whether no later sighting has an animal of this kind leave the pen that `pen`'s are then in.
+pub spec fn stays(layout: Layout, pen: Name, kind: Kind, later: [Entry]) -> Bool {
+  every i in 0..later.size {
+    not (later[i].1.event is :pass(name, it, _)
+      and it == kind
+      and layout.gates.get(name)?.from == ends_up(pen, later[..i]))
+  }
+}
+
+// Whether the sighting at an index is of this kind, and ends in this pen with none like it leaving.
+pub spec fn is_left_in(
+  layout: Layout,
+  entries: [Entry],
+  index: Int,
+  pen: Name,
+  kind: Kind,
+) -> Bool {
+  opaque
+
+  0 <= index < entries.size
+    and entries[index].1.event is :pass(name, it, _)
+    and it == kind
+    and layout.gates.get(name) is some(gate)
+    and stays(layout, gate.to, kind, entries[index + 1..])
+    and ends_up(gate.to, entries[index + 1..]) == pen
+}
+
+// Whether a sighting is left in a family's pen where it's a stray, and which shows none like it.
+pub spec fn is_hidden_in(
+  layout: Layout,
+  timeline: Timeline,
+  corral: Corral,
+  index: Int,
+  pen: Name,
+) -> Bool {
+  timeline.entries.get(index)?.1.event is some(:pass(_, kind, _))
+    and is_left_in(layout, timeline.entries, index, pen, kind)
+    and layout.is_stray(pen, kind)
+    and corral.held(pen, kind) == 0
+}
+
+// Whether a sighting at this gate is hidden in this pen.
+pub spec fn hides_stray(
+  layout: Layout,
+  timeline: Timeline,
+  corral: Corral,
+  pen: Name,
+  gate: Name,
+) -> Bool {
+  any i in 0..timeline.entries.size {
+    is_at(timeline, i, gate) and is_hidden_in(layout, timeline, corral, i, pen)
+  }
+}
+
+pub spec fn is_at(timeline: Timeline, index: Int, gate: Name) -> Bool {
+  timeline.entries.get(index)?.1.event is some(:pass(it, _, _)) and it == gate
+}
+
+pub spec fn are_hidden(layout: Layout, timeline: Timeline, corral: Corral, doubts: Doubts) -> Bool {
+  every i, entry in timeline.entries {
+    doubts.has(entry.0) == any pen: Name { is_hidden_in(layout, timeline, corral, i, pen) }
+  }
+}
+
+// Disputes each pen that hides a stray, and returns those sightings.
+pub fn dispute_hidden(layout: Layout, timeline: Timeline, edit corral: Corral) -> Doubts {
+  claim corral.has_counts_of(old corral) and are_hidden(layout, timeline, corral, result)
+  claim every pen: Name, gate: Name {
+    corral.is_disputed(pen, gate)
+      == ((old corral).is_disputed(pen, gate) or hides_stray(layout, timeline, corral, pen, gate))
+  }
+
+  hidden = find_hidden(layout, timeline, corral)
+  var doubts = Map<ReportId, Name>()
+  for done, (index, pen) in hidden {
+    invariant corral.has_counts_of(old corral)
+    invariant every i, entry in timeline.entries {
+      doubts.has(entry.0) == any j in 0..done { hidden[j].0 == i }
+    }
+
+    invariant every name: Name, gate: Name {
+      corral.is_disputed(name, gate)
+        == ((old corral).is_disputed(name, gate)
+          or any j in 0..done { hidden[j].1 == name and is_at(timeline, hidden[j].0, gate) })
+    }
+
+    (id, observation) = timeline.entries[index]
+    :pass(gate, _, _) = observation.event else panic("only sightings are followed")
+    prove every other: Name { is_at(timeline, index, other) == (other == gate) }
+    corral.dispute(pen, gate)
+    doubts[id] = gate
+  }
+
+  prove every i: Int, pen: Name {
+    hidden.has((i, pen)) == is_hidden_in(layout, timeline, corral, i, pen)
+  }
+
+  prove every (i, pen) in hidden { is_hidden_in(layout, timeline, corral, i, pen) }
+
+  doubts
+}
+
+// Returns each such sighting's place in the timeline, with its pen.
+fn find_hidden(layout: Layout, timeline: Timeline, corral: Corral) -> List<(Int, Name)> {
+  claim every i: Int, pen: Name {
+    result.has((i, pen)) == is_hidden_in(layout, timeline, corral, i, pen)
+  }
+
+  pens = follow(layout, timeline)
+  var hidden = List<(Int, Name)>()
+  for pen, inside in pens {
+    invariant every i: Int, name: Name {
+      hidden.has((i, name))
+        == (not _rest.has(name) and is_hidden_in(layout, timeline, corral, i, name))
+    }
+
+    indexes = inside.unshown_strays(layout, corral, pen)
+    prove every i: Int {
+      indexes.has(i) == is_hidden_in(layout, timeline, corral, i, pen)
+    }
+
+    hidden.append(indexes.map(index => (index, pen)))
+  }
+
+  hidden
+}
+
+fn follow(layout: Layout, timeline: Timeline) -> Map<Name, Inside> {
+  claim are_followed(layout, timeline.entries, result)
+
+  var pens = Map<Name, Inside>()
+  for index, (_, observation) in timeline.entries {
+    invariant are_followed(layout, timeline.entries[..index], pens)
+
+    proof one_more_entry(layout, timeline.entries, index)
+    match observation.event {
+      :pass(name, kind, _) => {
+        gate = layout.gates.get(name) else panic("an observation's gate is in the layout")
+        if edit pens.get(gate.from) is some(left) { left.let_out(kind) }
+        pens.get_or_insert(gate.to, Inside {}).add(kind, index)
+      }
+      :merge(from, into) => {
+        emptied = pens.swap_remove(from) else continue
+        pens.get_or_insert(into, Inside {}).take_in(emptied)
+      }
+      :shift(_, _) => {}
+    }
+  }
+
+  pens
+}
+
+// The sightings that have reached a pen and not left it, by their places in the timeline.
+type Inside { sightings: Map<Kind, List<Int>> = Map() }
+
+spec fn Inside.has(self, kind: Kind, index: Int) -> Bool {
+  @sightings.get(kind) is some(indexes) and indexes.has(index)
+}
+
+fn Inside.add(edit self, kind: Kind, index: Int) {
+  claim every each: Kind, i: Int {
+    @has(each, i) == ((old self).has(each, i) or (each == kind and i == index))
+  }
+
+  @sightings.get_or_insert(kind, []).push(index)
+}
+
+// The animal that leaves could be any of its kind, so none of them is followed further.
+fn Inside.let_out(edit self, kind: Kind) {
+  claim every each: Kind, i: Int { @has(each, i) == ((old self).has(each, i) and each != kind) }
+
+  @sightings.swap_remove(kind)
+}
+
+// Always moves the smaller of two, so that a long series of mergers stays fast.
+fn Inside.take_in(edit self, take other: Inside) {
+  claim every kind: Kind, i: Int {
+    @has(kind, i) == ((old self).has(kind, i) or (old other).has(kind, i))
+  }
+
+  if other.sightings.size > @sightings.size { swap(edit self, edit other) }
+
+  spec (larger, smaller) = (self, other)
+  for done, (kind, indexes) in take other.sightings.into_list() {
+    invariant every each: Kind, i: Int {
+      @has(each, i)
+        == (larger.has(each, i)
+          or (smaller.sightings.position(each) is some(at) and at < done and smaller.has(each, i)))
+    }
+
+    join(edit @sightings.get_or_insert(kind, []), indexes)
+  }
+}
+
+fn join(edit indexes: List<Int>, take more: List<Int>) {
+  claim every i: Int {
+    indexes.has(i) == ((old indexes).has(i) or (old more).has(i))
+  }
+
+  if more.size > indexes.size { swap(edit indexes, edit more) }
+  indexes.append(more)
+}
+
+fn Inside.unshown_strays(self, layout: Layout, corral: Corral, pen: Name) -> List<Int> {
+  claim every i: Int {
+    result.has(i) == any kind: Kind {
+      @has(kind, i) and layout.is_stray(pen, kind) and corral.held(pen, kind) == 0
+    }
+  }
+
+  var found = List<Int>()
+  for kind, indexes in @sightings {
+    invariant every i: Int {
+      found.has(i) == any each: Kind {
+        not _rest.has(each)
+          and @has(each, i)
+          and layout.is_stray(pen, each)
+          and corral.held(pen, each) == 0
+      }
+    }
+
+    if layout.is_stray(pen, kind) and not corral.holds(pen, kind) { found.extend(indexes) }
+  }
+
+  found
+}
