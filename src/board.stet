@@ -30,9 +30,9 @@ spec fn keeps_headlines(before: Board, after: Board) -> Bool {
   }
 }
 
-pub fn draw(layout: Layout, take reports: List<(ReportId, Report)>) -> Board {
+pub fn draw(layout: Layout, reports: [(ReportId, Report)]) -> Board {
   proved require reports.all_distinct(entry => entry.0)
-  claim if replay(layout, Timeline(corrections.apply(old reports))) returns roundup {
+  claim if replay(layout, Timeline(corrections.apply(reports))) returns roundup {
     shows(result, layout, roundup.corral)
   }
 
@@ -111,6 +111,7 @@ fn add_shift(edit board: Board, shift: Shift) {
 fn add_doubts(edit board: Board, doubts: Doubts, reason: Str) {
   claim keeps_headlines(old board, board)
 
+  board.reserve(doubts.size)
   for id, gate in doubts {
     board["doubt {gate} {id.helper}/{id.number} {reason}"] = "yes"
   }

@@ -58,20 +58,20 @@ pub spec fn stands(reports: [(ReportId, Report)], id: ReportId, observation: Obs
 
 // Returns the observations as they now stand. One that's been replaced keeps its id, so it stays in
 // the tally of the helper who first reported it.
-pub fn apply(take reports: List<(ReportId, Report)>) -> List<(ReportId, Observation)> {
+pub fn apply(reports: [(ReportId, Report)]) -> List<(ReportId, Observation)> {
   proved require reports.all_distinct(entry => entry.0)
   claim result.all_distinct(entry => entry.0)
-  claim every (id, observation) in result { stands(old reports, id, observation) }
+  claim every (id, observation) in result { stands(reports, id, observation) }
   claim every id: ReportId, observation: Observation {
-    if stands(old reports, id, observation) { result.has((id, observation)) }
+    if stands(reports, id, observation) { result.has((id, observation)) }
   }
 
   var corrections = List<(ReportId, Correction)>(), standing = List<(ReportId, Observation)>()
-  for done, (id, report) in take reports {
-    invariant corrections == corrections_in((old reports)[..done])
-    invariant standing == observations_in((old reports)[..done])
+  for done, (id, report) in reports {
+    invariant corrections == corrections_in(reports[..done])
+    invariant standing == observations_in(reports[..done])
 
-    match take report {
+    match report {
       :observation(observation) => standing.push((id, observation))
       :correction(correction) => corrections.push((id, correction))
     }

@@ -33,9 +33,18 @@ pub fn State.all_reports(self) -> List<(ReportId, Report)> {
     if @reports.row((id.helper, id.number)) is some(report) { result.has((id, report)) }
   }
 
-  @reports.all()
-    .to_list()
-    .map((((helper, number), report)) => (ReportId { helper, number }, report))
+  // This moves each report, where `map` would copy it.
+  var listed = List<(ReportId, Report)>()
+  listed.reserve(@reports.size())
+  rows = @reports.all().to_list()
+  spec all = rows.map((((helper, number), report)) => (ReportId { helper, number }, report))
+  for done, ((helper, number), report) in take rows {
+    invariant listed == all[..done]
+
+    listed.push((ReportId { helper, number }, report))
+  }
+
+  listed
 }
 
 pub fn State.reports_of(
