@@ -1,27 +1,7 @@
 # Notes
 
 ## Open questions about the spec
-- **How does the server know that two helpers saw the same animal?** Earmarks belong to owners, so
-  it can't. It compares whole tallies at a gate, and counts only the longest. So when one helper
-  relieves another, somebody has to report the new shift. Until then the shorter tally isn't
-  counted. That shows as a dispute, unless the two happen to be equal: 3 calves at 08:00 and another
-  helper's 3 at 11:00 make a pen `3 ready`. Likewise, two helpers' misses of one kind in one stretch
-  cancel out. Should sightings be matched by time too? That would catch both, but would dispute a
-  helper whose clock is off, or who reports a whole group afterward.
-- **Should a dispute follow animals through a gate?** It follows only mergers. If two helpers differ
-  on an earmark at the entrance, one helper at the next gate is believed, and that pen can be ready.
-- **What if a clock is wrong?** A report dated 1970 is taken as the roundup's first.
-- **How long may a handheld that's out of range show `ready`?** The protocol sets no limit. It could
-  grey out its board some time after its last `end`.
-- **Should an earmark that only looks like the layout's be refused?** One with a no-break space, or
-  with Á written as two characters, is taken as unlisted, and so holds up the pen. Refusing it would
-  lose the sighting.
-- **Should corrections be allowed beyond the quota?** They aren't, so a full roundup can't be put
-  right.
-- **Is an animal with an unlisted earmark, or none, "another family's"?** We say that it is, so it
-  holds up any family's pen until it's moved or its report is corrected.
-- **Who may correct whose report?** Any helper may correct any, since a handheld can die with a
-  mistake in it. The original and the correction are both kept, each under its sender's name.
+None.
 
 ## Rules that must always hold
 1. Moving animals between pens, or merging pens, never changes the total.
@@ -35,6 +15,8 @@
    without a dispute.
 8. My pen isn't ready if any helper reported a stray that reaches it, directly or by mergers, and
    none of that kind was later reported leaving on the way.
+
+Rules 4 and 5 go by what the reports can show. README.md gives the limits.
 
 ## Other rules that a user would notice
 - A roundup takes 300,000 reports, and 100,000 from any one helper. Corrections count too.

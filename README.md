@@ -107,6 +107,7 @@ for the next 30 seconds further pages are pushed as the board changes. A handhel
 3. Send `watch` every few seconds anyway, which makes up for lost pages, and set its clock by TIME.
 4. Use a new port whenever it goes back to cursor 0, as when it restarts. Otherwise a held-back reply
    from before can complete its new pages, and leave lines missing until its next `watch`.
+5. Stop showing `ready` 30 seconds after its last `end`, since it may have missed a change.
 
 | Line | Means |
 |-|-|
@@ -120,6 +121,23 @@ for the next 30 seconds further pages are pushed as the board changes. A handhel
 | `tally GATE SHIFT HELPER = HEADS counted\|compared` | SHIFT is `first`, or the report that began it, as in `ann/7`. |
 | `differs GATE SHIFT EARMARK AGE SEX HELPER = N` | One helper's count of a kind whose sums differ. A helper with no such line saw none. |
 | `split GATE SHIFT STRETCH EARMARK AGE SEX HELPER = N` | The same for one stretch, if the helpers' sums are equal. STRETCH is `first`, or the report that began it. |
+
+## Limits
+- **Whole tallies are compared,** and not single animals. So these can go unseen, and a pen can be
+  `ready` in spite of them:
+  - An unreported change of crew, if the tallies are equal. 3 calves, and another helper's 3 an hour
+    later, count as 3.
+  - Other misses that cancel, as when each of two helpers misses one of a kind in one stretch.
+  - Clocks over 10 seconds apart at a change of shift, which can count an animal twice.
+- A dispute follows mergers, and not later gates. If two helpers differ at the entrance, one helper
+  at the next gate is still believed.
+- A report is taken however old it is. One dated 1970 is replayed as the roundup's first.
+- An unlisted earmark, or a lookalike of a listed one, is another family's. It holds up any family's
+  pen until the animal is moved or its report is corrected.
+- Any helper may correct any report. The original and the correction are both kept.
+- A full roundup takes no corrections.
+- The server can't reach a handheld that's out of range, so it's up to the handheld to stop showing
+  `ready` after 30 seconds (its rule 5).
 
 ## What's proved
 - **The total.** A merger, or a move between pens, never changes it. After a replay, it's exactly
@@ -142,7 +160,7 @@ for the next 30 seconds further pages are pushed as the board changes. A handhel
 - **Each pen.** Its animals and its shortages, kind by kind, and its disputes are just what comes of
   taking every counted sighting, disputed sighting and merger once, in the order of their times. Its
   only other disputes are about the doubted strays that end in it.
-- **Disputes.** A kind of animal is disputed exactly when two of a shift's tallies differ on it,
+- **Disputes.** Doubts aside, a kind is disputed exactly when two of a shift's tallies differ on it,
   in all or in some stretch. Each of the crew has a tally, even one who's silent.
 - **Release.** A pen is ready exactly when it's a family's, holds some animals and only that
   family's, and has no shortage and no dispute. If a kind is disputed, the pens on both sides of
@@ -163,8 +181,10 @@ the same check at startup is only tested.
 ## What's only tested
 - The parser, the tokens and the checks on a layout.
 - That a confirmed report survives a crash, and that a request reaches the right proved function.
-- Which of two equally long tallies counts, and the board's other lines. These are compared with a
-  model that follows each animal, both directly and through the running server.
+- Which of two equally long tallies counts, and the board's other lines, including `doubt`.
+  These are compared with a model that follows each animal, both directly and through the running
+  server.
+- That a report which is `refused` would never be saved later, while the layout stays the same.
 - That a ready pen's count is the same whichever of two helpers is believed, if they saw the same
   animals at different times.
 - That a page's text reads back as the changes that were written in it, and that every line fits on
