@@ -8,7 +8,7 @@ part proofs/handover
 
 const max_clock_gap = 10s
 
-pub spec fn may_be_one_animal(timeline: Timeline, a: Entry, b: Entry) -> Bool {
+spec fn may_be_one_animal(timeline: Timeline, a: Entry, b: Entry) -> Bool {
   a.1.event is :pass(gate, kind, _)
     and b.1.event is :pass(its_gate, its_kind, _)
     and its_gate == gate
@@ -62,7 +62,6 @@ fn mark_doubles(timeline: Timeline) -> List<Bool> {
   groups = group_sightings(timeline)
   var is_doubted = List.filled(timeline.entries.size, false)
   for at in 0..groups.size {
-    invariant is_doubted.size == timeline.entries.size
     invariant every i in 0..is_doubted.size {
       is_doubted[i] == any done in 0..at { has_pair(groups.value_at(done), i) }
     }
@@ -100,7 +99,6 @@ fn group_sightings(timeline: Timeline) -> Groups {
         }
 
         prove seen.shift == shift_place(timeline, gate, observation.at)
-        prove describes(timeline, (gate, kind), seen)
         groups.get_or_insert((gate, kind), []).push(seen)
       }
       :shift(gate, _) => shifts[gate] = index
@@ -127,11 +125,6 @@ fn mark_pairs(group: [Seen], edit is_doubted: [Bool]) {
   backward = group.reversed()
   mark_second_of_each_pair(group, edit is_doubted)
   mark_second_of_each_pair(backward, edit is_doubted)
-  prove every i in 0..is_doubted.size {
-    has_pair(group, i) == (is_second(group, group.size, i) or is_second(backward, backward.size, i))
-  } by {
-    first_or_second(group, backward, i)
-  }
 }
 
 // However many sightings are near, only two of those before each need be tried: the last one before
@@ -150,6 +143,8 @@ fn mark_second_of_each_pair(group: [Seen], edit is_doubted: [Bool]) {
     if at == 0 { continue }
     if seen.shift != group[at - 1].shift { (last, last_by_another) = (at - 1, by_another) }
     if seen.helper != group[at - 1].helper { by_another = at - 1 }
+
+    // Any other sighting that pairs with this one is at least as far off as one of those two.
     proof two_are_enough(group, at)
     if is_pair(seen, group[last]) or is_pair(seen, group[last_by_another]) {
       is_doubted[seen.index] = true

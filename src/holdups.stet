@@ -1,6 +1,6 @@
 // A pen isn't ready while it holds another family's animal or a disputed count. This states that
 // from the helpers' reports, and not from the marks that a replay leaves on the pens.
-import ./handover { may_be_one_animal, may_count_twice }
+import ./handover { may_count_twice }
 import ./layout { Layout, outside }
 import ./release { is_ready }
 import ./replay { replay, script, steps_for }
@@ -8,7 +8,7 @@ import ./reports { Kind, Name }
 import ./roster { entries_of, has_shifts, involves, is_part_of, shift_at, sighting_by }
 import ./shift { Shift }
 import ./steps { is_disputed_after }
-import ./strays { ends_up, is_at, is_hidden_in, is_left_in, stays }
+import ./strays { ends_up, is_left_in, stays }
 import ./timeline { Entry, Timeline }
 
 part proofs/holdups
@@ -88,8 +88,6 @@ pub proof fn a_change_of_shift_hides_no_double(
     roundup.corral.is_disputed(ends_up(pen, timeline.entries[index + 1..]), name)
   }
 
-  prove may_be_one_animal(timeline, entry, other)
-  prove may_count_twice(timeline, entry)
   if replay(layout, timeline) returns roundup {
     dispute_is_kept(layout, timeline, roundup.shifts, index, timeline.entries.size, pen, name)
   }
@@ -121,9 +119,6 @@ pub proof fn a_stray_holds_up_release(
     end = ends_up(pen, later)
     prove is_left_in(layout, timeline.entries, index, end, kind)
     if layout.is_stray(end, kind) and roundup.corral.held(end, kind) == 0 {
-      prove is_at(timeline, index, name)
-        and is_hidden_in(layout, timeline, roundup.corral, index, end)
-
       // Here it's the dispute that holds the pen up, and not the animal.
       prove roundup.corral.is_disputed(end, name)
     }

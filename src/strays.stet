@@ -42,7 +42,7 @@ pub spec fn is_left_in(
 }
 
 // Whether a sighting is left in a family's pen where it's a stray, and which shows none like it.
-pub spec fn is_hidden_in(
+spec fn is_hidden_in(
   layout: Layout,
   timeline: Timeline,
   corral: Corral,
@@ -68,7 +68,7 @@ pub spec fn hides_stray(
   }
 }
 
-pub spec fn is_at(timeline: Timeline, index: Int, gate: Name) -> Bool {
+spec fn is_at(timeline: Timeline, index: Int, gate: Name) -> Bool {
   timeline.entries.get(index)?.1.event is some(:pass(it, _, _)) and it == gate
 }
 
@@ -89,7 +89,6 @@ pub fn dispute_hidden(layout: Layout, timeline: Timeline, edit corral: Corral) -
   hidden = find_hidden(layout, timeline, corral)
   var doubts = Map<ReportId, Name>()
   for done, (index, pen) in hidden {
-    invariant corral.has_counts_of(old corral)
     invariant every i, entry in timeline.entries {
       doubts.has(entry.0) == any j in 0..done { hidden[j].0 == i }
     }
@@ -102,7 +101,6 @@ pub fn dispute_hidden(layout: Layout, timeline: Timeline, edit corral: Corral) -
 
     (id, observation) = timeline.entries[index]
     :pass(gate, _, _) = observation.event else panic("only sightings are followed")
-    prove every other: Name { is_at(timeline, index, other) == (other == gate) }
     corral.dispute(pen, gate)
     doubts[id] = gate
   }
@@ -131,10 +129,6 @@ fn find_hidden(layout: Layout, timeline: Timeline, corral: Corral) -> List<(Int,
     }
 
     indexes = inside.unshown_strays(layout, corral, pen)
-    prove every i: Int {
-      indexes.has(i) == is_hidden_in(layout, timeline, corral, i, pen)
-    }
-
     hidden.append(indexes.map(index => (index, pen)))
   }
 

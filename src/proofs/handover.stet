@@ -79,22 +79,6 @@ proof fn two_are_enough(group: [Seen], at: Int) {
     == (is_pair(group[at], group[last]) or is_pair(group[at], group[before_helper(group, last)]))
 }
 
-proof fn first_or_second(group: [Seen], backward: [Seen], index: Int) {
-  spec size = group.size
-
-  require backward.size == size, every i in 0..size { identical(backward[i], group[size - 1 - i]) }
-
-  claim has_pair(group, index)
-    == (is_second(group, size, index) or is_second(backward, size, index))
-
-  prove every j in 0..size, i in 0..j {
-    if group[i].index == index and is_pair(group[i], group[j]) { is_second(backward, size, index) }
-  } by {
-    prove backward[size - 1 - i].index == index
-      and is_pair(backward[size - 1 - i], backward[size - 1 - j])
-  }
-}
-
 proof fn pairs_are_doubles(timeline: Timeline, groups: Groups, index: Int) {
   require are_grouped(timeline, timeline.entries.size, groups), 0 <= index < timeline.entries.size
   claim may_count_twice(timeline, timeline.entries[index])

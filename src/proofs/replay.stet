@@ -158,14 +158,12 @@ proof fn disputes_match_tallies(shift: Shift, gate: Gate, doubles: Doubts, done:
   if done > 0 {
     disputes_match_tallies(shift, gate, doubles, done - 1)
     tally = shift.tallies[done - 1]
-    added = tally.sightings.filter_map(seen => dispute_of(shift, gate, doubles, seen))
     picks_are_distinct(
       tally.sightings,
       seen => dispute_of(shift, gate, doubles, seen),
       seen => seen.id,
       step => step.id,
     )
-    prove every step in added { step.id.helper == tally.helper }
     prove every step in disputes_in(shift, gate, doubles, done - 1) {
       step.id.helper != tally.helper
     }
@@ -262,11 +260,6 @@ proof fn one_more_shift(
   require are_gathered(layout, timeline, shifts, done, earlier)
   require are_steps_of(layout, timeline, shifts, shifts[done], added)
   claim are_gathered(layout, timeline, shifts, done + 1, earlier + added)
-
-  prove every entry in timeline.entries {
-    not (is_done(timeline, shifts, done, entry)
-      and is_part_of(timeline, entry, shifts[done].gate, shifts[done].begun_by))
-  }
 }
 
 proof fn script_is_in_order(layout: Layout, timeline: Timeline, shifts: [Shift], size: Int) {

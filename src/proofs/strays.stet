@@ -34,26 +34,5 @@ proof fn one_more_entry(layout: Layout, entries: [Entry], done: Int) {
   claim every pen: Name, kind: Kind, i: Int {
     is_left_in(layout, entries[..done + 1], i, pen, kind)
       == is_left_after(layout, entries, done, i, pen, kind)
-  } by {
-    one_sighting(layout, entries, done, i, pen, kind)
-  }
-}
-
-proof fn one_sighting(layout: Layout, entries: [Entry], done: Int, i: Int, pen: Name, kind: Kind) {
-  require 0 <= done < entries.size
-  claim is_left_in(layout, entries[..done + 1], i, pen, kind)
-    == is_left_after(layout, entries, done, i, pen, kind)
-
-  if 0 <= i < done
-      and entries[i].1.event is :pass(name, _, _)
-      and layout.gates.get(name) is some(gate) {
-    (earlier, later) = (entries[..done][i + 1..], entries[..done + 1][i + 1..])
-    prove later[..later.size - 1] == earlier and later[later.size - 1] == entries[done]
-    prove every j in 0..earlier.size { later[..j] == earlier[..j] and later[j] == earlier[j] }
-    prove stays(layout, gate.to, kind, later)
-      == (stays(layout, gate.to, kind, earlier)
-        and not (entries[done].1.event is :pass(exit, it, _)
-          and it == kind
-          and layout.gates.get(exit)?.from == ends_up(gate.to, earlier)))
   }
 }
