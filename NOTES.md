@@ -12,9 +12,13 @@ None.
 6. Every handheld that stays in touch ends up showing the same pens, and never shows a board that
    the server didn't have.
 7. Two helpers' sightings of one kind, within 10 seconds across a change of shift, never both count
-   without a dispute.
+   without a dispute, which only a correction or a later whole recount clears.
 8. My pen isn't ready if any helper reported a stray that reaches it, directly or by mergers, and
-   none of that kind was later reported leaving on the way.
+   none of that kind was later reported leaving on the way. A part of a recount is such a report.
+9. If nothing has happened to my pen since a whole recount, it holds exactly what was counted,
+   whatever earlier reports arrive late.
+10. An unfinished recount never changes a count or makes a pen ready.
+11. No recount changes the total, or makes my pen ready by leaving out a reported stray.
 
 Rules 4 and 5 go by what the reports can show. README.md gives the limits.
 
@@ -24,13 +28,20 @@ Rules 4 and 5 go by what the reports can show. README.md gives the limits.
   again. If two helpers put an animal on opposite sides of a merger, both pens are disputed, and
   meanwhile the counted tally's time decides which of them shows it.
 - Reports of the same moment are taken in the order of their helpers' names and then their numbers,
-  except that a shift includes every sighting from its own moment.
+  except that a shift includes every sighting from its own moment. A part takes its recount's place
+  in that order, whatever its own number.
 - Of equally long tallies, the one that counts is the first in the crew, or else the first begun.
 - Of one helper's corrections to a report, only the highest-numbered stands, whether it's a `fix` or
   a `void`. Of different helpers' that stand, the latest time wins, and then the later name. A fixed
-  sighting stays in the tally of the helper who first reported it.
+  report stays its first helper's, so a fixed sighting stays in that tally, and a fixed part still
+  names one of that helper's recounts.
 - An animal always arrives where it was reported to, even if the pen that it left didn't have it.
-  That pen's shortage is made up only by an arrival from before, and goes with it in a merger.
+  That pen's shortage is made up only by an arrival from before, or cleared by a whole recount, and
+  goes with it in a merger.
+- A pen that has had a whole recount is disputed stretch by stretch from then on, even after it's
+  merged away and used again. The pen that it's merged into doesn't inherit that.
+- The stretch that a whole recount begins is compared for the pen across the gate too, so helpers
+  who put an animal on opposite sides of a recount dispute both pens.
 - `ready` goes by the reports that have arrived. To have a gate's pens wait for a helper who may be
   out of range, name that helper in the shift.
 - A `watch` that isn't partway through its pages is answered with every confirmed report taken in.
