@@ -25,7 +25,7 @@ spec fn is_at_entrance_or_inside(layout: Layout, entrance: Name, entry: Entry) -
   match entry.1.event {
     :pass(gate, _, _) => gate == entrance or is_between_pens(layout, gate)
     :shift(gate, _) => is_between_pens(layout, gate)
-    :merge(_, _) => true
+    :merge(_, _) | :recount(_, _) | :part(_, _, _) => true
   }
 }
 

@@ -102,7 +102,7 @@ fn group_sightings(timeline: Timeline) -> Groups {
         groups.get_or_insert((gate, kind), []).push(seen)
       }
       :shift(gate, _) => shifts[gate] = index
-      :merge(_, _) => {}
+      :merge(_, _) | :recount(_, _) | :part(_, _, _) => {}
     }
   }
 

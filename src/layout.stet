@@ -63,5 +63,7 @@ pub fn Layout.refusal(self, report: Report) -> Refusal? {
   match event {
     :pass(gate, _, _) | :shift(gate, _) => if @gates.has(gate) { none } else { :no_such_gate }
     :merge(from, into) => if @has_pen(from) and @has_pen(into) { none } else { :no_such_pen }
+    :recount(pen, _) => if @has_pen(pen) { none } else { :no_such_pen }
+    :part(_, _, _) => none
   }
 }

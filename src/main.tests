@@ -199,6 +199,30 @@ test "a report has to name the layout's gates and pens, but may have any earmark
   })
 }
 
+test "a recount and its parts are checked, resent and listed like other reports" {
+  with_server(() => {
+    part = "part 2 sara-1 calf male 5"
+    for _ in 0..2 { expect report("cai", 1, 30, part) == "ok 1" }
+
+    expect report("cai", 2, 10, "recount outside 1") == "refused 2 no_such_pen"
+    expect report("cai", 2, 10, "recount corral 100001") == "refused 2 malformed"
+    expect report("cai", 2, 30, "part 1 sara-1 calf male 0") == "refused 2 malformed"
+    expect send("cai", "report 2 2027-03-01T10:00:00Z {part}") == "retry 2 future"
+    for _ in 0..2 { expect report("cai", 2, 10, "recount corral 5") == "ok 2" }
+
+    expect report("cai", 2, 10, "recount corral 6") == "refused 2 reused"
+    expect report("bo", 1, 30, "fix cai 2 2027-03-01T08:10:00Z recount west 5")
+      == "refused 1 no_such_pen"
+    power_loss()
+    start([])
+    expect send("bo", "list cai 1") == """
+      reports cai 1 end
+      1 2027-03-01T08:30:00.000Z part 2 sara-1 calf male 5
+      2 2027-03-01T08:10:00.000Z recount corral 5
+      """
+  })
+}
+
 test "the server won't start if the layout has lost a gate that a saved report names" {
   with_server(() => {
     expect report("ann", 1, 0, one_calf) == "ok 1"

@@ -5,7 +5,8 @@ import time
 import ./feed { Cursor, Page, max_page_size }
 import ./refusal { Refusal }
 import ./reports {
-  Age, Correction, Crew, Event, Heads, Kind, Name, Observation, Report, ReportId, ReportNumber, Sex,
+  Age, Correction, Crew, Event, Heads, Kind, Name, Observation, PenHeads, Report, ReportId,
+  ReportNumber, Sex,
 }
 
 pub const max_request_size = 512
@@ -62,6 +63,13 @@ fn parse_event(words: [Str]) -> Event? {
     )
     ["merge", from, into] if from != into => :merge(try Name.of(from), try Name.of(into))
     ["shift", gate, ..] => :shift(try Name.of(gate), try parse_crew(words[2..]))
+    ["recount", pen, heads] =>
+      :recount(try Name.of(pen), try PenHeads.of(try heads.parse_digits(10)))
+    ["part", number, earmark, age, sex, heads] => :part(
+      try parse_number(number),
+      try parse_kind(earmark, age, sex),
+      try Heads.of(try heads.parse_digits(10)),
+    )
     else => none
   }
 }
@@ -124,6 +132,8 @@ fn observation_words(observation: Observation) -> Text {
     :pass(gate, kind, heads) => "pass {gate} {kind.words()} {heads}"
     :merge(from, into) => "merge {from} {into}"
     :shift(gate, crew) => "shift {gate} {crew.join(" ")}"
+    :recount(pen, heads) => "recount {pen} {heads}"
+    :part(number, kind, heads) => "part {number} {kind.words()} {heads}"
   }
 
   "{time.format(observation.at)} {event}"

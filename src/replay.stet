@@ -30,7 +30,7 @@ pub spec fn steps_for(layout: Layout, timeline: Timeline, shifts: [Shift], entry
   (id, at) = (entry.0, entry.1.at)
   match entry.1.event {
     :merge(from, into) => [Step { at, id, action: :merge(from, into) }]
-    :shift(_, _) => []
+    :shift(_, _) | :recount(_, _) | :part(_, _, _) => []
     :pass(name, kind, heads) => {
       gate = layout.gates.get(name) else return []
       index =

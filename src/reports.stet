@@ -25,6 +25,9 @@ pub fn Kind.words(self) -> Text { "{@earmark} {@age.name} {@sex.name}" }
 // How many animals one report is about.
 pub type Heads = Int where 1 <= it <= 10_000
 
+// How many animals a recount finds in a pen.
+pub type PenHeads = Int where 0 <= it <= 100_000
+
 // A handheld numbers its own reports, and resends a report under the same number.
 pub type ReportNumber = Int where it >= 1
 pub data ReportId { helper: Name, number: ReportNumber }
@@ -35,10 +38,13 @@ pub type Crew = List<Name> where 1 <= it.size <= 4
 
 pub type Event =
   | pass(gate: Name, kind: Kind, heads: Heads)  // Animals went through a gate.
-  | merge(from: Name, into: Name)               // One pen was emptied into another.
-  | shift(gate: Name, crew: Crew)               // These helpers took over a gate, and count afresh.
+  | merge(from: Name, into: Name)  // One pen was emptied into another.
+  | shift(gate: Name, crew: Crew)  // These helpers took over a gate, and count afresh.
+  | recount(pen: Name, heads: PenHeads)  // A pen held this many animals.
+  | part(recount: ReportNumber, kind: Kind, heads: Heads)  // So many of those were of one kind.
 
-// `at` is when it happened, which may be long before the server hears of it.
+// `at` is when it happened, which may be long before the server hears of it. A part belongs to the
+// same helper's recount, and goes by that one's time.
 pub data Observation { at: Moment, event: Event }
 
 // Replaces an observation, or takes it back if there's no replacement. `at` is when the correction

@@ -16,12 +16,14 @@ pub spec fn begins_shift(entry: Entry, gate: Name) -> Bool {
   entry.1.event is :shift(it, _) and it == gate
 }
 
+pub spec fn is_at_a_gate(entry: Entry) -> Bool { entry.1.event is :pass(_, _, _) | :shift(_, _) }
+
 // Whether an entry is a sighting, or the change of crew, that belongs to a shift.
 pub spec fn is_part_of(timeline: Timeline, entry: Entry, gate: Name, begun_by: ReportId?) -> Bool {
   match entry.1.event {
     :pass(it, _, _) => it == gate and shift_at(timeline, gate, entry.1.at) == begun_by
     :shift(it, _) => it == gate and begun_by == entry.0
-    :merge(_, _) => false
+    :merge(_, _) | :recount(_, _) | :part(_, _, _) => false
   }
 }
 
@@ -64,7 +66,7 @@ pub spec fn has_shifts(timeline: Timeline, shifts: [Shift]) -> Bool {
       is_made_of(shift, entries_of(timeline, shift.gate, shift.begun_by, timeline.entries.size))
     })
     and every entry in timeline.entries {
-      entry.1.event is :merge(_, _)
+      not is_at_a_gate(entry)
         or any shift in shifts { is_part_of(timeline, entry, shift.gate, shift.begun_by) }
     }
 }
@@ -89,8 +91,8 @@ pub fn sort_into_shifts(timeline: Timeline) -> List<Shift> {
         if current.put(gate, Shift(gate, id, crew)) is some(last) { ended.push(last) }
         proof after_a_change_of_crew(timeline, done, ended_before, before, ended, current, gate)
       }
-      :merge(_, _) => {
-        proof after_a_merger(timeline, done, ended, current)
+      :merge(_, _) | :recount(_, _) | :part(_, _, _) => {
+        proof after_another_entry(timeline, done, ended, current)
       }
     }
   }

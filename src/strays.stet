@@ -153,7 +153,7 @@ fn follow(layout: Layout, timeline: Timeline) -> Map<Name, Inside> {
         emptied = pens.swap_remove(from) else continue
         pens.get_or_insert(into, Inside {}).take_in(emptied)
       }
-      :shift(_, _) => {}
+      :shift(_, _) | :recount(_, _) | :part(_, _, _) => {}
     }
   }
 

@@ -76,7 +76,7 @@ pub fn divide(layout: Layout, timeline: Timeline) -> Stretches {
         if start is some(at) { stretches[id] = timeline.entries[at].0 }
         if layout.is_stray(gate.from, kind) { removals[(gate.from, kind)] = index }
       }
-      :shift(_, _) => {}
+      :shift(_, _) | :recount(_, _) | :part(_, _, _) => {}
     }
   }
 

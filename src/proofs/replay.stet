@@ -66,11 +66,11 @@ proof fn mergers_come_first(layout: Layout, timeline: Timeline, shifts: [Shift])
   picks_are_distinct(timeline.entries, entry => merger_in(entry), entry => entry.0, step => step.id)
 }
 
-// Whether an entry is a merger, or belongs to one of the first `done` shifts.
+// Whether an entry is about the pens alone, or belongs to one of the first `done` shifts.
 spec fn is_done(timeline: Timeline, shifts: [Shift], done: Int, entry: Entry) -> Bool {
   require 0 <= done <= shifts.size
 
-  entry.1.event is :merge(_, _) or any i in 0..done {
+  not roster.is_at_a_gate(entry) or any i in 0..done {
     is_part_of(timeline, entry, shifts[i].gate, shifts[i].begun_by)
   }
 }

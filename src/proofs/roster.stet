@@ -69,9 +69,14 @@ proof fn one_more_entry(timeline: Timeline, done: Int) {
   }
 }
 
-proof fn after_a_merger(timeline: Timeline, done: Int, ended: [Shift], current: Map<Name, Shift>) {
+proof fn after_another_entry(
+  timeline: Timeline,
+  done: Int,
+  ended: [Shift],
+  current: Map<Name, Shift>,
+) {
   require is_sorted_so_far(timeline, done, ended, current), done < timeline.entries.size
-  require timeline.entries[done].1.event is :merge(_, _)
+  require not is_at_a_gate(timeline.entries[done])
   claim is_sorted_so_far(timeline, done + 1, ended, current)
 }
 
@@ -162,7 +167,7 @@ proof fn at_the_end(timeline: Timeline, ended: [Shift], current: Map<Name, Shift
   }
 
   prove every i, entry in timeline.entries {
-    entry.1.event is :merge(_, _)
+    not is_at_a_gate(entry)
       or any shift in all { is_part_of(timeline, entry, shift.gate, shift.begun_by) }
   } by {
     if entry.1.event is :pass(gate, _, _) {
