@@ -1,7 +1,8 @@
 // The board is all that a handheld shows, as lines that each have a key and a value.
-import ./corral { Corral, Pen }
+import ./corral { Pen }
 import ./corrections
 import ./layout { Layout }
+import ./recounts { Finding }
 import ./release
 import ./replay { Roundup, replay }
 import ./reports { Name, Report, ReportId }
@@ -10,11 +11,11 @@ import ./timeline { Doubts, Timeline }
 
 pub type Board = Map<Text, Text>
 
-// Whether the board has this corral's total, and each pen's own count and status.
-spec fn shows(board: Board, layout: Layout, corral: Corral) -> Bool {
+// Whether the board has this roundup's total, and each pen's own count and status.
+spec fn shows(board: Board, layout: Layout, roundup: Roundup) -> Bool {
   board.get("total") is some(total)
-    and total.bytes == signed_decimal(corral.sum_of_pens())
-    and every name in layout.pens() { shows_pen(board, layout, name, corral.pen(name)) }
+    and total.bytes == signed_decimal(roundup.total())
+    and every name in layout.pens() { shows_pen(board, layout, name, roundup.corral.pen(name)) }
 }
 
 spec fn shows_pen(board: Board, layout: Layout, name: Name, pen: Pen) -> Bool {
@@ -33,7 +34,7 @@ spec fn keeps_headlines(before: Board, after: Board) -> Bool {
 pub fn draw(layout: Layout, reports: [(ReportId, Report)]) -> Board {
   proved require reports.all_distinct(entry => entry.0)
   claim if replay(layout, Timeline(corrections.apply(reports))) returns roundup {
-    shows(result, layout, roundup.corral)
+    shows(result, layout, roundup)
   }
 
   render(layout, replay(layout, Timeline(corrections.apply(reports))))
@@ -59,11 +60,14 @@ pub proof fn order_is_ignored(
 }
 
 fn render(layout: Layout, roundup: Roundup) -> Board {
-  claim shows(result, layout, roundup.corral)
+  claim shows(result, layout, roundup)
 
   var board = Map<Text, Text>()
-  board["total"] = "{roundup.corral.total()}"
+  found = roundup.findings.sum(finding => finding.change)
+  board["total"] = "{roundup.corral.balance() - found}"
+  if not roundup.findings.is_empty() { board["found"] = "{found}" }
   for name in layout.pens() { add_pen(edit board, layout, name, roundup.corral.pen(name)) }
+  add_findings(edit board, roundup.findings)
   for shift in roundup.shifts { add_shift(edit board, shift) }
   add_doubts(edit board, roundup.doubles, "twice")
   add_doubts(edit board, roundup.strays, "stray")
@@ -81,6 +85,14 @@ fn add_pen(edit board: Board, layout: Layout, name: Name, pen: Pen) {
   for kind, heads in pen.held.counts { board["holds {name} {kind.words()}"] = "{heads}" }
   for kind, heads in pen.short.counts { board["short {name} {kind.words()}"] = "{heads}" }
   for gate in pen.disputed_gates { board["disputed {name} {gate}"] = "yes" }
+}
+
+fn add_findings(edit board: Board, findings: [Finding]) {
+  claim keeps_headlines(old board, board)
+
+  for finding in findings {
+    board["recount {finding.pen} {finding.id.words()}"] = "{finding.change}"
+  }
 }
 
 fn add_shift(edit board: Board, shift: Shift) {
@@ -112,12 +124,10 @@ fn add_doubts(edit board: Board, doubts: Doubts, reason: Str) {
   claim keeps_headlines(old board, board)
 
   board.reserve(doubts.size)
-  for id, gate in doubts {
-    board["doubt {gate} {id.helper}/{id.number} {reason}"] = "yes"
-  }
+  for id, gate in doubts { board["doubt {gate} {id.words()} {reason}"] = "yes" }
 }
 
 // Names a shift or a stretch by the report that began it.
 fn beginning(begun_by: ReportId?) -> Text {
-  if begun_by is some(id) { "{id.helper}/{id.number}" } else { "first" }
+  if begun_by is some(id) { id.words() } else { "first" }
 }

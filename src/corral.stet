@@ -1,4 +1,4 @@
-// The animals in each pen, and what can happen to them: a move, a merger or a dispute.
+// The animals in each pen, and what can happen to them: a move, a merger, a recount or a dispute.
 import ./herd { Herd }
 import ./layout { outside }
 import ./reports { Heads, Kind, Name }
@@ -71,7 +71,7 @@ pub spec fn Corral.has_counts_of(self, other: Corral) -> Bool {
 // Whether a pen is at this end of a gate.
 spec fn is_end(pen: Name, end: Name) -> Bool { pen == end and end != outside }
 
-pub fn Corral.total(self) -> Int {
+pub fn Corral.balance(self) -> Int {
   claim result == @sum_of_pens()
 
   var total = 0
@@ -145,6 +145,26 @@ pub fn Corral.merge(edit self, from: Name, into: Name) {
 
   emptied = @pens.swap_remove(from) else return
   @pens.get_or_insert(into, Pen {}).take_in(emptied)
+}
+
+// Puts what was counted in place of all that's known of a pen. Returns the change in its balance.
+pub fn Corral.recount(edit self, name: Name, take counted: Herd) -> Int {
+  claim @sum_of_pens() == (old self).sum_of_pens() + result
+  claim every pen: Name, kind: Kind {
+    @held(pen, kind) == if pen == name { counted.count(kind) } else { (old self).held(pen, kind) }
+  }
+
+  claim every pen: Name, kind: Kind {
+    @short(pen, kind) == if pen == name { 0 } else { (old self).short(pen, kind) }
+  }
+
+  claim every pen: Name, gate: Name {
+    @is_disputed(pen, gate) == (pen != name and (old self).is_disputed(pen, gate))
+  }
+
+  change = counted.heads - (@pens.get(name)?.balance() else 0)
+  @pens[name] = Pen { held: counted }
+  change
 }
 
 // Notes that there's a question about an animal that entered or left a pen, as seen at a gate.

@@ -5,16 +5,16 @@ test "animals are counted in, moved and counted out" {
   var corral = Corral()
   corral.move(outside, "a", calf, 5)
   corral.move("a", "b", calf, 2)
-  expect corral.pen("a").held.count(calf) == 3 and corral.total() == 5
+  expect corral.pen("a").held.count(calf) == 3 and corral.balance() == 5
 
   corral.move("b", outside, calf, 2)
-  expect corral.pen("b").held.is_empty() and corral.total() == 3
+  expect corral.pen("b").held.is_empty() and corral.balance() == 3
 }
 
 test "an animal that nobody saw enter a pen leaves it short, whatever comes in later" {
   var corral = Corral()
   corral.move("a", "b", cow, 1)
-  expect corral.pen("b").held.count(cow) == 1 and corral.total() == 0
+  expect corral.pen("b").held.count(cow) == 1 and corral.balance() == 0
 
   corral.move(outside, "a", cow, 1)
   expect corral.pen("a").held.count(cow) == 1 and corral.pen("a").short.count(cow) == 1
@@ -28,7 +28,7 @@ test "a merger takes along both the animals and the shortage" {
   corral.merge("a", "b")
   expect corral.pen("a") == Pen {}
   expect corral.pen("b").held.count(calf) == 3 and corral.pen("b").short.count(cow) == 1
-  expect corral.total() == 3
+  expect corral.balance() == 3
 }
 
 test "a dispute stays on its pen through other pens' mergers, and moves no animal" {

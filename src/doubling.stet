@@ -33,13 +33,13 @@ spec fn is_between_pens(layout: Layout, name: Name) -> Bool {
   layout.gates.get(name) is some(gate) and gate.from != outside and gate.to != outside
 }
 
-// However many helpers watch the entrance, and however the animals are then moved and merged, the
-// total is the most that any one of those helpers saw.
+// However many helpers watch the entrance, and however the animals are then moved, merged and
+// recounted, the total is the most that any one of those helpers saw.
 pub proof fn watchers_never_add_up(layout: Layout, timeline: Timeline, entrance: Name) {
   require layout.gates.get(entrance) is some(gate) and gate.from == outside and gate.to != outside
   require every entry in timeline.entries { is_at_entrance_or_inside(layout, entrance, entry) }
   claim if replay(layout, timeline) returns roundup {
-    is_most_reported(roundup.corral.sum_of_pens(), entrance, timeline.entries)
+    is_most_reported(roundup.total(), entrance, timeline.entries)
   }
 
   if replay(layout, timeline) returns roundup {

@@ -39,11 +39,27 @@ fn seconds(tick: Tick) -> Int { 5 * tick }
 
 fn time_of(tick: Tick) -> Text { "08:00:{seconds(tick).zero_pad(2)}" }
 
-pub type Event = pass(Gate, Animal, Few) | merge(Pen, Pen) | shift(Gate, Helper, Helper)
-pub type Deed = observe(Event) | void(target: u8) | fix(target: u8, Tick, Event)
+pub type Heads = Int where 0 <= it <= 6
+pub type Number = Int where it >= 1
+pub type Makeup = List<(Animal, Few)> where it.size <= 2
+
+pub type Event =
+  | pass(Gate, Animal, Few)
+  | merge(Pen, Pen)
+  | shift(Gate, Helper, Helper)
+  | recount(Pen, Heads)
+  | part(Number, Animal, Few)
+
+// `count` is a recount with all of its parts, since those that are drawn singly seldom add up.
+pub type Deed =
+  | observe(Event)
+  | count(Pen, Makeup)
+  | void(target: u8)
+  | fix(target: u8, Tick, Event)
+
 pub data Draw { helper: Helper, tick: Tick, deed: Deed }
 
-// An observation. Its number is its place among all the draws.
+// An observation. Its number is its place among all the reports.
 pub data Fact { tick: Tick, helper: Helper, number: Int, event: Event }
 
 fn Fact.order(self) -> (Int, Int, Int) { (@tick, Int(@helper), @number) }
@@ -53,6 +69,8 @@ fn Event.words(self) -> Text {
     :pass(gate, animal, heads) => "pass {gate.word()} {animal.words} {heads}"
     :merge(from, into) => "merge {from.word} {into.word}"
     :shift(gate, first, second) => "shift {gate.word()} {first.name} {second.name}"
+    :recount(pen, heads) => "recount {pen.word} {heads}"
+    :part(number, animal, heads) => "part {number} {animal.words} {heads}"
   }
 }
 
@@ -62,8 +80,8 @@ pub fn play(draws: [Draw]) -> (List<Text>, List<Fact>) {
   var lines = List<Text>()
   var facts = List<Fact>()
   var corrections = List<((Int, Int, Int), Int, Fact?)>()
-  for index, draw in draws {
-    number = index + 1
+  for draw in draws {
+    number = lines.size + 1
     if draw.deed is :observe(:merge(a, b)) | :fix(_, _, :merge(a, b)) and a == b { continue }
     start = "{draw.helper.name} {number} {time_of(draw.tick)}"
     made = (draw.tick, Int(draw.helper), number)
@@ -71,6 +89,15 @@ pub fn play(draws: [Draw]) -> (List<Text>, List<Fact>) {
       :observe(event) => {
         lines.push("{start} {event.words()}")
         facts.push(Fact { tick: draw.tick, helper: draw.helper, number, event })
+      }
+      :count(pen, makeup) => {
+        recount = Event.recount(pen, makeup.sum(part => Int(part.1)))
+        for i, event in [recount] + makeup.map(part => Event.part(number, part.0, part.1)) {
+          // A part's own time makes no difference, so it gets another.
+          tick = (draw.tick + 3 * i) % 8
+          lines.push("{draw.helper.name} {number + i} {time_of(tick)} {event.words()}")
+          facts.push(Fact { tick, helper: draw.helper, number: number + i, event })
+        }
       }
       :void(_) | :fix(_, _, _) if facts.is_empty() => {}
       :void(pick) => {
@@ -131,6 +158,22 @@ fn differ(seen: Map<Helper, List<Animal>>, animal: Animal) -> Bool {
   Set.of(seen.map((_, animals) => animals.count(each => each == animal))).size > 1
 }
 
+// The animals in a recount's parts.
+fn makeup_of(facts: [Fact], recount: Fact) -> List<Animal> {
+  var animals = List<Animal>()
+  for fact in facts.filter(fact => fact.helper == recount.helper) {
+    if fact.event is :part(number, animal, heads) and number == recount.number {
+      animals.extend(List.filled(heads, animal))
+    }
+  }
+
+  animals
+}
+
+fn is_whole_recount(facts: [Fact], fact: Fact, pen: Str) -> Bool {
+  fact.event is :recount(it, heads) and it.word == pen and makeup_of(facts, fact).size == heads
+}
+
 // The report that began the stretch of a sighting.
 fn stretch_of(facts: [Fact], sighting: Fact, gate: Gate, animal: Animal) -> Fact? {
   is_stray = gate.to.starts_with("sara-") and not gate.to.starts_with(animal.pens)
@@ -138,7 +181,7 @@ fn stretch_of(facts: [Fact], sighting: Fact, gate: Gate, animal: Animal) -> Fact
     fact => fact.order() < sighting.order() and match fact.event {
       :merge(from, _) => from.word == gate.from or from.word == gate.to
       :pass(exit, taken, _) => is_stray and taken == animal and exit.from == gate.to
-      :shift(_, _, _) => false
+      :shift(_, _, _) | :recount(_, _) | :part(_, _, _) => false
     }
   )
 }
@@ -183,13 +226,23 @@ fn may_count_twice(facts: [Fact], fact: Fact) -> Bool {
 // A thing that's in a pen, and goes with it in a merger.
 type Thing = animal(Animal) | missing(Animal) | dispute(Gate)
 
-fn things_in_pens(facts: [Fact]) -> List<(Str, Thing)> {
-  var things = List<(Str, Thing)>()
+// Also returns how much each whole recount changed its pen.
+fn things_in_pens(facts: [Fact]) -> (List<(Str, Thing)>, List<(Pen, Fact, Int)>) {
+  var things = List<(Str, Thing)>(), changes = List<(Pen, Fact, Int)>()
   for fact in facts {
     if fact.event is :merge(from, into) {
       for edit thing in things {
         if thing.0 == from.word { thing.0 = into.word }
       }
+    }
+
+    if fact.event is :recount(pen, _) and is_whole_recount(facts, fact, pen.word) {
+      makeup = makeup_of(facts, fact)
+      inside = things.filter(thing => thing.0 == pen.word).map(thing => thing.1)
+      before = inside.count(it => it is :animal(_)) - inside.count(it => it is :missing(_))
+      changes.push((pen, fact, makeup.size - before))
+      things.retain(thing => thing.0 != pen.word)
+      for animal in makeup { things.push((pen.word, :animal(animal))) }
     }
 
     :pass(gate, animal, heads) = fact.event else continue
@@ -212,7 +265,7 @@ fn things_in_pens(facts: [Fact]) -> List<(Str, Thing)> {
     }
   }
 
-  things.filter(thing => thing.0 != "outside")
+  (things.filter(thing => thing.0 != "outside"), changes)
 }
 
 // The family's pen that a sighting ends in, if it's a stray there and the pen shows none like it.
@@ -261,7 +314,12 @@ fn add_pen(edit lines: Map<Text, Text>, pen: Pen, things: [Thing]) {
 
 pub fn model_board(facts: [Fact]) -> Map<Text, Text> {
   var lines = Map<Text, Text>(), total = 0
-  var things = things_in_pens(facts)
+  var (things, changes) = things_in_pens(facts)
+  for (pen, recount, change) in changes {
+    lines["recount {pen.word} {name_of(recount)}"] = "{change}"
+    lines["found"] = "{changes.sum(each => each.2)}"
+  }
+
   for fact in facts {
     :pass(gate, _, _) = fact.event else continue
     doubt = "doubt {gate.word()} {name_of(fact)}"

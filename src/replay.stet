@@ -3,17 +3,27 @@
 import ./corral { Corral }
 import ./handover { are_doubles, find_doubles, may_count_twice }
 import ./layout { Gate, Layout }
+import ./recounts { Finding, Recount }
 import ./reports { Name, ReportId }
 import ./roster { has_shifts, is_part_of, sort_into_shifts }
 import ./shift { Shift, Sighting }
-import ./steps { Step, gain_at, give_counts, is_disputed_after, run, sort }
+import ./steps { Action, Step, found_by, gain_at, give_counts, is_disputed_after, run, sort }
 import ./strays { are_hidden, dispute_hidden, hides_stray }
 import ./stretches { Stretches, divide, divides }
 import ./timeline { Doubts, Entry, Timeline }
 
 part proofs/replay
 
-pub data Roundup { corral: Corral, shifts: List<Shift>, doubles: Doubts, strays: Doubts }
+pub data Roundup {
+  corral: Corral,
+  findings: List<Finding>,
+  shifts: List<Shift>,
+  doubles: Doubts,
+  strays: Doubts,
+}
+
+// All that's held, less the shortages and what the recounts found.
+pub spec fn Roundup.total(self) -> Int { @corral.sum_of_pens() - found_by(@findings) }
 
 pub spec fn gain_in(layout: Layout, shift: Shift) -> Int {
   gate = layout.gates.get(shift.gate) else return 0
@@ -30,7 +40,10 @@ pub spec fn steps_for(layout: Layout, timeline: Timeline, shifts: [Shift], entry
   (id, at) = (entry.0, entry.1.at)
   match entry.1.event {
     :merge(from, into) => [Step { at, id, action: :merge(from, into) }]
-    :shift(_, _) | :recount(_, _) | :part(_, _, _) => []
+    :recount(pen, heads) => [
+      Step { at, id, action: :recount(Recount { pen, heads, parts: timeline.parts_of(id) }) },
+    ]
+    :shift(_, _) | :part(_, _, _) => []
     :pass(name, kind, heads) => {
       gate = layout.gates.get(name) else return []
       index =
@@ -67,8 +80,8 @@ pub spec fn are_compared(layout: Layout, timeline: Timeline, shifts: [Shift]) ->
 // The layout has to have every gate that the timeline names.
 pub fn replay(layout: Layout, timeline: Timeline) -> Roundup {
   // The total is what came in less what went out, by one helper's tally for each shift. No move
-  // between pens and no merger has any part in it.
-  claim result.corral.sum_of_pens() == result.shifts.sum(shift => gain_in(layout, shift))
+  // between pens, no merger and no recount has any part in it.
+  claim result.total() == result.shifts.sum(shift => gain_in(layout, shift))
   claim has_shifts(timeline, result.shifts) and are_compared(layout, timeline, result.shifts)
   claim are_doubles(timeline, result.doubles)
   claim are_hidden(layout, timeline, result.corral, result.strays)
@@ -83,12 +96,13 @@ pub fn replay(layout: Layout, timeline: Timeline) -> Roundup {
         or hides_stray(layout, timeline, result.corral, pen, gate))
   }
 
-  var steps = mergers(timeline)
+  var steps = mergers_and_recounts(timeline)
   doubles = find_doubles(timeline)
   shifts = compared_shifts(layout, timeline)
-  proof mergers_come_first(layout, timeline, shifts)
+  proof pens_come_first(layout, timeline, shifts)
   for done, shift in shifts {
-    // The steps so far are those of the mergers and of the shifts that are done, each once.
+    // The steps so far are those of the mergers, the recounts and the shifts that are done, each
+    // once.
     invariant are_gathered(layout, timeline, shifts, done, steps)
     invariant steps.sum(step => step.gain()) == shifts[..done].sum(each => gain_in(layout, each))
 
@@ -103,9 +117,9 @@ pub fn replay(layout: Layout, timeline: Timeline) -> Roundup {
   spec gathered = steps
   sort(edit steps)
   proof sorted_is_script(layout, timeline, shifts, gathered, steps)
-  var corral = run(steps)
+  var (corral, findings) = run(steps)
   strays = dispute_hidden(layout, timeline, edit corral)
-  Roundup { corral, shifts, doubles, strays }
+  Roundup { corral, findings, shifts, doubles, strays }
 }
 
 fn compared_shifts(layout: Layout, timeline: Timeline) -> List<Shift> {
@@ -118,15 +132,19 @@ fn compared_shifts(layout: Layout, timeline: Timeline) -> List<Shift> {
   shifts
 }
 
-fn mergers(timeline: Timeline) -> List<Step> {
+fn mergers_and_recounts(timeline: Timeline) -> List<Step> {
   claim result.sum(step => step.gain()) == 0
-  claim result == timeline.entries.filter_map(entry => merger_in(entry))
+  claim result == timeline.entries.filter_map(entry => step_in_pens(timeline, entry))
 
   var steps = List<Step>()
   for (id, observation) in timeline.entries {
-    if observation.event is :merge(from, into) {
-      steps.push(Step { at: observation.at, id, action: :merge(from, into) })
+    action: Action = match observation.event {
+      :merge(from, into) => :merge(from, into)
+      :recount(pen, heads) => :recount(Recount { pen, heads, parts: timeline.parts_of(id) })
+      :pass(_, _, _) | :shift(_, _) | :part(_, _, _) => continue
     }
+
+    steps.push(Step { at: observation.at, id, action })
   }
 
   steps

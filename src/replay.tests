@@ -15,7 +15,7 @@ test "a late report from before a merger goes with the merged animals" {
     "bo 1 08:10 pass east sara-1 calf male 2",
   ])
   expect ["corral", "sara-pen", "sara-spare"].map(pen => corral.calves(Name(pen))) == [2, 2, 1]
-  expect corral.total() == 5
+  expect corral.balance() == 5
 }
 
 test "a late report makes up a pen's shortage" {
@@ -30,7 +30,7 @@ test "two helpers at a gate count an animal once, even if their clocks are far a
     "ann 1 08:00 pass in sara-1 calf male 1",
     "bo 1 03:00 pass in sara-1 calf male 1",
   ])
-  expect corral.total() == 1
+  expect corral.balance() == 1
 }
 
 test "the tallies of two shifts add up, and a shift can be reported afterward" {
@@ -38,9 +38,9 @@ test "the tallies of two shifts add up, and a shift can be reported afterward" {
     "ann 1 08:00 pass in sara-1 calf male 3",
     "bo 1 08:30 pass in sara-1 calf male 2",
   ]
-  expect corral_after(relay).total() == 3
-  expect corral_after(relay + ["cai 1 08:15 shift in bo"]).total() == 5
-  expect corral_after(relay + ["cai 1 08:15 shift north bo"]).total() == 3
+  expect corral_after(relay).balance() == 3
+  expect corral_after(relay + ["cai 1 08:15 shift in bo"]).balance() == 5
+  expect corral_after(relay + ["cai 1 08:15 shift north bo"]).balance() == 3
 }
 
 test "sightings at the very moment that a shift begins all belong to it" {
@@ -49,7 +49,7 @@ test "sightings at the very moment that a shift begins all belong to it" {
     "bo 1 08:00 shift in ann bo",
     "bo 2 08:00 pass in sara-1 calf male 1",
   ])
-  expect corral.total() == 1
+  expect corral.balance() == 1
 }
 
 test "an animal that two clocks put on opposite sides of a change of shift is disputed" {

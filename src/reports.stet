@@ -32,6 +32,8 @@ pub type PenHeads = Int where 0 <= it <= 100_000
 pub type ReportNumber = Int where it >= 1
 pub data ReportId { helper: Name, number: ReportNumber }
 
+pub fn ReportId.words(self) -> Text { "{@helper}/{@number}" }
+
 // The helpers who watch a gate together. Each has a line on the board for as long as the roundup
 // lasts, so the limit keeps one report from adding hundreds.
 pub type Crew = List<Name> where 1 <= it.size <= 4

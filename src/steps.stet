@@ -1,6 +1,8 @@
 // The things that happen to the pens, and what they come to when they're taken in order.
 import ./corral { Corral }
 import ./layout { Gate, outside }
+import ./parts { count_in }
+import ./recounts { Finding, Recount, makeup }
 import ./reports { Heads, Kind, Name, ReportId }
 
 pub data Step { at: Moment, id: ReportId, action: Action }
@@ -8,6 +10,7 @@ pub data Step { at: Moment, id: ReportId, action: Action }
 pub type Action =
   | move(Gate, Kind, Heads)
   | merge(from: Name, into: Name)
+  | recount(Recount)
   | dispute(name: Name, gate: Gate)
 
 // How much the total grows when animals pass a gate, which is 0 for a gate between two pens.
@@ -40,6 +43,7 @@ pub spec fn held_after(steps: [Step], pen: Name, kind: Kind) -> Int {
     }) + if pen == gate.to { heads } else { 0 }
     :merge(from, into) => (if pen == from { 0 } else { held })
       + if pen == into { held_after(earlier, from, kind) } else { 0 }
+    :recount(it) if it.pen == pen and it.is_whole() => count_in(it.parts, kind)
     else => held
   }
 }
@@ -56,6 +60,7 @@ pub spec fn short_after(steps: [Step], pen: Name, kind: Kind) -> Int {
       short + max(heads - held_after(earlier, pen, kind), 0)
     :merge(from, into) => (if pen == from { 0 } else { short })
       + if pen == into { short_after(earlier, from, kind) } else { 0 }
+    :recount(it) if it.pen == pen and it.is_whole() => 0
     else => short
   }
 }
@@ -70,6 +75,7 @@ pub spec fn is_disputed_after(steps: [Step], pen: Name, gate: Name) -> Bool {
       was_disputed or (name == gate and pen != outside and (pen == ends.from or pen == ends.to))
     :merge(from, into) =>
       (pen != from and was_disputed) or (pen == into and is_disputed_after(earlier, from, gate))
+    :recount(it) => was_disputed and not (it.pen == pen and it.is_whole())
     :move(_, _, _) => was_disputed
   }
 }
@@ -94,18 +100,24 @@ pub fn sort(edit steps: List<Step>) {
   )
 }
 
-pub fn run(steps: [Step]) -> Corral {
-  claim result.sum_of_pens() == steps.sum(step => step.gain())
-  claim lead_to(steps, result)
+pub spec fn found_by(findings: [Finding]) -> Int { findings.sum(finding => finding.change) }
 
-  var corral = Corral()
+pub fn run(steps: [Step]) -> (Corral, List<Finding>) {
+  claim result.0.sum_of_pens() == steps.sum(step => step.gain()) + found_by(result.1)
+  claim lead_to(steps, result.0)
+
+  var corral = Corral(), findings = List<Finding>()
   for done, step in steps {
-    invariant corral.sum_of_pens() == steps[..done].sum(each => each.gain())
+    invariant corral.sum_of_pens() == steps[..done].sum(each => each.gain()) + found_by(findings)
     invariant lead_to(steps[..done], corral)
 
     match step.action {
       :move(gate, kind, heads) => corral.move(gate.from, gate.to, kind, heads)
       :merge(from, into) => corral.merge(from, into)
+      :recount(recount) => if recount.is_whole() {
+        change = corral.recount(recount.pen, makeup(recount.parts))
+        findings.push(Finding { id: step.id, pen: recount.pen, change })
+      }
       :dispute(name, gate) => {
         if gate.from != outside { corral.dispute(gate.from, name) }
         if gate.to != outside { corral.dispute(gate.to, name) }
@@ -113,5 +125,5 @@ pub fn run(steps: [Step]) -> Corral {
     }
   }
 
-  corral
+  (corral, findings)
 }

@@ -1,4 +1,5 @@
 // The observations in the order that things happened, which is all that a replay goes by.
+import ./parts { Part, Parts, are_filed, file_parts }
 import ./reports { Name, Observation, ReportId }
 
 pub type Entry = (ReportId, Observation)
@@ -14,9 +15,10 @@ pub spec fn comes_before(a: Entry, b: Entry) -> Bool {
   if a.0.helper != b.0.helper { a.0.helper < b.0.helper } else { a.0.number < b.0.number }
 }
 
-pub type Timeline { pub readonly entries: List<Entry> }
+pub type Timeline { pub readonly entries: List<Entry>, pub readonly parts: Parts }
   claim @entries.strictly_sorted((a, b) => comes_before(a, b))
   claim @entries.all_distinct(entry => entry.0)
+  claim are_filed(@entries, @parts)
 
 pub fn Timeline.new(take observations: List<Entry>) -> Timeline {
   proved require observations.all_distinct(entry => entry.0)
@@ -31,8 +33,11 @@ pub fn Timeline.new(take observations: List<Entry>) -> Timeline {
     )
   )
 
-  Timeline { entries: observations }
+  parts = file_parts(observations)
+  Timeline { entries: observations, parts }
 }
+
+pub fn Timeline.parts_of(self, recount: ReportId) -> [Part] { @parts.get(recount) else return [] }
 
 // The same observations make the same timeline.
 pub proof fn order_is_ignored(a: List<Entry>, b: List<Entry>) {

@@ -2,9 +2,17 @@
 // lists have the same steps, and neither has one twice.
 part of replay
 
-spec fn merger_in(entry: Entry) -> Step? {
-  :merge(from, into) = entry.1.event else return none
-  Step { at: entry.1.at, id: entry.0, action: :merge(from, into) }
+spec fn step_in_pens(timeline: Timeline, entry: Entry) -> Step? {
+  (id, at) = (entry.0, entry.1.at)
+  match entry.1.event {
+    :merge(from, into) => Step { at, id, action: :merge(from, into) }
+    :recount(pen, heads) => Step {
+      at,
+      id,
+      action: :recount(Recount { pen, heads, parts: timeline.parts_of(id) }),
+    }
+    :pass(_, _, _) | :shift(_, _) | :part(_, _, _) => none
+  }
 }
 
 spec fn move_of(gate: Gate, seen: Sighting) -> Step {
@@ -54,16 +62,21 @@ proof fn picks_are_distinct<T: Exact, U: Exact>(
   }
 }
 
-proof fn mergers_come_first(layout: Layout, timeline: Timeline, shifts: [Shift]) {
+proof fn pens_come_first(layout: Layout, timeline: Timeline, shifts: [Shift]) {
   claim are_gathered(
     layout,
     timeline,
     shifts,
     0,
-    timeline.entries.filter_map(entry => merger_in(entry)),
+    timeline.entries.filter_map(entry => step_in_pens(timeline, entry)),
   )
 
-  picks_are_distinct(timeline.entries, entry => merger_in(entry), entry => entry.0, step => step.id)
+  picks_are_distinct(
+    timeline.entries,
+    entry => step_in_pens(timeline, entry),
+    entry => entry.0,
+    step => step.id,
+  )
 }
 
 // Whether an entry is about the pens alone, or belongs to one of the first `done` shifts.

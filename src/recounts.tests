@@ -1,0 +1,108 @@
+import ./board { Board }
+import ./helpers { parse_reports, sample_layout }
+
+// Spells out the three kinds that these tests use.
+fn in_full(line: Str) -> Text {
+  line
+    .replace(" S ", " sara-1 calf male ")
+    .replace(" A ", " sara-2 adult female ")
+    .replace(" G ", " gaup-1 calf male ")
+}
+
+// The board's lines that begin with a prefix, in alphabetical order.
+fn lines_of(prefix: Str, reports: [Str]) -> List<Text> {
+  spelled = reports.map(line => in_full(line))
+  parsed = parse_reports(spelled.map(line => line[..]))
+  drawn = board.draw(sample_layout(), parsed)
+  expect drawn == board.draw(sample_layout(), parsed.reversed())
+  drawn.map((key, value) => "{key} = {value}").filter(line => line.starts_with(prefix)).sorted()
+}
+
+fn expect_lines(reports: [Str], expected: [Str]) {
+  lines = lines_of("", reports)
+  expect expected.map(line => in_full(line)).filter(line => not lines.has(line)) == []
+}
+
+const start: List<Str> = [
+  "cai 1 08:00 pass in S 10",
+  "ann 1 08:01 pass north S 4",
+  "bo 1 08:01 pass north S 3",
+]
+
+const counted: List<Str> = start + ["dag 1 08:10 recount sara-pen 5", "dag 2 08:30 part 1 S 5"]
+
+test "a whole recount settles its own pen, and leaves the total and the record as they were" {
+  expect_lines(start, ["pen sara-pen = 4 disputed", "pen corral = 6 working"])
+  expect lines_of("found", start).is_empty()
+
+  expect_lines(counted, [
+    "pen sara-pen = 5 ready",
+    "recount sara-pen dag/1 = 1",
+    "found = 1",
+    "total = 10",
+  ])
+  expect lines_of("differs", counted) == lines_of("differs", start)
+  expect lines_of("differs", counted).size == 2
+  expect lines_of("disputed", counted) == ["disputed corral north = yes"]
+
+  both = counted + ["cai 2 08:11 recount corral 5", "cai 3 08:30 part 2 S 5"]
+  expect_lines(both, [
+    "pen corral = 5 working",
+    "recount corral cai/2 = -1",
+    "found = 0",
+    "total = 10",
+  ])
+  expect lines_of("disputed", both).is_empty()
+}
+
+test "a late report from before a recount changes only what it found, until it's voided" {
+  late = counted + ["ann 2 08:02 pass north S 1"]
+  expect_lines(late, [
+    "pen sara-pen = 5 ready",
+    "pen corral = 5 working",
+    "recount sara-pen dag/1 = 0",
+    "found = 0",
+  ])
+
+  voided = late + ["bo 2 08:30 void dag 1"]
+  expect_lines(voided, ["pen sara-pen = 5 disputed"])
+  expect lines_of(each("recount", "found"), voided).is_empty()
+}
+
+test "a recount of an empty pen needs no part, and clears its shortage" {
+  moved: List<Str> = ["ann 1 08:01 pass north S 4"]
+  expect_lines(moved, ["short corral S = 4"])
+
+  emptied = moved + ["cai 1 08:10 recount corral 0"]
+  expect lines_of("short", emptied).is_empty()
+  expect_lines(emptied, [
+    "recount corral cai/1 = 4",
+    "found = 4",
+    "total = 0",
+    "pen sara-pen = 4 ready",
+  ])
+}
+
+test "a part that names none of its helper's recounts does nothing" {
+  stray_part = each("dag 3 08:30 part 2 G 1", "dag 3 08:30 part 9 G 1", "bo 2 08:30 part 1 G 1")
+  expect lines_of("", counted + [stray_part]) == lines_of("", counted)
+}
+
+test "a fixed recount or part stays its first helper's" {
+  fixed = counted + [
+    "bo 2 08:40 fix dag 1 2027-03-01T08:11:00Z recount sara-pen 6",
+    "bo 3 08:40 fix dag 2 2027-03-01T07:00:00Z part 1 A 6",
+  ]
+  expect_lines(fixed, [
+    "pen sara-pen = 6 ready",
+    "holds sara-pen A = 6",
+    "recount sara-pen dag/1 = 2",
+  ])
+}
+
+test "a sighting at the moment of a recount goes by its helper's name" {
+  (helper, heads) = each(("cai", 5), ("eli", 4))
+  expect_lines(counted + ["{helper} 9 08:10 pass out S 1"[..]], [
+    "pen sara-pen = {heads} ready"[..],
+  ])
+}
