@@ -63,9 +63,9 @@ fn render(layout: Layout, roundup: Roundup) -> Board {
   claim shows(result, layout, roundup)
 
   var board = Map<Text, Text>()
-  found = roundup.findings.sum(finding => finding.change)
+  found = roundup.findings.sum(finding => finding.change())
   board["total"] = "{roundup.corral.balance() - found}"
-  if not roundup.findings.is_empty() { board["found"] = "{found}" }
+  if roundup.findings.any(finding => finding.outcome is :whole(_)) { board["found"] = "{found}" }
   for name in layout.pens() { add_pen(edit board, layout, name, roundup.corral.pen(name)) }
   add_findings(edit board, roundup.findings)
   for shift in roundup.shifts { add_shift(edit board, shift) }
@@ -84,14 +84,17 @@ fn add_pen(edit board: Board, layout: Layout, name: Name, pen: Pen) {
   board["pen {name}"] = "{pen.held.heads} {release.status(layout, name, pen).name}"
   for kind, heads in pen.held.counts { board["holds {name} {kind.words()}"] = "{heads}" }
   for kind, heads in pen.short.counts { board["short {name} {kind.words()}"] = "{heads}" }
-  for gate in pen.disputed_gates { board["disputed {name} {gate}"] = "yes" }
+  for source in pen.disputes { board["disputed {name} {source.words()}"] = "yes" }
 }
 
 fn add_findings(edit board: Board, findings: [Finding]) {
   claim keeps_headlines(old board, board)
 
   for finding in findings {
-    board["recount {finding.pen} {finding.id.words()}"] = "{finding.change}"
+    board["recount {finding.pen} {finding.id.words()}"] = match finding.outcome {
+      :whole(change) => "{change}"
+      :unfinished(sum, heads) => "{sum} of {heads}"
+    }
   }
 }
 

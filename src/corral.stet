@@ -1,14 +1,14 @@
 // The animals in each pen, and what can happen to them: a move, a merger, a recount or a dispute.
 import ./herd { Herd }
 import ./layout { outside }
-import ./reports { Heads, Kind, Name }
+import ./reports { Heads, Kind, Name, Source }
 
 // `short` is the animals that were seen leaving when the pen had no such animal, which means that a
 // report is late or wrong. A later arrival doesn't cancel one, since it's a different animal.
 pub type Pen {
   pub readonly held: Herd = Herd(),
   pub readonly short: Herd = Herd(),
-  pub readonly disputed_gates: Set<Name> = Set(),
+  pub readonly disputes: Set<Source> = Set(),
 }
 
 // What the pen adds to the total. An animal that it's short of is counted in the pen that it went
@@ -21,10 +21,14 @@ fn Pen.let_out(edit self, kind: Kind, heads: Heads) {
 }
 
 fn Pen.take_in(edit self, take other: Pen) {
-  Pen { held, short, disputed_gates } = take other
+  Pen { held, short, disputes } = take other
   @held.add_all(held)
   @short.add_all(short)
-  @disputed_gates.add_all(disputed_gates)
+
+  // Thousands of recounts can each leave a dispute, so go through the smaller set.
+  var smaller = disputes
+  if smaller.size > @disputes.size { swap(edit @disputes, edit smaller) }
+  @disputes.add_all(smaller)
 }
 
 // A pen that nothing has happened to has no entry.
@@ -35,7 +39,7 @@ pub fn Corral.new() -> Corral { Corral {} }
 pub fn Corral.pen(self, name: Name) -> Pen {
   claim every kind: Kind { result.held.count(kind) == @held(name, kind) }
   claim every kind: Kind { result.short.count(kind) == @short(name, kind) }
-  claim every gate: Name { result.disputed_gates.has(gate) == @is_disputed(name, gate) }
+  claim every source: Source { result.disputes.has(source) == @is_disputed(name, source) }
 
   @pens.get(name) else Pen {}
 }
@@ -52,8 +56,8 @@ pub spec fn Corral.short(self, name: Name, kind: Kind) -> Int {
   if @pens.get(name) is some(pen) { pen.short.count(kind) } else { 0 }
 }
 
-pub spec fn Corral.is_disputed(self, name: Name, gate: Name) -> Bool {
-  @pens.get(name) is some(pen) and pen.disputed_gates.has(gate)
+pub spec fn Corral.is_disputed(self, name: Name, source: Source) -> Bool {
+  @pens.get(name) is some(pen) and pen.disputes.has(source)
 }
 
 pub fn Corral.holds(self, name: Name, kind: Kind) -> Bool {
@@ -112,7 +116,9 @@ pub fn Corral.move(edit self, from: Name, to: Name, kind: Kind, heads: Heads) {
         }
   }
 
-  claim every pen: Name, gate: Name { @is_disputed(pen, gate) == (old self).is_disputed(pen, gate) }
+  claim every pen: Name, source: Source {
+    @is_disputed(pen, source) == (old self).is_disputed(pen, source)
+  }
 
   if from != outside { @pens.get_or_insert(from, Pen {}).let_out(kind, heads) }
   if to != outside { @pens.get_or_insert(to, Pen {}).held.add(kind, heads) }
@@ -134,12 +140,12 @@ pub fn Corral.merge(edit self, from: Name, into: Name) {
   }
 
   // A merger doesn't hide a dispute, or invent one.
-  claim every pen: Name, gate: Name {
-    @is_disputed(pen, gate)
+  claim every pen: Name, source: Source {
+    @is_disputed(pen, source)
       == if pen == into {
-        (old self).is_disputed(from, gate) or (old self).is_disputed(into, gate)
+        (old self).is_disputed(from, source) or (old self).is_disputed(into, source)
       } else {
-        pen != from and (old self).is_disputed(pen, gate)
+        pen != from and (old self).is_disputed(pen, source)
       }
   }
 
@@ -158,8 +164,8 @@ pub fn Corral.recount(edit self, name: Name, take counted: Herd) -> Int {
     @short(pen, kind) == if pen == name { 0 } else { (old self).short(pen, kind) }
   }
 
-  claim every pen: Name, gate: Name {
-    @is_disputed(pen, gate) == (pen != name and (old self).is_disputed(pen, gate))
+  claim every pen: Name, source: Source {
+    @is_disputed(pen, source) == (pen != name and (old self).is_disputed(pen, source))
   }
 
   change = counted.heads - (@pens.get(name)?.balance() else 0)
@@ -167,13 +173,13 @@ pub fn Corral.recount(edit self, name: Name, take counted: Herd) -> Int {
   change
 }
 
-// Notes that there's a question about an animal that entered or left a pen, as seen at a gate.
-pub fn Corral.dispute(edit self, pen: Name, gate: Name) {
+// Notes that there's a question about a pen's animals, as seen at a gate or in a recount.
+pub fn Corral.dispute(edit self, pen: Name, source: Source) {
   claim @has_counts_of(old self)
-  claim every name: Name, other: Name {
+  claim every name: Name, other: Source {
     @is_disputed(name, other)
-      == ((old self).is_disputed(name, other) or (name == pen and other == gate))
+      == ((old self).is_disputed(name, other) or (name == pen and other == source))
   }
 
-  @pens.get_or_insert(pen, Pen {}).disputed_gates.add(gate)
+  @pens.get_or_insert(pen, Pen {}).disputes.add(source)
 }

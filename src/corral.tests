@@ -35,9 +35,9 @@ test "a dispute stays on its pen through other pens' mergers, and moves no anima
   var corral = Corral()
   corral.move(outside, "a", calf, 2)
   corral.move(outside, "b", calf, 1)
-  for gate in ["north", "east"] { corral.dispute("a", Name(gate)) }
+  for gate in ["north", "east"] { corral.dispute("a", :gate(Name(gate))) }
 
   corral.merge("b", "c")
-  expect corral.pen("a").disputed_gates.keys() == ["north", "east"]
-  expect corral.pen("a").held.count(calf) == 2 and corral.pen("c").disputed_gates.is_empty()
+  expect corral.pen("a").disputes.keys() == [:gate("north"), :gate("east")]
+  expect corral.pen("a").held.count(calf) == 2 and corral.pen("c").disputes.is_empty()
 }

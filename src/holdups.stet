@@ -56,7 +56,7 @@ pub proof fn a_dispute_holds_up_release(layout: Layout, timeline: Timeline, inde
     dispute_is_kept(layout, timeline, roundup.shifts, index, timeline.entries.size, pen, name)
 
     // It's this gate's own dispute that holds the pen up.
-    prove roundup.corral.is_disputed(ends_up(pen, timeline.entries[index + 1..]), name)
+    prove roundup.corral.is_disputed(ends_up(pen, timeline.entries[index + 1..]), :gate(name))
   }
 }
 
@@ -85,7 +85,7 @@ pub proof fn a_change_of_shift_hides_no_double(
   require layout.gates.get(name) is some(gate) and (pen == gate.from or pen == gate.to)
 
   claim if replay(layout, timeline) returns roundup {
-    roundup.corral.is_disputed(ends_up(pen, timeline.entries[index + 1..]), name)
+    roundup.corral.is_disputed(ends_up(pen, timeline.entries[index + 1..]), :gate(name))
   }
 
   if replay(layout, timeline) returns roundup {
@@ -120,7 +120,7 @@ pub proof fn a_stray_holds_up_release(
     prove is_left_in(layout, timeline.entries, index, end, kind)
     if layout.is_stray(end, kind) and roundup.corral.held(end, kind) == 0 {
       // Here it's the dispute that holds the pen up, and not the animal.
-      prove roundup.corral.is_disputed(end, name)
+      prove roundup.corral.is_disputed(end, :gate(name))
     }
   }
 }

@@ -1,6 +1,8 @@
 import ./board { Board }
 import ./helpers { parse_reports, sample_layout }
-import ./model { Animal, Draw, Event, Gate, Helper, Tick, Pen, model_board, play }
+import ./model {
+  Animal, Draw, Event, Gate, Heads, Helper, Makeup, Tick, Pen, model_board, play, time_of,
+}
 
 // An animal that Ann and Bo both report, each by their own clock.
 data Passage { animal: Animal, by_ann: Tick, by_bo: Tick }
@@ -84,4 +86,40 @@ test "the board is the model's while the crew of one gate keeps changing" (
     :relieve(helper, tick) => observed(helper, tick, :shift(gate, helper, helper))
     :merge(tick, from, into) => observed(:cai, tick, :merge(from, into))
   }))
+}
+
+// ## Recounts
+
+type Draws = List<Draw> where it.size <= 16
+
+// Adds a recount by Dag, whom the draws never name. The parts are dated at the end.
+fn board_with_recount(draws: [Draw], tick: Tick, pen: Pen, heads: Int, makeup: Makeup) -> Board {
+  var lines = play(draws).0
+  lines.push("dag 1 {time_of(tick)} recount {pen.word} {heads}")
+  for i, (animal, few) in makeup { lines.push("dag {i + 2} 08:30 part 1 {animal.words} {few}") }
+
+  board.draw(sample_layout(), parse_reports(lines.map(line => line[..])))
+}
+
+fn counts_on(lines: Board) -> Board {
+  var counts = lines
+  counts.retain((key, _) => ["total", "found", "holds", "short"].any(word => key.starts_with(word)))
+  counts
+}
+
+test "no recount changes the total, and an unfinished one changes no count and readies no pen" (
+  draws: Draws,
+  tick: Tick,
+  pen: Pen,
+  heads: Heads,
+  makeup: Makeup,
+) {
+  before = checked_board(draws)
+  sum = makeup.sum(part => Int(part.1))
+  expect board_with_recount(draws, tick, pen, sum, makeup)["total"] == before["total"]
+  if heads == sum { return }
+
+  after = board_with_recount(draws, tick, pen, heads, makeup)
+  expect counts_on(after) == counts_on(before)
+  expect after.all((key, value) => not value.ends_with(" ready") or before[key] == value)
 }

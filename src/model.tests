@@ -37,7 +37,7 @@ pub type Tick = Int where 0 <= it <= 7
 
 fn seconds(tick: Tick) -> Int { 5 * tick }
 
-fn time_of(tick: Tick) -> Text { "08:00:{seconds(tick).zero_pad(2)}" }
+pub fn time_of(tick: Tick) -> Text { "08:00:{seconds(tick).zero_pad(2)}" }
 
 pub type Heads = Int where 0 <= it <= 6
 pub type Number = Int where it >= 1
@@ -224,7 +224,7 @@ fn may_count_twice(facts: [Fact], fact: Fact) -> Bool {
 }
 
 // A thing that's in a pen, and goes with it in a merger.
-type Thing = animal(Animal) | missing(Animal) | dispute(Gate)
+type Thing = animal(Animal) | missing(Animal) | dispute(source: Text)
 
 // Also returns how much each whole recount changed its pen.
 fn things_in_pens(facts: [Fact]) -> (List<(Str, Thing)>, List<(Pen, Fact, Int)>) {
@@ -234,6 +234,10 @@ fn things_in_pens(facts: [Fact]) -> (List<(Str, Thing)>, List<(Pen, Fact, Int)>)
       for edit thing in things {
         if thing.0 == from.word { thing.0 = into.word }
       }
+    }
+
+    if fact.event is :recount(pen, _) and not is_whole_recount(facts, fact, pen.word) {
+      things.push((pen.word, :dispute(name_of(fact))))
     }
 
     if fact.event is :recount(pen, _) and is_whole_recount(facts, fact, pen.word) {
@@ -251,7 +255,7 @@ fn things_in_pens(facts: [Fact]) -> (List<(Str, Thing)>, List<(Pen, Fact, Int)>)
     if differ(seen, animal)
         or not splits(facts, gate, shift, animal).is_empty()
         or may_count_twice(facts, fact) {
-      for end in [gate.from, gate.to] { things.push((end, :dispute(gate))) }
+      for end in [gate.from, gate.to] { things.push((end, :dispute(gate.word()))) }
     }
 
     if counted(seen) != fact.helper { continue }
@@ -291,7 +295,7 @@ fn add_pen(edit lines: Map<Text, Text>, pen: Pen, things: [Thing]) {
     match thing {
       :animal(animal) => lines["holds {pen.word} {animal.words}"] = "{count}"
       :missing(animal) => lines["short {pen.word} {animal.words}"] = "{count}"
-      :dispute(gate) => lines["disputed {pen.word} {gate.word()}"] = "yes"
+      :dispute(source) => lines["disputed {pen.word} {source}"] = "yes"
     }
   }
 
@@ -321,12 +325,16 @@ pub fn model_board(facts: [Fact]) -> Map<Text, Text> {
   }
 
   for fact in facts {
+    if fact.event is :recount(pen, heads) and not is_whole_recount(facts, fact, pen.word) {
+      lines["recount {pen.word} {name_of(fact)}"] = "{makeup_of(facts, fact).size} of {heads}"
+    }
+
     :pass(gate, _, _) = fact.event else continue
     doubt = "doubt {gate.word()} {name_of(fact)}"
     if may_count_twice(facts, fact) { lines["{doubt} twice"] = "yes" }
     if pen_hiding(facts, things, fact) is some(pen) {
       lines["{doubt} stray"] = "yes"
-      things.push((pen.word, :dispute(gate)))
+      things.push((pen.word, :dispute(gate.word())))
     }
   }
 

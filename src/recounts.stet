@@ -7,8 +7,16 @@ pub data Recount { pen: Name, heads: PenHeads, parts: List<Part> }
 
 pub fn Recount.is_whole(self) -> Bool { heads_in(@parts) == @heads }
 
-// What came of a recount. `change` is in the pen's animals less its shortages.
-pub data Finding { id: ReportId, pen: Name, change: Int }
+// What came of a recount.
+pub data Finding { id: ReportId, pen: Name, outcome: Outcome }
+
+pub type Outcome =
+  | whole(change: Int)  // It changed the pen's animals, less its shortages, by this much.
+  | unfinished(sum: Int, heads: PenHeads)
+
+pub fn Finding.change(self) -> Int {
+  if @outcome is :whole(change) { change } else { 0 }
+}
 
 pub fn makeup(parts: [Part]) -> Herd {
   claim every kind: Kind { result.count(kind) == count_in(parts, kind) }

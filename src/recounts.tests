@@ -106,3 +106,30 @@ test "a sighting at the moment of a recount goes by its helper's name" {
     "pen sara-pen = {heads} ready"[..],
   ])
 }
+
+// ## Unfinished recounts
+
+test "a recount changes no count, and disputes its pen, unless its parts add up exactly" {
+  too_few = start + ["dag 1 08:10 recount sara-pen 5", "dag 2 08:30 part 1 S 4"]
+  expect_lines(too_few, [
+    "pen sara-pen = 4 disputed",
+    "recount sara-pen dag/1 = 4 of 5",
+    "disputed sara-pen dag/1 = yes",
+    "disputed sara-pen north = yes",
+  ])
+  expect lines_of("found", too_few).is_empty()
+
+  whole = too_few + ["dag 3 08:30 part 1 G 1"]
+  expect_lines(whole, ["pen sara-pen = 5 mixed", "recount sara-pen dag/1 = 1"])
+
+  too_many = whole + ["dag 4 08:30 part 1 S 1"]
+  expect_lines(too_many, ["pen sara-pen = 4 disputed", "recount sara-pen dag/1 = 6 of 5"])
+}
+
+test "an unfinished recount's dispute follows a merger, until a later whole recount" {
+  merged = counted + ["dag 3 08:11 recount sara-pen 1", "cai 2 08:12 merge sara-pen sara-spare"]
+  expect lines_of("disputed sara", merged) == ["disputed sara-spare dag/3 = yes"]
+
+  settled = merged + ["bo 2 08:13 recount sara-spare 5", "bo 3 08:30 part 2 S 5"]
+  expect_lines(settled, ["pen sara-spare = 5 ready", "recount sara-pen dag/3 = 0 of 1"])
+}

@@ -2,12 +2,12 @@
 
 import ./corral { Corral, Pen }
 import ./layout { Layout }
-import ./reports { Kind, Name }
+import ./reports { Kind, Name, Source }
 
 // A pen has the first of these that applies.
 pub type Status =
   | working   // It isn't a family's pen.
-  | disputed  // Two helpers differ about an animal that came or went, or it's in doubt.
+  | disputed  // Two helpers differ about its animals, one is in doubt, or a recount is unfinished.
   | mixed     // It holds an animal that isn't the family's.
   | short     // An animal left that nobody saw come in, so there may be others.
   | empty
@@ -16,23 +16,21 @@ pub type Status =
 pub fn status(layout: Layout, name: Name, pen: Pen) -> Status {
   // Nobody drives off with someone else's animal, or with a count that's in question.
   claim if result is :ready {
-    layout.family_pens.get(name) is some(family)
-      and pen.disputed_gates.is_empty()
-      and every kind: Kind {
-        if pen.held.count(kind) > 0 { layout.earmarks.get(kind.earmark) == family }
-      }
+    layout.family_pens.get(name) is some(family) and pen.disputes.is_empty() and every kind: Kind {
+      if pen.held.count(kind) > 0 { layout.earmarks.get(kind.earmark) == family }
+    }
   }
 
   // Nor is a family kept waiting for no reason.
   claim (result is :ready)
     == (layout.family_pens.get(name) is some(family)
-      and pen.disputed_gates.is_empty()
+      and pen.disputes.is_empty()
       and pen.short.is_empty()
       and not pen.held.is_empty()
       and every kind, _ in pen.held.counts { layout.earmarks.get(kind.earmark) == family })
 
   if not layout.family_pens.has(name) { return :working }
-  if not pen.disputed_gates.is_empty() { return :disputed }
+  if not pen.disputes.is_empty() { return :disputed }
   if pen.held.counts.any((kind, _) => layout.is_stray(name, kind)) { return :mixed }
   if not pen.short.is_empty() { return :short }
   if pen.held.is_empty() { :empty } else { :ready }
@@ -46,7 +44,7 @@ pub spec fn is_ready(layout: Layout, corral: Corral, name: Name) -> Bool {
       if corral.held(name, kind) > 0 { layout.earmarks.get(kind.earmark) == family }
     })
     and (every kind: Kind { corral.short(name, kind) == 0 })
-    and every gate: Name { not corral.is_disputed(name, gate) }
+    and every source: Source { not corral.is_disputed(name, source) }
 }
 
 pub proof fn status_goes_by_the_corral(layout: Layout, corral: Corral, name: Name) {
@@ -55,7 +53,7 @@ pub proof fn status_goes_by_the_corral(layout: Layout, corral: Corral, name: Nam
   pen = corral.pen(name)
   prove pen.held.is_empty() == not any kind: Kind { pen.held.count(kind) > 0 }
   prove pen.short.is_empty() == every kind: Kind { pen.short.count(kind) == 0 }
-  prove pen.disputed_gates.is_empty() == every gate: Name { not pen.disputed_gates.has(gate) }
+  prove pen.disputes.is_empty() == every source: Source { not pen.disputes.has(source) }
   prove every kind: Kind { pen.held.count(kind) == corral.held(name, kind) }
   prove every kind: Kind { pen.short.count(kind) == corral.short(name, kind) }
 }

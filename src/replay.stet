@@ -4,7 +4,7 @@ import ./corral { Corral }
 import ./handover { are_doubles, find_doubles, may_count_twice }
 import ./layout { Gate, Layout }
 import ./recounts { Finding, Recount }
-import ./reports { Name, ReportId }
+import ./reports { Name, ReportId, Source }
 import ./roster { has_shifts, is_part_of, sort_into_shifts }
 import ./shift { Shift, Sighting }
 import ./steps { Action, Step, found_by, gain_at, give_counts, is_disputed_after, run, sort }
@@ -90,10 +90,10 @@ pub fn replay(layout: Layout, timeline: Timeline) -> Roundup {
   // only other disputes are about the strays that it hides.
   spec in_order = script(layout, timeline, result.shifts, timeline.entries.size)
   claim give_counts(in_order, result.corral)
-  claim every pen: Name, gate: Name {
-    result.corral.is_disputed(pen, gate)
-      == (is_disputed_after(in_order, pen, gate)
-        or hides_stray(layout, timeline, result.corral, pen, gate))
+  claim every pen: Name, source: Source {
+    result.corral.is_disputed(pen, source)
+      == (is_disputed_after(in_order, pen, source)
+        or hides_stray(layout, timeline, result.corral, pen, source))
   }
 
   var steps = mergers_and_recounts(timeline)

@@ -59,7 +59,7 @@ test "an animal that two clocks put on opposite sides of a change of shift is di
     "cai 1 08:01 shift in {crew}",
     "bo 1 08:02 pass in sara-1 calf male 1",
   ])
-  expect corral.pen("corral").disputed_gates.has("in")
+  expect corral.pen("corral").disputes.has(:gate("in"))
 }
 
 test "a helper's reports of one moment keep the order of their numbers" {

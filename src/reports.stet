@@ -34,6 +34,16 @@ pub data ReportId { helper: Name, number: ReportNumber }
 
 pub fn ReportId.words(self) -> Text { "{@helper}/{@number}" }
 
+// Where animals were reported. A recount stands in for a gate.
+pub type Source = gate(Name) | recount(ReportId)
+
+pub fn Source.words(self) -> Text {
+  match self {
+    :gate(name) => name
+    :recount(id) => id.words()
+  }
+}
+
 // The helpers who watch a gate together. Each has a line on the board for as long as the roundup
 // lasts, so the limit keeps one report from adding hundreds.
 pub type Crew = List<Name> where 1 <= it.size <= 4

@@ -1,9 +1,9 @@
 // The things that happen to the pens, and what they come to when they're taken in order.
 import ./corral { Corral }
 import ./layout { Gate, outside }
-import ./parts { count_in }
+import ./parts { count_in, heads_in }
 import ./recounts { Finding, Recount, makeup }
-import ./reports { Heads, Kind, Name, ReportId }
+import ./reports { Heads, Kind, Name, ReportId, Source }
 
 pub data Step { at: Moment, id: ReportId, action: Action }
 
@@ -65,18 +65,19 @@ pub spec fn short_after(steps: [Step], pen: Name, kind: Kind) -> Int {
   }
 }
 
-// Whether a pen is marked with a gate's dispute after these steps.
-pub spec fn is_disputed_after(steps: [Step], pen: Name, gate: Name) -> Bool {
+// Whether a pen is marked with a gate's or a recount's dispute after these steps.
+pub spec fn is_disputed_after(steps: [Step], pen: Name, source: Source) -> Bool {
   last = steps.last() else return false
   earlier = steps[..steps.size - 1]
-  was_disputed = is_disputed_after(earlier, pen, gate)
+  was_disputed = is_disputed_after(earlier, pen, source)
   match last.action {
-    :dispute(name, ends) =>
-      was_disputed or (name == gate and pen != outside and (pen == ends.from or pen == ends.to))
+    :dispute(name, ends) => was_disputed
+      or (source == :gate(name) and pen != outside and (pen == ends.from or pen == ends.to))
     :merge(from, into) =>
-      (pen != from and was_disputed) or (pen == into and is_disputed_after(earlier, from, gate))
-    :recount(it) => was_disputed and not (it.pen == pen and it.is_whole())
-    :move(_, _, _) => was_disputed
+      (pen != from and was_disputed) or (pen == into and is_disputed_after(earlier, from, source))
+    :recount(it) if it.pen == pen =>
+      not it.is_whole() and (was_disputed or source == :recount(last.id))
+    :recount(_) | :move(_, _, _) => was_disputed
   }
 }
 
@@ -86,8 +87,8 @@ pub spec fn give_counts(steps: [Step], corral: Corral) -> Bool {
 }
 
 pub spec fn lead_to(steps: [Step], corral: Corral) -> Bool {
-  give_counts(steps, corral) and every pen: Name, gate: Name {
-    corral.is_disputed(pen, gate) == is_disputed_after(steps, pen, gate)
+  give_counts(steps, corral) and every pen: Name, source: Source {
+    corral.is_disputed(pen, source) == is_disputed_after(steps, pen, source)
   }
 }
 
@@ -100,7 +101,7 @@ pub fn sort(edit steps: List<Step>) {
   )
 }
 
-pub spec fn found_by(findings: [Finding]) -> Int { findings.sum(finding => finding.change) }
+pub spec fn found_by(findings: [Finding]) -> Int { findings.sum(finding => finding.change()) }
 
 pub fn run(steps: [Step]) -> (Corral, List<Finding>) {
   claim result.0.sum_of_pens() == steps.sum(step => step.gain()) + found_by(result.1)
@@ -114,16 +115,31 @@ pub fn run(steps: [Step]) -> (Corral, List<Finding>) {
     match step.action {
       :move(gate, kind, heads) => corral.move(gate.from, gate.to, kind, heads)
       :merge(from, into) => corral.merge(from, into)
-      :recount(recount) => if recount.is_whole() {
-        change = corral.recount(recount.pen, makeup(recount.parts))
-        findings.push(Finding { id: step.id, pen: recount.pen, change })
-      }
+      :recount(recount) => findings.push(take_recount(edit corral, step.id, recount))
       :dispute(name, gate) => {
-        if gate.from != outside { corral.dispute(gate.from, name) }
-        if gate.to != outside { corral.dispute(gate.to, name) }
+        if gate.from != outside { corral.dispute(gate.from, :gate(name)) }
+        if gate.to != outside { corral.dispute(gate.to, :gate(name)) }
       }
     }
   }
 
   (corral, findings)
+}
+
+fn take_recount(edit corral: Corral, id: ReportId, recount: Recount) -> Finding {
+  // An unfinished recount changes no count and clears nothing.
+  claim if not recount.is_whole() {
+    corral.has_counts_of(old corral) and every pen: Name, source: Source {
+      if (old corral).is_disputed(pen, source) { corral.is_disputed(pen, source) }
+    }
+  }
+
+  pen = recount.pen
+  if not recount.is_whole() {
+    corral.dispute(pen, :recount(id))  // A missing part may be a stray.
+    return Finding { id, pen, outcome: :unfinished(heads_in(recount.parts), recount.heads) }
+  }
+
+  change = corral.recount(pen, makeup(recount.parts))
+  Finding { id, pen, outcome: :whole(change) }
 }

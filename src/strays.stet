@@ -2,7 +2,7 @@
 // saw. This follows every sighting through the mergers, to find those that the pens don't show.
 import ./corral { Corral }
 import ./layout { Layout }
-import ./reports { Kind, Name, ReportId }
+import ./reports { Kind, Name, ReportId, Source }
 import ./timeline { Doubts, Entry, Timeline }
 
 part proofs/strays
@@ -61,15 +61,15 @@ pub spec fn hides_stray(
   timeline: Timeline,
   corral: Corral,
   pen: Name,
-  gate: Name,
+  source: Source,
 ) -> Bool {
   any i in 0..timeline.entries.size {
-    is_at(timeline, i, gate) and is_hidden_in(layout, timeline, corral, i, pen)
+    is_at(timeline, i, source) and is_hidden_in(layout, timeline, corral, i, pen)
   }
 }
 
-spec fn is_at(timeline: Timeline, index: Int, gate: Name) -> Bool {
-  timeline.entries.get(index)?.1.event is some(:pass(it, _, _)) and it == gate
+spec fn is_at(timeline: Timeline, index: Int, source: Source) -> Bool {
+  timeline.entries.get(index)?.1.event is some(:pass(gate, _, _)) and source == :gate(gate)
 }
 
 pub spec fn are_hidden(layout: Layout, timeline: Timeline, corral: Corral, doubts: Doubts) -> Bool {
@@ -81,9 +81,10 @@ pub spec fn are_hidden(layout: Layout, timeline: Timeline, corral: Corral, doubt
 // Disputes each pen that hides a stray, and returns those sightings.
 pub fn dispute_hidden(layout: Layout, timeline: Timeline, edit corral: Corral) -> Doubts {
   claim corral.has_counts_of(old corral) and are_hidden(layout, timeline, corral, result)
-  claim every pen: Name, gate: Name {
-    corral.is_disputed(pen, gate)
-      == ((old corral).is_disputed(pen, gate) or hides_stray(layout, timeline, corral, pen, gate))
+  claim every pen: Name, source: Source {
+    corral.is_disputed(pen, source)
+      == ((old corral).is_disputed(pen, source)
+        or hides_stray(layout, timeline, corral, pen, source))
   }
 
   hidden = find_hidden(layout, timeline, corral)
@@ -93,15 +94,15 @@ pub fn dispute_hidden(layout: Layout, timeline: Timeline, edit corral: Corral) -
       doubts.has(entry.0) == any j in 0..done { hidden[j].0 == i }
     }
 
-    invariant every name: Name, gate: Name {
-      corral.is_disputed(name, gate)
-        == ((old corral).is_disputed(name, gate)
-          or any j in 0..done { hidden[j].1 == name and is_at(timeline, hidden[j].0, gate) })
+    invariant every name: Name, source: Source {
+      corral.is_disputed(name, source)
+        == ((old corral).is_disputed(name, source)
+          or any j in 0..done { hidden[j].1 == name and is_at(timeline, hidden[j].0, source) })
     }
 
     (id, observation) = timeline.entries[index]
     :pass(gate, _, _) = observation.event else panic("only sightings are followed")
-    corral.dispute(pen, gate)
+    corral.dispute(pen, :gate(gate))
     doubts[id] = gate
   }
 

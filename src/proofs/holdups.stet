@@ -71,7 +71,7 @@ proof fn dispute_is_kept(
   claim is_disputed_after(
     script(layout, timeline, shifts, size),
     ends_up(pen, timeline.entries[index + 1..size]),
-    name,
+    :gate(name),
   )
 
   one_more_entry(layout, timeline, shifts, size)
