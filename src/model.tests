@@ -174,6 +174,23 @@ fn is_whole_recount(facts: [Fact], fact: Fact, pen: Str) -> Bool {
   fact.event is :recount(it, heads) and it.word == pen and makeup_of(facts, fact).size == heads
 }
 
+fn is_about(fact: Fact, pen: Pen) -> Bool {
+  match fact.event {
+    :pass(gate, _, _) => gate.from == pen.word or gate.to == pen.word
+    :merge(from, into) => from == pen or into == pen
+    :shift(_, _, _) | :recount(_, _) | :part(_, _, _) => false
+  }
+}
+
+fn contradicts_another(facts: [Fact], recount: Fact, pen: Pen) -> Bool {
+  earlier = facts.filter(fact => fact.order() < recount.order())
+  previous = earlier.last_where(fact => is_whole_recount(facts, fact, pen.word)) else return false
+  (was, now) = (makeup_of(facts, previous), makeup_of(facts, recount))
+  previous.helper != recount.helper
+    and not earlier.any(fact => fact.order() > previous.order() and is_about(fact, pen))
+    and Animal.all.any(animal => was.count(it => it == animal) != now.count(it => it == animal))
+}
+
 // The report that began the stretch of a sighting.
 fn stretch_of(facts: [Fact], sighting: Fact, gate: Gate, animal: Animal) -> Fact? {
   is_stray = gate.to.starts_with("sara-") and not gate.to.starts_with(animal.pens)
@@ -247,6 +264,8 @@ fn things_in_pens(facts: [Fact]) -> (List<(Str, Thing)>, List<(Pen, Fact, Int)>)
       changes.push((pen, fact, makeup.size - before))
       things.retain(thing => thing.0 != pen.word)
       for animal in makeup { things.push((pen.word, :animal(animal))) }
+
+      if contradicts_another(facts, fact, pen) { things.push((pen.word, :dispute(name_of(fact)))) }
     }
 
     :pass(gate, animal, heads) = fact.event else continue

@@ -133,3 +133,44 @@ test "an unfinished recount's dispute follows a merger, until a later whole reco
   settled = merged + ["bo 2 08:13 recount sara-spare 5", "bo 3 08:30 part 2 S 5"]
   expect_lines(settled, ["pen sara-spare = 5 ready", "recount sara-pen dag/3 = 0 of 1"])
 }
+
+// ## Two helpers' recounts
+
+const contradicted: List<Str> =
+  counted + ["cai 2 08:12 recount sara-pen 5", "cai 3 08:30 part 2 S 4", "cai 4 08:30 part 2 A 1"]
+
+test "a recount that differs from another helper's counts, but is disputed until one agrees" {
+  expect_lines(contradicted, [
+    "pen sara-pen = 5 disputed",
+    "disputed sara-pen cai/2 = yes",
+    "holds sara-pen A = 1",
+    "recount sara-pen cai/2 = 0",
+  ])
+
+  agreed = contradicted + [
+    "dag 3 08:14 recount sara-pen 5",
+    "dag 4 08:30 part 3 A 1",
+    "dag 5 08:30 part 3 S 3",
+    "dag 6 08:30 part 3 S 1",
+  ]
+  expect_lines(agreed, ["pen sara-pen = 5 ready", "found = 1"])
+}
+
+test "two recounts may differ only if a sighting at the pen or a merger with it lies between" {
+  (between, status) = each(
+    ("pass north S 1", "ready"),  // This isn't the counted tally, and that makes no difference.
+    ("pass out S 1", "ready"),
+    ("merge sara-spare sara-pen", "ready"),
+    ("merge sara-pen sara-spare", "ready"),
+    ("pass east S 1", "disputed"),
+    ("shift north eli", "disputed"),
+    ("recount sara-pen 7", "disputed"),
+    ("recount sara-spare 0", "disputed"),
+  )
+  expect_lines(contradicted + ["eli 1 08:11 {between}"[..]], ["pen sara-pen = 5 {status}"[..]])
+}
+
+test "a helper's second recount replaces their own first without a dispute" {
+  again = counted + ["dag 3 08:12 recount sara-pen 6", "dag 4 08:30 part 3 S 6"]
+  expect_lines(again, ["pen sara-pen = 6 ready", "found = 2"])
+}

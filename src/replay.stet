@@ -3,8 +3,8 @@
 import ./corral { Corral }
 import ./handover { are_doubles, find_doubles, may_count_twice }
 import ./layout { Gate, Layout }
-import ./recounts { Finding, Recount }
-import ./reports { Name, ReportId, Source }
+import ./recounts { Finding, Recount, contradicts_another, find_contradictions }
+import ./reports { Name, PenHeads, ReportId, Source }
 import ./roster { has_shifts, is_part_of, sort_into_shifts }
 import ./shift { Shift, Sighting }
 import ./steps { Action, Step, found_by, gain_at, give_counts, is_disputed_after, run, sort }
@@ -30,6 +30,21 @@ pub spec fn gain_in(layout: Layout, shift: Shift) -> Int {
   gain_at(gate, shift.counted_heads())
 }
 
+spec fn recount_in(
+  layout: Layout,
+  timeline: Timeline,
+  entry: Entry,
+  pen: Name,
+  heads: PenHeads,
+) -> Action {
+  :recount(Recount {
+    pen,
+    heads,
+    parts: timeline.parts_of(entry.0),
+    contradicts_another: contradicts_another(layout, timeline, entry),
+  })
+}
+
 // What an entry does to the pens. A sighting moves its animals if its helper's tally is the one
 // that's counted, and marks the pens if its shift's tallies differ on its kind, or it may count
 // twice.
@@ -41,7 +56,7 @@ pub spec fn steps_for(layout: Layout, timeline: Timeline, shifts: [Shift], entry
   match entry.1.event {
     :merge(from, into) => [Step { at, id, action: :merge(from, into) }]
     :recount(pen, heads) => [
-      Step { at, id, action: :recount(Recount { pen, heads, parts: timeline.parts_of(id) }) },
+      Step { at, id, action: recount_in(layout, timeline, entry, pen, heads) },
     ]
     :shift(_, _) | :part(_, _, _) => []
     :pass(name, kind, heads) => {
@@ -96,7 +111,7 @@ pub fn replay(layout: Layout, timeline: Timeline) -> Roundup {
         or hides_stray(layout, timeline, result.corral, pen, source))
   }
 
-  var steps = mergers_and_recounts(timeline)
+  var steps = mergers_and_recounts(layout, timeline)
   doubles = find_doubles(timeline)
   shifts = compared_shifts(layout, timeline)
   proof pens_come_first(layout, timeline, shifts)
@@ -132,15 +147,21 @@ fn compared_shifts(layout: Layout, timeline: Timeline) -> List<Shift> {
   shifts
 }
 
-fn mergers_and_recounts(timeline: Timeline) -> List<Step> {
+fn mergers_and_recounts(layout: Layout, timeline: Timeline) -> List<Step> {
   claim result.sum(step => step.gain()) == 0
-  claim result == timeline.entries.filter_map(entry => step_in_pens(timeline, entry))
+  claim result == timeline.entries.filter_map(entry => step_in_pens(layout, timeline, entry))
 
+  contradictions = find_contradictions(layout, timeline)
   var steps = List<Step>()
   for (id, observation) in timeline.entries {
     action: Action = match observation.event {
       :merge(from, into) => :merge(from, into)
-      :recount(pen, heads) => :recount(Recount { pen, heads, parts: timeline.parts_of(id) })
+      :recount(pen, heads) => :recount(Recount {
+        pen,
+        heads,
+        parts: timeline.parts_of(id),
+        contradicts_another: contradictions.has(id),
+      })
       :pass(_, _, _) | :shift(_, _) | :part(_, _, _) => continue
     }
 

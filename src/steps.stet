@@ -75,8 +75,11 @@ pub spec fn is_disputed_after(steps: [Step], pen: Name, source: Source) -> Bool 
       or (source == :gate(name) and pen != outside and (pen == ends.from or pen == ends.to))
     :merge(from, into) =>
       (pen != from and was_disputed) or (pen == into and is_disputed_after(earlier, from, source))
-    :recount(it) if it.pen == pen =>
-      not it.is_whole() and (was_disputed or source == :recount(last.id))
+    :recount(it) if it.pen == pen => if it.is_whole() {
+      it.contradicts_another and source == :recount(last.id)
+    } else {
+      was_disputed or source == :recount(last.id)
+    }
     :recount(_) | :move(_, _, _) => was_disputed
   }
 }
@@ -141,5 +144,6 @@ fn take_recount(edit corral: Corral, id: ReportId, recount: Recount) -> Finding 
   }
 
   change = corral.recount(pen, makeup(recount.parts))
+  if recount.contradicts_another { corral.dispute(pen, :recount(id)) }
   Finding { id, pen, outcome: :whole(change) }
 }

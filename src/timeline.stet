@@ -39,6 +39,13 @@ pub fn Timeline.new(take observations: List<Entry>) -> Timeline {
 
 pub fn Timeline.parts_of(self, recount: ReportId) -> [Part] { @parts.get(recount) else return [] }
 
+// The entries that come before one of the timeline's own.
+pub spec fn Timeline.before(self, entry: Entry) -> [Entry] {
+  claim every i, each in @entries { each.0 != entry.0 or result == @entries[..i] }
+
+  @entries[..@entries.find_where(each => each.0 == entry.0) else 0]
+}
+
 // The same observations make the same timeline.
 pub proof fn order_is_ignored(a: List<Entry>, b: List<Entry>) {
   require a.all_distinct(entry => entry.0), b.all_distinct(entry => entry.0)

@@ -2,15 +2,11 @@
 // lists have the same steps, and neither has one twice.
 part of replay
 
-spec fn step_in_pens(timeline: Timeline, entry: Entry) -> Step? {
+spec fn step_in_pens(layout: Layout, timeline: Timeline, entry: Entry) -> Step? {
   (id, at) = (entry.0, entry.1.at)
   match entry.1.event {
     :merge(from, into) => Step { at, id, action: :merge(from, into) }
-    :recount(pen, heads) => Step {
-      at,
-      id,
-      action: :recount(Recount { pen, heads, parts: timeline.parts_of(id) }),
-    }
+    :recount(pen, heads) => Step { at, id, action: recount_in(layout, timeline, entry, pen, heads) }
     :pass(_, _, _) | :shift(_, _) | :part(_, _, _) => none
   }
 }
@@ -68,12 +64,12 @@ proof fn pens_come_first(layout: Layout, timeline: Timeline, shifts: [Shift]) {
     timeline,
     shifts,
     0,
-    timeline.entries.filter_map(entry => step_in_pens(timeline, entry)),
+    timeline.entries.filter_map(entry => step_in_pens(layout, timeline, entry)),
   )
 
   picks_are_distinct(
     timeline.entries,
-    entry => step_in_pens(timeline, entry),
+    entry => step_in_pens(layout, timeline, entry),
     entry => entry.0,
     step => step.id,
   )
