@@ -8,7 +8,7 @@ import ./model {
 data Passage { animal: Animal, by_ann: Tick, by_bo: Tick }
 
 // What Cai reports meanwhile.
-type Aside = merge(Tick, Pen, Pen) | pass(Tick, Gate, Animal)
+type Aside = merge(Tick, Pen, Pen) | pass(Tick, Gate, Animal) | count(Tick, Pen, Makeup)
 
 // Longer lists are slow for the model, and leave almost every pen disputed.
 type Passages = List<Passage> where it.size <= 16
@@ -38,6 +38,8 @@ fn board_by(watchers: [Helper], gate: Gate, passages: [Passage], asides: [Aside]
   for aside in asides {
     match aside {
       :merge(tick, from, into) => draws.push(observed(:cai, tick, :merge(from, into)))
+      :count(tick, pen, makeup) =>
+        draws.push(Draw { helper: :cai, tick, deed: :count(pen, makeup) })
       :pass(tick, other, animal) => if other != gate {
         draws.push(observed(:cai, tick, :pass(other, animal, 1)))
       }
@@ -74,7 +76,12 @@ test "a ready pen's count doesn't depend on which helper is believed" (
 }
 
 // The model's own draws seldom put two sightings around a change of shift at one gate.
-type Turn = see(Helper, Tick, Animal) | relieve(Helper, Tick) | merge(Tick, Pen, Pen)
+type Turn =
+  | see(Helper, Tick, Animal)
+  | relieve(Helper, Tick)
+  | merge(Tick, Pen, Pen)
+  | count(Helper, Tick, Pen, Makeup)
+
 type Turns = List<Turn> where it.size <= 16
 
 test "the board is the model's while the crew of one gate keeps changing" (
@@ -85,6 +92,7 @@ test "the board is the model's while the crew of one gate keeps changing" (
     :see(helper, tick, animal) => observed(helper, tick, :pass(gate, animal, 1))
     :relieve(helper, tick) => observed(helper, tick, :shift(gate, helper, helper))
     :merge(tick, from, into) => observed(:cai, tick, :merge(from, into))
+    :count(helper, tick, pen, makeup) => Draw { helper, tick, deed: :count(pen, makeup) }
   }))
 }
 

@@ -198,16 +198,25 @@ fn stretch_of(facts: [Fact], sighting: Fact, gate: Gate, animal: Animal) -> Fact
     fact => fact.order() < sighting.order() and match fact.event {
       :merge(from, _) => from.word == gate.from or from.word == gate.to
       :pass(exit, taken, _) => is_stray and taken == animal and exit.from == gate.to
-      :shift(_, _, _) | :recount(_, _) | :part(_, _, _) => false
+      :recount(_, _) => [gate.from, gate.to].any(end => is_whole_recount(facts, fact, end))
+      :shift(_, _, _) | :part(_, _, _) => false
     }
   )
 }
 
 // Each helper's count of an animal in the stretches where they differ, if their sums don't.
 fn splits(facts: [Fact], gate: Gate, shift: Fact?, animal: Animal) -> List<(Fact?, Helper, Int)> {
-  seen = tallies(facts, gate, shift)
-  if differ(seen, animal) { return [] }
+  if differ(tallies(facts, gate, shift), animal) { return [] }
+  differences(facts, gate, shift, animal)
+}
 
+fn differences(
+  facts: [Fact],
+  gate: Gate,
+  shift: Fact?,
+  animal: Animal,
+) -> List<(Fact?, Helper, Int)> {
+  seen = tallies(facts, gate, shift)
   var each_animal = List<(Fact?, Helper)>()
   for fact in facts {
     if fact.event is :pass(g, a, heads)
@@ -271,10 +280,18 @@ fn things_in_pens(facts: [Fact]) -> (List<(Str, Thing)>, List<(Pen, Fact, Int)>)
     :pass(gate, animal, heads) = fact.event else continue
     shift = shift_at(facts, gate, fact.tick)
     seen = tallies(facts, gate, shift)
-    if differ(seen, animal)
-        or not splits(facts, gate, shift, animal).is_empty()
-        or may_count_twice(facts, fact) {
-      for end in [gate.from, gate.to] { things.push((end, :dispute(gate.word()))) }
+    differing = differences(facts, gate, shift, animal)
+    for end in [gate.from, gate.to] {
+      tallies_dispute = if changes.any(change => change.0.word == end) {
+        stretch = stretch_of(facts, fact, gate, animal)
+        differing.any(difference => difference.0 == stretch)
+      } else {
+        differ(seen, animal) or not differing.is_empty()
+      }
+
+      if tallies_dispute or may_count_twice(facts, fact) {
+        things.push((end, :dispute(gate.word())))
+      }
     }
 
     if counted(seen) != fact.helper { continue }

@@ -174,3 +174,63 @@ test "a helper's second recount replaces their own first without a dispute" {
   again = counted + ["dag 3 08:12 recount sara-pen 6", "dag 4 08:30 part 3 S 6"]
   expect_lines(again, ["pen sara-pen = 6 ready", "found = 2"])
 }
+
+// ## Sorting on
+
+const sorted_on: List<Str> =
+  counted + ["ann 2 08:15:00 pass north S 2", "bo 2 08:15:01 pass north S 2"]
+
+test "an old slip doesn't come back after a recount, but a new one counts even if it cancels it" {
+  expect_lines(sorted_on, [
+    "pen sara-pen = 7 ready",
+    "differs north first S ann = 6",
+    "differs north first S bo = 5",
+  ])
+
+  expect_lines(sorted_on + ["bo 3 08:16 pass north S 1"], [
+    "pen sara-pen = 7 disputed",
+    "split north first dag/1 S ann = 2",
+    "split north first dag/1 S bo = 3",
+    "split north first first S ann = 4",
+    "split north first first S bo = 3",
+  ])
+}
+
+test "an old slip still disputes the pen across the gate, which wasn't recounted" {
+  merged = sorted_on + ["cai 2 08:12 merge corral sara-spare"]
+  expect lines_of("disputed", merged)
+    == ["disputed corral north = yes", "disputed sara-spare north = yes"]
+}
+
+test "a recounted pen is spared old slips even after it's merged away and used again" {
+  expect_lines(sorted_on + ["cai 2 08:12 merge sara-pen sara-spare"], [
+    "pen sara-pen = 2 ready",
+    "pen sara-spare = 5 ready",
+  ])
+}
+
+test "two helpers who put an animal on opposite sides of a whole recount dispute both pens" {
+  reports: List<Str> = [
+    "ann 1 08:09 pass north S 1",
+    "dag 1 08:10 recount sara-pen 1",
+    "bo 1 08:11 pass north S 1",
+  ]
+  expect lines_of("disputed", reports) == ["disputed sara-pen dag/1 = yes"]
+  expect lines_of("disputed", reports + ["dag 2 08:30 part 1 S 1"])
+    == ["disputed corral north = yes", "disputed sara-pen north = yes"]
+}
+
+test "a recount clears the dispute of a double only if it's after both, and the doubts stay" {
+  (at, status) = each(("08:01:02", "1 ready"), ("08:01:00", "2 disputed"))
+  reports: List<Str> = [
+    "ann 1 08:00:59 pass north S 1",
+    "bo 1 08:01:00 shift north bo",
+    "bo 2 08:01:01 pass north S 1",
+    "dag 2 08:30 part 1 S 1",
+  ]
+  expect_lines(reports + ["dag 1 {at} recount sara-pen 1"[..]], [
+    "pen sara-pen = {status}"[..],
+    "doubt north ann/1 twice = yes",
+    "doubt north bo/2 twice = yes",
+  ])
+}

@@ -4,12 +4,12 @@ import ./corral { Corral }
 import ./handover { are_doubles, find_doubles, may_count_twice }
 import ./layout { Gate, Layout }
 import ./recounts { Finding, Recount, contradicts_another, find_contradictions }
-import ./reports { Name, PenHeads, ReportId, Source }
+import ./reports { Kind, Name, PenHeads, ReportId, Source }
 import ./roster { has_shifts, is_part_of, sort_into_shifts }
 import ./shift { Shift, Sighting }
-import ./steps { Action, Step, found_by, gain_at, give_counts, is_disputed_after, run, sort }
+import ./steps { Action, Reach, Step, found_by, gain_at, give_counts, is_disputed_after, run, sort }
 import ./strays { are_hidden, dispute_hidden, hides_stray }
-import ./stretches { Stretches, divide, divides }
+import ./stretches { Stretches, divide, divides, stretch_of }
 import ./timeline { Doubts, Entry, Timeline }
 
 part proofs/replay
@@ -45,6 +45,11 @@ spec fn recount_in(
   })
 }
 
+// Only a difference in a sighting's own stretch, or a doubt, reaches a pen that was recounted.
+fn reach_of(shift: Shift, kind: Kind, stretch: ReportId?, is_double: Bool) -> Reach {
+  if is_double or shift.differences.has((kind, stretch)) { :both_pens } else { :unrecounted_pens }
+}
+
 // What an entry does to the pens. A sighting moves its animals if its helper's tally is the one
 // that's counted, and marks the pens if its shift's tallies differ on its kind, or it may count
 // twice.
@@ -64,13 +69,15 @@ pub spec fn steps_for(layout: Layout, timeline: Timeline, shifts: [Shift], entry
       index =
         shifts.find_where(it => is_part_of(timeline, entry, it.gate, it.begun_by)) else return []
       shift = shifts[index]
+      reach =
+        reach_of(shift, kind, stretch_of(layout, timeline, entry), may_count_twice(timeline, entry))
       (if shift.counts(id.helper) {
         [Step { at, id, action: :move(gate, kind, heads) }]
       } else {
         []
       })
         + if shift.disputes(kind) or may_count_twice(timeline, entry) {
-          [Step { at, id, action: :dispute(name, gate) }]
+          [Step { at, id, action: :dispute(name, gate, reach) }]
         } else {
           []
         }
@@ -113,7 +120,8 @@ pub fn replay(layout: Layout, timeline: Timeline) -> Roundup {
 
   var steps = mergers_and_recounts(layout, timeline)
   doubles = find_doubles(timeline)
-  shifts = compared_shifts(layout, timeline)
+  stretches = divide(layout, timeline)
+  shifts = compared_shifts(timeline, stretches)
   proof pens_come_first(layout, timeline, shifts)
   for done, shift in shifts {
     // The steps so far are those of the mergers, the recounts and the shifts that are done, each
@@ -122,11 +130,12 @@ pub fn replay(layout: Layout, timeline: Timeline) -> Roundup {
     invariant steps.sum(step => step.gain()) == shifts[..done].sum(each => gain_in(layout, each))
 
     gate = layout.gates.get(shift.gate) else panic("an observation's gate is in the layout")
-    spec added = moves_in(shift, gate) + disputes_in(shift, gate, doubles, shift.tallies.size)
-    proof steps_of_a_shift(layout, timeline, shifts, done, gate, doubles)
+    spec added =
+      moves_in(shift, gate) + disputes_in(shift, gate, stretches, doubles, shift.tallies.size)
+    proof steps_of_a_shift(layout, timeline, shifts, done, gate, stretches, doubles)
     proof one_more_shift(layout, timeline, shifts, done, added, steps)
     steps.append(moves(shift, gate))
-    steps.append(disputes(shift, gate, doubles))
+    steps.append(disputes(shift, gate, stretches, doubles))
   }
 
   spec gathered = steps
@@ -137,10 +146,9 @@ pub fn replay(layout: Layout, timeline: Timeline) -> Roundup {
   Roundup { corral, findings, shifts, doubles, strays }
 }
 
-fn compared_shifts(layout: Layout, timeline: Timeline) -> List<Shift> {
-  claim has_shifts(timeline, result) and are_compared(layout, timeline, result)
+fn compared_shifts(timeline: Timeline, stretches: Stretches) -> List<Shift> {
+  claim has_shifts(timeline, result) and every shift in result { shift.is_compared(stretches) }
 
-  stretches = divide(layout, timeline)
   var shifts = sort_into_shifts(timeline)
   for edit shift in shifts { shift.compare_stretches(stretches) }
 
@@ -186,21 +194,24 @@ fn moves(shift: Shift, gate: Gate) -> List<Step> {
 // Any sighting of a disputed kind may be the wrong one, whether or not its tally is counted, and so
 // may one of the doubles. Each is a step of its own, so that the dispute follows those animals
 // through later mergers.
-fn disputes(shift: Shift, gate: Gate, doubles: Doubts) -> List<Step> {
+fn disputes(shift: Shift, gate: Gate, stretches: Stretches, doubles: Doubts) -> List<Step> {
   claim result.sum(step => step.gain()) == 0
-  claim result == disputes_in(shift, gate, doubles, shift.tallies.size)
+  claim result == disputes_in(shift, gate, stretches, doubles, shift.tallies.size)
 
   var steps = List<Step>()
   for done, tally in shift.tallies {
-    invariant steps == disputes_in(shift, gate, doubles, done)
+    invariant steps == disputes_in(shift, gate, stretches, doubles, done)
 
     for at, seen in tally.sightings {
       invariant steps
-        == disputes_in(shift, gate, doubles, done)
-          + tally.sightings[..at].filter_map(each => dispute_of(shift, gate, doubles, each))
+        == disputes_in(shift, gate, stretches, doubles, done) + tally.sightings[..at].filter_map(
+          each => dispute_of(shift, gate, stretches, doubles, each)
+        )
 
-      if shift.disputes(seen.kind) or doubles.has(seen.id) {
-        steps.push(Step { at: seen.at, id: seen.id, action: :dispute(shift.gate, gate) })
+      is_double = doubles.has(seen.id)
+      if is_double or shift.disputes(seen.kind) {
+        reach = reach_of(shift, seen.kind, stretches.get(seen.id), is_double)
+        steps.push(Step { at: seen.at, id: seen.id, action: :dispute(shift.gate, gate, reach) })
       }
     }
   }

@@ -39,7 +39,9 @@ spec fn heads_in(
   })
 }
 
-fn Tally.count_by_stretch(self, stretches: Stretches) -> Map<(Kind, ReportId?), Int> {
+type StretchCounts = Map<(Kind, ReportId?), Int>
+
+fn Tally.count_by_stretch(self, stretches: Stretches) -> StretchCounts {
   claim every kind: Kind, stretch: ReportId? {
     (result.get((kind, stretch)) else 0) == heads_in(@sightings, stretches, kind, stretch)
   }
@@ -64,6 +66,7 @@ pub type Shift {
   pub readonly gate: Name,
   pub readonly begun_by: ReportId?,
   pub readonly tallies: List<Tally> = [],
+  pub readonly differences: Set<(Kind, ReportId?)> = Set(),  // each by its kind and its stretch
   pub readonly splits: Map<Kind, List<Split>> = Map(),  // only of kinds whose sums are the same
 }
   claim @tallies.all_distinct(tally => tally.helper)
@@ -143,61 +146,80 @@ pub fn Shift.sums_differ(self, kind: Kind) -> Bool {
   @tallies.any(other => other.seen.count(kind) != count)
 }
 
-// Whether two helpers have seen different numbers of this kind of animal in some stretch.
-pub spec fn Shift.stretches_differ(self, stretches: Stretches, kind: Kind) -> Bool {
-  any a in @tallies, b in @tallies, stretch: ReportId? {
+// Whether two helpers have seen different numbers of this kind of animal in this stretch.
+pub spec fn Shift.differs_in(self, stretches: Stretches, kind: Kind, stretch: ReportId?) -> Bool {
+  any a in @tallies, b in @tallies {
     heads_in(a.sightings, stretches, kind, stretch)
       != heads_in(b.sightings, stretches, kind, stretch)
   }
 }
 
+pub spec fn Shift.stretches_differ(self, stretches: Stretches, kind: Kind) -> Bool {
+  any stretch: ReportId? { @differs_in(stretches, kind, stretch) }
+}
+
 pub spec fn Shift.is_compared(self, stretches: Stretches) -> Bool {
-  every kind: Kind {
+  (every kind: Kind {
     @disputes(kind) == (@sums_differ(kind) or @stretches_differ(stretches, kind))
-  }
+  })
+    and every kind: Kind, stretch: ReportId? {
+      @differences.has((kind, stretch)) == @differs_in(stretches, kind, stretch)
+    }
 }
 
 pub fn Shift.compare_stretches(edit self, stretches: Stretches) {
-  claim identical(self, Shift { ..old self, splits: @splits }) and @is_compared(stretches)
+  claim identical(self, Shift { ..old self, differences: @differences, splits: @splits })
+  claim @is_compared(stretches)
 
-  @splits = @find_splits(stretches)
+  // A lone tally has nothing to differ from.
+  counts: List<StretchCounts> = if @tallies.size < 2 {
+    []
+  } else {
+    @tallies.map(tally => tally.count_by_stretch(stretches))
+  }
+
+  @differences = find_differences(counts)
+  @splits = @find_splits(counts)
 }
 
-fn Shift.find_splits(self, stretches: Stretches) -> Map<Kind, List<Split>> {
+fn find_differences(counts: [StretchCounts]) -> Set<(Kind, ReportId?)> {
+  claim every key: (Kind, ReportId?) {
+    result.has(key) == any i in 0..counts.size { not is_agreed(counts, i, key) }
+  }
+
+  var differences = Set<(Kind, ReportId?)>()
+  for index, own in counts {
+    invariant every key: (Kind, ReportId?) {
+      differences.has(key) == any i in 0..index { not is_agreed(counts, i, key) }
+    }
+
+    for key, heads in own {
+      invariant every each: (Kind, ReportId?) {
+        differences.has(each)
+          == ((any i in 0..index { not is_agreed(counts, i, each) })
+            or (not _rest.has(each) and not is_agreed(counts, index, each)))
+      }
+
+      if counts.any(other => (other.get(key) else 0) != heads) { differences.add(key) }
+    }
+  }
+
+  differences
+}
+
+fn Shift.find_splits(self, counts: [StretchCounts]) -> Map<Kind, List<Split>> {
   claim every kind: Kind {
-    result.has(kind) == (@stretches_differ(stretches, kind) and not @sums_differ(kind))
+    result.has(kind)
+      == (not @sums_differ(kind) and any stretch: ReportId? { @differences.has((kind, stretch)) })
   }
 
   var splits = Map<Kind, List<Split>>()
-  if @tallies.size < 2 { return splits }
-
-  counts = @tallies.map(tally => tally.count_by_stretch(stretches))
-  for index, own in counts {
-    invariant every kind, _ in splits {
-      @stretches_differ(stretches, kind) and not @sums_differ(kind)
-    }
-
-    invariant every i in 0..index, kind: Kind, stretch: ReportId? {
-      is_agreed(counts, i, (kind, stretch)) or @sums_differ(kind) or splits.has(kind)
-    }
-
-    for (kind, stretch), heads in own {
-      invariant every each, _ in splits {
-        @stretches_differ(stretches, each) and not @sums_differ(each)
-      }
-
-      invariant every i in 0..=index, each: Kind, part: ReportId? {
-        (i == index and _rest.has((each, part)))
-          or is_agreed(counts, i, (each, part))
-          or @sums_differ(each)
-          or splits.has(each)
-      }
-
-      if counts.any(other => (other.get((kind, stretch)) else 0) != heads)
-          and not @sums_differ(kind) {
-        splits.get_or_insert(kind, [])
-          .push(Split { stretch, helper: @tallies[index].helper, heads })
-      }
+  for key in @differences {
+    if @sums_differ(key.0) { continue }
+    edit of_kind = splits.get_or_insert(key.0, [])
+    for index, own in counts {
+      heads = own.get(key) else continue
+      of_kind.push(Split { stretch: key.1, helper: @tallies[index].helper, heads })
     }
   }
 
@@ -205,11 +227,7 @@ fn Shift.find_splits(self, stretches: Stretches) -> Map<Kind, List<Split>> {
 }
 
 // Whether every tally has the count that one of them has, if that has any.
-spec fn is_agreed(
-  counts: [Map<(Kind, ReportId?), Int>],
-  index: Int,
-  key: (Kind, ReportId?),
-) -> Bool {
+spec fn is_agreed(counts: [StretchCounts], index: Int, key: (Kind, ReportId?)) -> Bool {
   heads = counts.get(index)?.get(key) else return true
   every other in counts { (other.get(key) else 0) == heads }
 }

@@ -11,7 +11,11 @@ pub type Action =
   | move(Gate, Kind, Heads)
   | merge(from: Name, into: Name)
   | recount(Recount)
-  | dispute(name: Name, gate: Gate)
+  | dispute(name: Name, gate: Gate, reach: Reach)
+
+// Which of a gate's pens a dispute is about. A pen that has had a whole recount is spared the
+// differences of other stretches, or old slips would come back with each new sighting.
+pub type Reach = both_pens | unrecounted_pens
 
 // How much the total grows when animals pass a gate, which is 0 for a gate between two pens.
 pub spec fn gain_at(gate: Gate, heads: Int) -> Int {
@@ -24,8 +28,8 @@ pub spec fn Step.gain(self) -> Int {
 
 // A sighting's move comes before its dispute, though either order would leave the same pens.
 pub spec fn Step.is_before(self, other: Step) -> Bool {
-  (@at, @id.helper[..], @id.number, @action is :dispute(_, _))
-    < (other.at, other.id.helper[..], other.id.number, other.action is :dispute(_, _))
+  (@at, @id.helper[..], @id.number, @action is :dispute(_, _, _))
+    < (other.at, other.id.helper[..], other.id.number, other.action is :dispute(_, _, _))
 }
 
 // How many animals of a kind a pen holds after these steps.
@@ -65,14 +69,23 @@ pub spec fn short_after(steps: [Step], pen: Name, kind: Kind) -> Int {
   }
 }
 
+pub spec fn is_recounted(steps: [Step], pen: Name) -> Bool {
+  any step in steps {
+    step.action is :recount(it) and it.pen == pen and it.is_whole()
+  }
+}
+
 // Whether a pen is marked with a gate's or a recount's dispute after these steps.
 pub spec fn is_disputed_after(steps: [Step], pen: Name, source: Source) -> Bool {
   last = steps.last() else return false
   earlier = steps[..steps.size - 1]
   was_disputed = is_disputed_after(earlier, pen, source)
   match last.action {
-    :dispute(name, ends) => was_disputed
-      or (source == :gate(name) and pen != outside and (pen == ends.from or pen == ends.to))
+    :dispute(name, ends, reach) => was_disputed
+      or (source == :gate(name)
+        and pen != outside
+        and (pen == ends.from or pen == ends.to)
+        and (reach is :both_pens or not is_recounted(earlier, pen)))
     :merge(from, into) =>
       (pen != from and was_disputed) or (pen == into and is_disputed_after(earlier, from, source))
     :recount(it) if it.pen == pen => if it.is_whole() {
@@ -100,7 +113,7 @@ pub fn sort(edit steps: List<Step>) {
   claim steps.sorted((a, b) => a.is_before(b))
 
   steps.sort_by(
-    step => (step.at, step.id.helper[..], step.id.number, step.action is :dispute(_, _))
+    step => (step.at, step.id.helper[..], step.id.number, step.action is :dispute(_, _, _))
   )
 }
 
@@ -110,23 +123,31 @@ pub fn run(steps: [Step]) -> (Corral, List<Finding>) {
   claim result.0.sum_of_pens() == steps.sum(step => step.gain()) + found_by(result.1)
   claim lead_to(steps, result.0)
 
-  var corral = Corral(), findings = List<Finding>()
+  var corral = Corral(), findings = List<Finding>(), recounted = Set<Name>()
   for done, step in steps {
     invariant corral.sum_of_pens() == steps[..done].sum(each => each.gain()) + found_by(findings)
     invariant lead_to(steps[..done], corral)
+    invariant every pen: Name { recounted.has(pen) == is_recounted(steps[..done], pen) }
 
     match step.action {
       :move(gate, kind, heads) => corral.move(gate.from, gate.to, kind, heads)
       :merge(from, into) => corral.merge(from, into)
-      :recount(recount) => findings.push(take_recount(edit corral, step.id, recount))
-      :dispute(name, gate) => {
-        if gate.from != outside { corral.dispute(gate.from, :gate(name)) }
-        if gate.to != outside { corral.dispute(gate.to, :gate(name)) }
+      :recount(recount) => {
+        findings.push(take_recount(edit corral, step.id, recount))
+        if recount.is_whole() { recounted.add(recount.pen) }
+      }
+      :dispute(name, gate, reach) => {
+        if reach.covers(gate.from, recounted) { corral.dispute(gate.from, :gate(name)) }
+        if reach.covers(gate.to, recounted) { corral.dispute(gate.to, :gate(name)) }
       }
     }
   }
 
   (corral, findings)
+}
+
+fn Reach.covers(self, end: Name, recounted: Set<Name>) -> Bool {
+  end != outside and (self is :both_pens or not recounted.has(end))
 }
 
 fn take_recount(edit corral: Corral, id: ReportId, recount: Recount) -> Finding {

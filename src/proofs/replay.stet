@@ -20,21 +20,36 @@ spec fn moves_in(shift: Shift, gate: Gate) -> [Step] {
   tally.sightings.map(seen => move_of(gate, seen))
 }
 
-spec fn dispute_of(shift: Shift, gate: Gate, doubles: Doubts, seen: Sighting) -> Step? {
+spec fn dispute_of(
+  shift: Shift,
+  gate: Gate,
+  stretches: Stretches,
+  doubles: Doubts,
+  seen: Sighting,
+) -> Step? {
   if not shift.disputes(seen.kind) and not doubles.has(seen.id) { return none }
-  Step { at: seen.at, id: seen.id, action: :dispute(shift.gate, gate) }
+  reach = reach_of(shift, seen.kind, stretches.get(seen.id), doubles.has(seen.id))
+  Step { at: seen.at, id: seen.id, action: :dispute(shift.gate, gate, reach) }
 }
 
-spec fn disputes_in(shift: Shift, gate: Gate, doubles: Doubts, done: Int) -> [Step] {
+spec fn disputes_in(
+  shift: Shift,
+  gate: Gate,
+  stretches: Stretches,
+  doubles: Doubts,
+  done: Int,
+) -> [Step] {
   require 0 <= done <= shift.tallies.size
 
   if done == 0 { return [] }
-  disputes_in(shift, gate, doubles, done - 1)
-    + shift.tallies[done - 1].sightings.filter_map(seen => dispute_of(shift, gate, doubles, seen))
+  disputes_in(shift, gate, stretches, doubles, done - 1)
+    + shift.tallies[done - 1].sightings.filter_map(
+      seen => dispute_of(shift, gate, stretches, doubles, seen)
+    )
 }
 
 spec fn has_no_repeats(steps: [Step]) -> Bool {
-  steps.all_distinct(step => (step.id, step.action is :dispute(_, _)))
+  steps.all_distinct(step => (step.id, step.action is :dispute(_, _, _)))
 }
 
 // Whatever is picked from a list with no id twice has no id twice.
@@ -146,34 +161,42 @@ proof fn tallies_match_entries(timeline: Timeline, shift: Shift) {
   }
 }
 
-proof fn disputes_match_tallies(shift: Shift, gate: Gate, doubles: Doubts, done: Int) {
+proof fn disputes_match_tallies(
+  shift: Shift,
+  gate: Gate,
+  stretches: Stretches,
+  doubles: Doubts,
+  done: Int,
+) {
   require 0 <= done <= shift.tallies.size
   require every tally in shift.tallies { tally.sightings.all_distinct(seen => seen.id) }
 
-  spec steps = disputes_in(shift, gate, doubles, done)
+  spec steps = disputes_in(shift, gate, stretches, doubles, done)
   claim steps.all_distinct(step => step.id)
   claim every step in steps {
     any i in 0..done {
-      any seen in shift.tallies[i].sightings { dispute_of(shift, gate, doubles, seen) == step }
+      any seen in shift.tallies[i].sightings {
+        dispute_of(shift, gate, stretches, doubles, seen) == step
+      }
     }
   }
 
   claim every i in 0..done {
     every seen in shift.tallies[i].sightings {
-      if dispute_of(shift, gate, doubles, seen) is some(step) { steps.has(step) }
+      if dispute_of(shift, gate, stretches, doubles, seen) is some(step) { steps.has(step) }
     }
   }
 
   if done > 0 {
-    disputes_match_tallies(shift, gate, doubles, done - 1)
+    disputes_match_tallies(shift, gate, stretches, doubles, done - 1)
     tally = shift.tallies[done - 1]
     picks_are_distinct(
       tally.sightings,
-      seen => dispute_of(shift, gate, doubles, seen),
+      seen => dispute_of(shift, gate, stretches, doubles, seen),
       seen => seen.id,
       step => step.id,
     )
-    prove every step in disputes_in(shift, gate, doubles, done - 1) {
+    prove every step in disputes_in(shift, gate, stretches, doubles, done - 1) {
       step.id.helper != tally.helper
     }
   }
@@ -207,25 +230,31 @@ proof fn steps_of_a_shift(
   shifts: [Shift],
   index: Int,
   gate: Gate,
+  stretches: Stretches,
   doubles: Doubts,
 ) {
   require has_shifts(timeline, shifts), are_doubles(timeline, doubles), 0 <= index < shifts.size
+  require divides(layout, timeline, stretches)
 
   spec shift = shifts[index]
 
   require layout.gates.get(shift.gate) == gate
 
   spec moved = moves_in(shift, gate)
-  spec disputed = disputes_in(shift, gate, doubles, shift.tallies.size)
+  spec disputed = disputes_in(shift, gate, stretches, doubles, shift.tallies.size)
   claim are_steps_of(layout, timeline, shifts, shift, moved + disputed)
 
   tallies_match_entries(timeline, shift)
-  disputes_match_tallies(shift, gate, doubles, shift.tallies.size)
+  disputes_match_tallies(shift, gate, stretches, doubles, shift.tallies.size)
   prove every entry in timeline.entries, seen: Sighting {
     if is_source(timeline, shift, entry, seen) {
       steps_for(layout, timeline, shifts, entry)
         == (if shift.counts(seen.id.helper) { [move_of(gate, seen)] } else { [] })
-          + if dispute_of(shift, gate, doubles, seen) is some(step) { [step] } else { [] }
+          + if dispute_of(shift, gate, stretches, doubles, seen) is some(step) {
+            [step]
+          } else {
+            []
+          }
     }
   }
 
@@ -252,7 +281,9 @@ proof fn steps_of_a_shift(
     if roster.sighting_by(entry.0.helper, entry) is some(seen) {
       prove is_source(timeline, shift, entry, seen)
       prove if shift.counts(seen.id.helper) { moved.has(move_of(gate, seen)) }
-      prove if dispute_of(shift, gate, doubles, seen) is some(step) { disputed.has(step) }
+      prove if dispute_of(shift, gate, stretches, doubles, seen) is some(step) {
+        disputed.has(step)
+      }
     }
   }
 }
