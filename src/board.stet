@@ -127,7 +127,9 @@ fn add_doubts(edit board: Board, doubts: Doubts, reason: Str) {
   claim keeps_headlines(old board, board)
 
   board.reserve(doubts.size)
-  for id, gate in doubts { board["doubt {gate} {id.words()} {reason}"] = "yes" }
+  for id, source in doubts {
+    board["doubt {source.words()} {id.words()} {reason}"] = "yes"
+  }
 }
 
 // Names a shift or a stretch by the report that began it.

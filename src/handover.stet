@@ -1,6 +1,6 @@
 // Two helpers' clocks can put one animal on both sides of a change of shift, and it then counts in
 // both. The reports can't settle whether it was one animal or two, so such sightings are in doubt.
-import ./reports { Kind, Name, ReportId }
+import ./reports { Kind, Name, ReportId, Source }
 import ./roster { begins_shift, shift_at }
 import ./timeline { Doubts, Entry, Timeline }
 
@@ -43,13 +43,13 @@ pub fn find_doubles(timeline: Timeline) -> Doubts {
   claim are_doubles(timeline, result)
 
   is_doubted = mark_doubles(timeline)
-  var doubts = Map<ReportId, Name>()
+  var doubts = Map<ReportId, Source>()
   for index, (id, observation) in timeline.entries {
     invariant every i, entry in timeline.entries {
       doubts.has(entry.0) == (i < index and may_count_twice(timeline, entry))
     }
 
-    if is_doubted[index] and observation.event is :pass(gate, _, _) { doubts[id] = gate }
+    if is_doubted[index] and observation.event is :pass(gate, _, _) { doubts[id] = :gate(gate) }
   }
 
   doubts

@@ -117,7 +117,7 @@ pub proof fn a_stray_holds_up_release(
 
   if replay(layout, timeline) returns roundup and entry.1.event is :pass(name, _, _) {
     end = ends_up(pen, later)
-    prove is_left_in(layout, timeline.entries, index, end, kind)
+    prove is_left_in(layout, timeline, timeline.entries.size, index, end, kind)
     if layout.is_stray(end, kind) and roundup.corral.held(end, kind) == 0 {
       // Here it's the dispute that holds the pen up, and not the animal.
       prove roundup.corral.is_disputed(end, :gate(name))

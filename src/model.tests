@@ -308,11 +308,25 @@ fn things_in_pens(facts: [Fact]) -> (List<(Str, Thing)>, List<(Pen, Fact, Int)>)
   (things.filter(thing => thing.0 != "outside"), changes)
 }
 
-// The family's pen that a sighting ends in, if it's a stray there and the pen shows none like it.
-fn pen_hiding(facts: [Fact], things: [(Str, Thing)], sighting: Fact) -> Pen? {
-  :pass(gate, animal, _) = sighting.event else return none
-  var pen = gate.to
-  for fact in facts.filter(fact => fact.order() > sighting.order()) {
+// A sighting, or a part, as something that entered a pen. `start` is the sighting or the recount.
+data Arrival { start: Fact, source: Text, pen: Text, animal: Animal }
+
+fn arrival_of(facts: [Fact], fact: Fact) -> Arrival? {
+  if fact.event is :pass(gate, animal, _) {
+    return Arrival { start: fact, source: gate.word(), pen: gate.to, animal }
+  }
+
+  :part(number, animal, _) = fact.event else return none
+  start = try facts.first_where(it => it.helper == fact.helper and it.number == number)
+  :recount(pen, _) = start.event else return none
+  Arrival { start, source: name_of(start), pen: pen.word, animal }
+}
+
+// The family's pen that an arrival ends in, if it's a stray there and the pen shows none like it.
+fn pen_hiding(facts: [Fact], things: [(Str, Thing)], arrival: Arrival) -> Pen? {
+  animal = arrival.animal
+  var pen: Str = arrival.pen
+  for fact in facts.filter(fact => fact.order() > arrival.start.order()) {
     match fact.event {
       :merge(from, into) if from.word == pen => pen = into.word
       :pass(exit, taken, _) if exit.from == pen and taken == animal => return none
@@ -365,12 +379,12 @@ pub fn model_board(facts: [Fact]) -> Map<Text, Text> {
       lines["recount {pen.word} {name_of(fact)}"] = "{makeup_of(facts, fact).size} of {heads}"
     }
 
-    :pass(gate, _, _) = fact.event else continue
-    doubt = "doubt {gate.word()} {name_of(fact)}"
+    arrival = arrival_of(facts, fact) else continue
+    doubt = "doubt {arrival.source} {name_of(fact)}"
     if may_count_twice(facts, fact) { lines["{doubt} twice"] = "yes" }
-    if pen_hiding(facts, things, fact) is some(pen) {
+    if pen_hiding(facts, things, arrival) is some(pen) {
       lines["{doubt} stray"] = "yes"
-      things.push((pen.word, :dispute(gate.word())))
+      things.push((pen.word, :dispute(arrival.source)))
     }
   }
 

@@ -123,7 +123,11 @@ test "a recount changes no count, and disputes its pen, unless its parts add up 
   expect_lines(whole, ["pen sara-pen = 5 mixed", "recount sara-pen dag/1 = 1"])
 
   too_many = whole + ["dag 4 08:30 part 1 S 1"]
-  expect_lines(too_many, ["pen sara-pen = 4 disputed", "recount sara-pen dag/1 = 6 of 5"])
+  expect_lines(too_many, [
+    "pen sara-pen = 4 disputed",
+    "recount sara-pen dag/1 = 6 of 5",
+    "doubt dag/1 dag/3 stray = yes",
+  ])
 }
 
 test "an unfinished recount's dispute follows a merger, until a later whole recount" {
@@ -233,4 +237,47 @@ test "a recount clears the dispute of a double only if it's after both, and the 
     "doubt north ann/1 twice = yes",
     "doubt north bo/2 twice = yes",
   ])
+}
+
+// ## Strays
+
+test "a recount that leaves out a reported stray is disputed, until that report is voided" {
+  reports = counted + ["bo 2 08:02 pass north G 1"]
+  expect_lines(reports, [
+    "pen sara-pen = 5 disputed",
+    "disputed sara-pen north = yes",
+    "doubt north bo/2 stray = yes",
+  ])
+  expect_lines(reports + ["bo 3 08:30 void bo 2"], ["pen sara-pen = 5 ready"])
+}
+
+test "a stray in one recount is followed through the next, until somebody sees it leave" {
+  reports: List<Str> = [
+    "dag 1 08:10 recount sara-pen 3",
+    "dag 2 08:30 part 1 S 2",
+    "dag 3 08:30 part 1 G 1",
+    "dag 4 08:12 recount sara-pen 2",
+    "dag 5 08:30 part 4 S 2",
+  ]
+  expect_lines(reports, [
+    "pen sara-pen = 2 disputed",
+    "disputed sara-pen dag/1 = yes",
+    "doubt dag/1 dag/3 stray = yes",
+    "found = 2",
+    "total = 0",
+  ])
+
+  taken_out = reports + ["ann 1 08:11 pass back G 1"]
+  expect_lines(taken_out, ["pen sara-pen = 2 ready", "recount sara-pen dag/4 = 0", "found = 3"])
+  expect lines_of("doubt", taken_out).is_empty()
+}
+
+test "an unfinished recount's stray is followed through a merger and a whole recount" {
+  reports = counted + [
+    "bo 2 08:05 recount sara-spare 9",
+    "bo 3 08:30 part 2 G 1",
+    "bo 4 08:06 merge sara-spare sara-pen",
+  ]
+  expect lines_of("disputed sara", reports) == ["disputed sara-pen bo/2 = yes"]
+  expect lines_of("doubt", reports) == ["doubt bo/2 bo/3 stray = yes"]
 }

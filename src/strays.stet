@@ -1,7 +1,9 @@
 // A pen's makeup comes from the counted tallies alone, so it can lack a stray that another helper
 // saw. This follows every sighting through the mergers, to find those that the pens don't show.
+// Each part of a recount is followed too, like a sighting that entered the pen at that time.
 import ./corral { Corral }
 import ./layout { Layout }
+import ./parts { Part, is_part_for }
 import ./reports { Kind, Name, ReportId, Source }
 import ./timeline { Doubts, Entry, Timeline }
 
@@ -23,22 +25,47 @@ pub spec fn stays(layout: Layout, pen: Name, kind: Kind, later: [Entry]) -> Bool
   }
 }
 
-// Whether the sighting at an index is of this kind, and ends in this pen with none like it leaving.
+// The place in the timeline from which the report at an index is followed. A sighting's is its own,
+// and a part's is its recount's.
+pub spec fn start_of(timeline: Timeline, index: Int) -> Int? {
+  claim if result is some(start) { 0 <= start < timeline.entries.size }
+
+  entry = try timeline.entries.get(index)
+  if entry.1.event is :pass(_, _, _) { return index }
+  timeline.entries.find_where(it => it.1.event is :recount(_, _) and is_part_for(entry, it.0))
+}
+
+// The pen that a sighting or a recount puts its animals in.
+pub spec fn pen_entered(layout: Layout, entry: Entry) -> Name? {
+  match entry.1.event {
+    :pass(name, _, _) => layout.gates.get(name)?.to
+    :recount(pen, _) => pen
+    :merge(_, _) | :shift(_, _) | :part(_, _, _) => none
+  }
+}
+
+pub spec fn is_of_kind(timeline: Timeline, index: Int, kind: Kind) -> Bool {
+  timeline.entries.get(index)?.1.event is some(:pass(_, it, _) | :part(_, it, _)) and it == kind
+}
+
+// Whether the sighting at an index is of this kind, and is in this pen after the first `size`
+// entries, with none like it leaving.
 pub spec fn is_left_in(
   layout: Layout,
-  entries: [Entry],
+  timeline: Timeline,
+  size: Int,
   index: Int,
   pen: Name,
   kind: Kind,
 ) -> Bool {
   opaque
 
-  0 <= index < entries.size
-    and entries[index].1.event is :pass(name, it, _)
-    and it == kind
-    and layout.gates.get(name) is some(gate)
-    and stays(layout, gate.to, kind, entries[index + 1..])
-    and ends_up(gate.to, entries[index + 1..]) == pen
+  is_of_kind(timeline, index, kind)
+    and start_of(timeline, index) is some(start)
+    and start < size <= timeline.entries.size
+    and pen_entered(layout, timeline.entries[start]) is some(first)
+    and stays(layout, first, kind, timeline.entries[start + 1..size])
+    and ends_up(first, timeline.entries[start + 1..size]) == pen
 }
 
 // Whether a sighting is left in a family's pen where it's a stray, and which shows none like it.
@@ -49,13 +76,13 @@ spec fn is_hidden_in(
   index: Int,
   pen: Name,
 ) -> Bool {
-  timeline.entries.get(index)?.1.event is some(:pass(_, kind, _))
-    and is_left_in(layout, timeline.entries, index, pen, kind)
+  timeline.entries.get(index)?.1.event is some(:pass(_, kind, _) | :part(_, kind, _))
+    and is_left_in(layout, timeline, timeline.entries.size, index, pen, kind)
     and layout.is_stray(pen, kind)
     and corral.held(pen, kind) == 0
 }
 
-// Whether a sighting at this gate is hidden in this pen.
+// Whether a sighting at this gate, or a part of this recount, is hidden in this pen.
 pub spec fn hides_stray(
   layout: Layout,
   timeline: Timeline,
@@ -69,7 +96,15 @@ pub spec fn hides_stray(
 }
 
 spec fn is_at(timeline: Timeline, index: Int, source: Source) -> Bool {
-  timeline.entries.get(index)?.1.event is some(:pass(gate, _, _)) and source == :gate(gate)
+  timeline.entries.get(index) is some(entry) and source_of(entry) == source
+}
+
+pub fn source_of(entry: Entry) -> Source? {
+  match entry.1.event {
+    :pass(gate, _, _) => :gate(gate)
+    :part(number, _, _) => :recount(ReportId { helper: entry.0.helper, number })
+    :merge(_, _) | :shift(_, _) | :recount(_, _) => none
+  }
 }
 
 pub spec fn are_hidden(layout: Layout, timeline: Timeline, corral: Corral, doubts: Doubts) -> Bool {
@@ -88,7 +123,7 @@ pub fn dispute_hidden(layout: Layout, timeline: Timeline, edit corral: Corral) -
   }
 
   hidden = find_hidden(layout, timeline, corral)
-  var doubts = Map<ReportId, Name>()
+  var doubts = Map<ReportId, Source>()
   for done, (index, pen) in hidden {
     invariant every i, entry in timeline.entries {
       doubts.has(entry.0) == any j in 0..done { hidden[j].0 == i }
@@ -100,10 +135,9 @@ pub fn dispute_hidden(layout: Layout, timeline: Timeline, edit corral: Corral) -
           or any j in 0..done { hidden[j].1 == name and is_at(timeline, hidden[j].0, source) })
     }
 
-    (id, observation) = timeline.entries[index]
-    :pass(gate, _, _) = observation.event else panic("only sightings are followed")
-    corral.dispute(pen, :gate(gate))
-    doubts[id] = gate
+    origin = source_of(timeline.entries[index]) else panic("only sightings and parts are followed")
+    corral.dispute(pen, origin)
+    doubts[timeline.entries[index].0] = origin
   }
 
   prove every i: Int, pen: Name {
@@ -137,13 +171,13 @@ fn find_hidden(layout: Layout, timeline: Timeline, corral: Corral) -> List<(Int,
 }
 
 fn follow(layout: Layout, timeline: Timeline) -> Map<Name, Inside> {
-  claim are_followed(layout, timeline.entries, result)
+  claim are_followed(layout, timeline, timeline.entries.size, result)
 
   var pens = Map<Name, Inside>()
-  for index, (_, observation) in timeline.entries {
-    invariant are_followed(layout, timeline.entries[..index], pens)
+  for index, (id, observation) in timeline.entries {
+    invariant are_followed(layout, timeline, index, pens)
 
-    proof one_more_entry(layout, timeline.entries, index)
+    proof one_more_entry(layout, timeline, index)
     match observation.event {
       :pass(name, kind, _) => {
         gate = layout.gates.get(name) else panic("an observation's gate is in the layout")
@@ -154,7 +188,8 @@ fn follow(layout: Layout, timeline: Timeline) -> Map<Name, Inside> {
         emptied = pens.swap_remove(from) else continue
         pens.get_or_insert(into, Inside {}).take_in(emptied)
       }
-      :shift(_, _) | :recount(_, _) | :part(_, _, _) => {}
+      :recount(pen, _) => pens.get_or_insert(pen, Inside {}).add_parts(timeline.parts_of(id))
+      :shift(_, _) | :part(_, _, _) => {}
     }
   }
 
@@ -174,6 +209,23 @@ fn Inside.add(edit self, kind: Kind, index: Int) {
   }
 
   @sightings.get_or_insert(kind, []).push(index)
+}
+
+fn Inside.add_parts(edit self, parts: [Part]) {
+  claim every kind: Kind, i: Int {
+    @has(kind, i)
+      == ((old self).has(kind, i) or any part in parts { part.kind == kind and part.index == i })
+  }
+
+  for done, part in parts {
+    invariant every kind: Kind, i: Int {
+      @has(kind, i)
+        == ((old self).has(kind, i)
+          or any j in 0..done { parts[j].kind == kind and parts[j].index == i })
+    }
+
+    @add(part.kind, part.index)
+  }
 }
 
 // The animal that leaves could be any of its kind, so none of them is followed further.

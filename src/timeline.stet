@@ -1,11 +1,11 @@
 // The observations in the order that things happened, which is all that a replay goes by.
 import ./parts { Part, Parts, are_filed, file_parts }
-import ./reports { Name, Observation, ReportId }
+import ./reports { Observation, ReportId, Source }
 
 pub type Entry = (ReportId, Observation)
 
-// Sightings that are in doubt, each with its gate.
-pub type Doubts = Map<ReportId, Name>
+// Sightings and parts that are in doubt, each with its gate or its recount.
+pub type Doubts = Map<ReportId, Source>
 
 // A shift comes first among the observations of its moment, so that it gets both helpers'
 // sightings.
