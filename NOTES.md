@@ -1,7 +1,13 @@
 # Notes
 
 ## Open questions about the spec
-None.
+- **Should a recount be able to leave out the rest of a group of strays, once one was seen leaving?**
+  The ticket follows strays "as now", which ends as soon as one of the kind leaves. So if two went
+  in and one came out, a recount that missed the other would make the pen ready, against rule 11.
+  We kept rule 11: such a pen stays disputed, as README.md says under "Strays that are left over".
+  We didn't do the same for a working pen's count, since those are the slips that a recount is for.
+  So if 20 Gaup calves entered the corral, 19 left, and the corral was then merged into a Sara pen,
+  a recount that finds none there makes it ready.
 
 ## Rules that must always hold
 1. Moving animals between pens, or merging pens, never changes the total.

@@ -71,6 +71,7 @@ fn render(layout: Layout, roundup: Roundup) -> Board {
   for shift in roundup.shifts { add_shift(edit board, shift) }
   add_doubts(edit board, roundup.doubles, "twice")
   add_doubts(edit board, roundup.strays, "stray")
+  add_doubts(edit board, Map.of(roundup.leftovers, it => (it.id, it.source)), "stray")
 
   board
 }

@@ -1,7 +1,7 @@
 import ./board { Board }
 import ./helpers { parse_reports, sample_layout }
 import ./model {
-  Animal, Draw, Event, Gate, Heads, Helper, Makeup, Tick, Pen, model_board, play, time_of,
+  Animal, Draw, Event, Few, Gate, Heads, Helper, Makeup, Tick, Pen, model_board, play, time_of,
 }
 
 // An animal that Ann and Bo both report, each by their own clock.
@@ -130,4 +130,31 @@ test "no recount changes the total, and an unfinished one changes no count and r
   after = board_with_recount(draws, tick, pen, heads, makeup)
   expect counts_on(after) == counts_on(before)
   expect after.all((key, value) => not value.ends_with(" ready") or before[key] == value)
+}
+
+// The model's own draws seldom take some of a pen's strays out before it's recounted.
+type Sorting =
+  | enter(Helper, Few)
+  | leave(Helper, Few)
+  | count(Helper, Makeup)
+  | other(Helper, Event)
+
+type Sortings = List<Sorting> where it.size <= 8
+
+test "the board is the model's while strays come and go, and their pen is recounted" (
+  sortings: Sortings,
+) {
+  var draws = List<Draw>()
+  for i, sorting in sortings {
+    tick = min(i, 6)
+    draws.push(match sorting {
+      :enter(helper, heads) => observed(helper, tick, :pass(:north, :gaup_calf, heads))
+      :leave(helper, heads) => observed(helper, tick, :pass(:back, :gaup_calf, heads))
+      :count(helper, makeup) => Draw { helper, tick, deed: :count(:main, makeup) }
+      :other(helper, event) => observed(helper, tick, event)
+    })
+  }
+
+  draws.push(Draw { helper: :cai, tick: 7, deed: :count(:main, [(:sara_calf, 1)]) })
+  _ = checked_board(draws)
 }

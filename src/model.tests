@@ -339,6 +339,91 @@ fn pen_hiding(facts: [Fact], things: [(Str, Thing)], arrival: Arrival) -> Pen? {
   Pen.all.first_where(it => it.word == pen)
 }
 
+// Whether a fact is a sighting of an animal that's going into a pen, or else out of it.
+fn goes(fact: Fact, animal: Animal, pen: Str, is_in: Bool) -> Bool {
+  fact.event is :pass(gate, it, _)
+    and it == animal
+    and pen == if is_in { gate.to } else { gate.from }
+}
+
+// How many animals a sighting adds to the most that any one helper of its shift has seen, since
+// animals last went the other way. A merger is such a move, and a whole recount is like an arrival.
+fn new_heads(facts: [Fact], sighting: Fact, is_in: Bool) -> Int {
+  :pass(gate, animal, _) = sighting.event else panic("it's a sighting")
+  pen = if is_in { gate.to } else { gate.from }
+  var run = List<Fact>()
+  for fact in facts.filter(fact => fact.order() < sighting.order()) {
+    if goes(fact, animal, pen, not is_in)
+        or (fact.event is :merge(from, into)
+          and (from.word == pen or (into.word == pen and not is_in)))
+        or (is_whole_recount(facts, fact, pen) and not is_in) {
+      run.clear()
+    } else if fact.event is :pass(g, a, _)
+        and g == gate
+        and a == animal
+        and shift_at(facts, gate, fact.tick) == shift_at(facts, gate, sighting.tick) {
+      run.push(fact)
+    }
+  }
+
+  most_seen(run + [sighting]) - most_seen(run)
+}
+
+fn most_seen(sightings: [Fact]) -> Int {
+  Helper.all
+      .map(
+        helper => sightings.sum(
+          fact => if fact.helper == helper and fact.event is :pass(_, _, heads) {
+            Int(heads)
+          } else {
+            0
+          }
+        )
+      )
+      .max()
+    else 0
+}
+
+// The reports of an animal in each recounted pen that more of them went into than came out of.
+fn leftovers(facts: [Fact], animal: Animal) -> List<(Str, Fact)> {
+  // `heads` has a pen's name for each animal in it.
+  var heads = List<Str>(), reports = List<(Str, Fact)>(), recounted = Set<Str>()
+  for fact in facts {
+    match fact.event {
+      :pass(gate, it, _) if it == animal => {
+        is_stray = gate.from == "sara-pen" and not gate.from.starts_with(animal.pens)
+        for _ in 0..if is_stray { new_heads(facts, fact, false) } else { heads.size } {
+          if heads.find(gate.from) is some(index) { _ = heads.remove(index) }
+        }
+
+        reports.retain(report => heads.has(report.0))
+        heads.extend(List.filled(new_heads(facts, fact, true), gate.to))
+        reports.push((gate.to, fact))
+      }
+      :merge(from, into) => {
+        heads = heads.map(pen => if pen == from.word { into.word } else { pen })
+        reports = reports.map(it => if it.0 == from.word { (into.word, it.1) } else { it })
+        if recounted.swap_remove(from.word) { recounted.add(into.word) }
+      }
+      :recount(pen, _) => {
+        in_parts = makeup_of(facts, fact).count(it => it == animal)
+        while heads.count(it => it == pen.word) < in_parts { heads.push(pen.word) }
+
+        for part in facts {
+          if arrival_of(facts, part) is some(it) and it.start == fact and it.animal == animal {
+            reports.push((pen.word, part))
+          }
+        }
+
+        if is_whole_recount(facts, fact, pen.word) { recounted.add(pen.word) }
+      }
+      else => {}
+    }
+  }
+
+  reports.filter(report => recounted.has(report.0))
+}
+
 fn add_pen(edit lines: Map<Text, Text>, pen: Pen, things: [Thing]) {
   for thing in things {
     count = things.count(each => each == thing)
@@ -389,6 +474,17 @@ pub fn model_board(facts: [Fact]) -> Map<Text, Text> {
   }
 
   for pen in Pen.all {
+    add_pen(edit lines, pen, things.filter(it => it.0 == pen.word).map(it => it.1))
+    if not lines["pen {pen.word}"].ends_with(" ready") { continue }
+
+    for animal in Animal.all.filter(animal => not pen.word.starts_with(animal.pens)) {
+      for (_, fact) in leftovers(facts, animal).filter(it => it.0 == pen.word) {
+        arrival = arrival_of(facts, fact) else panic("it's a sighting or a part")
+        lines["doubt {arrival.source} {name_of(fact)} stray"] = "yes"
+        things.push((pen.word, :dispute(arrival.source)))
+      }
+    }
+
     add_pen(edit lines, pen, things.filter(it => it.0 == pen.word).map(it => it.1))
   }
 

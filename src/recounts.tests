@@ -1,5 +1,6 @@
-import ./board { Board }
+import ./board
 import ./helpers { parse_reports, sample_layout }
+import ./model { Few, Heads }
 
 // Spells out the three kinds that these tests use.
 fn in_full(line: Str) -> Text {
@@ -280,4 +281,118 @@ test "an unfinished recount's stray is followed through a merger and a whole rec
   ]
   expect lines_of("disputed sara", reports) == ["disputed sara-pen bo/2 = yes"]
   expect lines_of("doubt", reports) == ["doubt bo/2 bo/3 stray = yes"]
+}
+
+test "a recount can't leave out the second of two strays, if only one was seen leaving" {
+  arrivals: List<Str> = each(
+    ["ann 2 08:02 pass north G 2", "bo 2 08:02 pass north G 2"],
+    ["ann 2 08:02 pass north G 1", "ann 3 08:03 pass north G 1"],
+    ["bo 2 08:02 pass north G 1", "bo 3 08:03 pass north G 1"],
+    ["bo 2 08:02 recount sara-pen 2", "bo 3 08:30 part 2 G 2"],
+    ["bo 2 08:02 pass in G 2", "bo 3 08:03 merge corral sara-pen"],
+  )
+  one_out = counted + arrivals + ["eli 1 08:05 pass back G 1", "fia 1 08:05 pass back G 1"]
+  expect_lines(one_out, ["pen sara-pen = 5 disputed"])
+  expect not lines_of("doubt", one_out).is_empty()
+
+  both_out = one_out + [
+    each(
+      "eli 2 08:06 pass back G 1",
+      "gro 1 08:06 pass out G 1",
+      "eli 2 08:30 fix eli 1 2027-03-01T08:05:00Z pass back G 2",
+    ),
+  ]
+  expect_lines(both_out, ["pen sara-pen = 5 ready"])
+}
+
+test "strays that outnumber those seen leaving are doubted by their reports, through a merger" {
+  reports = counted + [
+    "ann 2 08:02 pass north G 2",
+    "bo 2 08:02 pass north G 2",
+    "eli 1 08:05 pass back G 1",
+    "cai 2 08:20 merge sara-pen sara-spare",
+  ]
+  expect lines_of("disputed sara", reports) == ["disputed sara-spare north = yes"]
+  expect lines_of("doubt", reports)
+    == ["doubt north ann/2 stray = yes", "doubt north bo/2 stray = yes"]
+
+  fix = "2027-03-01T08:02:00Z pass north G 1"
+  fixes = ["cai 3 08:30 fix ann 2 {fix}", "cai 4 08:30 fix bo 2 {fix}"]
+  expect_lines(reports + [fixes[0][..], fixes[1][..]], ["pen sara-spare = 5 ready"])
+}
+
+test "strays that were each seen leaving, by whichever helper, don't hold up a recounted pen" {
+  expect_lines(
+    counted + [
+      "ann 2 08:02 pass north G 1",
+      "bo 2 08:02 pass north G 1",
+      "eli 1 08:03 pass back G 1",
+      "ann 3 08:04 pass north G 2",
+      "fia 1 08:05 pass back G 1",
+      "gro 1 08:06 shift back gro",
+      "gro 2 08:07 pass back G 1",
+    ],
+    ["pen sara-pen = 5 ready"],
+  )
+}
+
+test "a stray that leaves again, after a merger brought it back, isn't left over" {
+  expect_lines(
+    counted + [
+      "eli 1 08:02 pass back G 1",
+      "cai 2 08:03 merge corral sara-pen",
+      "fia 1 08:04 pass back G 1",
+    ],
+    ["pen sara-pen = 5 ready"],
+  )
+}
+
+test "a recount settles a working pen's slip, even after a merger into a family's pen" {
+  merged = start + [
+    "cai 2 08:02 pass in G 20",
+    "eli 1 08:03 pass south G 19",
+    "cai 3 08:04 merge corral sara-pen",
+  ]
+  expect_lines(merged, ["holds sara-pen G = 1"])
+  expect_lines(merged + ["dag 1 08:10 recount sara-pen 10", "dag 2 08:30 part 1 S 10"], [
+    "pen sara-pen = 10 ready",
+  ])
+}
+
+// What really happens to the strays in a pen. Every sighting is true, but a recount may miss some.
+type Move = enter(Few, Watchers) | leave(Few, Watchers) | recount(missed: Heads) | relieve
+type Moves = List<Move> where it.size <= 10
+
+table Watchers | names: List<Text> {
+  alone        | ["ann"]
+  together     | ["ann", "bo"]
+}
+
+test "after a recount, a pen is ready exactly when every stray has really left" (moves: Moves) {
+  var lines = List<Text>(), strays = 0
+  for minute, move in moves + [:recount(6)] {
+    at = "08:{minute.zero_pad(2)}"
+    number = 10 * minute + 1
+    match move {
+      :enter(heads, watchers) => {
+        strays += heads
+        for name in watchers.names { lines.push("{name} {number} {at} pass north G {heads}") }
+      }
+      :leave(heads, watchers) if heads <= strays => {
+        strays -= heads
+        for name in watchers.names { lines.push("{name} {number} {at} pass back G {heads}") }
+      }
+      :leave(_, _) => {}
+      :relieve => lines.push("cai {number} {at} shift back cai")
+      :recount(missed) => {
+        seen = max(strays - missed, 0)
+        lines.push("dag {number} {at} recount sara-pen {5 + seen}")
+        lines.push("dag {number + 1} 08:30 part {number} S 5")
+        if seen > 0 { lines.push("dag {number + 2} 08:30 part {number} G {seen}") }
+      }
+    }
+  }
+
+  shown = lines_of("pen sara-pen", lines.map(line => line[..]))
+  expect (shown == ["pen sara-pen = 5 ready"]) == (strays == 0)
 }

@@ -3,6 +3,7 @@
 import ./corral { Corral }
 import ./handover { are_doubles, find_doubles, may_count_twice }
 import ./layout { Gate, Layout }
+import ./leftovers { Leftover, dispute_leftovers, has_leftover }
 import ./recounts { Finding, Recount, contradicts_another, find_contradictions }
 import ./reports { Kind, Name, PenHeads, ReportId, Source }
 import ./roster { has_shifts, is_part_of, sort_into_shifts }
@@ -20,6 +21,7 @@ pub data Roundup {
   shifts: List<Shift>,
   doubles: Doubts,
   strays: Doubts,
+  leftovers: List<Leftover>,
 }
 
 // All that's held, less the shortages and what the recounts found.
@@ -109,13 +111,14 @@ pub fn replay(layout: Layout, timeline: Timeline) -> Roundup {
   claim are_hidden(layout, timeline, result.corral, result.strays)
 
   // Each pen's animals, shortages and disputes come from taking every entry once, in its place. Its
-  // only other disputes are about the strays that it hides.
+  // only other disputes are about the strays that it hides, or that were left over.
   spec in_order = script(layout, timeline, result.shifts, timeline.entries.size)
   claim give_counts(in_order, result.corral)
   claim every pen: Name, source: Source {
     result.corral.is_disputed(pen, source)
       == (is_disputed_after(in_order, pen, source)
-        or hides_stray(layout, timeline, result.corral, pen, source))
+        or hides_stray(layout, timeline, result.corral, pen, source)
+        or has_leftover(result.leftovers, pen, source))
   }
 
   var steps = mergers_and_recounts(layout, timeline)
@@ -143,7 +146,8 @@ pub fn replay(layout: Layout, timeline: Timeline) -> Roundup {
   proof sorted_is_script(layout, timeline, shifts, gathered, steps)
   var (corral, findings) = run(steps)
   strays = dispute_hidden(layout, timeline, edit corral)
-  Roundup { corral, findings, shifts, doubles, strays }
+  leftovers = dispute_leftovers(layout, timeline, edit corral)
+  Roundup { corral, findings, shifts, doubles, strays, leftovers }
 }
 
 fn compared_shifts(timeline: Timeline, stretches: Stretches) -> List<Shift> {

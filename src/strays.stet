@@ -255,7 +255,7 @@ fn Inside.take_in(edit self, take other: Inside) {
   }
 }
 
-fn join(edit indexes: List<Int>, take more: List<Int>) {
+pub fn join(edit indexes: List<Int>, take more: List<Int>) {
   claim every i: Int {
     indexes.has(i) == ((old indexes).has(i) or (old more).has(i))
   }

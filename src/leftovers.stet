@@ -1,0 +1,178 @@
+// A stray is followed only until one of its kind leaves, and after that just the pen's count shows
+// that there are more. A recount replaces that count, so this keeps its own, from the reports.
+import ./corral { Corral }
+import ./layout { Layout }
+import ./parts { Part, heads_in }
+import ./recounts { makeup }
+import ./release { status }
+import ./reports { Kind, Name, ReportId, Source }
+import ./strays { join, source_of }
+import ./timeline { Timeline }
+
+// A sighting or a part that may be of a stray that's still in a pen.
+pub data Leftover { pen: Name, id: ReportId, source: Source }
+
+// Disputes each recounted pen that would be ready, though more strays were reported going in than
+// leaving. Returns those reports.
+pub fn dispute_leftovers(
+  layout: Layout,
+  timeline: Timeline,
+  edit corral: Corral,
+) -> List<Leftover> {
+  claim corral.has_counts_of(old corral)
+  claim every pen: Name, source: Source {
+    corral.is_disputed(pen, source)
+      == ((old corral).is_disputed(pen, source) or has_leftover(result, pen, source))
+  }
+
+  leftovers = find_leftovers(layout, timeline, corral)
+  for done, leftover in leftovers {
+    invariant every pen: Name, source: Source {
+      corral.is_disputed(pen, source)
+        == ((old corral).is_disputed(pen, source) or has_leftover(leftovers[..done], pen, source))
+    }
+
+    corral.dispute(leftover.pen, leftover.source)
+  }
+
+  leftovers
+}
+
+pub spec fn has_leftover(leftovers: [Leftover], pen: Name, source: Source) -> Bool {
+  any leftover in leftovers { leftover.pen == pen and leftover.source == source }
+}
+
+fn find_leftovers(layout: Layout, timeline: Timeline, corral: Corral) -> List<Leftover> {
+  var leftovers = List<Leftover>()
+  if not timeline.entries.any(entry => entry.1.event is :recount(_, _)) { return leftovers }
+
+  for pen, inside in count_heads(layout, timeline) {
+    if not inside.is_recounted or status(layout, pen, corral.pen(pen)) is not :ready { continue }
+    for kind, group in inside.groups {
+      if not layout.is_stray(pen, kind) { continue }
+      for index in group.reports {
+        entry = timeline.entries[index]
+        source = source_of(entry) else panic("only sightings and parts are counted")
+        leftovers.push(Leftover { pen, id: entry.0, source })
+      }
+    }
+  }
+
+  leftovers
+}
+
+fn count_heads(layout: Layout, timeline: Timeline) -> Map<Name, Inside> {
+  var pens = Map<Name, Inside>(), shifts = Map<Name, Int>()
+  for index, (id, observation) in timeline.entries {
+    match observation.event {
+      :pass(name, kind, heads) => {
+        gate = layout.gates.get(name) else panic("an observation's gate is in the layout")
+        seen = Seen { gate: name, shift: shifts.get(name), helper: id.helper, heads }
+        edit left = pens.get_or_insert(gate.from, Inside {})
+        if layout.is_stray(gate.from, kind) { left.let_out(kind, seen) } else { left.forget(kind) }
+        pens.get_or_insert(gate.to, Inside {}).let_in(kind, seen, index)
+      }
+      :merge(from, into) => {
+        emptied = pens.swap_remove(from) else Inside {}
+        pens.get_or_insert(into, Inside {}).take_in(emptied)
+      }
+      :recount(pen, heads) => {
+        edit inside = pens.get_or_insert(pen, Inside {})
+        inside.add_parts(timeline.parts_of(id))
+        if heads_in(timeline.parts_of(id)) == heads {
+          inside.is_recounted = true
+          inside.leaving = Map()
+        }
+      }
+      :shift(gate, _) => shifts[gate] = index
+      :part(_, _, _) => {}
+    }
+  }
+
+  pens
+}
+
+// How many of a kind a pen has by the reports, with those reports' places in the timeline.
+type Group { heads: Int = 0, reports: List<Int> = [] }
+
+// A run ends when animals go the other way. A merger or a whole recount may bring any kind in.
+type Inside {
+  groups: Map<Kind, Group> = Map(),
+  entering: Map<Kind, Run> = Map(),
+  leaving: Map<Kind, Run> = Map(),
+  is_recounted: Bool = false,  // It, or a pen that was merged into it, has had a whole recount.
+}
+
+fn Inside.let_in(edit self, kind: Kind, seen: Seen, index: Int) {
+  from seen
+
+  @leaving.swap_remove(kind)
+  heads = @entering.get_or_insert(kind, Run {}).add(seen)
+  edit group = @groups.get_or_insert(kind, Group {})
+  group.heads += heads
+  group.reports.push(index)
+}
+
+fn Inside.let_out(edit self, kind: Kind, seen: Seen) {
+  from seen
+
+  @entering.swap_remove(kind)
+  heads = @leaving.get_or_insert(kind, Run {}).add(seen)
+  edit group = @groups.get(kind) else return
+  group.heads -= heads
+  if group.heads <= 0 { @groups.swap_remove(kind) }
+}
+
+// Where a kind isn't a stray, hundreds come and go, and those are the slips that a recount settles.
+fn Inside.forget(edit self, kind: Kind) {
+  @groups.swap_remove(kind)
+  @entering.swap_remove(kind)
+}
+
+// A recount sees the same animals again, so it can only show that there are more.
+fn Inside.add_parts(edit self, parts: [Part]) {
+  counted = makeup(parts)
+  for part in parts {
+    edit group = @groups.get_or_insert(part.kind, Group {})
+    group.heads = max(group.heads, counted.count(part.kind))
+    group.reports.push(part.index)
+  }
+}
+
+// Always moves the smaller of two, so that a long series of mergers stays fast.
+fn Inside.take_in(edit self, take other: Inside) {
+  @is_recounted = @is_recounted or other.is_recounted
+  @leaving = Map()
+  if other.groups.size > @groups.size { swap(edit @groups, edit other.groups) }
+  for (kind, more) in take other.groups.into_list() {
+    edit group = @groups.get_or_insert(kind, Group {})
+    group.heads += more.heads
+    join(edit group.reports, take more.reports)
+  }
+}
+
+// `shift` is the place of the report that began it.
+data Seen { gate: Str, shift: Int?, helper: Str, heads: Int }
+
+// How many of a kind each helper has seen going one way, in the latest shift at each gate.
+type Run { sums: List<Seen> = [] }
+
+// Returns how many of a sighting's animals no other helper of its shift has already reported.
+fn Run.add(edit self, seen: Seen) -> Int {
+  from seen
+
+  @sums.retain(sum => sum.gate != seen.gate or sum.shift == seen.shift)
+
+  var most = 0
+  for sum in @sums {
+    if sum.gate == seen.gate { most = max(most, sum.heads) }
+  }
+
+  edit own = @sums.first_where(sum => sum.gate == seen.gate and sum.helper == seen.helper) else {
+    @sums.push(seen)
+    return max(seen.heads - most, 0)
+  }
+
+  own.heads += seen.heads
+  max(own.heads - most, 0)
+}
