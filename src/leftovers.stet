@@ -62,15 +62,28 @@ fn find_leftovers(layout: Layout, timeline: Timeline, corral: Corral) -> List<Le
 }
 
 fn count_heads(layout: Layout, timeline: Timeline) -> Map<Name, Inside> {
+  // Most animals are where they belong, and those only matter if a merger can make strays of them.
+  merged_away = Set.of(timeline.entries.filter_map(entry => if entry.1.event is :merge(from, _) {
+    from
+  } else {
+    none
+  }))
+
   var pens = Map<Name, Inside>(), shifts = Map<Name, Int>()
   for index, (id, observation) in timeline.entries {
     match observation.event {
       :pass(name, kind, heads) => {
         gate = layout.gates.get(name) else panic("an observation's gate is in the layout")
         seen = Seen { gate: name, shift: shifts.get(name), helper: id.helper, heads }
-        edit left = pens.get_or_insert(gate.from, Inside {})
-        if layout.is_stray(gate.from, kind) { left.let_out(kind, seen) } else { left.forget(kind) }
-        pens.get_or_insert(gate.to, Inside {}).let_in(kind, seen, index)
+        if layout.is_stray(gate.from, kind) {
+          pens.get_or_insert(gate.from, Inside {}).let_out(kind, seen)
+        } else if merged_away.has(gate.from) and edit pens.get(gate.from) is some(left) {
+          left.forget(kind)
+        }
+
+        if layout.is_stray(gate.to, kind) or merged_away.has(gate.to) {
+          pens.get_or_insert(gate.to, Inside {}).let_in(kind, seen, index)
+        }
       }
       :merge(from, into) => {
         emptied = pens.swap_remove(from) else Inside {}

@@ -83,7 +83,11 @@ pub fn divide(layout: Layout, timeline: Timeline) -> Stretches {
         prove start == timeline.entries[..index].find_last_where(
           entry => begins_stretch(layout, timeline, gate, kind, entry)
         )
-        if start is some(at) { stretches[id] = timeline.entries[at].0 }
+        if start is some(at) {
+          if stretches.is_empty() { stretches.reserve(timeline.entries.size - index) }
+          stretches[id] = timeline.entries[at].0
+        }
+
         if layout.is_stray(gate.from, kind) { removals[(gate.from, kind)] = index }
       }
       :recount(pen, heads) => if heads_in(timeline.parts_of(id)) == heads { starts[pen] = index }
