@@ -80,11 +80,14 @@ test "the longest line fits on a page, and the fullest page in a datagram" {
     "{bo} 2 08:01 pass {gate} {mark} yearling male 10000",
     "{bo} {Int.max_value()} 08:02 merge sara-pen corral",
     "{ann} 1 08:03 pass {gate} {mark} yearling male 10000",
+    "{ann} {Int.max_value() - 1} 08:04 recount gaup-pen 100000",
+    "{ann} {Int.max_value() - 2} 08:04 part {Int.max_value() - 1} {mark} yearling male 10000",
   ])
   board = draw(layout, reports)
   expect board.any((key, _) => key.starts_with("differs"))
   expect board.any((key, _) => key.starts_with("split"))
   expect board.any((key, _) => key.starts_with("doubt"))
+  expect board.any((key, _) => key.starts_with("doubt {ann}/"))
   expect board.all((key, value) => "clear\n{key} = {value}\n".size <= max_page_size)
 
   far = Int.max_value()
