@@ -62,10 +62,7 @@ pub proof fn order_is_ignored(
 fn render(layout: Layout, roundup: Roundup) -> Board {
   claim shows(result, layout, roundup)
 
-  var board = Map<Text, Text>()
-  found = roundup.findings.sum(finding => finding.change())
-  board["total"] = "{roundup.corral.balance() - found}"
-  if roundup.findings.any(finding => finding.outcome is :whole(_)) { board["found"] = "{found}" }
+  var board = totals(roundup)
   for name in layout.pens() { add_pen(edit board, layout, name, roundup.corral.pen(name)) }
   add_findings(edit board, roundup.findings)
   for shift in roundup.shifts { add_shift(edit board, shift) }
@@ -73,6 +70,16 @@ fn render(layout: Layout, roundup: Roundup) -> Board {
   add_doubts(edit board, roundup.strays, "stray")
   add_doubts(edit board, Map.of(roundup.leftovers, it => (it.id, it.source)), "stray")
 
+  board
+}
+
+fn totals(roundup: Roundup) -> Board {
+  claim result.get("total") is some(total) and total.bytes == signed_decimal(roundup.total())
+
+  var board = Map<Text, Text>()
+  found = roundup.findings.sum(finding => finding.change())
+  board["total"] = "{roundup.corral.balance() - found}"
+  if roundup.findings.any(finding => finding.outcome is :whole(_)) { board["found"] = "{found}" }
   board
 }
 

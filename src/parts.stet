@@ -37,12 +37,48 @@ pub spec fn are_filed(entries: [Entry], parts: Parts) -> Bool {
     }
 }
 
+// How many animals the reports of a recount's parts have in all.
+pub spec fn heads_reported(entries: [Entry], recount: ReportId) -> Int {
+  entries.sum(entry => if is_part_for(entry, recount) and entry.1.event is :part(_, _, heads) {
+    heads
+  } else {
+    0
+  })
+}
+
+pub spec fn count_reported(entries: [Entry], recount: ReportId, kind: Kind) -> Int {
+  entries.sum(
+    entry => if is_part_for(entry, recount)
+        and entry.1.event is :part(_, it, heads)
+        and it == kind {
+      heads
+    } else {
+      0
+    }
+  )
+}
+
+// Whether each recount's parts come to what was reported, in all and kind by kind.
+pub spec fn add_up(entries: [Entry], parts: Parts) -> Bool {
+  opaque
+
+  (every recount: ReportId {
+    heads_in(filed_under(parts, recount)) == heads_reported(entries, recount)
+  })
+    and every recount: ReportId, kind: Kind {
+      count_in(filed_under(parts, recount), kind) == count_reported(entries, recount, kind)
+    }
+}
+
+pub fn filed_under(parts: Parts, recount: ReportId) -> [Part] { parts.get(recount) else return [] }
+
 pub fn file_parts(entries: [Entry]) -> Parts {
-  claim are_filed(entries, result)
+  claim are_filed(entries, result) and add_up(entries, result)
 
   var parts = Map<ReportId, List<Part>>()
   for index, (id, observation) in entries {
     invariant are_filed(entries[..index], parts)
+    invariant add_up(entries[..index], parts)
 
     if observation.event is :part(number, kind, heads) {
       parts.get_or_insert(ReportId { helper: id.helper, number }, [])

@@ -215,12 +215,26 @@ fn Shift.find_splits(self, counts: [StretchCounts]) -> Map<Kind, List<Split>> {
 
   var splits = Map<Kind, List<Split>>()
   for key in @differences {
-    if @sums_differ(key.0) { continue }
-    edit of_kind = splits.get_or_insert(key.0, [])
-    for index, own in counts {
-      heads = own.get(key) else continue
-      of_kind.push(Split { stretch: key.1, helper: @tallies[index].helper, heads })
+    invariant every kind: Kind {
+      splits.has(kind)
+        == (not @sums_differ(kind) and any stretch: ReportId? {
+          @differences.has((kind, stretch)) and not _rest.has((kind, stretch))
+        })
     }
+
+    if not @sums_differ(key.0) {
+      splits.get_or_insert(key.0, []).append(@splits_in(counts, key))
+    }
+  }
+
+  splits
+}
+
+fn Shift.splits_in(self, counts: [StretchCounts], key: (Kind, ReportId?)) -> List<Split> {
+  var splits = List<Split>()
+  for index, own in counts {
+    heads = own.get(key) else continue
+    splits.push(Split { stretch: key.1, helper: @tallies[index].helper, heads })
   }
 
   splits

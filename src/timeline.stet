@@ -1,5 +1,5 @@
 // The observations in the order that things happened, which is all that a replay goes by.
-import ./parts { Part, Parts, are_filed, file_parts }
+import ./parts { Part, Parts, add_up, are_filed, file_parts, filed_under }
 import ./reports { Observation, ReportId, Source }
 
 pub type Entry = (ReportId, Observation)
@@ -18,7 +18,7 @@ pub spec fn comes_before(a: Entry, b: Entry) -> Bool {
 pub type Timeline { pub readonly entries: List<Entry>, pub readonly parts: Parts }
   claim @entries.strictly_sorted((a, b) => comes_before(a, b))
   claim @entries.all_distinct(entry => entry.0)
-  claim are_filed(@entries, @parts)
+  claim are_filed(@entries, @parts) and add_up(@entries, @parts)
 
 pub fn Timeline.new(take observations: List<Entry>) -> Timeline {
   proved require observations.all_distinct(entry => entry.0)
@@ -37,7 +37,7 @@ pub fn Timeline.new(take observations: List<Entry>) -> Timeline {
   Timeline { entries: observations, parts }
 }
 
-pub fn Timeline.parts_of(self, recount: ReportId) -> [Part] { @parts.get(recount) else return [] }
+pub fn Timeline.parts_of(self, recount: ReportId) -> [Part] { filed_under(@parts, recount) }
 
 // The entries that come before one of the timeline's own.
 pub spec fn Timeline.before(self, entry: Entry) -> [Entry] {

@@ -40,7 +40,7 @@ proof fn contest_is_found(timeline: Timeline, shifts: [Shift], entry: Entry) {
 }
 
 // An entry adds at most two steps to the script.
-proof fn one_more_entry(layout: Layout, timeline: Timeline, shifts: [Shift], size: Int) {
+pub proof fn one_more_entry(layout: Layout, timeline: Timeline, shifts: [Shift], size: Int) {
   require 0 < size <= timeline.entries.size
 
   spec earlier = script(layout, timeline, shifts, size - 1)
@@ -51,31 +51,68 @@ proof fn one_more_entry(layout: Layout, timeline: Timeline, shifts: [Shift], siz
   claim if added.size == 2 { steps[..steps.size - 1] == earlier + [added[0]] }
 }
 
-proof fn dispute_is_kept(
+pub proof fn recounts_are_scripted(
+  layout: Layout,
+  timeline: Timeline,
+  shifts: [Shift],
+  size: Int,
+  pen: Name,
+) {
+  require 0 <= size <= timeline.entries.size
+  claim is_recounted(script(layout, timeline, shifts, size), pen)
+    == any i in 0..size { is_whole_recount(timeline, timeline.entries[i], pen) }
+
+  if size > 0 {
+    one_more_entry(layout, timeline, shifts, size)
+    recounts_are_scripted(layout, timeline, shifts, size - 1, pen)
+  }
+}
+
+proof fn sighting_disputes(
   layout: Layout,
   timeline: Timeline,
   shifts: [Shift],
   index: Int,
-  size: Int,
   pen: Name,
   name: Name,
 ) {
-  require 0 <= index < size <= timeline.entries.size, pen != outside
+  require 0 <= index < timeline.entries.size, pen != outside
   require shifts.all_distinct(shift => (shift.gate, shift.begun_by))
 
   spec entry = timeline.entries[index]
 
   require is_disputed(timeline, shifts, entry), entry.1.event is :pass(it, _, _) and it == name
   require layout.gates.get(name) is some(gate) and (pen == gate.from or pen == gate.to)
+  require may_count_twice(timeline, entry)
+    or differ_in_its_stretch(layout, timeline, shifts, entry)
+    or not is_recounted(script(layout, timeline, shifts, index), pen)
+
+  claim is_disputed_after(script(layout, timeline, shifts, index + 1), pen, :gate(name))
+
+  one_more_entry(layout, timeline, shifts, index + 1)
+}
+
+pub proof fn dispute_is_kept(
+  layout: Layout,
+  timeline: Timeline,
+  shifts: [Shift],
+  index: Int,
+  size: Int,
+  pen: Name,
+  source: Source,
+) {
+  require 0 <= index < size <= timeline.entries.size
+  require is_disputed_after(script(layout, timeline, shifts, index + 1), pen, source)
+  require not is_cleared(timeline, pen, timeline.entries[index + 1..size])
 
   claim is_disputed_after(
     script(layout, timeline, shifts, size),
     ends_up(pen, timeline.entries[index + 1..size]),
-    :gate(name),
+    source,
   )
 
-  one_more_entry(layout, timeline, shifts, size)
   if size > index + 1 {
-    dispute_is_kept(layout, timeline, shifts, index, size - 1, pen, name)
+    one_more_entry(layout, timeline, shifts, size)
+    dispute_is_kept(layout, timeline, shifts, index, size - 1, pen, source)
   }
 }
