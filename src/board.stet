@@ -51,8 +51,6 @@ pub proof fn order_is_ignored(
     identical(board, other)
   }
 
-  prove reordered.all_distinct(entry => entry.0)
-
   corrections.order_is_ignored(reports, reordered)
   if corrections.apply(reports) returns a and corrections.apply(reordered) returns b {
     timeline.order_is_ignored(a, b)
@@ -64,8 +62,17 @@ fn render(layout: Layout, roundup: Roundup) -> Board {
 
   var board = totals(roundup)
   for name in layout.pens() { add_pen(edit board, layout, name, roundup.corral.pen(name)) }
+
+  // The rest adds only the lines under these.
+  prove shows(board, layout, roundup)
   add_findings(edit board, roundup.findings)
-  for shift in roundup.shifts { add_shift(edit board, shift) }
+  for shift in roundup.shifts {
+    // Without this, the proof takes a long search.
+    invariant shows(board, layout, roundup)
+
+    add_shift(edit board, shift)
+  }
+
   add_doubts(edit board, roundup.doubles, "twice")
   add_doubts(edit board, roundup.strays, "stray")
   add_doubts(edit board, Map.of(roundup.leftovers, it => (it.id, it.source)), "stray")

@@ -118,7 +118,6 @@ pub proof fn a_new_dispute_holds_up_release(
       pen,
       :gate(name),
     )
-    prove roundup.corral.is_disputed(ends_up(pen, timeline.entries[index + 1..]), :gate(name))
   }
 }
 

@@ -26,14 +26,7 @@ pub fn dispute_leftovers(
   }
 
   leftovers = find_leftovers(layout, timeline, corral)
-  for done, leftover in leftovers {
-    invariant every pen: Name, source: Source {
-      corral.is_disputed(pen, source)
-        == ((old corral).is_disputed(pen, source) or has_leftover(leftovers[..done], pen, source))
-    }
-
-    corral.dispute(leftover.pen, leftover.source)
-  }
+  for leftover in leftovers { corral.dispute(leftover.pen, leftover.source) }
 
   leftovers
 }

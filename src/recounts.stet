@@ -30,11 +30,7 @@ pub fn makeup(parts: [Part]) -> Herd {
   claim every kind: Kind { result.count(kind) == count_in(parts, kind) }
 
   var herd = Herd()
-  for done, part in parts {
-    invariant every kind: Kind { herd.count(kind) == count_in(parts[..done], kind) }
-
-    herd.add(part.kind, part.heads)
-  }
+  for part in parts { herd.add(part.kind, part.heads) }
 
   herd
 }

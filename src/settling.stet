@@ -41,7 +41,6 @@ pub proof fn a_whole_recount_stands(
       and roundup.corral.short(pen, kind) == 0
   }
 
-  prove add_up(timeline.entries, timeline.parts)
   if replay(layout, timeline) returns roundup {
     counts_are_kept(layout, timeline, roundup.shifts, index, timeline.entries.size, pen, kind)
   }
@@ -78,7 +77,6 @@ pub proof fn a_doubtful_recount_holds_up_release(
     source = Source.recount(entry.0)
     one_more_entry(layout, timeline, roundup.shifts, index + 1)
     dispute_is_kept(layout, timeline, roundup.shifts, index, timeline.entries.size, pen, source)
-    prove roundup.corral.is_disputed(ends_up(pen, later), source)
   }
 }
 

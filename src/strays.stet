@@ -217,15 +217,7 @@ fn Inside.add_parts(edit self, parts: [Part]) {
       == ((old self).has(kind, i) or any part in parts { part.kind == kind and part.index == i })
   }
 
-  for done, part in parts {
-    invariant every kind: Kind, i: Int {
-      @has(kind, i)
-        == ((old self).has(kind, i)
-          or any j in 0..done { parts[j].kind == kind and parts[j].index == i })
-    }
-
-    @add(part.kind, part.index)
-  }
+  for part in parts { @add(part.kind, part.index) }
 }
 
 // The animal that leaves could be any of its kind, so none of them is followed further.

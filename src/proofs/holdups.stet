@@ -112,7 +112,6 @@ pub proof fn dispute_is_kept(
   )
 
   if size > index + 1 {
-    one_more_entry(layout, timeline, shifts, size)
     dispute_is_kept(layout, timeline, shifts, index, size - 1, pen, source)
   }
 }

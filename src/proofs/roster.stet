@@ -171,6 +171,7 @@ proof fn at_the_end(timeline: Timeline, ended: [Shift], current: Map<Name, Shift
       or any shift in all { is_part_of(timeline, entry, shift.gate, shift.begun_by) }
   } by {
     if entry.1.event is :pass(gate, _, _) {
+      // A sighting belongs to the shift that was then at its gate.
       begun_by = shift_at(timeline, gate, entry.1.at)
       prove is_part_of(timeline, timeline.entries[i], gate, begun_by)
     } else if entry.1.event is :shift(gate, _) {
