@@ -26,7 +26,7 @@
 10. An unfinished recount never changes a count or makes a pen ready.
 11. No recount changes the total, or makes my pen ready by leaving out a reported stray.
 
-Rules 4 and 5 go by what the reports can show. README.md gives the limits.
+Rules 4, 5 and 11 go by what the reports can show. README.md gives the limits.
 
 ## Other rules that a user would notice
 - A roundup takes 300,000 reports, and 100,000 from any one helper. Corrections count too.

@@ -1,10 +1,10 @@
 # Reindeer corral tally
 
 A UDP server that keeps herders' handhelds agreed on the animals in each pen during a roundup.
-Helpers report animals as they pass each gate, along with pen mergers and corrections. The server
-saves each report, replays them all in the order that things happened, and mirrors the resulting
-*board* to every handheld. The board shows each pen's makeup, whether it's ready for release, and
-where two helpers at one gate differ.
+Helpers report animals as they pass each gate, along with pen mergers, recounts and corrections.
+The server saves each report, replays them all in the order that things happened, and mirrors the
+resulting *board* to every handheld. The board shows each pen's makeup, whether it's ready for
+release, and where two helpers at one gate differ.
 
 ## Running it
 
@@ -45,6 +45,21 @@ After three `ok`s comes the board, though its heading and the order of its lines
     tally north first bo = 1 compared
     differs north first sara-1 calf male bo = 1
 
+Ann and Bo differ, so the pen is disputed. To settle it, Bo shuts its gates and counts it again:
+
+    exec 3<> /dev/udp/127.0.0.1/7400
+    say bo report 2 2027-01-05T10:10:00Z recount sara-pen 1
+    say bo report 3 2027-01-05T10:10:00Z part 2 sara-1 calf male 1
+    say bo watch 0
+
+The `differs` lines stay, and the corral is disputed until it's recounted too. But now the board has:
+
+    total = 2
+    found = -1
+    pen sara-pen = 1 ready
+    holds sara-pen sara-1 calf male = 1
+    recount sara-pen bo/2 = -1
+
 ## The protocol
 A request is one datagram of UTF-8 words, at most 512 bytes, that begins with the handheld's token.
 Any other datagram gets no reply. If the token is valid but no request follows, the reply is `unknown`.
@@ -61,7 +76,9 @@ thing happened, however long ago.
 | `pass GATE EARMARK AGE SEX HEADS` | 1 to 10,000 animals went through a gate. AGE is `calf`, `yearling` or `adult`, and SEX is `female` or `male`. |
 | `merge PEN INTO` | A pen was emptied into another, and can be used again. |
 | `shift GATE HELPER…` | From now on these 1 to 4 helpers watch the gate, and their tallies start afresh. |
-| `fix HELPER NUMBER TIME WHAT` | That report should have been this `pass`, `merge` or `shift`. |
+| `recount PEN HEADS` | The pen, working or family, held 0 to 100,000 animals. |
+| `part NUMBER EARMARK AGE SEX HEADS` | 1 to 10,000 of them were of this kind. NUMBER is the same helper's recount, whose time the part takes. If that isn't a recount, or not yet, the part does nothing. |
+| `fix HELPER NUMBER TIME WHAT` | That report should have been this one, of any of the kinds above. |
 | `void HELPER NUMBER` | That report never happened. |
 
 Resend the same report until the reply is `ok NUMBER`, which means that it's on disk, or
@@ -79,13 +96,30 @@ correct. Its heading is `reports HELPER NUMBER more|end`.
 ### Two helpers at a gate
 Within a shift, everyone at a gate is taken to be counting the same animals. The longest tally is
 counted, and the others are compared with it by earmark, age and sex. Wherever they differ, the pens
-on both sides are disputed, until a late report or a correction makes the tallies agree. A dispute
-follows a pen into a merger. **Report a `shift` whenever a gate's crew changes,** even afterward.
+on both sides are disputed, until a late report or a correction makes the tallies agree, or a
+recount settles the pen. A dispute follows a pen into a merger. **Report a `shift` whenever a gate's
+crew changes,** even afterward.
 
 Equal sums aren't enough if a pen lost animals partway through, so the tallies also have to agree in
-each *stretch*. A new stretch begins when either of the gate's pens is merged away, and for one kind
-of animal, when such a stray is taken out of the family's pen that the gate leads to. If two helpers'
-clocks put one animal in different stretches, fix the time of either report.
+each *stretch*. A new stretch begins when either of the gate's pens is merged away or has a whole
+recount, and for one kind of animal, when such a stray is taken out of the family's pen that the gate
+leads to. If two helpers' clocks put one animal in different stretches, fix the time of either report.
+
+### Recounts
+**A whole recount** is one whose parts add up to exactly its HEADS. At its time, it replaces the pen's
+makeup and clears the pen's shortages and disputes. What happens later applies on top. From then on,
+differing tallies dispute that pen only through a sighting in whose own stretch they differ on its
+kind, so old slips don't come back. The `tally`, `differs`, `split` and `doubt … twice` lines stay as
+a record.
+
+**An unfinished recount** is any other. It changes no count and clears nothing, and it disputes its
+pen, since a missing part may be a stray.
+
+**Two helpers' recounts** never add up. If a whole recount differs in any kind from the pen's previous
+whole one, which was another helper's, with no sighting at the pen's gates and no merger with it in
+between, the later one counts and clears, but then disputes the pen itself.
+
+Both of these disputes follow mergers, and a later whole recount clears them.
 
 ### Doubts
 **An animal that may have counted twice.** Two sightings are in doubt when they're of one kind, at
@@ -96,7 +130,15 @@ stay as they are until somebody voids a sighting or fixes a time.
 **A stray that nobody saw leave.** Any helper's sighting, counted or not, is followed from the pen
 that it entered through later mergers, until somebody reports one of its kind leaving the pen that
 it's then in. If it ends in a family's pen where it's a stray, and which holds none of its kind, it's
-in doubt. That disputes just that pen, and changes no count.
+in doubt. That disputes just that pen, and changes no count. A recount doesn't end the following, and
+each part of one, even an unfinished one, is followed like a sighting that entered the pen then.
+
+**Strays that are left over.** If two strays went in and one was seen leaving, a recount mustn't hide
+the other. So where an animal is a stray, each one that leaves accounts for only one. If a pen has
+had a whole recount, or took in one that had, and would be ready though some are unaccounted for,
+their sightings and parts are in doubt in the same way. Helpers of one shift are taken to see the
+same animals, and a recount to see those that were already there. Report the rest leaving, or correct
+the reports.
 
 ### The board
 Send `watch CURSOR`, with 0 at first. The reply is a page headed `board FROM TO more|end TIME`, and
@@ -112,12 +154,15 @@ for the next 30 seconds further pages are pushed as the board changes. A handhel
 | Line | Means |
 |-|-|
 | `total = N` | The animals counted in from outside, less those counted out. |
+| `found = N` | The sum of the whole recounts' Ns, if there are any. |
 | `pen PEN = HEADS STATUS` | STATUS is the first that applies of `working` (not a family's), `disputed`, `mixed` (has an animal that isn't the family's), `short`, `empty` and `ready`. |
 | `holds PEN EARMARK AGE SEX = N` | The pen's makeup. |
-| `short PEN EARMARK AGE SEX = N` | Animals that left the pen with no report of their coming in. The total is all that's held, less these. |
-| `disputed PEN GATE = yes` | The helpers at that gate differ about this pen's animals, or a sighting there is in doubt. |
+| `short PEN EARMARK AGE SEX = N` | Animals that left the pen with no report of their coming in. All that's held, less these, is `total` plus `found`. |
+| `recount PEN HELPER/NUMBER = N` | A whole recount changed the pen's animals, less its shortages, by N. |
+| `recount PEN HELPER/NUMBER = SUM of HEADS` | A recount is unfinished, and its parts add up to SUM. |
+| `disputed PEN GATE = yes` | The helpers at that gate differ about this pen's animals, or a sighting there is in doubt. For a recount or its part, the recount's HELPER/NUMBER stands in for GATE, here and in `doubt`. |
 | `doubt GATE HELPER/NUMBER twice = yes` | That sighting may be of an animal that was also reported in another shift. |
-| `doubt GATE HELPER/NUMBER stray = yes` | That sighting may be of a stray that a family's pen doesn't show. Both kinds of `doubt` line show even where the pen is already disputed. |
+| `doubt GATE HELPER/NUMBER stray = yes` | That sighting or part may be of a stray that a family's pen doesn't show. Both kinds of `doubt` line show even where the pen is already disputed. |
 | `tally GATE SHIFT HELPER = HEADS counted\|compared` | SHIFT is `first`, or the report that began it, as in `ann/7`. |
 | `differs GATE SHIFT EARMARK AGE SEX HELPER = N` | One helper's count of a kind whose sums differ. A helper with no such line saw none. |
 | `split GATE SHIFT STRETCH EARMARK AGE SEX HELPER = N` | The same for one stretch, if the helpers' sums are equal. STRETCH is `first`, or the report that began it. |
@@ -129,6 +174,11 @@ for the next 30 seconds further pages are pushed as the board changes. A handhel
     later, count as 3.
   - Other misses that cancel, as when each of two helpers misses one of a kind in one stretch.
   - Clocks over 10 seconds apart at a change of shift, which can count an animal twice.
+- **A recount is trusted as of its one moment, so shut the pen's gates meanwhile.** An animal that
+  passes during the count can be missed, or counted twice.
+- Where an animal isn't a stray, one of its kind leaving ends the following of them all. So if the
+  corral's count still has a Gaup calf after others left, and it's merged into a Sara pen, a recount
+  that finds none there is believed.
 - A dispute follows mergers, and not later gates. If two helpers differ at the entrance, one helper
   at the next gate is still believed.
 - A report is taken however old it is. One dated 1970 is replayed as the roundup's first.
@@ -140,8 +190,9 @@ for the next 30 seconds further pages are pushed as the board changes. A handhel
   `ready` after 30 seconds (its rule 5).
 
 ## What's proved
-- **The total.** A merger, or a move between pens, never changes it. After a replay, it's exactly
-  what came in less what went out, by one helper's tally for each shift, which is a longest one.
+- **The total.** A merger, a recount or a move between pens never changes it. After a replay, it's
+  exactly what came in less what went out, by one helper's tally for each shift, which is a longest
+  one. All that's held, less the shortages, is that plus what the recounts found.
 - **Resent reports.** Recording a report that's already saved succeeds and changes nothing, and a
   saved report is never changed or removed. That last rule is also checked at each save. The code
   that saves a report says `ok` only after the store has. Recording a new observation succeeds
@@ -155,19 +206,29 @@ for the next 30 seconds further pages are pushed as the board changes. A handhel
   change of shift, and no animal let out, the total is the most that any one helper saw there,
   whatever happens between the pens. An animal that's reported in two shifts counts in both.
 - **A change of shift.** Two helpers' sightings of one kind, within 10 seconds across a change of
-  shift, always dispute the pens on both sides, or those that they were later merged into. No other
-  sighting is doubted as `twice`.
+  shift, always dispute the pens on both sides, or those that they were later merged into, until a
+  later whole recount. No other sighting is doubted as `twice`.
 - **Each pen.** Its animals and its shortages, kind by kind, and its disputes are just what comes of
-  taking every counted sighting, disputed sighting and merger once, in the order of their times. Its
-  only other disputes are about the doubted strays that end in it.
+  taking every counted sighting, disputed sighting, merger and recount once, in the order of their
+  times. Its only other disputes are about the doubted strays that end in it, and those that were
+  found to be left over. Finding those is only tested.
+- **A whole recount.** If nothing has happened to its pen since, the pen holds exactly what its parts
+  report and has no shortage, whatever came before. If it contradicts no other, then only a stray
+  disputes the pen until there's another recount, a merger into it, or a sighting at its gates that
+  may count twice or is differed on in its own stretch.
+- **Other recounts.** An unfinished one changes no count and clears no dispute. It holds up its pen,
+  or the one that it's merged into, until a later whole recount. So does a whole one that
+  contradicts another helper's.
 - **Disputes.** Doubts aside, a kind is disputed exactly when two of a shift's tallies differ on it,
   in all or in some stretch. Each of the crew has a tally, even one who's silent.
 - **Release.** A pen is ready exactly when it's a family's, holds some animals and only that
   family's, and has no shortage and no dispute. If a kind is disputed, the pens on both sides of
-  each such sighting aren't ready, or else those that they were later merged into.
+  each such sighting aren't ready, or else those that they were later merged into, until a later
+  whole recount. For a pen with an earlier one, that's if the tallies differ in the sighting's stretch.
 - **Strays.** A family's pen isn't ready if any helper reported another family's animal that reaches
-  it, directly or by mergers, and none of that kind was later reported leaving on the way. Such a
-  sighting is doubted as a `stray` exactly when the pen holds none of its kind.
+  it, directly or by mergers, and none of that kind was later reported leaving on the way. That goes for
+  a part of a recount too, and no recount changes it. Such a report is doubted as a `stray` if the pen
+  holds none of its kind.
 - **The board.** Its `total` and `pen` lines are the replay's.
 - **Agreed handhelds.** A handheld that applies each page's changes by the rules above holds, after
   an `end`, the board that the server had when it made that page. Pages may be lost, repeated or
@@ -181,9 +242,12 @@ the same check at startup is only tested.
 ## What's only tested
 - The parser, the tokens and the checks on a layout.
 - That a confirmed report survives a crash, and that a request reaches the right proved function.
-- Which of two equally long tallies counts, and the board's other lines, including `doubt`.
-  These are compared with a model that follows each animal, both directly and through the running
-  server.
+- Which of two equally long tallies counts, and the board's other lines, including `doubt`,
+  `recount` and `found`. These are compared with a model that follows each animal, both directly and
+  through the running server.
+- Which strays are left over. That's compared with the model, and with what really happened to a pen
+  whose sightings are all true.
+- That adding an unfinished recount to a roundup makes no pen ready.
 - That a report which is `refused` would never be saved later, while the layout stays the same.
 - That a ready pen's count is the same whichever of two helpers is believed, if they saw the same
   animals at different times.
