@@ -211,7 +211,7 @@ for the next 30 seconds further pages are pushed as the board changes. A handhel
 - **Each pen.** Its animals and its shortages, kind by kind, and its disputes are just what comes of
   taking every counted sighting, disputed sighting, merger and recount once, in the order of their
   times. Its only other disputes are about the doubted strays that end in it, and those that were
-  found to be left over. Finding those is only tested.
+  found to be left over. There are none of those without a recount, but finding them is only tested.
 - **A whole recount.** If nothing has happened to its pen since, the pen holds exactly what its parts
   report and has no shortage, whatever came before. If it contradicts no other, then only a stray
   disputes the pen until there's another recount, a merger into it, or a sighting at its gates that

@@ -20,6 +20,7 @@ pub fn dispute_leftovers(
   edit corral: Corral,
 ) -> List<Leftover> {
   claim corral.has_counts_of(old corral)
+  claim result.is_empty() or any entry in timeline.entries { entry.1.event is :recount(_, _) }
   claim every pen: Name, source: Source {
     corral.is_disputed(pen, source)
       == ((old corral).is_disputed(pen, source) or has_leftover(result, pen, source))

@@ -109,6 +109,8 @@ pub fn replay(layout: Layout, timeline: Timeline) -> Roundup {
   claim has_shifts(timeline, result.shifts) and are_compared(layout, timeline, result.shifts)
   claim are_doubles(timeline, result.doubles)
   claim are_hidden(layout, timeline, result.corral, result.strays)
+  claim result.leftovers.is_empty()
+    or any entry in timeline.entries { entry.1.event is :recount(_, _) }
 
   // Each pen's animals, shortages and disputes come from taking every entry once, in its place. Its
   // only other disputes are about the strays that it hides, or that were left over.
