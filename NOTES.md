@@ -1,13 +1,10 @@
 # Notes
 
 ## Open questions about the spec
-- **Should a recount be able to leave out the rest of a group of strays, once one was seen leaving?**
-  The ticket follows strays "as now", which ends as soon as one of the kind leaves. So if two went
-  in and one came out, a recount that missed the other would make the pen ready, against rule 11.
-  We kept rule 11: such a pen stays disputed, as README.md says under "Strays that are left over".
-  We didn't do the same for a working pen's count, since those are the slips that a recount is for.
-  So if 20 Gaup calves entered the corral, 19 left, and the corral was then merged into a Sara pen,
-  a recount that finds none there makes it ready.
+- **What should a handheld get if it changes between `watch` and `watch … brief`, and keeps its
+  cursor?** The ticket doesn't say. If we only left lines out, its copy would lack some of them, or
+  keep old ones, against rule 6. So it gets `clear` and starts again, as from cursor 0. For the same
+  reason as then, README.md tells it to use a new port (the handheld's rule 4).
 
 ## Rules that must always hold
 1. Moving animals between pens, or merging pens, never changes the total.
@@ -16,7 +13,7 @@
 4. Two helpers watching one gate never double its count, and where they differ, we're shown.
 5. My pen isn't shown as ready while it holds another family's animal or a disputed count.
 6. Every handheld that stays in touch ends up showing the same pens, and never shows a board that
-   the server didn't have.
+   the server didn't have. A brief watcher shows just that board's `total`, `found` and `pen` lines.
 7. Two helpers' sightings of one kind, within 10 seconds across a change of shift, never both count
    without a dispute, which only a correction or a later whole recount clears.
 8. My pen isn't ready if any helper reported a stray that reaches it, directly or by mergers, and
@@ -25,6 +22,9 @@
    whatever earlier reports arrive late.
 10. An unfinished recount never changes a count or makes a pen ready.
 11. No recount changes the total, or makes my pen ready by leaving out a reported stray.
+12. A brief page never carries a line that I didn't ask for.
+13. A brief `watch` is as fresh as a plain one, so it never calls my pen ready against a report that
+    was already confirmed.
 
 Rules 4, 5 and 11 go by what the reports can show. README.md gives the limits.
 
@@ -50,7 +50,9 @@ Rules 4, 5 and 11 go by what the reports can show. README.md gives the limits.
   who put an animal on opposite sides of a recount dispute both pens.
 - `ready` goes by the reports that have arrived. To have a gate's pens wait for a helper who may be
   out of range, name that helper in the shift.
-- A `watch` that isn't partway through its pages is answered with every confirmed report taken in.
-- Changes are pushed to the one address that a helper last watched from.
+- A `watch` is answered with every confirmed report taken in, unless it's a plain one that's partway
+  through the whole board's pages. A brief one waits for them on every page, to keep rule 13.
+- Changes are pushed to the one address that a helper last watched from, in the form that they last
+  asked for.
 - An edit to the layout applies, after a restart, to the whole roundup. The server won't start if
   the layout lacks a gate or a pen that a saved report names.
