@@ -176,6 +176,8 @@ for the next 30 seconds further pages are pushed as the board changes. A handhel
   - Clocks over 10 seconds apart at a change of shift, which can count an animal twice.
 - **A recount is trusted as of its one moment, so shut the pen's gates meanwhile.** An animal that
   passes during the count can be missed, or counted twice.
+- A helper who repeats their own contradicting recount clears its dispute, since the pen's previous
+  whole recount is then their own. Nobody else has to agree.
 - Where an animal isn't a stray, one of its kind leaving ends the following of them all. So if the
   corral's count still has a Gaup calf after others left, and it's merged into a Sara pen, a recount
   that finds none there is believed.

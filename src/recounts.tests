@@ -180,6 +180,12 @@ test "a helper's second recount replaces their own first without a dispute" {
   expect_lines(again, ["pen sara-pen = 6 ready", "found = 2"])
 }
 
+test "a helper who repeats their own contradicting recount clears its dispute" {
+  repeated = contradicted
+    + ["cai 5 08:14 recount sara-pen 5", "cai 6 08:30 part 5 S 4", "cai 7 08:30 part 5 A 1"]
+  expect_lines(repeated, ["pen sara-pen = 5 ready", "holds sara-pen A = 1"])
+}
+
 // ## Sorting on
 
 const sorted_on: List<Str> =
