@@ -167,6 +167,15 @@ for the next 30 seconds further pages are pushed as the board changes. A handhel
 | `differs GATE SHIFT EARMARK AGE SEX HELPER = N` | One helper's count of a kind whose sums differ. A helper with no such line saw none. |
 | `split GATE SHIFT STRETCH EARMARK AGE SEX HELPER = N` | The same for one stretch, if the helpers' sums are equal. STRETCH is `first`, or the report that began it. |
 
+### Just the pens' counts
+Send `watch CURSOR brief` to get only the `total`, `found` and `pen` lines. The heading and the five
+rules are the same. The other lines take no room and no pages, and nothing is pushed while only they
+change. Any other word after the cursor gets `unknown`.
+
+Changes are pushed to the address that a helper last watched from, in the form that they last asked
+for. A cursor belongs to its form. If it's sent with the other, the reply begins with `clear` and
+starts again, as from cursor 0. **So use a new port on changing form too** (rule 4).
+
 ## Limits
 - **Whole tallies are compared,** and not single animals. So these can go unseen, and a pen can be
   `ready` in spite of them:

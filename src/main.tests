@@ -13,14 +13,16 @@ with scenarios
 fn token(helper: Str) -> Text { "{helper}-0123456789abcdef" }
 
 // The server's clock starts just after 09:00 on 2027-03-01.
-fn with_server(scenario: fn()) {
+fn with_server(scenario: fn()) { with_layout(sample_layout_json, scenario) }
+
+fn with_layout(layout: Str, scenario: fn()) {
   helpers = ["ann", "bo", "cai", "dag"]
   tokens = helpers.map(helper => "{helper}:{token(helper)}").join(",")
   arguments: List<Str> = ["--listen", "127.0.0.1:8090", "--layout", "layout.json"]
   scenarios.run(
     main,
     settings: arguments + ["TOKENS={tokens}"],
-    files: [("layout.json", sample_layout_json)],
+    files: [("layout.json", layout)],
     () => {
       for helper in helpers { udp_connect_to(helper, 8090) }
 
@@ -493,6 +495,132 @@ test "a report whose time is finer than a millisecond is known again after a res
     start([])
     expect send("ann", request) == "ok 1"
   })
+}
+
+// ## Brief watches
+
+fn Handheld.catch_up_briefly(edit self, helper: Str) {
+  while @receive(send(helper, "watch {@cursor} brief")) {}
+}
+
+// Takes a page that has to be an `end` from this cursor, and returns its lines in alphabetical
+// order.
+fn Handheld.receive_last(edit self, datagram: Str) -> List<Text> {
+  expect datagram.starts_with("board {@cursor} ")
+  expect not @receive(datagram)
+  datagram.lines()[1..].map(line => "{line}").sorted()
+}
+
+const first_brief_page: List<Text> = [
+  "clear",
+  "pen corral = 6 working",
+  "pen gaup-pen = 0 empty",
+  "pen sara-pen = 4 disputed",
+  "pen sara-spare = 0 empty",
+  "total = 10",
+]
+
+// Ann and Bo differ about the Sara pen, and Dag watches briefly. Returns his handheld.
+fn start_watching_briefly() -> Handheld {
+  expect report("cai", 1, 0, "pass in sara-1 calf male 10") == "ok 1"
+  expect report("ann", 1, 1, "pass north sara-1 calf male 4") == "ok 1"
+  expect report("bo", 1, 1, "pass north sara-1 calf male 3") == "ok 1"
+  var dag = Handheld {}
+  expect dag.receive_last(send("dag", "watch 0 brief")) == first_brief_page
+  dag
+}
+
+test "a brief watch gets just the total and the pens, and then nothing new" {
+  with_server(() => {
+    var dag = start_watching_briefly()
+    expect dag.receive_last(send("dag", "watch {dag.cursor} brief")) == []
+  })
+}
+
+test "a brief watcher is pushed just the pen that changed" {
+  with_server(() => {
+    var dag = start_watching_briefly()
+    expect report("bo", 2, 2, "pass north sara-1 calf male 1") == "ok 2"
+    expect dag.receive_last(exchange("dag", "")) == ["pen sara-pen = 4 ready"]
+  })
+}
+
+test "a brief watcher is pushed nothing until one of its own lines changes" {
+  with_server(() => {
+    var dag = start_watching_briefly(), ann = Handheld {}
+    ann.catch_up("ann")
+    expect ann.shown["tally north first bo"] == "3 compared"
+
+    expect report("bo", 2, 2, "pass north sara-2 adult female 1") == "ok 2"
+    expect ann.receive_last(exchange("ann", ""))
+      == ["differs north first sara-2 adult female bo = 1", "tally north first bo = 4 compared"]
+    expect exchange("dag", "") == ""
+
+    expect report("cai", 2, 3, one_calf) == "ok 2"
+    expect dag.receive_last(exchange("dag", "")) == ["pen corral = 7 working", "total = 11"]
+  })
+}
+
+test "a brief watcher is sent what a recount found, and its removal" {
+  with_server(() => {
+    var dag = start_watching_briefly()
+    expect report("cai", 2, 10, "recount sara-pen 5") == "ok 2"
+    expect exchange("dag", "") == ""
+    expect report("cai", 3, 10, "part 2 sara-1 calf male 5") == "ok 3"
+    expect dag.receive_last(exchange("dag", "")) == ["found = 1", "pen sara-pen = 5 ready"]
+
+    expect report("cai", 4, 30, "void cai 2") == "ok 4"
+    expect dag.receive_last(exchange("dag", "")) == ["found = none", "pen sara-pen = 4 disputed"]
+  })
+}
+
+test "after a restart, a brief watcher's old copy is replaced" {
+  with_server(() => {
+    var dag = start_watching_briefly()
+    power_loss()
+    start([])
+    expect dag.receive_last(send("dag", "watch {dag.cursor} brief")) == first_brief_page
+  })
+}
+
+test "the lines that a brief watch leaves out take no pages" {
+  with_server(() => {
+    for number in 1..=500 {
+      expect report("cai", number, 0, "pass in m{number} calf male 1") == "ok {number}"
+    }
+
+    var dag = Handheld {}
+    expect dag.receive_last(send("dag", "watch 0 brief")) == [
+      "clear",
+      "pen corral = 500 working",
+      "pen gaup-pen = 0 empty",
+      "pen sara-pen = 0 empty",
+      "pen sara-spare = 0 empty",
+      "total = 500",
+    ]
+  })
+}
+
+// Has 100 more Sara pens, each with a name of 32 bytes.
+fn large_layout() -> Text {
+  pens = List.filled_by(100, i => "\"{i.zero_pad(32)}\": \"sara\", ").join("")
+  sample_layout_json.replace(`"sara-spare": `, pens + `"sara-spare": `)
+}
+
+test "a brief watch of many pens takes several pages" {
+  with_layout(large_layout(), () => {
+    var dag = Handheld {}
+    expect dag.receive(send("dag", "watch 0 brief"))
+
+    dag.catch_up_briefly("dag")
+    expect dag.shown["total"] == "0" and dag.shown.size == 105
+    expect dag.shown.count((key, _) => key.starts_with("pen ")) == 104
+  })
+}
+
+test "a watch may have no other word after its cursor" {
+  request = each("watch brief", "watch 0 short", "watch 0 brief brief", "watch 0 whole")
+  with_server(() => { expect send("dag", request) == "unknown" })
 }
 
 // ## Against the model

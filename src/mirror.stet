@@ -3,7 +3,8 @@ import cores
 import net
 import tasks
 import ./board { Board }
-import ./feed { Cursor, Feed, Page }
+import ./feed { Cursor, Page }
+import ./forms { Feeds, Form }
 import ./layout { Layout }
 import ./protocol
 import ./reports { Name }
@@ -18,30 +19,42 @@ const pause_between_redraws = 100ms
 const board_redrawn = tasks.Notify.new()
 
 // `cursor` is as far as it has been sent. If a page was lost, its next `watch` sets that back.
-data Watcher { address: net.Peer, cursor: Cursor, is_paging: Bool, until: MonotonicTime }
+data Watcher {
+  address: net.Peer,
+  form: Form,
+  cursor: Cursor,
+  is_paging: Bool,
+  until: MonotonicTime,
+}
 
 pub shared port Mirror = Audience { drawn_count, is_paging, watch, publish }
 
 // Reports are only ever added, so `drawn`, the number that the board takes in, says how fresh it
 // is.
-pub type Audience { feed: Feed, drawn: Size, watchers: Map<Name, Watcher> = Map() }
-  claim every _, watcher in @watchers { watcher.is_paging or @feed.can_push_from(watcher.cursor) }
-  claim every method { @feed.follows((old self).feed) }
+pub type Audience { feeds: Feeds, drawn: Size, watchers: Map<Name, Watcher> = Map() }
+  claim every _, watcher in @watchers {
+    watcher.is_paging or @feeds.in_form(watcher.form).can_push_from(watcher.cursor)
+  }
+  claim every method {
+    every form: Form { @feeds.in_form(form).follows((old self).feeds.in_form(form)) }
+  }
 
 // Starts with the saved reports, so that no handheld is shown empty pens after a restart.
 pub fn Audience.new(layout: Layout) -> Audience {
   reports = database.state().all_reports()
   drawn = reports.size
-  var feed = Feed(1 + Random.below(1 << 52))  // JavaScript can hold such a number exactly.
-  feed.update(board.draw(layout, reports))
-  Audience { feed, drawn }
+  var feeds = Feeds(1 + Random.below(1 << 52))  // JavaScript can hold their cursors exactly.
+  feeds.update(board.draw(layout, reports))
+  Audience { feeds, drawn }
 }
 
 pub fn Audience.drawn_count(self) -> Size { @drawn }
 
-// Whether a helper is asking for the page that follows one that said there was more.
+// Whether a helper is asking for the page of the whole board that follows one that said there was
+// more.
 pub fn Audience.is_paging(self, helper: Name, cursor: Cursor) -> Bool {
-  @watchers.get(helper) is some(watcher) and watcher.is_paging and watcher.cursor == cursor
+  watcher = @watchers.get(helper) else return false
+  watcher.form is :whole and watcher.is_paging and watcher.cursor == cursor
 }
 
 pub fn Audience.watch(
@@ -49,13 +62,15 @@ pub fn Audience.watch(
   helper: Name,
   address: net.Peer,
   cursor: Cursor,
+  form: Form,
   now: MonotonicTime,
 ) -> Page {
-  claim result.from == cursor and @feed.has_page(result)
+  claim result.from == cursor and @feeds.in_form(form).has_page(result)
 
-  page = @feed.page_after(cursor)
+  page = @feeds.in_form(form).page_after(cursor)
   @watchers[helper] = Watcher {
     address,
+    form,
     cursor: page.to,
     is_paging: not page.is_last,
     until: now + watch_period,
@@ -71,18 +86,27 @@ pub fn Audience.publish(
   drawn: Size,
   now: MonotonicTime,
 ) -> List<(net.Peer, Page)> {
-  claim identical(@feed.board, latest)
-  claim every (_, page) in result { @feed.has_page(page) and @feed.can_push_from(page.from) }
+  claim identical(@feeds.in_form(:whole).board, latest)
 
-  @feed.update(latest)
+  // A page is of the form that the watcher at its address asked for.
+  claim every (address, page) in result {
+    any _, watcher in old @watchers {
+      watcher.address == address
+        and @feeds.in_form(watcher.form).has_page(page)
+        and @feeds.in_form(watcher.form).can_push_from(page.from)
+    }
+  }
+
+  @feeds.update(latest)
   @drawn = drawn
   board_redrawn.wake_all()
   @watchers.retain((_, watcher) => now < watcher.until)
 
   var pages = List<(net.Peer, Page)>()
   for _, edit watcher in @watchers {
-    if watcher.is_paging or watcher.cursor == @feed.end { continue }
-    page = @feed.page_after(watcher.cursor)
+    feed = @feeds.in_form(watcher.form)
+    if watcher.is_paging or watcher.cursor == feed.end { continue }
+    page = feed.page_after(watcher.cursor)
     watcher.cursor = page.to
     watcher.is_paging = not page.is_last
     pages.push((watcher.address, page))
@@ -92,15 +116,16 @@ pub fn Audience.publish(
 }
 
 // Answers a `watch`, or returns none if it's canceled. It first waits for the board to take in
-// every confirmed report, so that it doesn't call a pen ready that's known not to be. Later pages
-// don't wait again, or a handheld could fall ever further behind a busy corral.
-pub fn answer_watch(helper: Name, address: net.Peer, cursor: Cursor) -> Text? {
-  if not Mirror.is_paging(helper, cursor) {
+// every confirmed report, so that it doesn't call a pen ready that's known not to be. The whole
+// board's later pages don't wait again, or a handheld could fall ever further behind a busy corral.
+// Brief pages are few enough for each to wait.
+pub fn answer_watch(helper: Name, address: net.Peer, cursor: Cursor, form: Form) -> Text? {
+  if form is :brief or not Mirror.is_paging(helper, cursor) {
     saved = database.state().report_count()
     if not board_redrawn.wait_until(() => Mirror.drawn_count() >= saved) { return none }
   }
 
-  protocol.page(Mirror.watch(helper, address, cursor, Clock.monotonic()), Clock.now())
+  protocol.page(Mirror.watch(helper, address, cursor, form, Clock.monotonic()), Clock.now())
 }
 
 // Runs until it's canceled.

@@ -3,6 +3,7 @@ must only panic explicitly
 
 import time
 import ./feed { Cursor, Page, max_page_size }
+import ./forms { Form }
 import ./refusal { Refusal }
 import ./reports {
   Age, Correction, Crew, Event, Heads, Kind, Name, Observation, PenHeads, Report, ReportId,
@@ -17,7 +18,7 @@ pub const reports_to_list = 50
 pub type Request =
   | report(ReportNumber, Report)
   | malformed_report(ReportNumber)
-  | watch(Cursor)
+  | watch(Cursor, Form)
   | list(helper: Name, from: ReportNumber)
 
 // ## Requests
@@ -30,7 +31,8 @@ pub fn parse(words: [Str]) -> Request? {
       :report(number, parse_report(words[2..]) else return :malformed_report(number))
     }
     ["list", helper, from] => :list(try Name.of(helper), try parse_number(from))
-    ["watch", digits] => :watch(try Cursor.of(try digits.parse_digits(10)))
+    ["watch", digits] => :watch(try parse_cursor(digits), :whole)
+    ["watch", digits, "brief"] => :watch(try parse_cursor(digits), :brief)
     else => none
   }
 }
@@ -86,6 +88,8 @@ fn parse_crew(words: [Str]) -> Crew? {
 }
 
 fn parse_number(digits: Str) -> ReportNumber? { ReportNumber.of(try digits.parse_digits(10)) }
+
+fn parse_cursor(digits: Str) -> Cursor? { Cursor.of(try digits.parse_digits(10)) }
 
 // ## Replies
 

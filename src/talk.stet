@@ -54,7 +54,8 @@ fn handle_datagram(socket: net.Socket, setup: Setup, datagram: Datagram) {
   reply = match protocol.parse(words[1..]) {
     some(:report(number, report)) => save(setup.layout, ReportId { helper, number }, report)
     some(:malformed_report(number)) => protocol.refusal(number, :malformed)
-    some(:watch(cursor)) => mirror.answer_watch(helper, datagram.sender, cursor) else return
+    some(:watch(cursor, form)) =>
+      mirror.answer_watch(helper, datagram.sender, cursor, form) else return
     some(:list(sender, from)) => protocol.listing(
       sender,
       from,
