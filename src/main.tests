@@ -16,7 +16,7 @@ fn token(helper: Str) -> Text { "{helper}-0123456789abcdef" }
 fn with_server(scenario: fn()) { with_layout(sample_layout_json, scenario) }
 
 fn with_layout(layout: Str, scenario: fn()) {
-  helpers = ["ann", "bo", "cai", "dag"]
+  helpers = ["ann", "bo", "cai", "dag", "eli"]
   tokens = helpers.map(helper => "{helper}:{token(helper)}").join(",")
   arguments: List<Str> = ["--listen", "127.0.0.1:8090", "--layout", "layout.json"]
   scenarios.run(
@@ -365,6 +365,26 @@ test "after a restart, a handheld's old copy is replaced by a board of several p
   })
 }
 
+// A push can overtake the reply to a `watch`. But once they're in order, the pages leave no gap,
+// and bring a new handheld up to date without its asking again.
+fn follow_pushes(helper: Str, first_page: Text) -> Handheld {
+  var pages: List<Text> = [first_page]
+  loop {
+    page = exchange(helper, "")
+    if page == "" { break }
+    pages.push(page)
+  }
+
+  var handheld = Handheld {}
+  for _ in pages {
+    next = pages.first_where(page => page.starts_with("board {handheld.cursor} "))
+      else panic("a page is missing")
+    _ = handheld.receive(next)
+  }
+
+  handheld
+}
+
 test "helpers who report and watch at the same time end up with the same board" {
   with_server(() => {
     (replies, first_page) = simulate(
@@ -376,22 +396,7 @@ test "helpers who report and watch at the same time end up with the same board" 
     )
     expect replies == ["ok 1", "ok 1"]
 
-    var pages: List<Text> = [first_page]
-    loop {
-      page = exchange("cai", "")
-      if page == "" { break }
-      pages.push(page)
-    }
-
-    // A push can overtake the reply to the `watch`. But once they're in order, the pages leave no
-    // gap, and bring the handheld up to date without its asking again.
-    var cai = Handheld {}
-    for _ in pages {
-      next = pages.first_where(page => page.starts_with("board {cai.cursor} "))
-        else panic("a page is missing")
-      _ = cai.receive(next)
-    }
-
+    cai = follow_pushes("cai", first_page)
     var ann = Handheld {}
     ann.catch_up("ann")
     expect cai.shown == ann.shown
@@ -402,7 +407,7 @@ test "helpers who report and watch at the same time end up with the same board" 
 // Has Cai watch after Bo's report is confirmed and before it's drawn, and returns any reply that
 // comes in time. Ann's merger of two empty pens changes no line, but starts the pause between
 // redraws.
-fn watch_before_redraw(event: Str, cursor: Int, patience: Duration) -> Text {
+fn watch_before_redraw(event: Str, cursor: Int, patience: Duration, ending: Str = "") -> Text {
   wait(1s)
   (_, reply, page) = tasks.all(
     () => report("ann", 100, 0, "merge gaup-pen corral"),
@@ -412,7 +417,7 @@ fn watch_before_redraw(event: Str, cursor: Int, patience: Duration) -> Text {
     },
     () => {
       wait(40ms)
-      write_bytes("cai", "{token("cai")} watch {cursor}", patience).bytes().utf8_lossy()
+      write_bytes("cai", "{token("cai")} watch {cursor}{ending}", patience).bytes().utf8_lossy()
     },
   )
   expect reply == "ok 1"
@@ -623,6 +628,78 @@ test "a watch may have no other word after its cursor" {
   with_server(() => { expect send("dag", request) == "unknown" })
 }
 
+fn brief_part(board: Map<Text, Text>) -> Map<Text, Text> {
+  board.filter((key, _) => key.cut(' ').0 is "total" | "found" | "pen")
+}
+
+test "a handheld that changes form and keeps its cursor has just the lines of the new form" {
+  with_server(() => {
+    var dag = start_watching_briefly(), ann = Handheld {}
+    ann.catch_up("ann")
+    dag.catch_up("dag")
+    expect dag.shown == ann.shown
+
+    expect report("bo", 2, 2, "pass north sara-2 adult female 1") == "ok 2"
+    dag.await_push("dag")
+    expect dag.shown["tally north first bo"] == "4 compared"
+
+    expect dag.receive_last(send("dag", "watch {dag.cursor} brief")) == first_brief_page
+    expect report("cai", 2, 3, one_calf) == "ok 2"
+    expect dag.receive_last(exchange("dag", "")) == ["pen corral = 7 working", "total = 11"]
+  })
+}
+
+test "a brief watch from a new address stops the pushes to the old one" {
+  with_server(() => {
+    udp_connect_to("relay", 8090)
+    var old_port = Handheld {}, new_port = Handheld {}
+    old_port.catch_up("dag")
+    _ = new_port.receive_last(exchange("relay", "{token("dag")} watch 0 brief"))
+    expect report("cai", 1, 0, one_calf) == "ok 1"
+    expect new_port.receive_last(exchange("relay", "")) == ["pen corral = 1 working", "total = 1"]
+    expect exchange("dag", "") == ""
+  })
+}
+
+test "a watch that is brief, or follows a brief one, waits for every confirmed report" {
+  (earlier, ending) =
+    each((none, " brief"), (some(""), " brief"), (some(" brief"), " brief"), (some(" brief"), ""))
+  layout = each(copy sample_layout_json, large_layout())
+  with_layout(layout, () => {
+    var cai = Handheld {}
+    expect report("ann", 1, 0, "pass north sara-1 calf male 1") == "ok 1"
+
+    // With the large layout, this leaves the handheld partway through its pages.
+    if earlier is some(words) { _ = cai.receive(send("cai", "watch 0{words}")) }
+
+    expect watch_before_redraw("pass north gaup-1 calf male 1", cai.cursor, 30ms, ending) == ""
+    var has_more = cai.receive(exchange("cai", ""))
+    while has_more {
+      has_more = cai.receive(send("cai", "watch {cai.cursor}{ending}"))
+    }
+
+    expect cai.shown["pen sara-pen"] == "1 disputed"
+  })
+}
+
+test "helpers who report, watch and watch briefly at the same time are each sent their own form" {
+  with_server(() => {
+    (replies, brief_page, whole_page) = simulate(
+      only: [],
+      () => tasks.all(
+        () => tasks.map(["ann", "bo"], helper => report(helper, 1, 0, one_calf)),
+        () => send("dag", "watch 0 brief"),
+        () => send("cai", "watch 0"),
+      ),
+    )
+    expect replies == ["ok 1", "ok 1"]
+
+    whole = follow_pushes("cai", whole_page).shown
+    expect whole["total"] == "1" and whole["tally in first bo"] == "1 compared"
+    expect follow_pushes("dag", brief_page).shown == brief_part(whole)
+  })
+}
+
 // ## Against the model
 
 type Draws = List<Draw> where it.size <= 12
@@ -636,6 +713,14 @@ fn send_line(line: Str) -> Bool {
   reply.starts_with("ok")
 }
 
+fn Handheld.receive_all(edit self, helper: Str) {
+  loop {
+    page = exchange(helper, "")
+    if page == "" { return }
+    _ = @receive(page)
+  }
+}
+
 test "handhelds end up with the model's board, through late reports, resends and power cuts" (
   draws: Draws,
   seed: u32,
@@ -645,7 +730,8 @@ test "handhelds end up with the model's board, through late reports, resends and
   rng.shuffle(edit arrivals)
   with_server(() => {
     // Dag only watches, and reads one datagram for each `watch`, so his pages pile up and go stale.
-    var dag = Handheld {}, unconfirmed = List<Text>()
+    // Eli does the same, but briefly.
+    var dag = Handheld {}, eli = Handheld {}, unconfirmed = List<Text>()
     for line in arrivals {
       if not send_line(line) { unconfirmed.push(line) }
       match rng.below(8) {
@@ -654,22 +740,22 @@ test "handhelds end up with the model's board, through late reports, resends and
           start([])
         }
         1 | 2 => _ = dag.receive(send("dag", "watch {dag.cursor}"))
+        3 | 4 => _ = eli.receive(send("eli", "watch {eli.cursor} brief"))
         else => {}
       }
     }
 
     for line in unconfirmed { expect send_line(line) }
 
-    loop {
-      page = exchange("dag", "")
-      if page == "" { break }
-      _ = dag.receive(page)
-    }
+    dag.receive_all("dag")
+    eli.receive_all("eli")
 
     var ann = Handheld {}
     ann.catch_up("ann")
     dag.catch_up("dag")
     expect ann.shown == model_board(facts) and dag.shown == ann.shown
+    eli.catch_up_briefly("eli")
+    expect eli.shown == brief_part(ann.shown)
     expect stored_rows("reports").size == lines.size
   })
 }
