@@ -61,5 +61,8 @@ fn main() {
     panic("an unfinished recount isn't disputed")
   }
 
+  brief = board.filter(line => line.cut(' ').0 is "clear" | "total" | "found" | "pen")
+  if Handheld("bo", port).fetch_brief_board() != brief { panic("the brief board differs") }
+
   if exec.stop(server, :term, 10s) is not :exited(0) { panic("the server didn't stop cleanly") }
 }

@@ -53,11 +53,15 @@ pub fn Handheld.send_all_reports(self, report: fn(Str, Int) -> Text) {
   }
 }
 
-pub fn Handheld.fetch_board(self) -> Set<Text> {
+pub fn Handheld.fetch_board(self) -> Set<Text> { @fetch("") }
+
+pub fn Handheld.fetch_brief_board(self) -> Set<Text> { @fetch(" brief") }
+
+fn Handheld.fetch(self, ending: Str) -> Set<Text> {
   var board = Set<Text>(), cursor = "0", tries = 0
   while tries < 50 {
     tries += 1
-    @send("watch {cursor}")
+    @send("watch {cursor}{ending}")
     page = @receive() else continue
     (heading, lines) = page.cut('\n')
     ["board", from, to, rest, _] = heading.words().list()[..] else panic("that isn't a page")
