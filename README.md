@@ -142,7 +142,8 @@ the reports.
 
 ### The board
 Send `watch CURSOR`, with 0 at first. The reply is a page headed `board FROM TO more|end TIME`, and
-for the next 30 seconds further pages are pushed as the board changes. A handheld should:
+for the next 30 seconds further pages are pushed as the board changes. For a short board, see
+[Just the pens' counts](#just-the-pens-counts). A handheld should:
 1. Ignore a page unless FROM is its cursor. Otherwise apply the lines, and take TO as its cursor.
    `clear` empties its copy, `KEY = none` removes a key, and `KEY = VALUE` sets one.
 2. After `more`, send `watch` again at once. After `end`, its copy is whole, and can be shown.
@@ -243,8 +244,12 @@ starts again, as from cursor 0. **So use a new port on changing form too** (rule
 - **The board.** Its `total` and `pen` lines are the replay's.
 - **Agreed handhelds.** A handheld that applies each page's changes by the rules above holds, after
   an `end`, the board that the server had when it made that page. Pages may be lost, repeated or
-  held back. This supposes that a restarted server's random cursors don't meet the old ones, and that
-  a restarted handheld gets no reply from before (its rule 4).
+  held back. This supposes that a restarted server's random cursors don't meet the old ones, that the
+  two forms' cursors don't meet, and that a handheld which restarts or changes form gets no reply from
+  before (its rule 4).
+- **Brief pages.** They never set or remove a line other than `total`, `found` and `pen`. The board
+  that they spell out is exactly those lines of the whole board, and is never behind it. A page that's
+  made for a `watch` or a push is of the form that a helper at its address asked for.
 
 The proofs cover calls that return, and take the store's word for its rows. A replay panics on a gate
 that isn't in the layout. A report is proved to be checked against the layout before it's saved, but
@@ -264,4 +269,6 @@ the same check at startup is only tested.
   animals at different times.
 - That a page's text reads back as the changes that were written in it, and that every line fits on
   a page. There's no handheld here, so the proof and the tests each have their own model of one.
-- That the board is redrawn after a report, that a `watch` waits for that, and when pages are pushed.
+- That the board is redrawn after a report, that a `watch` of either form waits for that, and when
+  pages are pushed.
+- That a handheld which changes form is told to `clear` its copy.

@@ -44,6 +44,9 @@ pub fn Feed.new(start: Cursor) -> Feed { Feed { start, end: start } }
 
 pub fn Feed.update(edit self, take board: Board, max_removed: Size = max_removed_keys) {
   claim identical(@board, board) and @follows(old self)
+  claim every key: Text {
+    if @mentions(key) { (old self).mentions(key) or board.has(key) }
+  }
 
   if @changes.size - @board.size > max_removed { self = Feed(@end + 1) }
 

@@ -26,6 +26,15 @@ pub spec fn Feed.has_page(self, page: Page) -> Bool {
     and page.lines.bytes == text_for(not @knows(page.from), @changes_between(page.from, page.to))
 }
 
+// Whether some page could have a line for a key, even if only to remove it.
+pub spec fn Feed.mentions(self, key: Text) -> Bool {
+  any change in @changes { change.key == key }
+}
+
+pub spec fn Feed.has_line(self, page: Page, key: Text) -> Bool {
+  any change in @changes_between(page.from, page.to) { change.key == key }
+}
+
 pub spec fn Feed.can_push_from(self, cursor: Int) -> Bool {
   cursor < @start or (cursor <= @end and (cursor - @start) % 2 == 0)
 }

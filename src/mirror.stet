@@ -66,6 +66,9 @@ pub fn Audience.watch(
   now: MonotonicTime,
 ) -> Page {
   claim result.from == cursor and @feeds.in_form(form).has_page(result)
+  claim @watchers.get(helper) is some(watcher)
+    and watcher.address == address
+    and watcher.form == form
 
   page = @feeds.in_form(form).page_after(cursor)
   @watchers[helper] = Watcher {
