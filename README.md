@@ -207,27 +207,28 @@ starts again, as from cursor 0. **So use a new port on changing form too** (rule
   one. All that's held, less the shortages, is that plus what the recounts found.
 - **Resent reports.** Recording a report that's already saved succeeds and changes nothing, and a
   saved report is never changed or removed. That last rule is also checked at each save. The code
-  that saves a report says `ok` only after the store has. Recording a new observation succeeds
-  however late it is, while there's room.
-- **Corrections.** The observations that are replayed are just the saved ones, each once, as the
-  winning correction leaves it. That's the latest in time of each helper's highest-numbered.
+  that saves a report says `ok` only after the store has. A new report, other than a correction,
+  is recorded however late it is, while there's room.
+- **Corrections.** Just the saved reports are replayed, each once, as its winning correction leaves
+  it. Only a helper's highest-numbered correction to a report stands, and of different helpers', the
+  latest in time wins.
 - **Late reports.** The same reports give the same board in any order. Which reports get saved can
   still depend on their order, when a number is reused or a quota is reached.
 - **Never double.** Each sighting is in exactly one tally: its own helper's, in the shift that was
-  at its gate at its time. Only one tally of a shift moves animals. So with one entrance that has no
-  change of shift, and no animal let out, the total is the most that any one helper saw there,
+  at its gate at its time. Only one tally of a shift moves animals. So if there's one entrance, with
+  no `shift` report, and no animal is let out, the total is the most that any one helper saw there,
   whatever happens between the pens. An animal that's reported in two shifts counts in both.
 - **A change of shift.** Two helpers' sightings of one kind, within 10 seconds across a change of
   shift, always dispute the pens on both sides, or those that they were later merged into, until a
-  later whole recount. No other sighting is doubted as `twice`.
+  later whole recount. Only such pairs are doubted as `twice`, though it's only tested that the
+  limit is no more than 10 seconds.
 - **Each pen.** Its animals and its shortages, kind by kind, and its disputes are just what comes of
   taking every counted sighting, disputed sighting, merger and recount once, in the order of their
-  times. Its only other disputes are about the doubted strays that end in it, and those that were
-  found to be left over. There are none of those without a recount, but finding them is only tested.
+  times. Its only other disputes are about the doubted strays that end in it, and left-over strays.
 - **A whole recount.** If nothing has happened to its pen since, the pen holds exactly what its parts
-  report and has no shortage, whatever came before. If it contradicts no other, then only a stray
-  disputes the pen until there's another recount, a merger into it, or a sighting at its gates that
-  may count twice or is differed on in its own stretch.
+  report and has no shortage, whatever came before. If it contradicts no other recount, the pen can
+  be disputed again only by a doubted or left-over stray, another recount, a merger into it, or a
+  later sighting at its gates that may count twice or whose stretch the helpers differ on.
 - **Other recounts.** An unfinished one changes no count and clears no dispute. It holds up its pen,
   or the one that it's merged into, until a later whole recount. So does a whole one that
   contradicts another helper's.
@@ -236,20 +237,25 @@ starts again, as from cursor 0. **So use a new port on changing form too** (rule
 - **Release.** A pen is ready exactly when it's a family's, holds some animals and only that
   family's, and has no shortage and no dispute. If a kind is disputed, the pens on both sides of
   each such sighting aren't ready, or else those that they were later merged into, until a later
-  whole recount. For a pen with an earlier one, that's if the tallies differ in the sighting's stretch.
+  whole recount. If the pen had a whole recount before the sighting, this holds only where the
+  tallies differ in that sighting's stretch.
 - **Strays.** A family's pen isn't ready if any helper reported another family's animal that reaches
   it, directly or by mergers, and none of that kind was later reported leaving on the way. That goes for
   a part of a recount too, and no recount changes it. Such a report is doubted as a `stray` if the pen
   holds none of its kind.
+- **Left-over strays.** There are none in a roundup without a recount. **Finding them is only
+  tested.** So once one stray has been seen leaving, it isn't proved that a recount can't hide another
+  of its kind, or that the pen is held up only if there is one. [REVIEWS.md](REVIEWS.md) has a bug of
+  each sort.
 - **The board.** Its `total` and `pen` lines are the replay's.
 - **Agreed handhelds.** A handheld that applies each page's changes by the rules above holds, after
   an `end`, the board that the server had when it made that page. Pages may be lost, repeated or
   held back. This supposes that a restarted server's random cursors don't meet the old ones, that the
   two forms' cursors don't meet, and that a handheld which restarts or changes form gets no reply from
   before (its rule 4).
-- **Brief pages.** They never set or remove a line other than `total`, `found` and `pen`. The board
-  that they spell out is exactly those lines of the whole board, and is never behind it. A page that's
-  made for a `watch` or a push is of the form that a helper at its address asked for.
+- **Brief pages.** They never set or remove a line other than `total`, `found` and `pen`. Together
+  they give exactly those lines of the whole board. A `watch` gets a page of the form that it asked
+  for, and a push is of the form that's on record for a helper at that address.
 
 The proofs cover calls that return, and take the store's word for its rows. A replay panics on a gate
 that isn't in the layout. A report is proved to be checked against the layout before it's saved, but
@@ -262,7 +268,7 @@ the same check at startup is only tested.
   `recount` and `found`. These are compared with a model that follows each animal, both directly and
   through the running server.
 - Which strays are left over. That's compared with the model, and with what really happened to a pen
-  whose sightings are all true.
+  whose sightings are all true and whose helpers' clocks agree.
 - That adding an unfinished recount to a roundup makes no pen ready.
 - That a report which is `refused` would never be saved later, while the layout stays the same.
 - That a ready pen's count is the same whichever of two helpers is believed, if they saw the same
@@ -271,4 +277,5 @@ the same check at startup is only tested.
   a page. There's no handheld here, so the proof and the tests each have their own model of one.
 - That the board is redrawn after a report, that a `watch` of either form waits for that, and when
   pages are pushed.
-- That a handheld which changes form is told to `clear` its copy.
+- That a helper's form stays on record until their next `watch`, and that a handheld which changes
+  form is told to `clear` its copy.
