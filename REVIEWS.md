@@ -105,3 +105,84 @@ A count is wrong, with no warning:
 - **Size.** Three roundups of about 299,000 reports: mergers and recounts, recounts of 99,000 kinds,
   and changes of shift. A report reached a brief `watch` in under 1 s, a restart took at most 1.2 s,
   and memory stayed near or under 500 MB.
+
+## 2027-01-07, at 88caac7
+A second look at the same code, where the review above didn't go. I found one more bug, which is rare
+and soon put right by the next `watch`. Bugs 1 and 2 are still open. The numbers go on from above, and
+cases are written the same way.
+
+### Bug 3: a helper's earlier `watch` can win over their later one
+Pushes then go to the address that the helper has left, in the form that they no longer want. It takes
+two `watch`es that arrive during one redraw, the second just as the redraw ends.
+
+1. Save 6,000 reports: 2,000 of `pass in S 1` from Ann, and 2,000 of `pass north S 1` from each of Bo
+   and Cai. Eva then begins a shift of her own at each of those gates. The pen is `2000 ready`.
+2. Eva reports `pass in S 1`. At her `ok`, Dag sends `watch 0` from one port.
+3. About 7 ms later, which is how long that `watch` waits here, he sends `watch 0 brief` from a new
+   port, as README.md says to. Both are answered.
+4. Eva reports `pass north G 1`.
+
+**Right:** the new port is pushed `pen sara-pen = 2001 mixed`, and the old one nothing. Changes are
+pushed to the address that the helper last watched from, in the form that they last asked for (the
+ticket, README.md and NOTES.md).
+
+**Seen:** the old port was pushed the change, in the whole form. The new port got nothing in the next
+5 seconds, so its copy still said `pen sara-pen = 2000 ready` with a Gaup calf in the pen. That
+happened to 38 of 1,250 such pairs, sent by five helpers at a time, with the delay in step 3 drawn
+from 0.8 to 1.1 times the wait.
+
+- If both are sent from one port, that port is pushed `short`, `holds` and `tally` lines after its
+  `watch 0 brief`, under the whole form's cursor. That was 65 of 1,250.
+- It needs no change of form. Two `watch 0 brief`s from different ports, as when a handheld restarts,
+  did it too. With 180,000 reports they were about 0.3 s apart, and it was 1 of 200.
+
+### For the owner to decide
+These follow from what README.md says, or it says nothing, so they aren't counted as bugs. I saw each
+one. In 11 to 13, Cai has first reported 4 S and 3 G coming in, and 4 S going north.
+
+A pen is `ready` against a confirmed report:
+
+11. **A part with no recount leaves no trace on the board.** Dag's `part 9 G 1` gets `ok`, and the pen
+    stays `4 ready`, with no line about it. That lasts for good if he mistyped the number, or if his
+    handheld went out of range before the recount itself got through.
+12. **A whole recount clears another helper's unfinished one that has more heads.** Ann reports
+    `recount sara-pen 5`, and only her `part 1 S 4` arrives. Bo's whole recount of 4 S has the same
+    time. The pen is `4 ready`, though Ann counted a fifth animal that may be a stray. With the two
+    names swapped, it's `4 disputed`.
+13. **Merging in an empty pen hides a contradiction.** Ann recounts 5 S, the empty `sara-spare` is
+    merged in, and Bo recounts 4 S. The pen is `4 ready`, though no animal moved.
+14. **A merger that two helpers report happens twice.** Ann reports `merge sara-spare sara-pen` at
+    08:05:00, and Bo at 08:05:02. A G that goes east at 08:05:01 is shown in `sara-pen`. After 4 S
+    follow it, `sara-spare` is `4 ready`, with no doubt shown.
+
+A warning isn't shown:
+
+15. **A left-over stray's `doubt` line shows only while the pen would otherwise be ready.** Two G go
+    in, one leaves, and a recount finds none, so the board has `doubt north cai/4 stray`. The line goes
+    when somebody begins another recount, though README.md's table says that doubts "show even where
+    the pen is already disputed". If the family's animals are let out instead, the pen is `0 empty`.
+16. **A brief watcher can't tell that the total is disputed.** Ann sees 10 S come in, and Bo sees 7.
+    The brief board has `total = 10` and `pen corral = 10 working`, just as if they agreed.
+
+The server starts on a mistake in TOKENS, and says nothing:
+
+17. A token with a space in it never gets a reply.
+18. Two handhelds under one helper's name share numbers and a tally. The second's report 1 is
+    `refused 1 reused`, and sent again as 2, it counts the same animal twice.
+
+### What else I tried, and found right
+- **Made-up roundups with a known answer.** 18,000 corrals of four pens and ten gates, with mergers,
+  shifts, recounts and helpers who report singly or in batches, all sent shuffled. No pen was held up
+  or miscounted when every report was true. When recounts left out strays, with or without a helper who
+  missed some, a pen was falsely `ready` only after a merger from a pen that some of a kind had left
+  where they weren't strays, which is the limit in 5 above. None had the close timing of bugs 1 and 2.
+- **An upgrade.** Data from the version before recounts opens with the same board and lists. That
+  version refuses the upgraded data, and leaves it unharmed.
+- **Stopping.** Through 25 stops by SIGTERM or SIGINT in a burst of reports, just the confirmed ones
+  were kept. With the data folder moved while in use, none was lost, and with it removed, the reply was
+  `retry`.
+- **Large changes.** A plain watcher's copy stayed right through mergers, a `void` and a recount that
+  each changed 70,000 lines or more, and through a new `clear`. Over 250 more redraws, memory stayed
+  under 300 MB.
+- **Input.** IPv6, `list` for a name that begins another's, and times with offsets or nanoseconds,
+  which were listed, and known again when resent after a restart.
