@@ -1,5 +1,6 @@
 // What the tests of several modules share.
 import json
+import ./board
 import ./layout { Layout }
 import ./protocol
 import ./reports { Name, Observation, Report, ReportId }
@@ -30,6 +31,28 @@ pub fn parse_observations(lines: [Str]) -> List<(ReportId, Observation)> {
 }
 
 pub fn parse_timeline(lines: [Str]) -> Timeline { Timeline(parse_observations(lines)) }
+
+// Spells out the three kinds that most tests use.
+fn in_full(line: Str) -> Text {
+  line
+    .replace(" S ", " sara-1 calf male ")
+    .replace(" A ", " sara-2 adult female ")
+    .replace(" G ", " gaup-1 calf male ")
+}
+
+// The board's lines that begin with a prefix, in alphabetical order.
+pub fn lines_of(prefix: Str, reports: [Str]) -> List<Text> {
+  spelled = reports.map(line => in_full(line))
+  parsed = parse_reports(spelled.map(line => line[..]))
+  drawn = board.draw(sample_layout(), parsed)
+  expect drawn == board.draw(sample_layout(), parsed.reversed())
+  drawn.map((key, value) => "{key} = {value}").filter(line => line.starts_with(prefix)).sorted()
+}
+
+pub fn expect_lines(reports: [Str], expected: [Str]) {
+  lines = lines_of("", reports)
+  expect expected.map(line => in_full(line)).filter(line => not lines.has(line)) == []
+}
 
 // Follows the board as README.md tells a handheld to.
 pub data Handheld {

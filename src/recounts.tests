@@ -1,28 +1,5 @@
-import ./board
-import ./helpers { parse_reports, sample_layout }
+import ./helpers { expect_lines, lines_of }
 import ./model { Few, Heads }
-
-// Spells out the three kinds that these tests use.
-fn in_full(line: Str) -> Text {
-  line
-    .replace(" S ", " sara-1 calf male ")
-    .replace(" A ", " sara-2 adult female ")
-    .replace(" G ", " gaup-1 calf male ")
-}
-
-// The board's lines that begin with a prefix, in alphabetical order.
-fn lines_of(prefix: Str, reports: [Str]) -> List<Text> {
-  spelled = reports.map(line => in_full(line))
-  parsed = parse_reports(spelled.map(line => line[..]))
-  drawn = board.draw(sample_layout(), parsed)
-  expect drawn == board.draw(sample_layout(), parsed.reversed())
-  drawn.map((key, value) => "{key} = {value}").filter(line => line.starts_with(prefix)).sorted()
-}
-
-fn expect_lines(reports: [Str], expected: [Str]) {
-  lines = lines_of("", reports)
-  expect expected.map(line => in_full(line)).filter(line => not lines.has(line)) == []
-}
 
 const start: List<Str> = [
   "cai 1 08:00 pass in S 10",
