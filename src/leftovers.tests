@@ -1,4 +1,5 @@
 import ./helpers { expect_lines, lines_of }
+import ./model { Few, Heads }
 
 const came_in: List<Str> = ["cai 1 08:00 pass in S 4", "cai 2 08:00 pass in G 3"]
 const start: List<Str> = came_in + ["cai 3 08:01 pass north S 4"]
@@ -76,4 +77,102 @@ test "strays that go in minutes apart, with one leaving in between, all count" {
     ],
     ["pen sara-pen = 4 disputed", "doubt north bo/2 stray = yes"],
   )
+}
+
+// ## What really happened
+
+// Each stray is seen by some of three helpers, whose clocks are at most 10 seconds apart.
+type Skew = Int where 0 <= it <= 10
+type Skews = [Skew; 3]
+
+const witness_names: List<Text> = ["ann", "bo", "cai"]
+
+table Witnesses | places: List<Int> {
+  all           | [0, 1, 2]
+  ann_and_bo    | [0, 1]
+  bo_and_cai    | [1, 2]
+  ann           | [0]
+  cai           | [2]
+}
+
+type Move =
+  | enter(Few, Witnesses)
+  | leave(Few, Witnesses)
+  | recount(missed: Heads)
+  | merge_in
+  | merge_away_and_back
+
+// Each move comes this many seconds after the one before.
+type Pause = Int where 1 <= it <= 12
+type Moves = List<(Pause, Move)> where it.size <= 10
+
+// The true reports of a Sara pen, with how many strays it really holds.
+type Story { reports: List<Text> = [], strays: Int = 0, second: Int = 60 }
+
+fn Story.report(edit self, helper: Str, skew: Int, event: Str) {
+  at = @second + skew
+  time = "08:{(at / 60).zero_pad(2)}:{(at % 60).zero_pad(2)}"
+  @reports.push("{helper} {@reports.size + 1} {time} {event}")
+}
+
+// The witnesses watch one of the two gates, and Eva watches the other by the right time. The
+// witnesses' clocks are early at the entrance, so that no stray is seen leaving before it came.
+fn Story.pass(edit self, gate: Str, heads: Int, witnesses: Witnesses, watched: Str, skews: Skews) {
+  event = "pass {gate} G {heads}"
+  @strays += if gate == "north" { heads } else { -heads }
+  if gate != watched { return @report("eva", 0, event) }
+  for place in witnesses.places {
+    @report(witness_names[place], skews[place] - if gate == "north" { 10 } else { 5 }, event)
+  }
+}
+
+fn Story.recount(edit self, missed: Int) {
+  (number, seen) = (@reports.size + 1, max(@strays - missed, 0))
+  @report("dag", 0, "recount sara-pen {4 + seen}")
+  @report("dag", 0, "part {number} S 4")
+  if seen > 0 { @report("dag", 0, "part {number} G {seen}") }
+}
+
+// After these moves, Eva lets out all but `kept` of the strays, and a recount finds none.
+fn story_of(moves: Moves, watched: Str, skews: Skews, kept: Int) -> Story {
+  var story = Story {}
+  story.pass("north", 3, :all, watched, skews)
+  for (pause, move) in moves {
+    story.second += pause
+    match move {
+      :enter(heads, witnesses) => story.pass("north", heads, witnesses, watched, skews)
+      :leave(heads, witnesses) => if heads + kept <= story.strays {
+        story.pass("back", heads, witnesses, watched, skews)
+      }
+      :recount(missed) => story.recount(missed)
+      :merge_in => story.report("dag", 0, "merge sara-spare sara-pen")
+      // A stray that's seen going in on both sides of these could be in either pen.
+      :merge_away_and_back => if watched == "back" {
+        story.report("dag", 0, "merge sara-pen sara-spare")
+        story.report("dag", 0, "merge sara-spare sara-pen")
+      }
+    }
+  }
+
+  story.second += 60
+  if story.strays > kept { story.report("eva", 0, "pass out G {story.strays - kept}") }
+  story.second += 60
+  story.recount(story.strays)
+  story
+}
+
+fn Story.shown(self) -> List<Text> { lines_of("pen sara-pen", @reports.map(line => line[..])) }
+
+test "a pen with a stray left in it is never ready, whoever saw the others leave" (
+  moves: Moves,
+  skews: Skews,
+) {
+  expect story_of(moves, "back", skews, kept: 1).shown() == ["pen sara-pen = 4 disputed"]
+}
+
+test "a pen whose strays were all seen leaving is ready, whoever saw them go in" (
+  moves: Moves,
+  skews: Skews,
+) {
+  expect story_of(moves, "north", skews, kept: 0).shown() == ["pen sara-pen = 4 ready"]
 }
