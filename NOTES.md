@@ -25,6 +25,7 @@
 12. A brief page never carries a line that I didn't ask for.
 13. A brief `watch` is as fresh as a plain one, so it never calls my pen ready against a report that
     was already confirmed.
+14. One stray that two helpers see leave, at most 10 seconds apart, never accounts for two.
 
 Rules 4, 5 and 11 go by what the reports can show. README.md gives the limits.
 

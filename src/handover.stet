@@ -6,7 +6,8 @@ import ./timeline { Doubts, Entry, Timeline }
 
 part proofs/handover
 
-const max_clock_gap = 10s
+// How far apart two helpers' clocks may put one animal.
+pub const max_clock_gap = 10s
 
 spec fn may_be_one_animal(timeline: Timeline, a: Entry, b: Entry) -> Bool {
   a.1.event is :pass(gate, kind, _)

@@ -2,6 +2,7 @@
 // that there are more. A recount replaces that count, so this keeps its own, from the reports.
 import ./corral { Corral }
 import ./layout { Layout }
+import ./matching { Matcher, Seen }
 import ./parts { Part, heads_in }
 import ./recounts { makeup }
 import ./release { status }
@@ -68,27 +69,28 @@ fn count_heads(layout: Layout, timeline: Timeline) -> Map<Name, Inside> {
     match observation.event {
       :pass(name, kind, heads) => {
         gate = layout.gates.get(name) else panic("an observation's gate is in the layout")
-        seen = Seen { gate: name, shift: shifts.get(name), helper: id.helper, heads }
+        seen = Seen { helper: id.helper, at: observation.at, heads }
+        passage = Passage { index, gate: name, shift: shifts.get(name) else -1, seen }
         if layout.is_stray(gate.from, kind) {
-          pens.get_or_insert(gate.from, Inside {}).let_out(kind, seen)
+          pens.get_or_insert(gate.from, Inside {}).let_out(kind, passage)
         } else if merged_away.has(gate.from) and edit pens.get(gate.from) is some(left) {
-          left.forget(kind)
+          left.forget(kind, index)
         }
 
         if layout.is_stray(gate.to, kind) or merged_away.has(gate.to) {
-          pens.get_or_insert(gate.to, Inside {}).let_in(kind, seen, index)
+          pens.get_or_insert(gate.to, Inside {}).let_in(kind, passage)
         }
       }
       :merge(from, into) => {
-        emptied = pens.swap_remove(from) else Inside {}
-        pens.get_or_insert(into, Inside {}).take_in(emptied)
+        emptied = pens.get_or_insert(from, Inside {}).empty(index)
+        pens.get_or_insert(into, Inside {}).take_in(emptied, index)
       }
       :recount(pen, heads) => {
         edit inside = pens.get_or_insert(pen, Inside {})
         inside.add_parts(timeline.parts_of(id))
         if heads_in(timeline.parts_of(id)) == heads {
           inside.is_recounted = true
-          inside.leaving = Map()
+          inside.last_refill = index
         }
       }
       :shift(gate, _) => shifts[gate] = index
@@ -102,38 +104,63 @@ fn count_heads(layout: Layout, timeline: Timeline) -> Map<Name, Inside> {
 // How many of a kind a pen has by the reports, with those reports' places in the timeline.
 type Group { heads: Int = 0, reports: List<Int> = [] }
 
+// A sighting, with its place in the timeline and that of the report that began its shift.
+data Passage { index: Int, gate: Str, shift: Int, seen: Seen }
+
+// The sightings of one kind at a pen's gates. Here and below, a place is -1 until there is one.
+type Traffic { gates: List<AtGate> = [], last_in: Int = -1, last_out: Int = -1 }
+type AtGate { gate: Str, since: Int, matcher: Matcher = Matcher() }
+
+// Returns a gate's matcher, which has only the sightings after the place `since`.
+fn Traffic.at_gate(edit self, gate: Str, since: Int) -> edit Matcher {
+  from gate
+
+  @gates.retain(it => it.gate != gate or it.since == since)
+  if not @gates.any(it => it.gate == gate) { @gates.push(AtGate { gate, since }) }
+  edit found = @gates.first_where(it => it.gate == gate) else panic("it was just added")
+  found.matcher
+}
+
 // A run ends when animals go the other way. A merger or a whole recount may bring any kind in.
 type Inside {
   groups: Map<Kind, Group> = Map(),
-  entering: Map<Kind, Run> = Map(),
-  leaving: Map<Kind, Run> = Map(),
   is_recounted: Bool = false,  // It, or a pen that was merged into it, has had a whole recount.
+  traffic: Map<Kind, Traffic> = Map(),
+  last_emptied: Int = -1,  // when it was merged away
+  last_refill: Int = -1,   // when it took in another pen, or had a whole recount
 }
 
-fn Inside.let_in(edit self, kind: Kind, seen: Seen, index: Int) {
-  from seen
+// An animal that's seen going in on both sides of the pen's being emptied may be in either pen, so
+// it counts in both.
+fn Inside.let_in(edit self, kind: Kind, passage: Passage) {
+  from passage
 
-  @leaving.swap_remove(kind)
-  heads = @entering.get_or_insert(kind, Run {}).add(seen)
+  edit traffic = @traffic.get_or_insert(kind, Traffic {})
+  traffic.last_in = passage.index
+  run_start = traffic.last_out
+  heads =
+    traffic.at_gate(passage.gate, max(passage.shift, @last_emptied)).add(passage.seen, run_start)
   edit group = @groups.get_or_insert(kind, Group {})
   group.heads += heads
-  group.reports.push(index)
+  group.reports.push(passage.index)
 }
 
-fn Inside.let_out(edit self, kind: Kind, seen: Seen) {
-  from seen
+fn Inside.let_out(edit self, kind: Kind, passage: Passage) {
+  from passage
 
-  @entering.swap_remove(kind)
-  heads = @leaving.get_or_insert(kind, Run {}).add(seen)
+  edit traffic = @traffic.get_or_insert(kind, Traffic {})
+  traffic.last_out = passage.index
+  run_start = max(traffic.last_in, max(@last_emptied, @last_refill))
+  heads = traffic.at_gate(passage.gate, passage.shift).add(passage.seen, run_start)
   edit group = @groups.get(kind) else return
   group.heads -= heads
   if group.heads <= 0 { @groups.swap_remove(kind) }
 }
 
 // Where a kind isn't a stray, hundreds come and go, and those are the slips that a recount settles.
-fn Inside.forget(edit self, kind: Kind) {
+fn Inside.forget(edit self, kind: Kind, index: Int) {
   @groups.swap_remove(kind)
-  @entering.swap_remove(kind)
+  if edit @traffic.get(kind) is some(traffic) { traffic.last_out = index }
 }
 
 // A recount sees the same animals again, so it can only show that there are more.
@@ -146,40 +173,20 @@ fn Inside.add_parts(edit self, parts: [Part]) {
   }
 }
 
+// Returns what goes with the pen's animals. What was seen at its gates stays.
+fn Inside.empty(edit self, index: Int) -> Inside {
+  @last_emptied = index
+  Inside { groups: replace(edit @groups, Map()), is_recounted: replace(edit @is_recounted, false) }
+}
+
 // Always moves the smaller of two, so that a long series of mergers stays fast.
-fn Inside.take_in(edit self, take other: Inside) {
+fn Inside.take_in(edit self, take other: Inside, index: Int) {
   @is_recounted = @is_recounted or other.is_recounted
-  @leaving = Map()
+  @last_refill = index
   if other.groups.size > @groups.size { swap(edit @groups, edit other.groups) }
   for (kind, more) in take other.groups.into_list() {
     edit group = @groups.get_or_insert(kind, Group {})
     group.heads += more.heads
     join(edit group.reports, take more.reports)
   }
-}
-
-// `shift` is the place of the report that began it.
-data Seen { gate: Str, shift: Int?, helper: Str, heads: Int }
-
-// How many of a kind each helper has seen going one way, in the latest shift at each gate.
-type Run { sums: List<Seen> = [] }
-
-// Returns how many of a sighting's animals no other helper of its shift has already reported.
-fn Run.add(edit self, seen: Seen) -> Int {
-  from seen
-
-  @sums.retain(sum => sum.gate != seen.gate or sum.shift == seen.shift)
-
-  var most = 0
-  for sum in @sums {
-    if sum.gate == seen.gate { most = max(most, sum.heads) }
-  }
-
-  edit own = @sums.first_where(sum => sum.gate == seen.gate and sum.helper == seen.helper) else {
-    @sums.push(seen)
-    return max(seen.heads - most, 0)
-  }
-
-  own.heads += seen.heads
-  max(own.heads - most, 0)
 }

@@ -47,6 +47,34 @@ test "it's another stray if it's over 10 seconds later, or the same helper's, or
   expect_lines(crossing + [second], ["pen sara-pen = 4 ready"])
 }
 
+test "a third helper sees the same stray, within 10 seconds of the second" {
+  reports = crossing + ["bo 1 08:05:08 pass back G 1", "cai 6 08:05:09 merge sara-spare sara-pen"]
+  expect_lines(reports + ["eva 1 08:05:18 pass back G 1"], ["pen sara-pen = 4 disputed"])
+  expect_lines(reports + ["eva 1 08:05:19 pass back G 1"], ["pen sara-pen = 4 ready"])
+}
+
+test "a sighting is matched only with the animals that were reported within 10 seconds of it" {
+  (went_in, status) = each((4, "disputed"), (3, "ready"))
+  expect_lines(
+    start + count + [
+      "cai 4 08:01 pass north G {went_in}"[..],
+      "ann 1 08:02:00 pass back G 1",
+      "ann 2 08:05:00 pass back G 1",
+      "cai 5 08:05:01 merge sara-spare sara-pen",
+      "bo 1 08:05:02 pass back G 2",
+    ],
+    ["pen sara-pen = 4 {status}"[..]],
+  )
+}
+
+test "a stray is taken to leave at its first report, until that report's time is fixed" {
+  reports = crossing + ["bo 1 08:05:02 pass back G 1", "cai 6 08:50 void cai 4"]
+  expect_lines(reports, ["pen sara-pen = 4 disputed", "doubt north cai/5 stray = yes"])
+  expect_lines(reports + ["ann 2 08:50 fix ann 1 2027-03-01T08:05:02Z pass back G 1"], [
+    "pen sara-pen = 4 ready",
+  ])
+}
+
 // ## Two helpers see a stray go in
 
 const sorted_by_two: List<Str> =
@@ -77,6 +105,18 @@ test "strays that go in minutes apart, with one leaving in between, all count" {
     ],
     ["pen sara-pen = 4 disputed", "doubt north bo/2 stray = yes"],
   )
+}
+
+test "a sighting that adds no stray is still in doubt with the rest" {
+  reports = sorted_by_two + [
+    "bo 2 08:05:00 pass north G 1",
+    "cai 3 08:05:01 pass back G 1",
+    "ann 2 08:05:02 pass north G 1",
+    "bo 3 08:06 pass north G 2",
+    "cai 4 08:10 pass back G 1",
+  ]
+  expect lines_of("doubt", reports)
+    == ["doubt north ann/2 stray = yes", "doubt north bo/3 stray = yes"]
 }
 
 // ## What really happened

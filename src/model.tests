@@ -346,42 +346,64 @@ fn goes(fact: Fact, animal: Animal, pen: Str, is_in: Bool) -> Bool {
     and pen == if is_in { gate.to } else { gate.from }
 }
 
-// How many animals a sighting adds to the most that any one helper of its shift has seen, since
-// animals last went the other way. A merger is such a move, and a whole recount is like an arrival.
-fn new_heads(facts: [Fact], sighting: Fact, is_in: Bool) -> Int {
-  :pass(gate, animal, _) = sighting.event else panic("it's a sighting")
-  pen = if is_in { gate.to } else { gate.from }
-  var run = List<Fact>()
-  for fact in facts.filter(fact => fact.order() < sighting.order()) {
-    if goes(fact, animal, pen, not is_in)
+// The fact that began a sighting's run. That's animals going the other way, where a merger is such
+// a move, and a whole recount is like an arrival.
+fn run_of(facts: [Fact], sighting: Fact, animal: Animal, pen: Str, is_in: Bool) -> Fact? {
+  facts.last_where(
+    fact => fact.order() < sighting.order()
+      and (goes(fact, animal, pen, not is_in)
         or (fact.event is :merge(from, into)
           and (from.word == pen or (into.word == pen and not is_in)))
-        or (is_whole_recount(facts, fact, pen) and not is_in) {
-      run.clear()
-    } else if fact.event is :pass(g, a, _)
-        and g == gate
-        and a == animal
-        and shift_at(facts, gate, fact.tick) == shift_at(facts, gate, sighting.tick) {
-      run.push(fact)
+        or (is_whole_recount(facts, fact, pen) and not is_in))
+  )
+}
+
+fn is_merged_away(facts: [Fact], pen: Str, after: Fact, before: Fact) -> Bool {
+  facts.any(
+    fact => after.order() < fact.order() < before.order()
+      and fact.event is :merge(from, _)
+      and from.word == pen
+  )
+}
+
+// Each animal that went through a sighting's gate, up to that sighting, as the reports that are of
+// it.
+fn animals_through(facts: [Fact], sighting: Fact, is_in: Bool) -> List<List<Fact>> {
+  :pass(gate, animal, _) = sighting.event else panic("it's a sighting")
+  var animals = List<List<Fact>>()
+  for fact in facts.filter(fact => fact.order() <= sighting.order()) {
+    :pass(g, a, heads) = fact.event else continue
+    if g != gate or a != animal { continue }
+    if shift_at(facts, gate, fact.tick) != shift_at(facts, gate, sighting.tick) { continue }
+    if is_in and is_merged_away(facts, gate.to, fact, sighting) { continue }
+    for _ in 0..heads {
+      same = animals.find_where(
+        reports => reports.all(other => other.helper != fact.helper)
+          and reports.any(other => seconds(fact.tick) - seconds(other.tick) <= 10)
+      )
+      if same is some(index) { animals[index].push(fact) } else { animals.push([fact]) }
     }
   }
 
-  most_seen(run + [sighting]) - most_seen(run)
+  animals
 }
 
-fn most_seen(sightings: [Fact]) -> Int {
-  Helper.all
-      .map(
-        helper => sightings.sum(
-          fact => if fact.helper == helper and fact.event is :pass(_, _, heads) {
-            Int(heads)
-          } else {
-            0
-          }
-        )
-      )
-      .max()
-    else 0
+// How many animals a sighting adds to the most that any one helper has seen in each run. An animal
+// is in the run of its first report.
+fn new_heads(facts: [Fact], sighting: Fact, is_in: Bool) -> Int {
+  :pass(gate, animal, _) = sighting.event else panic("it's a sighting")
+  pen = if is_in { gate.to } else { gate.from }
+  var runs = Map<Text, List<Fact>>()
+  for reports in animals_through(facts, sighting, is_in) {
+    runs.get_or_insert(name_of(run_of(facts, reports[0], animal, pen, is_in)), []).extend(reports)
+  }
+
+  runs.values().sum(run => most_seen(run) - most_seen(run.filter(fact => fact != sighting)))
+}
+
+// Each report is listed once for each animal.
+fn most_seen(reports: [Fact]) -> Int {
+  Helper.all.map(helper => reports.count(fact => fact.helper == helper)).max() else 0
 }
 
 // The reports of an animal in each recounted pen that more of them went into than came out of.
@@ -396,7 +418,7 @@ fn leftovers(facts: [Fact], animal: Animal) -> List<(Str, Fact)> {
           if heads.find(gate.from) is some(index) { _ = heads.remove(index) }
         }
 
-        reports.retain(report => heads.has(report.0))
+        reports.retain(report => report.0 != gate.from or heads.has(report.0))
         heads.extend(List.filled(new_heads(facts, fact, true), gate.to))
         reports.push((gate.to, fact))
       }
