@@ -119,6 +119,53 @@ test "a sighting that adds no stray is still in doubt with the rest" {
     == ["doubt north ann/2 stray = yes", "doubt north bo/3 stray = yes"]
 }
 
+// ## A change of shift
+
+const handed_over: List<Str> = start + count + [
+  "cai 4 08:01 pass north G 2",
+  "ann 1 08:05:00 pass back G 1",
+  "bo 1 08:05:01 shift back bo",
+  "bo 2 08:05:02 pass back G 1",
+]
+
+test "a stray that's seen leaving on both sides of a change of shift accounts for one" {
+  expect_lines(handed_over, [
+    "pen sara-pen = 4 disputed",
+    "doubt north cai/4 stray = yes",
+    "doubt back ann/1 twice = yes",
+    "doubt back bo/2 twice = yes",
+    "found = 0",
+  ])
+
+  settled = handed_over + [
+    each(
+      "bo 3 08:50 fix bo 2 2027-03-01T08:05:11Z pass back G 1",
+      "bo 3 08:20 pass back G 1",
+      "cai 5 08:50 fix cai 4 2027-03-01T08:01:00Z pass north G 1",
+    ),
+  ]
+  expect_lines(settled, ["pen sara-pen = 4 ready"])
+  expect not lines_of("doubt", settled).any(line => line.contains("stray"))
+}
+
+test "the later sighting accounts for none, whatever its heads, and whoever else sees the same" {
+  more =
+    each("bo 3 08:50 fix bo 2 2027-03-01T08:05:02Z pass back G 2", "eva 1 08:05:11 pass back G 1")
+  expect_lines(handed_over + [more], ["pen sara-pen = 4 disputed", "doubt north cai/4 stray = yes"])
+}
+
+test "a stray that's seen going in on both sides of a change of shift counts in both" {
+  expect_lines(
+    start + count + [
+      "ann 1 08:05:00 pass north G 1",
+      "bo 1 08:05:01 shift north bo",
+      "bo 2 08:05:02 pass north G 1",
+      "cai 4 08:10 pass back G 1",
+    ],
+    ["pen sara-pen = 4 disputed", "doubt north bo/2 stray = yes"],
+  )
+}
+
 // ## What really happened
 
 // Each stray is seen by some of three helpers, whose clocks are at most 10 seconds apart.
