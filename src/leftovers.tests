@@ -188,6 +188,7 @@ type Move =
   | recount(missed: Heads)
   | merge_in
   | merge_away_and_back
+  | change_shift
 
 // Each move comes this many seconds after the one before.
 type Pause = Int where 1 <= it <= 12
@@ -232,6 +233,7 @@ fn story_of(moves: Moves, watched: Str, skews: Skews, kept: Int) -> Story {
         story.pass("back", heads, witnesses, watched, skews)
       }
       :recount(missed) => story.recount(missed)
+      :change_shift => story.report("dag", 0, "shift back ann bo cai")
       :merge_in => story.report("dag", 0, "merge sara-spare sara-pen")
       // A stray that's seen going in on both sides of these could be in either pen.
       :merge_away_and_back => if watched == "back" {
