@@ -30,6 +30,15 @@ pub spec fn are_doubles(timeline: Timeline, doubts: Doubts) -> Bool {
   every entry in timeline.entries { doubts.has(entry.0) == may_count_twice(timeline, entry) }
 }
 
+// Whether a sighting is the later of two that may be of one animal.
+spec fn may_be_a_repeat(timeline: Timeline, entry: Entry) -> Bool {
+  opaque
+
+  any other in timeline.entries {
+    may_be_one_animal(timeline, entry, other) and other.1.at < entry.1.at
+  }
+}
+
 data Seen {
   index: Int,  // the sighting's place in the timeline
   shift: Int,  // the place of the report that began its shift, or -1 in the first
@@ -40,10 +49,14 @@ data Seen {
 // The sightings of each kind at each gate, in the order of time.
 type Groups = Map<(Name, Kind), List<Seen>>
 
-pub fn find_doubles(timeline: Timeline) -> Doubts {
-  claim are_doubles(timeline, result)
+// Also returns whether each of the timeline's entries is the later of two such sightings.
+pub fn find_doubles(timeline: Timeline) -> (Doubts, List<Bool>) {
+  claim are_doubles(timeline, result.0)
+  claim result.1.size == timeline.entries.size
+  claim every i, entry in timeline.entries { result.1[i] == may_be_a_repeat(timeline, entry) }
 
-  is_doubted = mark_doubles(timeline)
+  groups = group_sightings(timeline)
+  is_doubted = mark_doubles(timeline, groups)
   var doubts = Map<ReportId, Source>()
   for index, (id, observation) in timeline.entries {
     invariant every i, entry in timeline.entries {
@@ -53,14 +66,14 @@ pub fn find_doubles(timeline: Timeline) -> Doubts {
     if is_doubted[index] and observation.event is :pass(gate, _, _) { doubts[id] = :gate(gate) }
   }
 
-  doubts
+  (doubts, mark_repeats(timeline, groups))
 }
 
-fn mark_doubles(timeline: Timeline) -> List<Bool> {
+fn mark_doubles(timeline: Timeline, groups: Groups) -> List<Bool> {
+  proved require are_grouped(timeline, timeline.entries.size, groups)
   claim result.size == timeline.entries.size
   claim every i, entry in timeline.entries { result[i] == may_count_twice(timeline, entry) }
 
-  groups = group_sightings(timeline)
   var is_doubted = List.filled(timeline.entries.size, false)
   for at in 0..groups.size {
     invariant every i in 0..is_doubted.size {
@@ -77,6 +90,17 @@ fn mark_doubles(timeline: Timeline) -> List<Bool> {
   }
 
   is_doubted
+}
+
+fn mark_repeats(timeline: Timeline, groups: Groups) -> List<Bool> {
+  proved require are_grouped(timeline, timeline.entries.size, groups)
+  claim result.size == timeline.entries.size
+  claim every i, entry in timeline.entries { result[i] == may_be_a_repeat(timeline, entry) }
+
+  var is_repeat = List.filled(timeline.entries.size, false)
+  for _, group in groups { mark_second_of_each_pair(group, edit is_repeat) }
+
+  is_repeat
 }
 
 fn group_sightings(timeline: Timeline) -> Groups {

@@ -137,6 +137,7 @@ type Sorting =
   | enter(Helper, Few)
   | leave(Helper, Few)
   | count(Helper, Makeup)
+  | relieve(Helper, Gate)
   | other(Helper, Event)
 
 type Sortings = List<Sorting> where it.size <= 8
@@ -151,6 +152,7 @@ test "the board is the model's while strays come and go, and their pen is recoun
       :enter(helper, heads) => observed(helper, tick, :pass(:north, :gaup_calf, heads))
       :leave(helper, heads) => observed(helper, tick, :pass(:back, :gaup_calf, heads))
       :count(helper, makeup) => Draw { helper, tick, deed: :count(:main, makeup) }
+      :relieve(helper, gate) => observed(helper, tick, :shift(gate, helper, helper))
       :other(helper, event) => observed(helper, tick, event)
     })
   }

@@ -14,10 +14,12 @@ import ./timeline { Timeline }
 pub data Leftover { pen: Name, id: ReportId, source: Source }
 
 // Disputes each recounted pen that would be ready, though more strays were reported going in than
-// leaving. Returns those reports.
+// leaving. Returns those reports. `is_repeat` marks each entry that's the later of two sightings
+// across a change of shift.
 pub fn dispute_leftovers(
   layout: Layout,
   timeline: Timeline,
+  is_repeat: [Bool],
   edit corral: Corral,
 ) -> List<Leftover> {
   claim corral.has_counts_of(old corral)
@@ -27,7 +29,7 @@ pub fn dispute_leftovers(
       == ((old corral).is_disputed(pen, source) or has_leftover(result, pen, source))
   }
 
-  leftovers = find_leftovers(layout, timeline, corral)
+  leftovers = find_leftovers(layout, timeline, is_repeat, corral)
   for leftover in leftovers { corral.dispute(leftover.pen, leftover.source) }
 
   leftovers
@@ -37,11 +39,16 @@ pub spec fn has_leftover(leftovers: [Leftover], pen: Name, source: Source) -> Bo
   any leftover in leftovers { leftover.pen == pen and leftover.source == source }
 }
 
-fn find_leftovers(layout: Layout, timeline: Timeline, corral: Corral) -> List<Leftover> {
+fn find_leftovers(
+  layout: Layout,
+  timeline: Timeline,
+  is_repeat: [Bool],
+  corral: Corral,
+) -> List<Leftover> {
   var leftovers = List<Leftover>()
   if not timeline.entries.any(entry => entry.1.event is :recount(_, _)) { return leftovers }
 
-  for pen, inside in count_heads(layout, timeline) {
+  for pen, inside in count_heads(layout, timeline, is_repeat) {
     if not inside.is_recounted or status(layout, pen, corral.pen(pen)) is not :ready { continue }
     for kind, group in inside.groups {
       if not layout.is_stray(pen, kind) { continue }
@@ -56,7 +63,7 @@ fn find_leftovers(layout: Layout, timeline: Timeline, corral: Corral) -> List<Le
   leftovers
 }
 
-fn count_heads(layout: Layout, timeline: Timeline) -> Map<Name, Inside> {
+fn count_heads(layout: Layout, timeline: Timeline, is_repeat: [Bool]) -> Map<Name, Inside> {
   // Most animals are where they belong, and those only matter if a merger can make strays of them.
   merged_away = Set.of(timeline.entries.filter_map(entry => if entry.1.event is :merge(from, _) {
     from
@@ -72,7 +79,7 @@ fn count_heads(layout: Layout, timeline: Timeline) -> Map<Name, Inside> {
         seen = Seen { helper: id.helper, at: observation.at, heads }
         passage = Passage { index, gate: name, shift: shifts.get(name) else -1, seen }
         if layout.is_stray(gate.from, kind) {
-          pens.get_or_insert(gate.from, Inside {}).let_out(kind, passage)
+          pens.get_or_insert(gate.from, Inside {}).let_out(kind, passage, is_repeat[index])
         } else if merged_away.has(gate.from) and edit pens.get(gate.from) is some(left) {
           left.forget(kind, index)
         }
@@ -145,15 +152,17 @@ fn Inside.let_in(edit self, kind: Kind, passage: Passage) {
   group.reports.push(passage.index)
 }
 
-fn Inside.let_out(edit self, kind: Kind, passage: Passage) {
+// A stray that leaves is matched across a change of shift too. A repeat accounts for none, but it's
+// still matched, or another helper's sighting of the same animal would account for one.
+fn Inside.let_out(edit self, kind: Kind, passage: Passage, is_repeat: Bool) {
   from passage
 
   edit traffic = @traffic.get_or_insert(kind, Traffic {})
   traffic.last_out = passage.index
-  run_start = max(traffic.last_in, max(@last_emptied, @last_refill))
-  heads = traffic.at_gate(passage.gate, passage.shift).add(passage.seen, run_start)
+  run_start = max(max(traffic.last_in, passage.shift), max(@last_emptied, @last_refill))
+  heads = traffic.at_gate(passage.gate, since: -1).add(passage.seen, run_start)
   edit group = @groups.get(kind) else return
-  group.heads -= heads
+  if not is_repeat { group.heads -= heads }
   if group.heads <= 0 { @groups.swap_remove(kind) }
 }
 

@@ -237,9 +237,10 @@ fn name_of(begun_by: Fact?) -> Text {
   begun_by.map(fact => "{fact.helper.name}/{fact.number}") else "first"
 }
 
-fn may_count_twice(facts: [Fact], fact: Fact) -> Bool {
-  :pass(gate, animal, _) = fact.event else return false
-  facts.any(
+// The sightings that put a fact in doubt as `twice`.
+fn doubles_of(facts: [Fact], fact: Fact) -> List<Fact> {
+  :pass(gate, animal, _) = fact.event else return []
+  facts.filter(
     other => other.event is :pass(g, a, _)
       and g == gate
       and a == animal
@@ -248,6 +249,8 @@ fn may_count_twice(facts: [Fact], fact: Fact) -> Bool {
       and shift_at(facts, gate, other.tick) != shift_at(facts, gate, fact.tick)
   )
 }
+
+fn may_count_twice(facts: [Fact], fact: Fact) -> Bool { not doubles_of(facts, fact).is_empty() }
 
 // A thing that's in a pen, and goes with it in a merger.
 type Thing = animal(Animal) | missing(Animal) | dispute(source: Text)
@@ -374,7 +377,10 @@ fn animals_through(facts: [Fact], sighting: Fact, is_in: Bool) -> List<List<Fact
   for fact in facts.filter(fact => fact.order() <= sighting.order()) {
     :pass(g, a, heads) = fact.event else continue
     if g != gate or a != animal { continue }
-    if shift_at(facts, gate, fact.tick) != shift_at(facts, gate, sighting.tick) { continue }
+    if is_in and shift_at(facts, gate, fact.tick) != shift_at(facts, gate, sighting.tick) {
+      continue
+    }
+
     if is_in and is_merged_away(facts, gate.to, fact, sighting) { continue }
     for _ in 0..heads {
       same = animals.find_where(
@@ -393,9 +399,13 @@ fn animals_through(facts: [Fact], sighting: Fact, is_in: Bool) -> List<List<Fact
 fn new_heads(facts: [Fact], sighting: Fact, is_in: Bool) -> Int {
   :pass(gate, animal, _) = sighting.event else panic("it's a sighting")
   pen = if is_in { gate.to } else { gate.from }
-  var runs = Map<Text, List<Fact>>()
+  if not is_in and doubles_of(facts, sighting).any(other => other.tick < sighting.tick) { return 0 }
+
+  var runs = Map<(Text, Text), List<Fact>>()
   for reports in animals_through(facts, sighting, is_in) {
-    runs.get_or_insert(name_of(run_of(facts, reports[0], animal, pen, is_in)), []).extend(reports)
+    (shift, run) =
+      (shift_at(facts, gate, reports[0].tick), run_of(facts, reports[0], animal, pen, is_in))
+    runs.get_or_insert((name_of(shift), name_of(run)), []).extend(reports)
   }
 
   runs.values().sum(run => most_seen(run) - most_seen(run.filter(fact => fact != sighting)))

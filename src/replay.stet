@@ -124,7 +124,7 @@ pub fn replay(layout: Layout, timeline: Timeline) -> Roundup {
   }
 
   var steps = mergers_and_recounts(layout, timeline)
-  doubles = find_doubles(timeline)
+  (doubles, is_repeat) = find_doubles(timeline)
   stretches = divide(layout, timeline)
   shifts = compared_shifts(timeline, stretches)
   proof pens_come_first(layout, timeline, shifts)
@@ -148,7 +148,7 @@ pub fn replay(layout: Layout, timeline: Timeline) -> Roundup {
   proof sorted_is_script(layout, timeline, shifts, gathered, steps)
   var (corral, findings) = run(steps)
   strays = dispute_hidden(layout, timeline, edit corral)
-  leftovers = dispute_leftovers(layout, timeline, edit corral)
+  leftovers = dispute_leftovers(layout, timeline, is_repeat, edit corral)
   Roundup { corral, findings, shifts, doubles, strays, leftovers }
 }
 
