@@ -47,6 +47,12 @@ test "it's another stray if it's over 10 seconds later, or the same helper's, or
   expect_lines(crossing + [second], ["pen sara-pen = 4 ready"])
 }
 
+test "a third helper sees the same stray as the second, if nothing lies between those two" {
+  reports = crossing + ["bo 1 08:05:02 pass back G 1"]
+  expect_lines(reports + ["eva 1 08:06 pass back G 1"], ["pen sara-pen = 4 disputed"])
+  expect_lines(reports + ["ann 2 08:06 pass back G 1"], ["pen sara-pen = 4 ready"])
+}
+
 test "a third helper sees the same stray, within 10 seconds of the second" {
   reports = crossing + ["bo 1 08:05:08 pass back G 1", "cai 6 08:05:09 merge sara-spare sara-pen"]
   expect_lines(reports + ["eva 1 08:05:18 pass back G 1"], ["pen sara-pen = 4 disputed"])
@@ -107,6 +113,20 @@ test "strays that go in minutes apart, with one leaving in between, all count" {
   )
 }
 
+test "a stray that both saw go in doesn't make up for one that either saw alone" {
+  expect_lines(
+    sorted_by_two + [
+      "ann 2 08:02:00 pass north G 1",
+      "ann 3 08:05:00 pass north G 1",
+      "bo 2 08:05:00 pass north G 1",
+      "cai 3 08:05:01 pass back G 1",
+      "bo 3 08:05:02 pass north G 1",
+      "cai 4 08:10 pass back G 1",
+    ],
+    ["pen sara-pen = 4 disputed"],
+  )
+}
+
 test "a sighting that adds no stray is still in doubt with the rest" {
   reports = sorted_by_two + [
     "bo 2 08:05:00 pass north G 1",
@@ -149,8 +169,11 @@ test "a stray that's seen leaving on both sides of a change of shift accounts fo
 }
 
 test "the later sighting accounts for none, whatever its heads, and whoever else sees the same" {
-  more =
-    each("bo 3 08:50 fix bo 2 2027-03-01T08:05:02Z pass back G 2", "eva 1 08:05:11 pass back G 1")
+  more = each(
+    "bo 3 08:50 fix bo 2 2027-03-01T08:05:02Z pass back G 2",
+    "eva 1 08:05:11 pass back G 1",
+    "eva 1 08:06 pass back G 1",
+  )
   expect_lines(handed_over + [more], ["pen sara-pen = 4 disputed", "doubt north cai/4 stray = yes"])
 }
 

@@ -1,73 +1,68 @@
 // Works out how many animals there were, from several helpers' sightings of one kind at one gate.
 //
-// The sightings fall into runs, and in each run the helper who saw the most is believed. But what
-// two helpers report at most 10 seconds apart is the same animals, so it all goes in the run of the
-// first report, even if that run has ended.
+// A sighting is of animals that its helper hasn't reported yet. Those that others reported at most
+// 10 seconds ago come first, and then any that were reported in the same run. The rest are new.
 import ./handover { max_clock_gap }
 
 pub data Seen { helper: Str, at: Moment, heads: Int }
 
-// Animals that have all been reported by the same helpers. `run` is a place in the list of runs.
-data Lot { heads: Int, last_seen: Moment, run: Int }
+// Animals whose latest report is the same. When another helper reports some, those move to a new
+// lot, whose `earlier` is the place of this one.
+data Lot { seen: Seen, earlier: Int? = none }
 
-// The animals are numbered in the order that they were first reported.
+// Where to start looking in the list of lots.
+data Places { recent: Int = 0, in_run: Int = 0 }
+
 pub type Matcher {
-  lots: Map<Int, Lot> = Map(),     // by the number of their first animal
-  oldest: Int = 0,                 // The animals before this one can no longer be matched.
-  reached: Map<Str, Int> = Map(),  // the first animal that each helper may not have reported
-  runs: List<Run> = [],
+  lots: List<Lot> = [],  // in the order of time
+  run_start: Int = -1,
+  first: Places = Places {},
+  reached: Map<Str, Places> = Map(),  // how far each helper has looked, so no lot is tried again
 }
 
 pub fn Matcher.new() -> Matcher { Matcher {} }
 
-// Takes the next sighting in time, and returns how many animals it adds. `run_start` is the place
-// in the timeline of whatever last ended a run.
+// Takes the next sighting in time, and returns how many of its animals are new. `run_start` is the
+// place in the timeline of whatever last ended a run.
 pub fn Matcher.add(edit self, seen: Seen, run_start: Int) -> Int {
   from seen
 
-  if @runs.last()?.start != run_start { @runs.push(Run { start: run_start }) }
-  while @lots.get(@oldest) is some(lot) and lot.is_too_old_for(seen) {
-    after = @oldest + lot.heads
-    @lots.swap_remove(@oldest)
-    @oldest = after
+  if run_start != @run_start { (@run_start, @first.in_run) = (run_start, @lots.size) }
+  while @lots.get(@first.recent) is some(lot) and seen.at - lot.seen.at > max_clock_gap {
+    @first.recent += 1
   }
 
-  // The oldest are matched first, which leaves the others for this helper's next sighting.
-  edit next = @reached.get_or_insert(seen.helper, 0)
-  next = max(next, @oldest)
-  var unmatched = seen.heads, added = 0
-  while unmatched > 0 {
-    edit lot =
-      @lots.get_or_insert(next, Lot { heads: unmatched, last_seen: seen.at, run: @runs.size - 1 })
-    if lot.is_too_old_for(seen) {
-      next += lot.heads
+  edit reached = @reached.get_or_insert(seen.helper, Places {})
+  var rest = seen
+  reached.recent = match_from(edit @lots, max(reached.recent, @first.recent), edit rest)
+  reached.in_run = match_from(edit @lots, max(reached.in_run, @first.in_run), edit rest)
+  if rest.heads > 0 { @lots.push(Lot { seen: rest }) }
+  rest.heads
+}
+
+// Takes the animals that are matched off a sighting's heads, and returns where to go on next time.
+// The oldest are matched first, which leaves the others for this helper's next sighting.
+fn match_from(edit lots: List<Lot>, first: Int, edit seen: Seen) -> Int {
+  from seen
+
+  var place = first
+  while seen.heads > 0 and place < lots.size {
+    if lots[place].seen.heads == 0 or has_reported(lots, place, seen.helper) {
+      place += 1
       continue
     }
 
-    rest = Lot { ..lot, heads: lot.heads - unmatched }
-    lot.heads = min(lot.heads, unmatched)
-    lot.last_seen = seen.at
-    added += @runs[lot.run].add(seen.helper, lot.heads)
-    unmatched -= lot.heads
-    next += lot.heads
-    if rest.heads > 0 { @lots[next] = rest }
+    heads = min(lots[place].seen.heads, seen.heads)
+    lots[place].seen.heads -= heads
+    seen.heads -= heads
+    lots.push(Lot { seen: Seen { ..seen, heads }, earlier: place })
   }
 
-  added
+  place
 }
 
-fn Lot.is_too_old_for(self, seen: Seen) -> Bool { seen.at - @last_seen > max_clock_gap }
-
-// How many animals each helper has seen in a run, and the most that any has.
-type Run { start: Int, sums: Map<Str, Int> = Map(), most: Int = 0 }
-
-// Returns how many of these animals no other helper has already reported.
-fn Run.add(edit self, helper: Str, heads: Int) -> Int {
-  from helper
-
-  edit sum = @sums.get_or_insert(helper, 0)
-  sum += heads
-  added = max(sum - @most, 0)
-  @most += added
-  added
+fn has_reported(lots: [Lot], place: Int, helper: Str) -> Bool {
+  lot = lots[place]
+  lot.seen.helper == helper
+    or (lot.earlier is some(earlier) and has_reported(lots, earlier, helper))
 }

@@ -369,51 +369,42 @@ fn is_merged_away(facts: [Fact], pen: Str, after: Fact, before: Fact) -> Bool {
   )
 }
 
-// Each animal that went through a sighting's gate, up to that sighting, as the reports that are of
-// it.
-fn animals_through(facts: [Fact], sighting: Fact, is_in: Bool) -> List<List<Fact>> {
+// How many of a sighting's animals nobody else has reported. Each is first taken for one that was
+// reported within 10 seconds, or else for one that was reported in the same shift and run.
+fn new_heads(facts: [Fact], sighting: Fact, is_in: Bool) -> Int {
   :pass(gate, animal, _) = sighting.event else panic("it's a sighting")
+  if not is_in and doubles_of(facts, sighting).any(other => other.tick < sighting.tick) { return 0 }
+
+  pen = if is_in { gate.to } else { gate.from }
+
+  // Each animal is a list of its reports, the latest first. The one that has waited longest is
+  // first.
   var animals = List<List<Fact>>()
   for fact in facts.filter(fact => fact.order() <= sighting.order()) {
     :pass(g, a, heads) = fact.event else continue
+    (shift, run) = (shift_at(facts, gate, fact.tick), run_of(facts, fact, animal, pen, is_in))
     if g != gate or a != animal { continue }
-    if is_in and shift_at(facts, gate, fact.tick) != shift_at(facts, gate, sighting.tick) {
-      continue
-    }
-
-    if is_in and is_merged_away(facts, gate.to, fact, sighting) { continue }
+    if is_in and shift != shift_at(facts, gate, sighting.tick) { continue }
+    if is_in and is_merged_away(facts, pen, fact, sighting) { continue }
     for _ in 0..heads {
-      same = animals.find_where(
-        reports => reports.all(other => other.helper != fact.helper)
-          and reports.any(other => seconds(fact.tick) - seconds(other.tick) <= 10)
+      recent = animals.find_where(
+        it => not has_report_by(it, fact.helper) and seconds(fact.tick) - seconds(it[0].tick) <= 10
       )
-      if same is some(index) { animals[index].push(fact) } else { animals.push([fact]) }
+      in_run = animals.find_where(
+        it => not has_report_by(it, fact.helper)
+          and shift_at(facts, gate, it[0].tick) == shift
+          and run_of(facts, it[0], animal, pen, is_in) == run
+      )
+      earlier = (recent else in_run).map(index => animals.remove(index)) else []
+      animals.push([fact] + earlier)
     }
   }
 
-  animals
+  animals.count(reports => reports == [sighting])
 }
 
-// How many animals a sighting adds to the most that any one helper has seen in each run. An animal
-// is in the run of its first report.
-fn new_heads(facts: [Fact], sighting: Fact, is_in: Bool) -> Int {
-  :pass(gate, animal, _) = sighting.event else panic("it's a sighting")
-  pen = if is_in { gate.to } else { gate.from }
-  if not is_in and doubles_of(facts, sighting).any(other => other.tick < sighting.tick) { return 0 }
-
-  var runs = Map<(Text, Text), List<Fact>>()
-  for reports in animals_through(facts, sighting, is_in) {
-    (shift, run) =
-      (shift_at(facts, gate, reports[0].tick), run_of(facts, reports[0], animal, pen, is_in))
-    runs.get_or_insert((name_of(shift), name_of(run)), []).extend(reports)
-  }
-
-  runs.values().sum(run => most_seen(run) - most_seen(run.filter(fact => fact != sighting)))
-}
-
-// Each report is listed once for each animal.
-fn most_seen(reports: [Fact]) -> Int {
-  Helper.all.map(helper => reports.count(fact => fact.helper == helper)).max() else 0
+fn has_report_by(reports: [Fact], helper: Helper) -> Bool {
+  reports.any(fact => fact.helper == helper)
 }
 
 // The reports of an animal in each recounted pen that more of them went into than came out of.
