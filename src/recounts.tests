@@ -163,6 +163,64 @@ test "a helper who repeats their own contradicting recount clears its dispute" {
   expect_lines(repeated, ["pen sara-pen = 5 ready", "holds sara-pen A = 1"])
 }
 
+const four_in: List<Str> = [
+  "cai 1 08:00 pass in S 4",
+  "cai 2 08:00 pass in G 3",
+  "cai 3 08:01 pass north S 4",
+]
+
+const lost_part: List<Str> = four_in + [
+  "ann 1 08:30 recount sara-pen 5",
+  "ann 2 08:50 part 1 S 4",
+  "bo 1 08:30 recount sara-pen 4",
+  "bo 2 08:50 part 1 S 4",
+]
+
+test "a whole recount is disputed by an unfinished one of the same moment, whatever their names" {
+  expect_lines(lost_part, [
+    "pen sara-pen = 4 disputed",
+    "recount sara-pen ann/1 = 4 of 5",
+    "recount sara-pen bo/1 = 0",
+  ])
+  expect lines_of("disputed", lost_part) == ["disputed sara-pen bo/1 = yes"]
+
+  swapped =
+    lost_part.map(line => line.replace("ann", "eli").replace("bo", "ann").replace("eli", "bo"))
+  expect_lines(swapped.map(line => line[..]), ["pen sara-pen = 4 disputed"])
+}
+
+test "that dispute ends when the unfinished recount is voided, or its helper agrees" {
+  settled: List<Str> =
+    each(["ann 3 08:50 void ann 1"], ["ann 3 08:40 recount sara-pen 4", "ann 4 08:50 part 3 S 4"])
+  expect_lines(lost_part + settled, ["pen sara-pen = 4 ready"])
+}
+
+const four_counted: List<Str> = ["dag 1 08:30 recount sara-pen 4", "dag 2 08:50 part 1 S 4"]
+const unfinished: List<Str> = ["ann 1 08:20 recount sara-pen 5", "ann 2 08:50 part 1 S 4"]
+
+test "a whole recount is disputed by any earlier unfinished one of another helper's, with other heads" {
+  between: List<Str> = each(
+    [],
+    ["bo 1 08:25 recount sara-pen 4"],
+    ["dag 3 08:25 recount sara-pen 6"],
+    ["bo 1 08:25 pass east S 1", "bo 2 08:25 recount sara-spare 0"],
+  )
+  reports = four_in + unfinished + between + four_counted
+  expect_lines(reports, ["pen sara-pen = 4 disputed"])
+  expect lines_of("disputed", reports) == ["disputed sara-pen dag/1 = yes"]
+}
+
+test "it clears one that has its heads or its helper, or if something happened in between" {
+  recounts: List<Str> = each(
+    four_counted + ["ann 1 08:20 recount sara-pen 4", "ann 2 08:50 part 1 S 3"],
+    unfinished + ["ann 3 08:30 recount sara-pen 4", "ann 4 08:50 part 3 S 4"],
+    unfinished + four_counted + ["cai 4 08:25 pass out S 1"],
+    unfinished + four_counted + ["cai 4 08:25 merge sara-spare sara-pen"],
+    unfinished + four_counted + ["cai 4 08:25 recount sara-pen 4", "cai 5 08:50 part 4 S 4"],
+  )
+  expect_lines(four_in + recounts, ["pen sara-pen = 4 ready"])
+}
+
 // ## Sorting on
 
 const sorted_on: List<Str> =
