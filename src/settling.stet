@@ -80,6 +80,39 @@ pub proof fn a_doubtful_recount_holds_up_release(
   }
 }
 
+// If two helpers counted different heads in a pen with nothing in between, it isn't ready until a
+// later whole recount, whether or not either of theirs is finished.
+pub proof fn different_heads_hold_up_release(
+  layout: Layout,
+  timeline: Timeline,
+  first: Int,
+  second: Int,
+  pen: Name,
+) {
+  require 0 <= first < second < timeline.entries.size
+
+  spec (one, other) = (timeline.entries[first], timeline.entries[second])
+  spec later = timeline.entries[second + 1..]
+
+  require one.0.helper != other.0.helper
+  require one.1.event is :recount(its_pen, heads)
+    and other.1.event is :recount(other_pen, other_heads)
+    and its_pen == pen
+    and other_pen == pen
+    and heads != other_heads
+  require every entry in timeline.entries[first + 1..second] {
+    not (disturbs(layout, entry, pen) or is_whole_recount(timeline, entry, pen))
+  }
+
+  require not is_cleared(timeline, pen, later)
+
+  claim if replay(layout, timeline) returns roundup {
+    not is_ready(layout, roundup.corral, ends_up(pen, later))
+  }
+
+  a_doubtful_recount_holds_up_release(layout, timeline, second, pen)
+}
+
 // Old slips don't come back. After a whole recount that contradicts no other, sorting can go on,
 // and only a stray disputes the pen unless there's a new cause.
 pub proof fn a_whole_recount_settles_its_pen(
