@@ -26,6 +26,8 @@
 13. A brief `watch` is as fresh as a plain one, so it never calls my pen ready against a report that
     was already confirmed.
 14. One stray that two helpers see leave, at most 10 seconds apart, never accounts for two.
+15. A whole recount never makes my pen ready against another helper's different HEADS, finished or
+    not, with nothing in between.
 
 Rules 4, 5 and 11 go by what the reports can show. README.md gives the limits.
 

@@ -183,12 +183,21 @@ fn is_about(fact: Fact, pen: Pen) -> Bool {
 }
 
 fn contradicts_another(facts: [Fact], recount: Fact, pen: Pen) -> Bool {
-  earlier = facts.filter(fact => fact.order() < recount.order())
-  previous = earlier.last_where(fact => is_whole_recount(facts, fact, pen.word)) else return false
-  (was, now) = (makeup_of(facts, previous), makeup_of(facts, recount))
-  previous.helper != recount.helper
-    and not earlier.any(fact => fact.order() > previous.order() and is_about(fact, pen))
-    and Animal.all.any(animal => was.count(it => it == animal) != now.count(it => it == animal))
+  now = makeup_of(facts, recount)
+  for fact in facts.filter(fact => fact.order() < recount.order()).reversed() {
+    if is_about(fact, pen) { return false }
+    :recount(it, heads) = fact.event else continue
+    if it != pen { continue }
+    if is_whole_recount(facts, fact, pen.word) {
+      was = makeup_of(facts, fact)
+      return fact.helper != recount.helper
+        and Animal.all.any(animal => was.count(a => a == animal) != now.count(a => a == animal))
+    }
+
+    if fact.helper != recount.helper and heads != now.size { return true }
+  }
+
+  false
 }
 
 // The report that began the stretch of a sighting.

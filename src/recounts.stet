@@ -45,24 +45,41 @@ pub spec fn disturbs(layout: Layout, entry: Entry, pen: Name) -> Bool {
   }
 }
 
-// The place of a pen's last whole recount among these entries, unless it was disturbed afterward.
-spec fn standing_recount(layout: Layout, timeline: Timeline, entries: [Entry], pen: Name) -> Int? {
-  index = try entries.find_last_where(
-    entry => is_whole_recount(timeline, entry, pen) or disturbs(layout, entry, pen)
-  )
-  if disturbs(layout, entries[index], pen) { none } else { index }
+// Whether one of these entries is a recount of a pen that has since had no whole one, and hasn't
+// been disturbed.
+spec fn stands(
+  layout: Layout,
+  timeline: Timeline,
+  entries: [Entry],
+  index: Int,
+  pen: Name,
+) -> Bool {
+  entries.get(index)?.1.event is some(:recount(it, _))
+    and it == pen
+    and every i in index + 1..entries.size {
+      not (is_whole_recount(timeline, entries[i], pen) or disturbs(layout, entries[i], pen))
+    }
+}
+
+// Whether an earlier recount is another helper's, and has other heads, or is whole and differs in
+// some kind.
+spec fn is_at_odds(timeline: Timeline, earlier: Entry, id: ReportId, heads: PenHeads) -> Bool {
+  :recount(pen, its_heads) = earlier.1.event else return false
+  earlier.0.helper != id.helper
+    and (its_heads != heads
+      or (is_whole_recount(timeline, earlier, pen) and any kind: Kind {
+        count_in(timeline.parts_of(earlier.0), kind) != count_in(timeline.parts_of(id), kind)
+      }))
 }
 
 // Whether a whole recount differs from another helper's of the same animals.
 pub spec fn contradicts_another(layout: Layout, timeline: Timeline, entry: Entry) -> Bool {
   opaque
 
-  :recount(pen, _) = entry.1.event else return false
+  :recount(pen, heads) = entry.1.event else return false
   earlier = timeline.before(entry)
-  index = standing_recount(layout, timeline, earlier, pen) else return false
-  other = earlier[index].0
-  is_whole_recount(timeline, entry, pen) and other.helper != entry.0.helper and any kind: Kind {
-    count_in(timeline.parts_of(other), kind) != count_in(timeline.parts_of(entry.0), kind)
+  is_whole_recount(timeline, entry, pen) and any i in 0..earlier.size {
+    stands(layout, timeline, earlier, i, pen) and is_at_odds(timeline, earlier[i], entry.0, heads)
   }
 }
 
@@ -71,10 +88,11 @@ pub fn find_contradictions(layout: Layout, timeline: Timeline) -> Set<ReportId> 
     result.has(entry.0) == contradicts_another(layout, timeline, entry)
   }
 
-  var standing = Map<Name, Int>(), found = Set<ReportId>()
+  var standing = Map<Name, List<Int>>(), found = Set<ReportId>()
   for index, (id, observation) in timeline.entries {
-    invariant every pen: Name {
-      standing.get(pen) == standing_recount(layout, timeline, timeline.entries[..index], pen)
+    invariant every pen: Name, i: Int {
+      (standing.get(pen) is some(places) and places.has(i))
+        == stands(layout, timeline, timeline.entries[..index], i, pen)
     }
 
     invariant every i, entry in timeline.entries {
@@ -82,12 +100,14 @@ pub fn find_contradictions(layout: Layout, timeline: Timeline) -> Set<ReportId> 
     }
 
     match observation.event {
-      :recount(pen, heads) if heads_in(timeline.parts_of(id)) == heads => {
-        previous = standing.put(pen, index) else continue
-        other = timeline.entries[previous].0
-        if other.helper != id.helper and differ(timeline.parts_of(other), timeline.parts_of(id)) {
-          found.add(id)
+      :recount(pen, heads) => {
+        edit places = standing.get_or_insert(pen, [])
+        if heads_in(timeline.parts_of(id)) == heads {
+          if places.any(i => disagrees(timeline, timeline.entries[i], id, heads)) { found.add(id) }
+          places.clear()
         }
+
+        places.push(index)
       }
       :pass(name, _, _) if not standing.is_empty() => {
         gate = layout.gates.get(name) else panic("an observation's gate is in the layout")
@@ -98,11 +118,20 @@ pub fn find_contradictions(layout: Layout, timeline: Timeline) -> Set<ReportId> 
         standing.swap_remove(from)
         standing.swap_remove(into)
       }
-      :pass(_, _, _) | :shift(_, _) | :recount(_, _) | :part(_, _, _) => {}
+      :pass(_, _, _) | :shift(_, _) | :part(_, _, _) => {}
     }
   }
 
   found
+}
+
+fn disagrees(timeline: Timeline, earlier: Entry, id: ReportId, heads: PenHeads) -> Bool {
+  claim result == is_at_odds(timeline, earlier, id, heads)
+
+  parts = timeline.parts_of(earlier.0)
+  earlier.0.helper != id.helper
+    and earlier.1.event is :recount(_, its_heads)
+    and (its_heads != heads or (heads_in(parts) == heads and differ(parts, timeline.parts_of(id))))
 }
 
 fn differ(a: [Part], b: [Part]) -> Bool {
