@@ -62,7 +62,11 @@ fn match_from(edit lots: List<Lot>, first: Int, edit seen: Seen) -> Int {
 }
 
 fn has_reported(lots: [Lot], place: Int, helper: Str) -> Bool {
-  lot = lots[place]
-  lot.seen.helper == helper
-    or (lot.earlier is some(earlier) and has_reported(lots, earlier, helper))
+  var next: Int? = place
+  while next is some(at) {
+    if lots[at].seen.helper == helper { return true }
+    next = lots[at].earlier
+  }
+
+  false
 }
