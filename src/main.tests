@@ -1,5 +1,6 @@
 // These tests run the real main on a simulated network, disk and clock.
 import random
+import sim
 import tasks
 import server/scenarios {
   checkpoint, power_loss, send_sigterm, set_disk_fault, start, stored_rows, udp_connect_to, wait,
@@ -697,6 +698,79 @@ test "helpers who report, watch and watch briefly at the same time are each sent
     whole = follow_pushes("cai", whole_page).shown
     expect whole["total"] == "1" and whole["tally in first bo"] == "1 compared"
     expect follow_pushes("dag", brief_page).shown == brief_part(whole)
+  })
+}
+
+// ## Watches that cross
+
+// Sends one of Dag's requests from a port after a delay, and returns all that comes to that port
+// until it falls silent.
+fn pages_after(delay: Duration, port: Str, request: Str) -> List<Text> {
+  wait(delay)
+  var pages = List<Text>(), page = exchange(port, "{token("dag")} {request}")
+  while page != "" {
+    pages.push(page)
+    page = exchange(port, "")
+  }
+
+  pages
+}
+
+// Ann's first report starts a pause of 100 ms between redraws, so a `watch` after Eli's has to
+// wait.
+fn report_during_a_pause() {
+  _ = tasks.all(
+    () => report("ann", 100, 0, "merge gaup-pen corral"),
+    () => {
+      wait(20ms)
+      report("eli", 3, 11, one_calf)
+    },
+  )
+}
+
+// Work takes no time here, so one report stands for each helper's 2,000, and it's the pause that
+// makes the first `watch` wait.
+test "of two watches from different ports, the later is pushed the next change" {
+  gap = each(1ms, 50ms, 200ms)
+  with_server(() => {
+    udp_connect_to("relay", 8090)
+    expect report("ann", 1, 0, "pass in sara-1 calf male 2000") == "ok 1"
+    for helper in ["bo", "cai"] {
+      expect report(helper, 1, 1, "pass north sara-1 calf male 2000") == "ok 1"
+    }
+
+    expect report("eli", 1, 10, "shift in eli") == "ok 1"
+    expect report("eli", 2, 10, "shift north eli") == "ok 2"
+    wait(1s)
+    (_, old_port, new_port) = simulate(only: [], () => {
+      sim.set_max_delay(0ms)  // This keeps the two in order on their way to the server.
+      tasks.all(
+        () => report_during_a_pause(),
+        () => pages_after(40ms, "dag", "watch 0"),
+        () => pages_after(40ms + gap, "relay", "watch 0 brief"),
+      )
+    })
+
+    expect old_port.size == 1 and new_port.size == 1
+
+    var dag = Handheld {}
+    _ = dag.receive_last(new_port[0])
+    expect report("eli", 4, 12, "pass north gaup-1 calf male 1") == "ok 4"
+    expect dag.receive_last(exchange("relay", "")) == ["pen sara-pen = 2001 mixed"]
+    expect exchange("dag", "") == ""
+  })
+}
+
+test "nothing is pushed to the old port while a watch from a new one waits for its answer" {
+  with_server(() => {
+    udp_connect_to("relay", 8090)
+    var old_port = Handheld {}
+    old_port.catch_up("dag")
+    wait(1s)
+    (_, pages) =
+      tasks.all(() => report_during_a_pause(), () => pages_after(40ms, "relay", "watch 0 brief"))
+    expect pages.size == 1 and pages[0].lines().has("total = 1")
+    expect exchange("dag", "") == ""
   })
 }
 
