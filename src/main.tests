@@ -774,6 +774,48 @@ test "nothing is pushed to the old port while a watch from a new one waits for i
   })
 }
 
+type Pause = Int where 1 <= it <= 120
+
+// Each comes this many milliseconds after the one before, and from a port of its own.
+data Watch { pause: Pause, is_brief: Bool }
+type Watches = List<Watch> where 1 <= it.size <= 4
+
+test "every watch is answered, and changes are pushed just where and as the last one asked" (
+  watches: Watches,
+) {
+  with_server(() => {
+    for i in 0..watches.size { udp_connect_to("port-{i}", 8090) }
+
+    wait(1s)
+    (_, replies) = simulate(only: [], () => {
+      sim.set_max_delay(0ms)
+      tasks.all(
+        () => report_during_a_pause(),
+        () => tasks.map_index(
+          watches.size,
+          i => pages_after(
+            40ms + 1ms * watches[..i + 1].sum(watch => Int(watch.pause)),
+            "port-{i}",
+            if watches[i].is_brief { "watch 0 brief" } else { "watch 0" },
+          ),
+        ),
+      )
+    })
+
+    expect replies.all(pages => pages.size == 1)
+
+    expect report("ann", 1, 12, "pass north gaup-1 calf male 1") == "ok 1"
+    last = watches.size - 1
+    for i in 0..last { expect exchange("port-{i}", "") == "" }
+
+    var dag = Handheld {}, ann = Handheld {}
+    _ = dag.receive_last(replies[last][0])
+    dag.await_push("port-{last}")
+    ann.catch_up("ann")
+    expect dag.shown == if watches[last].is_brief { brief_part(ann.shown) } else { ann.shown }
+  })
+}
+
 // ## Against the model
 
 type Draws = List<Draw> where it.size <= 12
