@@ -28,6 +28,7 @@
 14. One stray that two helpers see leave, at most 10 seconds apart, never accounts for two.
 15. A whole recount never makes my pen ready against another helper's different HEADS, finished or
     not, with nothing in between.
+16. Changes are pushed where, and as, my last `watch` asked.
 
 Rules 4, 5 and 11 go by what the reports can show. README.md gives the limits.
 
@@ -55,7 +56,7 @@ Rules 4, 5 and 11 go by what the reports can show. README.md gives the limits.
   out of range, name that helper in the shift.
 - A `watch` is answered with every confirmed report taken in, unless it's a plain one that's partway
   through the whole board's pages. A brief one waits for them on every page, to keep rule 13.
-- Changes are pushed to the one address that a helper last watched from, in the form that they last
-  asked for.
+- A `watch` from a new address, or in a new form, stops the old pushes as soon as it arrives, even
+  while it waits for its own answer.
 - An edit to the layout applies, after a restart, to the whole roundup. The server won't start if
   the layout lacks a gate or a pen that a saved report names.

@@ -18,22 +18,25 @@ const pause_between_redraws = 100ms
 
 const board_redrawn = tasks.Notify.new()
 
-// `cursor` is as far as it has been sent. If a page was lost, its next `watch` sets that back.
-data Watcher {
-  address: net.Peer,
-  form: Form,
-  cursor: Cursor,
-  is_paging: Bool,
-  until: MonotonicTime,
-}
+// Where a `watch` came from, and what it asked for.
+pub data Destination { address: net.Peer, form: Form }
 
-pub shared port Mirror = Audience { drawn_count, is_paging, watch, publish }
+// `cursor` is as far as it has been sent. If a page was lost, its next `watch` sets that back.
+data Watcher { destination: Destination, cursor: Cursor, is_paging: Bool, until: MonotonicTime }
+
+pub shared port Mirror = Audience { drawn_count, is_paging, note_arrival, watch, publish }
 
 // Reports are only ever added, so `drawn`, the number that the board takes in, says how fresh it
-// is.
-pub type Audience { feeds: Feeds, drawn: Size, watchers: Map<Name, Watcher> = Map() }
+// is. `last_asked` is from each helper's last `watch` to arrive, which may not be answered yet.
+pub type Audience {
+  feeds: Feeds,
+  drawn: Size,
+  last_asked: Map<Name, Destination> = Map(),
+  watchers: Map<Name, Watcher> = Map(),
+}
+  claim every helper, watcher in @watchers { @last_asked.get(helper) == watcher.destination }
   claim every _, watcher in @watchers {
-    watcher.is_paging or @feeds.in_form(watcher.form).can_push_from(watcher.cursor)
+    watcher.is_paging or @feeds.in_form(watcher.destination.form).can_push_from(watcher.cursor)
   }
   claim every method {
     every form: Form { @feeds.in_form(form).follows((old self).feeds.in_form(form)) }
@@ -54,26 +57,40 @@ pub fn Audience.drawn_count(self) -> Size { @drawn }
 // more.
 pub fn Audience.is_paging(self, helper: Name, cursor: Cursor) -> Bool {
   watcher = @watchers.get(helper) else return false
-  watcher.form is :whole and watcher.is_paging and watcher.cursor == cursor
+  watcher.destination.form is :whole and watcher.is_paging and watcher.cursor == cursor
 }
 
+// Notes that a `watch` has arrived, and stops any pushes that it doesn't ask for.
+pub fn Audience.note_arrival(edit self, helper: Name, destination: Destination) {
+  claim every name: Name {
+    @last_asked.get(name) == if name == helper { destination } else { (old @last_asked).get(name) }
+  }
+
+  @last_asked[helper] = destination
+  if @watchers.get(helper)?.destination != destination { @watchers.swap_remove(helper) }
+}
+
+// Returns the page that answers a `watch`. Changes follow it, unless a later one has asked
+// otherwise.
 pub fn Audience.watch(
   edit self,
   helper: Name,
-  address: net.Peer,
+  destination: Destination,
   cursor: Cursor,
-  form: Form,
   now: MonotonicTime,
 ) -> Page {
-  claim result.from == cursor and @feeds.in_form(form).has_page(result)
-  claim @watchers.get(helper) is some(watcher)
-    and watcher.address == address
-    and watcher.form == form
+  claim result.from == cursor and @feeds.in_form(destination.form).has_page(result)
+  claim identical(@last_asked, old @last_asked)
+  claim if @last_asked.get(helper) == destination {
+    @watchers.get(helper)?.destination == destination
+  } else {
+    identical(@watchers, old @watchers)
+  }
 
-  page = @feeds.in_form(form).page_after(cursor)
+  page = @feeds.in_form(destination.form).page_after(cursor)
+  if @last_asked.get(helper) != destination { return page }
   @watchers[helper] = Watcher {
-    address,
-    form,
+    destination,
     cursor: page.to,
     is_paging: not page.is_last,
     until: now + watch_period,
@@ -90,13 +107,15 @@ pub fn Audience.publish(
   now: MonotonicTime,
 ) -> List<(net.Peer, Page)> {
   claim identical(@feeds.in_form(:whole).board, latest)
+  claim identical(@last_asked, old @last_asked)
 
-  // A page is of the form that the watcher at its address asked for.
+  // A page goes where, and as, a watcher's last `watch` asked.
   claim every (address, page) in result {
-    any _, watcher in old @watchers {
-      watcher.address == address
-        and @feeds.in_form(watcher.form).has_page(page)
-        and @feeds.in_form(watcher.form).can_push_from(page.from)
+    any helper, watcher in old @watchers {
+      @last_asked.get(helper) == watcher.destination
+        and watcher.destination.address == address
+        and @feeds.in_form(watcher.destination.form).has_page(page)
+        and @feeds.in_form(watcher.destination.form).can_push_from(page.from)
     }
   }
 
@@ -107,12 +126,12 @@ pub fn Audience.publish(
 
   var pages = List<(net.Peer, Page)>()
   for _, edit watcher in @watchers {
-    feed = @feeds.in_form(watcher.form)
+    feed = @feeds.in_form(watcher.destination.form)
     if watcher.is_paging or watcher.cursor == feed.end { continue }
     page = feed.page_after(watcher.cursor)
     watcher.cursor = page.to
     watcher.is_paging = not page.is_last
-    pages.push((watcher.address, page))
+    pages.push((watcher.destination.address, page))
   }
 
   pages
@@ -123,12 +142,18 @@ pub fn Audience.publish(
 // board's later pages don't wait again, or a handheld could fall ever further behind a busy corral.
 // Brief pages are few enough for each to wait.
 pub fn answer_watch(helper: Name, address: net.Peer, cursor: Cursor, form: Form) -> Text? {
-  if form is :brief or not Mirror.is_paging(helper, cursor) {
+  destination = Destination { address, form }
+  must_wait = form is :brief or not Mirror.is_paging(helper, cursor)
+
+  // Nothing may wait between a datagram's arrival and this, or a later `watch` could get here
+  // first.
+  Mirror.note_arrival(helper, destination)
+  if must_wait {
     saved = database.state().report_count()
     if not board_redrawn.wait_until(() => Mirror.drawn_count() >= saved) { return none }
   }
 
-  protocol.page(Mirror.watch(helper, address, cursor, form, Clock.monotonic()), Clock.now())
+  protocol.page(Mirror.watch(helper, destination, cursor, Clock.monotonic()), Clock.now())
 }
 
 // Runs until it's canceled.
