@@ -98,7 +98,19 @@ fn mark_repeats(timeline: Timeline, groups: Groups) -> List<Bool> {
   claim every i, entry in timeline.entries { result[i] == may_be_a_repeat(timeline, entry) }
 
   var is_repeat = List.filled(timeline.entries.size, false)
-  for _, group in groups { mark_second_of_each_pair(group, edit is_repeat) }
+  for at in 0..groups.size {
+    invariant every i in 0..is_repeat.size {
+      is_repeat[i] == any done in 0..at {
+        is_second(groups.value_at(done), groups.value_at(done).size, i)
+      }
+    }
+
+    mark_second_of_each_pair(groups.value_at(at), edit is_repeat)
+  }
+
+  prove every i, entry in timeline.entries { is_repeat[i] == may_be_a_repeat(timeline, entry) } by {
+    seconds_are_repeats(timeline, groups, i)
+  }
 
   is_repeat
 }

@@ -95,3 +95,29 @@ proof fn pairs_are_doubles(timeline: Timeline, groups: Groups, index: Int) {
     prove may_count_twice(timeline, entries[index]) == has_pair(groups.value_at(at), index)
   }
 }
+
+proof fn seconds_are_repeats(timeline: Timeline, groups: Groups, index: Int) {
+  require are_grouped(timeline, timeline.entries.size, groups), 0 <= index < timeline.entries.size
+  claim may_be_a_repeat(timeline, timeline.entries[index]) == any at in 0..groups.size {
+    is_second(groups.value_at(at), groups.value_at(at).size, index)
+  }
+
+  entries = timeline.entries
+  prove every _, group in groups {
+    every a in group, b in group {
+      is_pair(a, b) == may_be_one_animal(timeline, entries[a.index], entries[b.index])
+    }
+  }
+
+  // Two sightings of one moment are in one shift, so a pair's order is that of its times.
+  prove every _, group in groups {
+    every j in 0..group.size, i in 0..group.size {
+      if is_pair(group[j], group[i]) { (i < j) == (group[i].at < group[j].at) }
+    }
+  }
+
+  if entries[index].1.event is :pass(gate, kind, _) and groups.position((gate, kind)) is some(at) {
+    group = groups.value_at(at)
+    prove may_be_a_repeat(timeline, entries[index]) == is_second(group, group.size, index)
+  }
+}
