@@ -1,10 +1,7 @@
 # Notes
 
 ## Open questions about the spec
-- **What should a handheld get if it changes between `watch` and `watch … brief`, and keeps its
-  cursor?** The ticket doesn't say. If we only left lines out, its copy would lack some of them, or
-  keep old ones, against rule 6. So it gets `clear` and starts again, as from cursor 0. For the same
-  reason as then, README.md tells it to use a new port (the handheld's rule 4).
+None.
 
 ## Rules that must always hold
 1. Moving animals between pens, or merging pens, never changes the total.
@@ -48,6 +45,9 @@ Rules 4, 5 and 11 go by what the reports can show. README.md gives the limits.
 - An animal always arrives where it was reported to, even if the pen that it left didn't have it.
   That pen's shortage is made up only by an arrival from before, or cleared by a whole recount, and
   goes with it in a merger.
+- In counting left-over strays, a sighting is first matched with the animals that other helpers
+  reported in the last 10 seconds, the oldest first. An animal goes by its latest report, so a third
+  helper is matched with the second.
 - A pen that has had a whole recount is disputed stretch by stretch from then on, even after it's
   merged away and used again. The pen that it's merged into doesn't inherit that.
 - The stretch that a whole recount begins is compared for the pen across the gate too, so helpers

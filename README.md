@@ -117,9 +117,12 @@ pen, since a missing part may be a stray.
 
 **Two helpers' recounts** never add up. If a whole recount differs in any kind from the pen's previous
 whole one, which was another helper's, with no sighting at the pen's gates and no merger with it in
-between, the later one counts and clears, but then disputes the pen itself.
+between, the later one counts and clears, but then disputes the pen itself. So does a whole recount
+that follows another helper's unfinished one with different HEADS, if none of those things and no
+whole recount of the pen lies in between. An unfinished one with the same HEADS, or by the same
+helper, is just cleared.
 
-Both of these disputes follow mergers, and a later whole recount clears them.
+All of these disputes follow mergers, and a later whole recount clears them.
 
 ### Doubts
 **An animal that may have counted twice.** Two sightings are in doubt when they're of one kind, at
@@ -136,9 +139,18 @@ each part of one, even an unfinished one, is followed like a sighting that enter
 **Strays that are left over.** If two strays went in and one was seen leaving, a recount mustn't hide
 the other. So where an animal is a stray, each one that leaves accounts for only one. If a pen has
 had a whole recount, or took in one that had, and would be ready though some are unaccounted for,
-their sightings and parts are in doubt in the same way. Helpers of one shift are taken to see the
-same animals, and a recount to see those that were already there. Report the rest leaving, or correct
-the reports.
+their sightings and parts are in doubt in the same way. Report the rest leaving, or correct the
+reports. The strays that go in, and those that leave, are counted like this:
+- Two helpers of one shift who report one kind at most 10 seconds apart are taken to see the same
+  animals, head for head, even with a sighting going the other way, a merger into the pen or a recount
+  between them. One helper's own sightings always add up.
+- Further apart, they're taken to see the same animals until one of that kind goes the other way, or
+  the pen is merged away. For strays that leave, a merger into the pen or a whole recount ends that too.
+- A stray that's seen going in on both sides of a change of shift, or of the pen's being merged away,
+  counts twice. One that's seen leaving within 10 seconds across either counts once.
+- Of two sightings of a stray leaving that are in doubt as `twice`, the later accounts for none,
+  whatever its heads. If two animals really left, fix a time.
+- A recount is taken to see the strays that were already there.
 
 ### The board
 Send `watch CURSOR`, with 0 at first. The reply is a page headed `board FROM TO more|end TIME`, and
@@ -163,7 +175,7 @@ for the next 30 seconds further pages are pushed as the board changes. For a sho
 | `recount PEN HELPER/NUMBER = SUM of HEADS` | A recount is unfinished, and its parts add up to SUM. |
 | `disputed PEN GATE = yes` | The helpers at that gate differ about this pen's animals, or a sighting there is in doubt. For a recount or its part, the recount's HELPER/NUMBER stands in for GATE, here and in `doubt`. |
 | `doubt GATE HELPER/NUMBER twice = yes` | That sighting may be of an animal that was also reported in another shift. |
-| `doubt GATE HELPER/NUMBER stray = yes` | That sighting or part may be of a stray that a family's pen doesn't show. Both kinds of `doubt` line show even where the pen is already disputed. |
+| `doubt GATE HELPER/NUMBER stray = yes` | That sighting or part may be of a stray that a family's pen doesn't show. Both kinds of `doubt` line show even where the pen is already disputed, except for left-over strays. |
 | `tally GATE SHIFT HELPER = HEADS counted\|compared` | SHIFT is `first`, or the report that began it, as in `ann/7`. |
 | `differs GATE SHIFT EARMARK AGE SEX HELPER = N` | One helper's count of a kind whose sums differ. A helper with no such line saw none. |
 | `split GATE SHIFT STRETCH EARMARK AGE SEX HELPER = N` | The same for one stretch, if the helpers' sums are equal. STRETCH is `first`, or the report that began it. |
@@ -173,9 +185,10 @@ Send `watch CURSOR brief` to get only the `total`, `found` and `pen` lines. The 
 rules are the same. The other lines take no room and no pages, and nothing is pushed while only they
 change. Any other word after the cursor gets `unknown`.
 
-Changes are pushed to the address that a helper last watched from, in the form that they last asked
-for. A cursor belongs to its form. If it's sent with the other, the reply begins with `clear` and
-starts again, as from cursor 0. **So use a new port on changing form too** (rule 4).
+Every `watch` is answered, and a helper's last to reach the server decides the address that changes
+are pushed to, and their form. A cursor belongs to its form. If it's sent with the other, the reply
+begins with `clear` and starts again, as from cursor 0. **So use a new port on changing form too**
+(rule 4).
 
 ## Limits
 - **Whole tallies are compared,** and not single animals. So these can go unseen, and a pen can be
@@ -187,19 +200,47 @@ starts again, as from cursor 0. **So use a new port on changing form too** (rule
 - **A recount is trusted as of its one moment, so shut the pen's gates meanwhile.** An animal that
   passes during the count can be missed, or counted twice.
 - A helper who repeats their own contradicting recount clears its dispute, since the pen's previous
-  whole recount is then their own. Nobody else has to agree.
+  whole recount is then their own. Nobody else has to agree. That also goes for one that contradicted
+  an unfinished recount.
+- An unfinished recount is compared only by its HEADS, so a lost part can hide a stray from another
+  helper's recount of the same HEADS.
+- Any sighting at a pen's gates, or any merger with it, lets two recounts differ. So does merging in an
+  empty pen, though no animal moved.
+- A part whose recount is missing or misnumbered is confirmed, but leaves no trace on the board, even
+  if it reports a stray.
+- **The reports can't always settle how many strays there were.** So in counting those left over:
+  - Two strays that different helpers saw count as one, if they're within 10 seconds, or if none went
+    the other way in between. For those that go in, that's so even across a recount, and the pen can
+    be `ready` with one still in it. For those that leave, the pen is held up until a report is fixed.
+  - One stray counts as two if the clocks are over 10 seconds apart and a sighting going the other way,
+    a change of shift or the like lies between. If it was leaving, it can hide another.
+  - A stray passes at the time of its first report. If that has it leave before it went in, or before a
+    recount that saw it, the pen is held up until that time is fixed.
+- A left-over stray's `doubt` line shows only while the pen would otherwise be ready. It goes while the
+  pen has another dispute, or if the family's animals are let out, which leaves the pen `empty`.
 - Where an animal isn't a stray, one of its kind leaving ends the following of them all. So if the
   corral's count still has a Gaup calf after others left, and it's merged into a Sara pen, a recount
   that finds none there is believed.
 - A dispute follows mergers, and not later gates. If two helpers differ at the entrance, one helper
   at the next gate is still believed.
-- A report is taken however old it is. One dated 1970 is replayed as the roundup's first.
+- A merger that two helpers report happens twice. An animal that goes into the emptied pen between
+  their two times is shown in the other pen, with no doubt.
+- A report is taken however old it is. One dated 1970 is replayed as the roundup's first, so a
+  handheld whose clock was reset can put a stray before a merger, and so in the wrong pen.
 - An unlisted earmark, or a lookalike of a listed one, is another family's. It holds up any family's
   pen until the animal is moved or its report is corrected.
 - Any helper may correct any report. The original and the correction are both kept.
 - A full roundup takes no corrections.
 - The server can't reach a handheld that's out of range, so it's up to the handheld to stop showing
   `ready` after 30 seconds (its rule 5).
+- **A handheld can show `ready` just after a stray's report was confirmed,** until the next push or
+  `watch`. A push from an earlier redraw can look like the answer to a `watch`, even a brief one. And
+  a plain `watch` of several pages doesn't wait for reports that were confirmed after its first.
+- The server can't tell in which order two `watch`es were sent. If the network swaps them, the earlier
+  one decides where changes go, until the handheld's next.
+- A brief watcher can't tell that the total is disputed, since a working pen is always `working`.
+- **Two mistakes in TOKENS go unreported.** A token with a space in it never gets a reply. Two
+  handhelds under one helper's name share numbers and a tally, so they can count an animal twice.
 
 ## What's proved
 - **The total.** A merger, a recount or a move between pens never changes it. After a replay, it's
@@ -231,7 +272,9 @@ starts again, as from cursor 0. **So use a new port on changing form too** (rule
   later sighting at its gates that may count twice or whose stretch the helpers differ on.
 - **Other recounts.** An unfinished one changes no count and clears no dispute. It holds up its pen,
   or the one that it's merged into, until a later whole recount. So does a whole one that
-  contradicts another helper's.
+  contradicts another helper's. If two helpers' recounts of a pen have different HEADS, with no whole
+  recount of it, sighting at its gates or merger with it in between, it's held up in the same way,
+  whether or not either is finished.
 - **Disputes.** Doubts aside, a kind is disputed exactly when two of a shift's tallies differ on it,
   in all or in some stretch. Each of the crew has a tally, even one who's silent.
 - **Release.** A pen is ready exactly when it's a family's, holds some animals and only that
@@ -245,8 +288,8 @@ starts again, as from cursor 0. **So use a new port on changing form too** (rule
   holds none of its kind.
 - **Left-over strays.** There are none in a roundup without a recount. **Finding them is only
   tested.** So once one stray has been seen leaving, it isn't proved that a recount can't hide another
-  of its kind, or that the pen is held up only if there is one. [REVIEWS.md](REVIEWS.md) has a bug of
-  each sort.
+  of its kind, or that the pen is held up only if there is one. Which of two sightings across a change
+  of shift is the later is proved, but not what's done with that.
 - **The board.** Its `total` and `pen` lines are the replay's.
 - **Agreed handhelds.** A handheld that applies each page's changes by the rules above holds, after
   an `end`, the board that the server had when it made that page. Pages may be lost, repeated or
@@ -255,7 +298,10 @@ starts again, as from cursor 0. **So use a new port on changing form too** (rule
   before (its rule 4).
 - **Brief pages.** They never set or remove a line other than `total`, `found` and `pen`. Together
   they give exactly those lines of the whole board. A `watch` gets a page of the form that it asked
-  for, and a push is of the form that's on record for a helper at that address.
+  for.
+- **Pushes.** Each goes to the address, and is of the form, of the last `watch` that was noted for some
+  helper. Answering an earlier `watch` doesn't change that. That they're noted in the order that they
+  arrive is only tested.
 
 The proofs cover calls that return, and take the store's word for its rows. A replay panics on a gate
 that isn't in the layout. A report is proved to be checked against the layout before it's saved, but
@@ -268,7 +314,8 @@ the same check at startup is only tested.
   `recount` and `found`. These are compared with a model that follows each animal, both directly and
   through the running server.
 - Which strays are left over. That's compared with the model, and with what really happened to a pen
-  whose sightings are all true and whose helpers' clocks agree.
+  whose sightings are all true. In those tests, up to three helpers whose clocks are at most 10
+  seconds apart watch the strays go in, or else watch them leave.
 - That adding an unfinished recount to a roundup makes no pen ready.
 - That a report which is `refused` would never be saved later, while the layout stays the same.
 - That a ready pen's count is the same whichever of two helpers is believed, if they saw the same
@@ -277,5 +324,5 @@ the same check at startup is only tested.
   a page. There's no handheld here, so the proof and the tests each have their own model of one.
 - That the board is redrawn after a report, that a `watch` of either form waits for that, and when
   pages are pushed.
-- That a helper's form stays on record until their next `watch`, and that a handheld which changes
-  form is told to `clear` its copy.
+- That a helper's last `watch` keeps the changes coming, and that a handheld which changes form is
+  told to `clear` its copy.

@@ -1,4 +1,6 @@
 # Reviews
+Each review describes the commit that it names. Bugs 1 to 3 and points 1 and 12 have since been mended,
+and README.md gives the other points as limits.
 
 ## 2027-01-07, at f446e82
 Two bugs, both about the strays that are left over after a recount. I found none in `watch … brief`.
