@@ -15,7 +15,8 @@ pub const layout = `
     "family_pens": { "sara-pen": "sara" },
     "gates": {
       "in": { "from": "outside", "to": "corral" },
-      "north": { "from": "corral", "to": "sara-pen" }
+      "north": { "from": "corral", "to": "sara-pen" },
+      "back": { "from": "sara-pen", "to": "corral" }
     }
   }
   `
