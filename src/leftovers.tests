@@ -189,6 +189,52 @@ test "a stray that's seen going in on both sides of a change of shift counts in 
   )
 }
 
+// ## The pen is merged away
+
+const away_and_back: List<Str> = [
+  "cai 5 08:05:01 merge sara-pen sara-spare",
+  "cai 6 08:05:02 merge sara-spare sara-pen",
+]
+
+test "a stray that's seen going in on both sides of the pen's being merged away counts twice" {
+  reports = start
+    + count
+    + ["ann 1 08:05:00 pass north G 1", "bo 1 08:05:03 pass north G 1", "cai 7 08:10 pass back G 1"]
+  expect_lines(reports, ["pen sara-pen = 4 ready"])
+  expect lines_of("doubt", reports).is_empty()
+
+  expect_lines(reports + away_and_back, ["pen sara-pen = 4 disputed"])
+  expect lines_of("doubt", reports + away_and_back)
+    == ["doubt north ann/1 stray = yes", "doubt north bo/1 stray = yes"]
+}
+
+const one_left_over: List<Str> =
+  start + count + ["cai 4 08:01 pass north G 2", "ann 1 08:05:00 pass back G 1"]
+
+test "one that's seen leaving on both sides of that counts once, if it's within 10 seconds" {
+  soon = one_left_over + away_and_back + ["bo 1 08:05:03 pass back G 1"]
+  expect_lines(soon, ["pen sara-pen = 4 disputed", "doubt north cai/4 stray = yes"])
+
+  late = one_left_over + away_and_back + ["bo 1 08:05:11 pass back G 1"]
+  expect_lines(late, ["pen sara-pen = 4 ready"])
+  expect lines_of("doubt", late).is_empty()
+}
+
+// ## When the doubt is shown
+
+test "a left-over stray is in doubt only while its pen would otherwise be ready" {
+  expect lines_of("doubt", one_left_over) == ["doubt north cai/4 stray = yes"]
+
+  disputed = one_left_over + ["eva 1 08:40 recount sara-pen 4"]
+  expect_lines(disputed, ["pen sara-pen = 4 disputed"])
+  expect lines_of("disputed", disputed) == ["disputed sara-pen eva/1 = yes"]
+  expect lines_of("doubt", disputed).is_empty()
+
+  let_out = one_left_over + ["cai 5 08:40 pass out S 4"]
+  expect_lines(let_out, ["pen sara-pen = 0 empty", "total = 3"])
+  expect lines_of("doubt", let_out).is_empty()
+}
+
 // ## What really happened
 
 // Each stray is seen by some of three helpers, whose clocks are at most 10 seconds apart.

@@ -1,10 +1,11 @@
 // These tests run the real main on a simulated network, disk and clock.
+import io
 import random
 import sim
 import tasks
 import server/scenarios {
-  checkpoint, power_loss, send_sigterm, set_disk_fault, start, stored_rows, udp_connect_to, wait,
-  write_bytes, write_file,
+  checkpoint, power_loss, run_command, send_sigterm, set_disk_fault, start, stored_rows,
+  udp_connect_to, wait, write_bytes, write_file,
 }
 import ./helpers { Handheld, sample_layout_json }
 import ./model { Draw, model_board, play }
@@ -238,6 +239,16 @@ test "the server won't start if the layout has lost a gate that a saved report n
   })
 }
 
+test "a helper's name that's too long stops the server before it listens or makes a data folder" {
+  with_server(() => {
+    tokens = "{"a".repeat(33)}:{token("ann")}"
+    ended = run_command("TOKENS={tokens} --listen 127.0.0.1:8091 --layout layout.json --data other")
+    expect ended.exit_code == 2 and ended.stdout == ""
+    expect ended.stderr.contains("a helper's name must be 1 to 32 bytes")
+    expect io.exists("data") and not io.exists("other")
+  })
+}
+
 test "a fix is checked as a new report would be, and is retried until its target arrives" {
   with_server(() => {
     fix = "fix ann 1 2027-03-01T08:00:00Z {one_calf}"
@@ -263,6 +274,16 @@ test "any helper can list another's reports, to find the one to correct" {
       """
     expect send("cai", "list bo 1") == "reports bo 1 end\n1 2027-03-01T08:30:00.000Z void ann 2"
     expect send("cai", "list cai 1") == "reports cai 1 end"
+  })
+}
+
+test "a long list of reports comes a page at a time" {
+  with_server(() => {
+    for number in 1..=30 { expect report("ann", number, 0, one_calf) == "ok {number}" }
+
+    lines = List.filled_by(30, i => "{i + 1} 2027-03-01T08:00:00.000Z {one_calf}")
+    expect send("bo", "list ann 1") == "reports ann 1 more\n{lines[..20].join("\n")}"
+    expect send("bo", "list ann 21") == "reports ann 21 end\n{lines[20..].join("\n")}"
   })
 }
 

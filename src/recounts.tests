@@ -210,7 +210,16 @@ test "a whole recount is disputed by any earlier unfinished one of another helpe
   expect lines_of("disputed", reports) == ["disputed sara-pen dag/1 = yes"]
 }
 
-test "it clears one that has its heads or its helper, or if something happened in between" {
+test "a helper who repeats their own recount clears its dispute with an unfinished one" {
+  reports = four_in
+    + unfinished
+    + four_counted
+    + ["dag 3 08:40 recount sara-pen 4", "dag 4 08:30 part 3 S 4"]
+  expect_lines(reports, ["pen sara-pen = 4 ready", "recount sara-pen ann/1 = 4 of 5"])
+  expect lines_of("disputed", reports).is_empty()
+}
+
+test "a whole recount clears an unfinished one with its heads or its helper, or if anything lies between" {
   recounts: List<Str> = each(
     four_counted + ["ann 1 08:20 recount sara-pen 4", "ann 2 08:50 part 1 S 3"],
     unfinished + ["ann 3 08:30 recount sara-pen 4", "ann 4 08:50 part 3 S 4"],

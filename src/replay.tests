@@ -1,4 +1,4 @@
-import ./helpers { parse_timeline, sample_layout }
+import ./helpers { expect_lines, lines_of, parse_timeline, sample_layout }
 import ./reports { Kind, Name }
 
 const calf = Kind { earmark: "sara-1", age: :calf, sex: :male }
@@ -69,4 +69,35 @@ test "a helper's reports of one moment keep the order of their numbers" {
     "ann 9 08:00 pass east sara-1 calf male 1",
   ])
   expect corral.calves("sara-pen") == 1 and corral.calves("sara-spare") == 2
+}
+
+const came_in: List<Str> = ["cai 1 08:00 pass in S 4", "cai 2 08:00 pass in G 3"]
+
+test "a merger that two helpers report happens twice" {
+  reports = came_in + [
+    "ann 1 08:05:00 merge sara-spare sara-pen",
+    "cai 3 08:05:01 pass east G 1",
+    "bo 1 08:05:02 merge sara-spare sara-pen",
+    "cai 4 08:10:00 pass east S 4",
+  ]
+  expect_lines(reports, ["pen sara-pen = 1 mixed", "pen sara-spare = 4 ready"])
+}
+
+test "of two equally long tallies, the first in the crew counts" {
+  sightings = came_in + ["ann 1 08:01:00 pass north S 1", "bo 1 08:01:01 pass north G 1"]
+
+  bo_first = sightings + ["cai 3 08:00:30 shift north bo ann"]
+  expect_lines(bo_first, [
+    "tally north cai/3 bo = 1 counted",
+    "holds sara-pen G = 1",
+    "pen sara-pen = 1 disputed",
+  ])
+  expect lines_of("doubt", bo_first).is_empty()
+
+  expect_lines(sightings + ["cai 3 08:00:30 shift north ann bo"], [
+    "tally north cai/3 ann = 1 counted",
+    "holds sara-pen S = 1",
+    "doubt north bo/1 stray = yes",
+    "pen sara-pen = 1 disputed",
+  ])
 }
