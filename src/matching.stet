@@ -2,70 +2,77 @@
 //
 // A sighting is of animals that its helper hasn't reported yet. Those that others reported at most
 // 10 seconds ago come first, and then any that were reported in the same run. The rest are new.
+//
+// A *run* is a series of sightings with nothing between them to suggest that the later ones are of
+// other animals, however far apart they are. traffic.stet says what ends one.
 import ./handover { max_clock_gap }
 
-pub data Seen { helper: Str, at: Moment, heads: Int }
+// Animals that one helper reported at one moment.
+pub data Batch { helper: Str, at: Moment, heads: Int }
 
 // Animals whose latest report is the same. When another helper reports some, those move to a new
-// lot, whose `earlier` is the place of this one.
-data Lot { seen: Seen, earlier: Int? = none }
+// lot, whose `earlier` is the number of this one.
+data Lot { batch: Batch, earlier: LotNumber? = none }
 
-// Where to start looking in the list of lots.
-data Places { recent: Int = 0, in_run: Int = 0 }
+// Lots are numbered from 0, in the order of time.
+type LotNumber = Int
+
+// Where to start looking for a match, among the recent lots and among those of this run.
+data Bookmarks { recent: LotNumber = 0, in_run: LotNumber = 0 }
 
 pub type Matcher {
-  lots: List<Lot> = [],  // in the order of time
-  run_start: Int = -1,
-  first: Places = Places {},
-  reached: Map<Str, Places> = Map(),  // how far each helper has looked, so no lot is tried again
+  lots: List<Lot> = [],
+  first: Bookmarks = Bookmarks {},
+  reached: Map<Str, Bookmarks> = Map(),  // how far each helper has looked, so no lot is tried again
 }
 
 pub fn Matcher.new() -> Matcher { Matcher {} }
 
-// Takes the next sighting in time, and returns how many of its animals are new. `run_start` is the
-// place in the timeline of whatever last ended a run.
-pub fn Matcher.add(edit self, seen: Seen, run_start: Int) -> Int {
-  from seen
+// From now on, the animals so far are matched only while they're recent.
+pub fn Matcher.end_run(edit self) { @first.in_run = @lots.size }
 
-  if run_start != @run_start { (@run_start, @first.in_run) = (run_start, @lots.size) }
-  while @lots.get(@first.recent) is some(lot) and seen.at - lot.seen.at > max_clock_gap {
+// Takes the next sighting in time, and returns how many of its animals are new.
+pub fn Matcher.add(edit self, batch: Batch) -> Int {
+  from batch
+
+  while @lots.get(@first.recent) is some(lot) and batch.at - lot.batch.at > max_clock_gap {
     @first.recent += 1
   }
 
-  edit reached = @reached.get_or_insert(seen.helper, Places {})
-  var rest = seen
+  edit reached = @reached.get_or_insert(batch.helper, Bookmarks {})
+  var rest = batch
   reached.recent = match_from(edit @lots, max(reached.recent, @first.recent), edit rest)
   reached.in_run = match_from(edit @lots, max(reached.in_run, @first.in_run), edit rest)
-  if rest.heads > 0 { @lots.push(Lot { seen: rest }) }
+  if rest.heads > 0 { @lots.push(Lot { batch: rest }) }
   rest.heads
 }
 
-// Takes the animals that are matched off a sighting's heads, and returns where to go on next time.
+// Takes the animals that are matched off a batch's heads, and returns where to go on next time.
 // The oldest are matched first, which leaves the others for this helper's next sighting.
-fn match_from(edit lots: List<Lot>, first: Int, edit seen: Seen) -> Int {
-  from seen
+fn match_from(edit lots: List<Lot>, first: LotNumber, edit batch: Batch) -> LotNumber {
+  from batch
 
-  var place = first
-  while seen.heads > 0 and place < lots.size {
-    if lots[place].seen.heads == 0 or has_reported(lots, place, seen.helper) {
-      place += 1
+  var number = first
+  while batch.heads > 0 and number < lots.size {
+    if lots[number].batch.heads == 0 or has_reported(lots, number, batch.helper) {
+      number += 1
       continue
     }
 
-    heads = min(lots[place].seen.heads, seen.heads)
-    lots[place].seen.heads -= heads
-    seen.heads -= heads
-    lots.push(Lot { seen: Seen { ..seen, heads }, earlier: place })
+    heads = min(lots[number].batch.heads, batch.heads)
+    lots[number].batch.heads -= heads
+    batch.heads -= heads
+    lots.push(Lot { batch: Batch { ..batch, heads }, earlier: number })
   }
 
-  place
+  number
 }
 
-fn has_reported(lots: [Lot], place: Int, helper: Str) -> Bool {
-  var next: Int? = place
-  while next is some(at) {
-    if lots[at].seen.helper == helper { return true }
-    next = lots[at].earlier
+fn has_reported(lots: [Lot], lot: LotNumber, helper: Str) -> Bool {
+  var next: LotNumber? = lot
+  while next is some(number) {
+    if lots[number].batch.helper == helper { return true }
+    next = lots[number].earlier
   }
 
   false
