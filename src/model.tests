@@ -1,8 +1,5 @@
-// Compares the board with a slow model that's written from README.md, and that follows each animal
-// by itself. It uses few names and times, so that random reports often meet.
-import random
-import ./board
-import ./helpers { parse_reports, sample_layout }
+// A slow model of the board that's written from README.md, and that follows each animal by itself.
+// It uses few names and times, so that random reports often meet. comparisons.tests runs it.
 
 pub table Gate | from: Str  | to: Str {
   north        | "corral"   | "sara-pen"
@@ -551,11 +548,4 @@ pub fn model_board(facts: [Fact]) -> Map<Text, Text> {
 
   lines["total"] = "{total}"
   lines
-}
-
-test "the board is the model's, whatever order the reports are in" (draws: List<Draw>, seed: u32) {
-  (lines, facts) = play(draws)
-  var reports = parse_reports(lines.map(line => line[..])), rng = random.new(seed)
-  rng.shuffle(edit reports)
-  expect board.draw(sample_layout(), reports) == model_board(facts)
 }

@@ -1,18 +1,11 @@
+// Draws the board for generated roundups, and compares it with the model's, or with the board of a
+// roundup that differs in one way.
+import random
 import ./board { Board }
 import ./helpers { parse_reports, sample_layout }
 import ./model {
   Animal, Draw, Event, Few, Gate, Heads, Helper, Makeup, Tick, Pen, model_board, play, time_of,
 }
-
-// An animal that Ann and Bo both report, each by their own clock.
-data Passage { animal: Animal, by_ann: Tick, by_bo: Tick }
-
-// What Cai reports meanwhile.
-type Aside = merge(Tick, Pen, Pen) | pass(Tick, Gate, Animal) | count(Tick, Pen, Makeup)
-
-// Longer lists are slow for the model, and leave almost every pen disputed.
-type Passages = List<Passage> where it.size <= 16
-type Asides = List<Aside> where it.size <= 16
 
 fn observed(helper: Helper, tick: Tick, event: Event) -> Draw {
   Draw { helper, tick, deed: :observe(event) }
@@ -25,6 +18,25 @@ fn checked_board(draws: [Draw]) -> Board {
   expect drawn == model_board(facts)
   drawn
 }
+
+test "the board is the model's, whatever order the reports are in" (draws: List<Draw>, seed: u32) {
+  (lines, facts) = play(draws)
+  var reports = parse_reports(lines.map(line => line[..])), rng = random.new(seed)
+  rng.shuffle(edit reports)
+  expect board.draw(sample_layout(), reports) == model_board(facts)
+}
+
+// ## Two helpers at a gate
+
+// An animal that Ann and Bo both report, each by their own clock.
+data Passage { animal: Animal, by_ann: Tick, by_bo: Tick }
+
+// What Cai reports meanwhile.
+type Aside = merge(Tick, Pen, Pen) | pass(Tick, Gate, Animal) | count(Tick, Pen, Makeup)
+
+// Longer lists are slow for the model, and leave almost every pen disputed.
+type Passages = List<Passage> where it.size <= 16
+type Asides = List<Aside> where it.size <= 16
 
 fn board_by(watchers: [Helper], gate: Gate, passages: [Passage], asides: [Aside]) -> Board {
   var draws = List<Draw>()
