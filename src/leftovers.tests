@@ -1,16 +1,89 @@
 import ./helpers { expect_lines, lines_of }
 import ./model { Few, Heads }
+import ./samples { came_in, differing, four_counted, four_in, recounted }
 
-const came_in: List<Str> = ["cai 1 08:00 pass in S 4", "cai 2 08:00 pass in G 3"]
-const start: List<Str> = came_in + ["cai 3 08:01 pass north S 4"]
+// ## Each stray that leaves accounts for one
 
-// It finds the family's four calves, and no stray.
-const count: List<Str> = ["dag 1 08:30 recount sara-pen 4", "dag 2 08:50 part 1 S 4"]
+test "a recount can't leave out the second of two strays, if only one was seen leaving" {
+  arrivals: List<Str> = each(
+    ["ann 2 08:02 pass north G 2", "bo 2 08:02 pass north G 2"],
+    ["ann 2 08:02 pass north G 1", "ann 3 08:03 pass north G 1"],
+    ["bo 2 08:02 pass north G 1", "bo 3 08:03 pass north G 1"],
+    ["bo 2 08:02 recount sara-pen 2", "bo 3 08:30 part 2 G 2"],
+    ["bo 2 08:02 pass in G 2", "bo 3 08:03 merge corral sara-pen"],
+  )
+  one_out = recounted + arrivals + ["eli 1 08:05 pass back G 1", "fia 1 08:05 pass back G 1"]
+  expect_lines(one_out, ["pen sara-pen = 5 disputed"])
+  expect not lines_of("doubt", one_out).is_empty()
+
+  both_out = one_out + [
+    each(
+      "eli 2 08:06 pass back G 1",
+      "gro 1 08:06 pass out G 1",
+      "eli 2 08:30 fix eli 1 2027-03-01T08:05:00Z pass back G 2",
+    ),
+  ]
+  expect_lines(both_out, ["pen sara-pen = 5 ready"])
+}
+
+test "strays that outnumber those seen leaving are doubted by their reports, through a merger" {
+  reports = recounted + [
+    "ann 2 08:02 pass north G 2",
+    "bo 2 08:02 pass north G 2",
+    "eli 1 08:05 pass back G 1",
+    "cai 2 08:20 merge sara-pen sara-spare",
+  ]
+  expect lines_of("disputed sara", reports) == ["disputed sara-spare north = yes"]
+  expect lines_of("doubt", reports)
+    == ["doubt north ann/2 stray = yes", "doubt north bo/2 stray = yes"]
+
+  fix = "2027-03-01T08:02:00Z pass north G 1"
+  fixes = ["cai 3 08:30 fix ann 2 {fix}", "cai 4 08:30 fix bo 2 {fix}"]
+  expect_lines(reports + [fixes[0][..], fixes[1][..]], ["pen sara-spare = 5 ready"])
+}
+
+test "strays that were each seen leaving, by whichever helper, don't hold up a recounted pen" {
+  expect_lines(
+    recounted + [
+      "ann 2 08:02 pass north G 1",
+      "bo 2 08:02 pass north G 1",
+      "eli 1 08:03 pass back G 1",
+      "ann 3 08:04 pass north G 2",
+      "fia 1 08:05 pass back G 1",
+      "gro 1 08:06 shift back gro",
+      "gro 2 08:07 pass back G 1",
+    ],
+    ["pen sara-pen = 5 ready"],
+  )
+}
+
+test "a stray that leaves again, after a merger brought it back, isn't left over" {
+  expect_lines(
+    recounted + [
+      "eli 1 08:02 pass back G 1",
+      "cai 2 08:03 merge corral sara-pen",
+      "fia 1 08:04 pass back G 1",
+    ],
+    ["pen sara-pen = 5 ready"],
+  )
+}
+
+test "a recount settles a working pen's slip, even after a merger into a family's pen" {
+  merged = differing + [
+    "cai 2 08:02 pass in G 20",
+    "eli 1 08:03 pass south G 19",
+    "cai 3 08:04 merge corral sara-pen",
+  ]
+  expect_lines(merged, ["holds sara-pen G = 1"])
+  expect_lines(merged + ["dag 1 08:10 recount sara-pen 10", "dag 2 08:30 part 1 S 10"], [
+    "pen sara-pen = 10 ready",
+  ])
+}
 
 // ## Two helpers see a stray leave
 
-const crossing: List<Str> = start
-  + count
+const crossing: List<Str> = four_in
+  + four_counted
   + ["cai 4 08:01 pass north G 1", "ann 1 08:05:00 pass back G 1", "cai 5 08:05:01 pass north G 1"]
 
 test "a stray that two helpers see leave accounts for one, though another goes in between" {
@@ -31,8 +104,8 @@ test "it accounts for one across a merger into the pen, or a recount" {
     ["cai 5 08:05:01 merge sara-spare sara-pen"],
     ["eva 1 08:05:01 recount sara-pen 4", "eva 2 08:50 part 1 S 4"],
   )
-  reports = start
-    + count
+  reports = four_in
+    + four_counted
     + between
     + ["cai 4 08:01 pass north G 2", "ann 1 08:05:00 pass back G 1", "bo 1 08:05:02 pass back G 1"]
   expect_lines(reports, ["pen sara-pen = 4 disputed", "doubt north cai/4 stray = yes"])
@@ -62,7 +135,7 @@ test "a third helper sees the same stray, within 10 seconds of the second" {
 test "a sighting is matched only with the animals that were reported within 10 seconds of it" {
   (went_in, status) = each((4, "disputed"), (3, "ready"))
   expect_lines(
-    start + count + [
+    four_in + four_counted + [
       "cai 4 08:01 pass north G {went_in}"[..],
       "ann 1 08:02:00 pass back G 1",
       "ann 2 08:05:00 pass back G 1",
@@ -84,7 +157,7 @@ test "a stray is taken to leave at its first report, until that report's time is
 // ## Two helpers see a stray go in
 
 const sorted_by_two: List<Str> =
-  came_in + count + ["ann 1 08:01 pass north S 4", "bo 1 08:01 pass north S 4"]
+  came_in + four_counted + ["ann 1 08:01 pass north S 4", "bo 1 08:01 pass north S 4"]
 
 test "a stray that two helpers see go in counts once, though another leaves in between" {
   one_out = sorted_by_two + [
@@ -141,7 +214,7 @@ test "a sighting that adds no stray is still in doubt with the rest" {
 
 // ## A change of shift
 
-const handed_over: List<Str> = start + count + [
+const handed_over: List<Str> = four_in + four_counted + [
   "cai 4 08:01 pass north G 2",
   "ann 1 08:05:00 pass back G 1",
   "bo 1 08:05:01 shift back bo",
@@ -179,7 +252,7 @@ test "the later sighting accounts for none, whatever its heads, and whoever else
 
 test "a stray that's seen going in on both sides of a change of shift counts in both" {
   expect_lines(
-    start + count + [
+    four_in + four_counted + [
       "ann 1 08:05:00 pass north G 1",
       "bo 1 08:05:01 shift north bo",
       "bo 2 08:05:02 pass north G 1",
@@ -197,8 +270,8 @@ const away_and_back: List<Str> = [
 ]
 
 test "a stray that's seen going in on both sides of the pen's being merged away counts twice" {
-  reports = start
-    + count
+  reports = four_in
+    + four_counted
     + ["ann 1 08:05:00 pass north G 1", "bo 1 08:05:03 pass north G 1", "cai 7 08:10 pass back G 1"]
   expect_lines(reports, ["pen sara-pen = 4 ready"])
   expect lines_of("doubt", reports).is_empty()
@@ -209,7 +282,7 @@ test "a stray that's seen going in on both sides of the pen's being merged away 
 }
 
 const one_left_over: List<Str> =
-  start + count + ["cai 4 08:01 pass north G 2", "ann 1 08:05:00 pass back G 1"]
+  four_in + four_counted + ["cai 4 08:01 pass north G 2", "ann 1 08:05:00 pass back G 1"]
 
 test "one that's seen leaving on both sides of that counts once, if it's within 10 seconds" {
   soon = one_left_over + away_and_back + ["bo 1 08:05:03 pass back G 1"]

@@ -1,29 +1,22 @@
 import ./helpers { expect_lines, lines_of }
 import ./model { Few, Heads }
-
-const start: List<Str> = [
-  "cai 1 08:00 pass in S 10",
-  "ann 1 08:01 pass north S 4",
-  "bo 1 08:01 pass north S 3",
-]
-
-const counted: List<Str> = start + ["dag 1 08:10 recount sara-pen 5", "dag 2 08:30 part 1 S 5"]
+import ./samples { differing, four_counted, four_in, recounted }
 
 test "a whole recount settles its own pen, and leaves the total and the record as they were" {
-  expect_lines(start, ["pen sara-pen = 4 disputed", "pen corral = 6 working"])
-  expect lines_of("found", start).is_empty()
+  expect_lines(differing, ["pen sara-pen = 4 disputed", "pen corral = 6 working"])
+  expect lines_of("found", differing).is_empty()
 
-  expect_lines(counted, [
+  expect_lines(recounted, [
     "pen sara-pen = 5 ready",
     "recount sara-pen dag/1 = 1",
     "found = 1",
     "total = 10",
   ])
-  expect lines_of("differs", counted) == lines_of("differs", start)
-  expect lines_of("differs", counted).size == 2
-  expect lines_of("disputed", counted) == ["disputed corral north = yes"]
+  expect lines_of("differs", recounted) == lines_of("differs", differing)
+  expect lines_of("differs", recounted).size == 2
+  expect lines_of("disputed", recounted) == ["disputed corral north = yes"]
 
-  both = counted + ["cai 2 08:11 recount corral 5", "cai 3 08:30 part 2 S 5"]
+  both = recounted + ["cai 2 08:11 recount corral 5", "cai 3 08:30 part 2 S 5"]
   expect_lines(both, [
     "pen corral = 5 working",
     "recount corral cai/2 = -1",
@@ -34,7 +27,7 @@ test "a whole recount settles its own pen, and leaves the total and the record a
 }
 
 test "a late report from before a recount changes only what it found, until it's voided" {
-  late = counted + ["ann 2 08:02 pass north S 1"]
+  late = recounted + ["ann 2 08:02 pass north S 1"]
   expect_lines(late, [
     "pen sara-pen = 5 ready",
     "pen corral = 5 working",
@@ -63,11 +56,11 @@ test "a recount of an empty pen needs no part, and clears its shortage" {
 
 test "a part that names none of its helper's recounts does nothing" {
   stray_part = each("dag 3 08:30 part 2 G 1", "dag 3 08:30 part 9 G 1", "bo 2 08:30 part 1 G 1")
-  expect lines_of("", counted + [stray_part]) == lines_of("", counted)
+  expect lines_of("", recounted + [stray_part]) == lines_of("", recounted)
 }
 
 test "a fixed recount or part stays its first helper's" {
-  fixed = counted + [
+  fixed = recounted + [
     "bo 2 08:40 fix dag 1 2027-03-01T08:11:00Z recount sara-pen 6",
     "bo 3 08:40 fix dag 2 2027-03-01T07:00:00Z part 1 A 6",
   ]
@@ -80,7 +73,7 @@ test "a fixed recount or part stays its first helper's" {
 
 test "a sighting at the moment of a recount goes by its helper's name" {
   (helper, heads) = each(("cai", 5), ("eli", 4))
-  expect_lines(counted + ["{helper} 9 08:10 pass out S 1"[..]], [
+  expect_lines(recounted + ["{helper} 9 08:10 pass out S 1"[..]], [
     "pen sara-pen = {heads} ready"[..],
   ])
 }
@@ -88,7 +81,7 @@ test "a sighting at the moment of a recount goes by its helper's name" {
 // ## Unfinished recounts
 
 test "a recount changes no count, and disputes its pen, unless its parts add up exactly" {
-  too_few = start + ["dag 1 08:10 recount sara-pen 5", "dag 2 08:30 part 1 S 4"]
+  too_few = differing + ["dag 1 08:10 recount sara-pen 5", "dag 2 08:30 part 1 S 4"]
   expect_lines(too_few, [
     "pen sara-pen = 4 disputed",
     "recount sara-pen dag/1 = 4 of 5",
@@ -109,7 +102,7 @@ test "a recount changes no count, and disputes its pen, unless its parts add up 
 }
 
 test "an unfinished recount's dispute follows a merger, until a later whole recount" {
-  merged = counted + ["dag 3 08:11 recount sara-pen 1", "cai 2 08:12 merge sara-pen sara-spare"]
+  merged = recounted + ["dag 3 08:11 recount sara-pen 1", "cai 2 08:12 merge sara-pen sara-spare"]
   expect lines_of("disputed sara", merged) == ["disputed sara-spare dag/3 = yes"]
 
   settled = merged + ["bo 2 08:13 recount sara-spare 5", "bo 3 08:30 part 2 S 5"]
@@ -119,7 +112,7 @@ test "an unfinished recount's dispute follows a merger, until a later whole reco
 // ## Two helpers' recounts
 
 const contradicted: List<Str> =
-  counted + ["cai 2 08:12 recount sara-pen 5", "cai 3 08:30 part 2 S 4", "cai 4 08:30 part 2 A 1"]
+  recounted + ["cai 2 08:12 recount sara-pen 5", "cai 3 08:30 part 2 S 4", "cai 4 08:30 part 2 A 1"]
 
 test "a recount that differs from another helper's counts, but is disputed until one agrees" {
   expect_lines(contradicted, [
@@ -153,7 +146,7 @@ test "two recounts may differ only if a sighting at the pen or a merger with it 
 }
 
 test "a helper's second recount replaces their own first without a dispute" {
-  again = counted + ["dag 3 08:12 recount sara-pen 6", "dag 4 08:30 part 3 S 6"]
+  again = recounted + ["dag 3 08:12 recount sara-pen 6", "dag 4 08:30 part 3 S 6"]
   expect_lines(again, ["pen sara-pen = 6 ready", "found = 2"])
 }
 
@@ -162,12 +155,6 @@ test "a helper who repeats their own contradicting recount clears its dispute" {
     + ["cai 5 08:14 recount sara-pen 5", "cai 6 08:30 part 5 S 4", "cai 7 08:30 part 5 A 1"]
   expect_lines(repeated, ["pen sara-pen = 5 ready", "holds sara-pen A = 1"])
 }
-
-const four_in: List<Str> = [
-  "cai 1 08:00 pass in S 4",
-  "cai 2 08:00 pass in G 3",
-  "cai 3 08:01 pass north S 4",
-]
 
 const lost_part: List<Str> = four_in + [
   "ann 1 08:30 recount sara-pen 5",
@@ -195,7 +182,6 @@ test "that dispute ends when the unfinished recount is voided, or its helper agr
   expect_lines(lost_part + settled, ["pen sara-pen = 4 ready"])
 }
 
-const four_counted: List<Str> = ["dag 1 08:30 recount sara-pen 4", "dag 2 08:50 part 1 S 4"]
 const unfinished: List<Str> = ["ann 1 08:20 recount sara-pen 5", "ann 2 08:50 part 1 S 4"]
 
 test "a whole recount is disputed by any earlier unfinished one of another helper's, with other heads" {
@@ -233,7 +219,7 @@ test "a whole recount clears an unfinished one with its heads or its helper, or 
 // ## Sorting on
 
 const sorted_on: List<Str> =
-  counted + ["ann 2 08:15:00 pass north S 2", "bo 2 08:15:01 pass north S 2"]
+  recounted + ["ann 2 08:15:00 pass north S 2", "bo 2 08:15:01 pass north S 2"]
 
 test "an old slip doesn't come back after a recount, but a new one counts even if it cancels it" {
   expect_lines(sorted_on, [
@@ -293,7 +279,7 @@ test "a recount clears the dispute of a double only if it's after both, and the 
 // ## Strays
 
 test "a recount that leaves out a reported stray is disputed, until that report is voided" {
-  reports = counted + ["bo 2 08:02 pass north G 1"]
+  reports = recounted + ["bo 2 08:02 pass north G 1"]
   expect_lines(reports, [
     "pen sara-pen = 5 disputed",
     "disputed sara-pen north = yes",
@@ -324,89 +310,13 @@ test "a stray in one recount is followed through the next, until somebody sees i
 }
 
 test "an unfinished recount's stray is followed through a merger and a whole recount" {
-  reports = counted + [
+  reports = recounted + [
     "bo 2 08:05 recount sara-spare 9",
     "bo 3 08:30 part 2 G 1",
     "bo 4 08:06 merge sara-spare sara-pen",
   ]
   expect lines_of("disputed sara", reports) == ["disputed sara-pen bo/2 = yes"]
   expect lines_of("doubt", reports) == ["doubt bo/2 bo/3 stray = yes"]
-}
-
-test "a recount can't leave out the second of two strays, if only one was seen leaving" {
-  arrivals: List<Str> = each(
-    ["ann 2 08:02 pass north G 2", "bo 2 08:02 pass north G 2"],
-    ["ann 2 08:02 pass north G 1", "ann 3 08:03 pass north G 1"],
-    ["bo 2 08:02 pass north G 1", "bo 3 08:03 pass north G 1"],
-    ["bo 2 08:02 recount sara-pen 2", "bo 3 08:30 part 2 G 2"],
-    ["bo 2 08:02 pass in G 2", "bo 3 08:03 merge corral sara-pen"],
-  )
-  one_out = counted + arrivals + ["eli 1 08:05 pass back G 1", "fia 1 08:05 pass back G 1"]
-  expect_lines(one_out, ["pen sara-pen = 5 disputed"])
-  expect not lines_of("doubt", one_out).is_empty()
-
-  both_out = one_out + [
-    each(
-      "eli 2 08:06 pass back G 1",
-      "gro 1 08:06 pass out G 1",
-      "eli 2 08:30 fix eli 1 2027-03-01T08:05:00Z pass back G 2",
-    ),
-  ]
-  expect_lines(both_out, ["pen sara-pen = 5 ready"])
-}
-
-test "strays that outnumber those seen leaving are doubted by their reports, through a merger" {
-  reports = counted + [
-    "ann 2 08:02 pass north G 2",
-    "bo 2 08:02 pass north G 2",
-    "eli 1 08:05 pass back G 1",
-    "cai 2 08:20 merge sara-pen sara-spare",
-  ]
-  expect lines_of("disputed sara", reports) == ["disputed sara-spare north = yes"]
-  expect lines_of("doubt", reports)
-    == ["doubt north ann/2 stray = yes", "doubt north bo/2 stray = yes"]
-
-  fix = "2027-03-01T08:02:00Z pass north G 1"
-  fixes = ["cai 3 08:30 fix ann 2 {fix}", "cai 4 08:30 fix bo 2 {fix}"]
-  expect_lines(reports + [fixes[0][..], fixes[1][..]], ["pen sara-spare = 5 ready"])
-}
-
-test "strays that were each seen leaving, by whichever helper, don't hold up a recounted pen" {
-  expect_lines(
-    counted + [
-      "ann 2 08:02 pass north G 1",
-      "bo 2 08:02 pass north G 1",
-      "eli 1 08:03 pass back G 1",
-      "ann 3 08:04 pass north G 2",
-      "fia 1 08:05 pass back G 1",
-      "gro 1 08:06 shift back gro",
-      "gro 2 08:07 pass back G 1",
-    ],
-    ["pen sara-pen = 5 ready"],
-  )
-}
-
-test "a stray that leaves again, after a merger brought it back, isn't left over" {
-  expect_lines(
-    counted + [
-      "eli 1 08:02 pass back G 1",
-      "cai 2 08:03 merge corral sara-pen",
-      "fia 1 08:04 pass back G 1",
-    ],
-    ["pen sara-pen = 5 ready"],
-  )
-}
-
-test "a recount settles a working pen's slip, even after a merger into a family's pen" {
-  merged = start + [
-    "cai 2 08:02 pass in G 20",
-    "eli 1 08:03 pass south G 19",
-    "cai 3 08:04 merge corral sara-pen",
-  ]
-  expect_lines(merged, ["holds sara-pen G = 1"])
-  expect_lines(merged + ["dag 1 08:10 recount sara-pen 10", "dag 2 08:30 part 1 S 10"], [
-    "pen sara-pen = 10 ready",
-  ])
 }
 
 // What really happens to the strays in a pen. Every sighting is true, but a recount may miss some.

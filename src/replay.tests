@@ -1,5 +1,6 @@
 import ./helpers { expect_lines, lines_of, parse_timeline, sample_layout }
 import ./reports { Kind, Name }
+import ./samples { came_in }
 
 const calf = Kind { earmark: "sara-1", age: :calf, sex: :male }
 
@@ -70,8 +71,6 @@ test "a helper's reports of one moment keep the order of their numbers" {
   ])
   expect corral.calves("sara-pen") == 1 and corral.calves("sara-spare") == 2
 }
-
-const came_in: List<Str> = ["cai 1 08:00 pass in S 4", "cai 2 08:00 pass in G 3"]
 
 test "a merger that two helpers report happens twice" {
   reports = came_in + [
