@@ -316,7 +316,7 @@ type Skews = [Skew; 3]
 
 const witness_names: List<Text> = ["ann", "bo", "cai"]
 
-table Witnesses | places: List<Int> {
+table Witnesses | indexes: List<Int> {
   all           | [0, 1, 2]
   ann_and_bo    | [0, 1]
   bo_and_cai    | [1, 2]
@@ -330,14 +330,24 @@ type Move =
   | recount(missed: Heads)
   | merge_in
   | merge_away_and_back
-  | change_shift
+  | change_shift(crew: Witnesses)
+
+type Moves = List<Move> where it.size <= 10
 
 // Each move comes this many seconds after the one before.
 type Pause = Int where 1 <= it <= 12
-type Moves = List<(Pause, Move)> where it.size <= 10
+type QuickMoves = List<(Pause, Move)> where it.size <= 10
 
-// The true reports of a Sara pen, with how many strays it really holds.
-type Story { reports: List<Text> = [], strays: Int = 0, second: Int = 60 }
+// The reports of a Sara pen, with how many strays it really holds. Every sighting is true, but a
+// recount may miss some.
+type Story {
+  watched: List<Str>,  // The witnesses watch these gates, and Eva the others, by the right time.
+  skews: Skews = [0, 0, 0],
+  kept: Int = 0,  // how many strays never leave
+  reports: List<Text> = [],
+  strays: Int = 0,
+  second: Int = 60,
+}
 
 fn Story.report(edit self, helper: Str, skew: Int, event: Str) {
   at = @second + skew
@@ -345,65 +355,89 @@ fn Story.report(edit self, helper: Str, skew: Int, event: Str) {
   @reports.push("{helper} {@reports.size + 1} {time} {event}")
 }
 
-// The witnesses watch one of the two gates, and Eva watches the other by the right time. The
-// witnesses' clocks are early at the entrance, so that no stray is seen leaving before it came.
-fn Story.pass(edit self, gate: Str, heads: Int, witnesses: Witnesses, watched: Str, skews: Skews) {
+// The witnesses' clocks are early at the entrance, so that no stray is seen leaving before it came.
+fn Story.pass(edit self, gate: Str, heads: Int, witnesses: Witnesses) {
   event = "pass {gate} G {heads}"
   @strays += if gate == "north" { heads } else { -heads }
-  if gate != watched { return @report("eva", 0, event) }
-  for place in witnesses.places {
-    @report(witness_names[place], skews[place] - if gate == "north" { 10 } else { 5 }, event)
+  if not @watched.has(gate) { return @report("eva", 0, event) }
+  for i in witnesses.indexes {
+    @report(witness_names[i], @skews[i] - if gate == "north" { 10 } else { 5 }, event)
   }
 }
 
+// A part's own time makes no difference, so it's dated 30 minutes later.
 fn Story.recount(edit self, missed: Int) {
   (number, seen) = (@reports.size + 1, max(@strays - missed, 0))
   @report("dag", 0, "recount sara-pen {4 + seen}")
-  @report("dag", 0, "part {number} S 4")
-  if seen > 0 { @report("dag", 0, "part {number} G {seen}") }
+  @report("dag", 1_800, "part {number} S 4")
+  if seen > 0 { @report("dag", 1_800, "part {number} G {seen}") }
 }
 
-// After these moves, Eva lets out all but `kept` of the strays, and a recount finds none.
-fn story_of(moves: Moves, watched: Str, skews: Skews, kept: Int) -> Story {
-  var story = Story {}
-  story.pass("north", 3, :all, watched, skews)
-  for (pause, move) in moves {
-    story.second += pause
-    match move {
-      :enter(heads, witnesses) => story.pass("north", heads, witnesses, watched, skews)
-      :leave(heads, witnesses) => if heads + kept <= story.strays {
-        story.pass("back", heads, witnesses, watched, skews)
-      }
-      :recount(missed) => story.recount(missed)
-      :change_shift => story.report("dag", 0, "shift back ann bo cai")
-      :merge_in => story.report("dag", 0, "merge sara-spare sara-pen")
-      // A stray that's seen going in on both sides of these could be in either pen.
-      :merge_away_and_back => if watched == "back" {
-        story.report("dag", 0, "merge sara-pen sara-spare")
-        story.report("dag", 0, "merge sara-spare sara-pen")
-      }
+fn Story.play(edit self, pause: Int, move: Move) {
+  @second += pause
+  match move {
+    :enter(heads, witnesses) => @pass("north", heads, witnesses)
+    :leave(heads, witnesses) => if heads + @kept <= @strays { @pass("back", heads, witnesses) }
+    :recount(missed) => @recount(missed)
+    :change_shift(crew) =>
+      @report("dag", 0, "shift back {crew.indexes.map(i => witness_names[i]).join(" ")}")
+    :merge_in => @report("dag", 0, "merge sara-spare sara-pen")
+    // A stray that's seen going in on both sides of these could be in either pen.
+    :merge_away_and_back => if not @watched.has("north") {
+      @report("dag", 0, "merge sara-pen sara-spare")
+      @report("dag", 0, "merge sara-spare sara-pen")
     }
   }
-
-  story.second += 60
-  if story.strays > kept { story.report("eva", 0, "pass out G {story.strays - kept}") }
-  story.second += 60
-  story.recount(story.strays)
-  story
 }
 
 fn Story.shown(self) -> List<Text> { lines_of("pen sara-pen", @reports.map(line => line[..])) }
 
+// Three strays go in before the moves. After them, Eva lets out all that aren't kept, and a recount
+// finds none.
+fn shown_after(take story: Story, moves: QuickMoves) -> List<Text> {
+  story.pass("north", 3, :all)
+  for (pause, move) in moves { story.play(pause, move) }
+
+  story.second += 60
+  if story.strays > story.kept { story.pass("out", story.strays - story.kept, :all) }
+  story.second += 60
+  story.recount(story.strays)
+  story.shown()
+}
+
 test "a pen with a stray left in it is never ready, whoever saw the others leave" (
-  moves: Moves,
+  moves: QuickMoves,
   skews: Skews,
 ) {
-  expect story_of(moves, "back", skews, kept: 1).shown() == ["pen sara-pen = 4 disputed"]
+  story = Story { watched: ["back"], skews, kept: 1 }
+  expect shown_after(story, moves) == ["pen sara-pen = 4 disputed"]
 }
 
 test "a pen whose strays were all seen leaving is ready, whoever saw them go in" (
-  moves: Moves,
+  moves: QuickMoves,
   skews: Skews,
 ) {
-  expect story_of(moves, "north", skews, kept: 0).shown() == ["pen sara-pen = 4 ready"]
+  expect shown_after(Story { watched: ["north"], skews }, moves) == ["pen sara-pen = 4 ready"]
+}
+
+// The reports can settle how many strays there were if one helper saw them all.
+fn with_ann(witnesses: Witnesses) -> Witnesses {
+  match witnesses {
+    :bo_and_cai => :ann_and_bo
+    :cai => :ann
+    :all | :ann_and_bo | :ann => witnesses
+  }
+}
+
+test "after a recount, a pen is ready exactly when every stray has really left" (moves: Moves) {
+  var story = Story { watched: ["north", "back"] }
+  for move in moves + [:recount(6)] {
+    story.play(60, match move {
+      :enter(heads, witnesses) => :enter(heads, with_ann(witnesses))
+      :leave(heads, witnesses) => :leave(heads, with_ann(witnesses))
+      else => move
+    })
+  }
+
+  expect (story.shown() == ["pen sara-pen = 4 ready"]) == (story.strays == 0)
 }

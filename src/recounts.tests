@@ -1,5 +1,4 @@
 import ./helpers { expect_lines, lines_of }
-import ./model { Few, Heads }
 import ./samples { differing, four_counted, four_in, recounted }
 
 test "a whole recount settles its own pen, and leaves the total and the record as they were" {
@@ -317,42 +316,4 @@ test "an unfinished recount's stray is followed through a merger and a whole rec
   ]
   expect lines_of("disputed sara", reports) == ["disputed sara-pen bo/2 = yes"]
   expect lines_of("doubt", reports) == ["doubt bo/2 bo/3 stray = yes"]
-}
-
-// What really happens to the strays in a pen. Every sighting is true, but a recount may miss some.
-type Move = enter(Few, Watchers) | leave(Few, Watchers) | recount(missed: Heads) | relieve
-type Moves = List<Move> where it.size <= 10
-
-table Watchers | names: List<Text> {
-  alone        | ["ann"]
-  together     | ["ann", "bo"]
-}
-
-test "after a recount, a pen is ready exactly when every stray has really left" (moves: Moves) {
-  var lines = List<Text>(), strays = 0
-  for minute, move in moves + [:recount(6)] {
-    at = "08:{minute.zero_pad(2)}"
-    number = 10 * minute + 1
-    match move {
-      :enter(heads, watchers) => {
-        strays += heads
-        for name in watchers.names { lines.push("{name} {number} {at} pass north G {heads}") }
-      }
-      :leave(heads, watchers) if heads <= strays => {
-        strays -= heads
-        for name in watchers.names { lines.push("{name} {number} {at} pass back G {heads}") }
-      }
-      :leave(_, _) => {}
-      :relieve => lines.push("cai {number} {at} shift back cai")
-      :recount(missed) => {
-        seen = max(strays - missed, 0)
-        lines.push("dag {number} {at} recount sara-pen {5 + seen}")
-        lines.push("dag {number + 1} 08:30 part {number} S 5")
-        if seen > 0 { lines.push("dag {number + 2} 08:30 part {number} G {seen}") }
-      }
-    }
-  }
-
-  shown = lines_of("pen sara-pen", lines.map(line => line[..]))
-  expect (shown == ["pen sara-pen = 5 ready"]) == (strays == 0)
 }
