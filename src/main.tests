@@ -7,6 +7,7 @@ import server/scenarios {
   checkpoint, power_loss, run_command, send_sigterm, set_disk_fault, start, stored_rows,
   udp_connect_to, wait, write_bytes, write_file,
 }
+import ./forms { Form }
 import ./helpers { Handheld, sample_layout_json }
 import ./model { Draw, model_board, play }
 
@@ -33,9 +34,21 @@ fn with_layout(layout: Str, scenario: fn()) {
   )
 }
 
-// Sends a datagram from a helper's handheld, unless it's empty, and returns the next to arrive.
-fn exchange(helper: Str, datagram: Str) -> Text {
-  write_bytes(helper, datagram, 3s).bytes().utf8_lossy().trim_end()
+// Sends a datagram from a port, unless it's empty, and returns the next to arrive. Each helper's
+// handheld has a port of the same name.
+fn exchange(port: Str, datagram: Str) -> Text {
+  write_bytes(port, datagram, 3s).bytes().utf8_lossy().trim_end()
+}
+
+// The same, but returns all that come to the port until it falls silent.
+fn drain(port: Str, datagram: Str = "") -> List<Text> {
+  var pages = List<Text>(), page = exchange(port, datagram)
+  while page != "" {
+    pages.push(page)
+    page = exchange(port, "")
+  }
+
+  pages
 }
 
 fn send(helper: Str, request: Str) -> Text { exchange(helper, "{token(helper)} {request}\n") }
@@ -302,8 +315,15 @@ fn Handheld.receive(edit self, datagram: Str) -> Bool {
   rest == "more"
 }
 
-fn Handheld.catch_up(edit self, helper: Str) {
-  while @receive(send(helper, "watch {@cursor}")) {}
+fn watch(cursor: Int, form: Form) -> Text {
+  match form {
+    :whole => "watch {cursor}"
+    :brief => "watch {cursor} brief"
+  }
+}
+
+fn Handheld.catch_up(edit self, helper: Str, form: Form = :whole) {
+  while @receive(send(helper, watch(@cursor, form))) {}
 }
 
 fn Handheld.await_push(edit self, helper: Str) { _ = @receive(exchange(helper, "")) }
@@ -390,13 +410,7 @@ test "after a restart, a handheld's old copy is replaced by a board of several p
 // A push can overtake the reply to a `watch`. But once they're in order, the pages leave no gap,
 // and bring a new handheld up to date without its asking again.
 fn follow_pushes(helper: Str, first_page: Text) -> Handheld {
-  var pages: List<Text> = [first_page]
-  loop {
-    page = exchange(helper, "")
-    if page == "" { break }
-    pages.push(page)
-  }
-
+  pages = [first_page] + drain(helper)
   var handheld = Handheld {}
   for _ in pages {
     next = pages.first_where(page => page.starts_with("board {handheld.cursor} "))
@@ -426,23 +440,31 @@ test "helpers who report and watch at the same time end up with the same board" 
   })
 }
 
-// Has Cai watch after Bo's report is confirmed and before it's drawn, and returns any reply that
-// comes in time. Ann's merger of two empty pens changes no line, but starts the pause between
-// redraws.
-fn watch_before_redraw(event: Str, cursor: Int, patience: Duration, ending: Str = "") -> Text {
-  wait(1s)
-  (_, reply, page) = tasks.all(
+// Sends a report while the server pauses between redraws, so that a `watch` has to wait if it comes
+// 40 ms after this is called. Ann's merger of two empty pens changes no line, but starts the pause,
+// which lasts 100 ms. An earlier pause has to be over by then.
+fn report_during_a_pause(helper: Str, number: Int, minute: Int, event: Str) {
+  (_, reply) = tasks.all(
     () => report("ann", 100, 0, "merge gaup-pen corral"),
     () => {
       wait(20ms)
-      report("bo", 1, 1, event)
-    },
-    () => {
-      wait(40ms)
-      write_bytes("cai", "{token("cai")} watch {cursor}{ending}", patience).bytes().utf8_lossy()
+      report(helper, number, minute, event)
     },
   )
-  expect reply == "ok 1"
+  expect reply == "ok {number}"
+}
+
+// Has Cai watch after Bo's report is confirmed and before it's drawn, and returns any reply that
+// comes in time.
+fn watch_before_redraw(event: Str, cursor: Int, form: Form, patience: Duration) -> Text {
+  wait(1s)
+  (_, page) = tasks.all(
+    () => report_during_a_pause("bo", 1, 1, event),
+    () => {
+      wait(40ms)
+      write_bytes("cai", "{token("cai")} {watch(cursor, form)}", patience).bytes().utf8_lossy()
+    },
+  )
   page
 }
 
@@ -460,7 +482,7 @@ test "a watch isn't answered from a board that lacks a confirmed report" {
     expect report("ann", 1, 0, "pass north sara-1 calf male 1") == "ok 1"
     if has_watched { cai.catch_up("cai") }
 
-    _ = cai.receive(watch_before_redraw("pass north gaup-1 calf male 1", cai.cursor, 3s))
+    _ = cai.receive(watch_before_redraw("pass north gaup-1 calf male 1", cai.cursor, :whole, 3s))
     expect cai.shown["pen sara-pen"] == "1 disputed"
   })
 }
@@ -472,7 +494,7 @@ test "a handheld that's partway through its pages waits for a redraw only if it 
     var cai = Handheld {}
     expect cai.receive(send("cai", "watch 0"))
 
-    page = watch_before_redraw(one_calf, if starts_again { 0 } else { cai.cursor }, 30ms)
+    page = watch_before_redraw(one_calf, if starts_again { 0 } else { cai.cursor }, :whole, 30ms)
     expect page.is_empty() == starts_again
   })
 }
@@ -525,10 +547,6 @@ test "a report whose time is finer than a millisecond is known again after a res
 }
 
 // ## Brief watches
-
-fn Handheld.catch_up_briefly(edit self, helper: Str) {
-  while @receive(send(helper, "watch {@cursor} brief")) {}
-}
 
 // Takes a page that has to be an `end` from this cursor, and returns its lines in alphabetical
 // order.
@@ -639,7 +657,7 @@ test "a brief watch of many pens takes several pages" {
     var dag = Handheld {}
     expect dag.receive(send("dag", "watch 0 brief"))
 
-    dag.catch_up_briefly("dag")
+    dag.catch_up("dag", :brief)
     expect dag.shown["total"] == "0" and dag.shown.size == 105
     expect dag.shown.count((key, _) => key.starts_with("pen ")) == 104
   })
@@ -684,22 +702,18 @@ test "a brief watch from a new address stops the pushes to the old one" {
 }
 
 test "a watch that is brief, or follows a brief one, waits for every confirmed report" {
-  (earlier, ending) =
-    each((none, " brief"), (some(""), " brief"), (some(" brief"), " brief"), (some(" brief"), ""))
+  earlier: Form? = each(none, :whole, :brief)
+  form: Form = if earlier is some(:brief) { each(:brief, :whole) } else { :brief }
   layout = each(copy sample_layout_json, large_layout())
   with_layout(layout, () => {
     var cai = Handheld {}
     expect report("ann", 1, 0, "pass north sara-1 calf male 1") == "ok 1"
 
     // With the large layout, this leaves the handheld partway through its pages.
-    if earlier is some(words) { _ = cai.receive(send("cai", "watch 0{words}")) }
+    if earlier is some(its_form) { _ = cai.receive(send("cai", watch(0, its_form))) }
 
-    expect watch_before_redraw("pass north gaup-1 calf male 1", cai.cursor, 30ms, ending) == ""
-    var has_more = cai.receive(exchange("cai", ""))
-    while has_more {
-      has_more = cai.receive(send("cai", "watch {cai.cursor}{ending}"))
-    }
-
+    expect watch_before_redraw("pass north gaup-1 calf male 1", cai.cursor, form, 30ms) == ""
+    if cai.receive(exchange("cai", "")) { cai.catch_up("cai", form) }
     expect cai.shown["pen sara-pen"] == "1 disputed"
   })
 }
@@ -724,29 +738,10 @@ test "helpers who report, watch and watch briefly at the same time are each sent
 
 // ## Watches that cross
 
-// Sends one of Dag's requests from a port after a delay, and returns all that comes to that port
-// until it falls silent.
-fn pages_after(delay: Duration, port: Str, request: Str) -> List<Text> {
+// Has Dag watch from a port after a delay, and returns all the pages that come to it.
+fn watch_after(delay: Duration, port: Str, form: Form) -> List<Text> {
   wait(delay)
-  var pages = List<Text>(), page = exchange(port, "{token("dag")} {request}")
-  while page != "" {
-    pages.push(page)
-    page = exchange(port, "")
-  }
-
-  pages
-}
-
-// Ann's first report starts a pause of 100 ms between redraws, so a `watch` after Eli's has to
-// wait.
-fn report_during_a_pause() {
-  _ = tasks.all(
-    () => report("ann", 100, 0, "merge gaup-pen corral"),
-    () => {
-      wait(20ms)
-      report("eli", 3, 11, one_calf)
-    },
-  )
+  drain(port, "{token("dag")} {watch(0, form)}")
 }
 
 // Work takes no time here, so one report stands for each helper's 2,000, and it's the pause that
@@ -766,9 +761,9 @@ test "of two watches from different ports, the later is pushed the next change" 
     (_, old_port, new_port) = simulate(only: [], () => {
       sim.set_max_delay(0ms)  // This keeps the two in order on their way to the server.
       tasks.all(
-        () => report_during_a_pause(),
-        () => pages_after(40ms, "dag", "watch 0"),
-        () => pages_after(40ms + gap, "relay", "watch 0 brief"),
+        () => report_during_a_pause("eli", 3, 11, one_calf),
+        () => watch_after(40ms, "dag", :whole),
+        () => watch_after(40ms + gap, "relay", :brief),
       )
     })
 
@@ -788,8 +783,10 @@ test "nothing is pushed to the old port while a watch from a new one waits for i
     var old_port = Handheld {}
     old_port.catch_up("dag")
     wait(1s)
-    (_, pages) =
-      tasks.all(() => report_during_a_pause(), () => pages_after(40ms, "relay", "watch 0 brief"))
+    (_, pages) = tasks.all(
+      () => report_during_a_pause("eli", 3, 11, one_calf),
+      () => watch_after(40ms, "relay", :brief),
+    )
     expect pages.size == 1 and pages[0].lines().has("total = 1")
     expect exchange("dag", "") == ""
   })
@@ -798,7 +795,7 @@ test "nothing is pushed to the old port while a watch from a new one waits for i
 type Pause = Int where 1 <= it <= 120
 
 // Each comes this many milliseconds after the one before, and from a port of its own.
-data Watch { pause: Pause, is_brief: Bool }
+data Watch { pause: Pause, form: Form }
 type Watches = List<Watch> where 1 <= it.size <= 4
 
 test "every watch is answered, and changes are pushed just where and as the last one asked" (
@@ -811,13 +808,13 @@ test "every watch is answered, and changes are pushed just where and as the last
     (_, replies) = simulate(only: [], () => {
       sim.set_max_delay(0ms)
       tasks.all(
-        () => report_during_a_pause(),
+        () => report_during_a_pause("eli", 3, 11, one_calf),
         () => tasks.map_index(
           watches.size,
-          i => pages_after(
-            40ms + 1ms * watches[..i + 1].sum(watch => Int(watch.pause)),
+          i => watch_after(
+            40ms + 1ms * watches[..i + 1].sum(each => Int(each.pause)),
             "port-{i}",
-            if watches[i].is_brief { "watch 0 brief" } else { "watch 0" },
+            watches[i].form,
           ),
         ),
       )
@@ -833,7 +830,7 @@ test "every watch is answered, and changes are pushed just where and as the last
     _ = dag.receive_last(replies[last][0])
     dag.await_push("port-{last}")
     ann.catch_up("ann")
-    expect dag.shown == if watches[last].is_brief { brief_part(ann.shown) } else { ann.shown }
+    expect dag.shown == if watches[last].form is :brief { brief_part(ann.shown) } else { ann.shown }
   })
 }
 
@@ -848,14 +845,6 @@ fn send_line(line: Str) -> Bool {
   reply = send(words[0], "report {words[1]} 2027-03-01T{words[2]}Z {words[3..].join(" ")}")
   expect reply == "ok {words[1]}" or reply == "retry {words[1]} no_such_report"
   reply.starts_with("ok")
-}
-
-fn Handheld.receive_all(edit self, helper: Str) {
-  loop {
-    page = exchange(helper, "")
-    if page == "" { return }
-    _ = @receive(page)
-  }
 }
 
 test "handhelds end up with the model's board, through late reports, resends and power cuts" (
@@ -884,14 +873,15 @@ test "handhelds end up with the model's board, through late reports, resends and
 
     for line in unconfirmed { expect send_line(line) }
 
-    dag.receive_all("dag")
-    eli.receive_all("eli")
+    for page in drain("dag") { _ = dag.receive(page) }
+
+    for page in drain("eli") { _ = eli.receive(page) }
 
     var ann = Handheld {}
     ann.catch_up("ann")
     dag.catch_up("dag")
     expect ann.shown == model_board(facts) and dag.shown == ann.shown
-    eli.catch_up_briefly("eli")
+    eli.catch_up("eli", :brief)
     expect eli.shown == brief_part(ann.shown)
     expect stored_rows("reports").size == lines.size
   })
