@@ -75,3 +75,24 @@ pub fn Handheld.take_page(edit self, from: Int, to: Int, is_last: Bool, lines: S
   @cursor = to
   if is_last { @shown = @draft }
 }
+
+// Returns whether there are more pages to ask for.
+pub fn Handheld.receive(edit self, datagram: Str) -> Bool {
+  (heading, lines) = datagram.cut('\n')
+  ["board", from, to, rest, _time] = heading.words().list()[..] else panic("it's a page")
+  @take_page(
+    from.to_int() else panic("a cursor"),
+    to.to_int() else panic("a cursor"),
+    rest == "end",
+    lines else "",
+  )
+  rest == "more"
+}
+
+// Takes a page that has to be an `end` from this cursor, and returns its lines in alphabetical
+// order.
+pub fn Handheld.receive_last(edit self, datagram: Str) -> List<Text> {
+  expect datagram.starts_with("board {@cursor} ")
+  expect not @receive(datagram)
+  datagram.lines()[1..].map(line => "{line}").sorted()
+}
