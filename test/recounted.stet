@@ -1,11 +1,7 @@
 // Fills the built server with a roundup that has thousands of recounts, and a slip before each. If
 // a recount went through all that came before it, the board would never come.
-import exec
-import io
-import settings
-import tasks
 import time
-import ./support/rig { Handheld, helpers, layout, reports_each, start, start_server }
+import ./support/rig { reports_each, start, start_full_server }
 
 // Each round takes this many of each helper's reports.
 const round = 20
@@ -39,11 +35,8 @@ fn part_of_round(done: Int, turn: Int) -> Text {
 }
 
 fn main() {
-  port = settings.port("PORT") else panic("PORT isn't set")
-  io.save("layout.json", layout)
-  server = start_server(port)
-  _ = tasks.map(helpers, helper => Handheld(helper, port).send_all_reports(report))
-  board = Handheld("ann", port).fetch_board()
+  server = start_full_server(report)
+  board = server.connect("ann").fetch_board()
   for line in [
     "total = {reports_each}",
     "found = -{rounds}",
@@ -62,7 +55,7 @@ fn main() {
   }
 
   brief = board.filter(line => line.cut(' ').0 is "clear" | "total" | "found" | "pen")
-  if Handheld("bo", port).fetch_brief_board() != brief { panic("the brief board differs") }
+  if server.connect("bo").fetch_brief_board() != brief { panic("the brief board differs") }
 
-  if exec.stop(server, :term, 10s) is not :exited(0) { panic("the server didn't stop cleanly") }
+  server.stop()
 }

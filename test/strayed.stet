@@ -1,11 +1,7 @@
 // Fills the built server with sightings of strays that all come and go within 10 seconds. If it
 // compared each with all that are near it, the board would never come.
-import exec
-import io
-import settings
-import tasks
 import time
-import ./support/rig { Handheld, helpers, layout, reports_each, start, start_server }
+import ./support/rig { reports_each, start, start_full_server }
 
 // Ann sees the strays go in, and the other two see all but one leave, with more going in between
 // their reports. Ann's last two reports are a recount, which misses that one.
@@ -31,12 +27,9 @@ fn report(helper: Str, number: Int) -> Text {
 }
 
 fn main() {
-  port = settings.port("PORT") else panic("PORT isn't set")
-  io.save("layout.json", layout)
-  server = start_server(port)
-  _ = tasks.map(helpers, helper => Handheld(helper, port).send_all_reports(report))
-  board = Handheld("ann", port).fetch_brief_board()
+  server = start_full_server(report)
+  board = server.connect("ann").fetch_brief_board()
   if not board.has("pen sara-pen = 4 disputed") { panic("the recount hid a stray") }
 
-  if exec.stop(server, :term, 10s) is not :exited(0) { panic("the server didn't stop cleanly") }
+  server.stop()
 }

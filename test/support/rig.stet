@@ -1,6 +1,10 @@
 // What the scripts share: the built server, and handhelds that talk to it over real sockets.
+//
+// A script is run in an empty folder, with the program's path in PROGRAM and a free port in PORT.
 import exec
+import io
 import net
+import settings
 import tasks
 
 pub const reports_each = 100_000
@@ -8,7 +12,7 @@ const batch_size = 100
 pub const start = Moment.from_seconds(1_700_000_000)
 pub const helpers: List<Text> = ["ann", "bo", "cai"]
 
-pub const layout = `
+const layout = `
   {
     "earmarks": { "mark-0": "sara" },
     "working_pens": ["corral"],
@@ -25,11 +29,6 @@ fn token(helper: Str) -> Text { "{helper}-0123456789abcdef" }
 
 pub type Handheld { helper: Text, socket: net.Socket }
 
-pub fn Handheld.new(helper: Str, port: net.Port) -> Handheld {
-  :ok(socket) = Udp.connect("127.0.0.1", port) else panic("there's no socket")
-  Handheld { helper, socket }
-}
-
 pub fn Handheld.send(self, request: Str) { _ = Udp.write(@socket, "{token(@helper)} {request}") }
 
 pub fn Handheld.receive(self) -> Text? {
@@ -38,7 +37,7 @@ pub fn Handheld.receive(self) -> Text? {
   bytes.utf8_lossy()
 }
 
-pub fn Handheld.send_all_reports(self, report: fn(Str, Int) -> Text) {
+fn Handheld.send_all_reports(self, report: fn(Str, Int) -> Text) {
   for batch in reverse 0..reports_each / batch_size {
     var unconfirmed = Set.of(List.filled_by(batch_size, i => batch * batch_size + i + 1))
     for _ in 0..10 {
@@ -77,7 +76,33 @@ fn Handheld.fetch(self, ending: Str) -> Set<Text> {
   panic("the board never ended")
 }
 
-pub fn start_server(port: net.Port) -> exec.Child {
+pub type Server { port: net.Port, process: exec.Child }
+
+// Starts the server, and has all the helpers send it their reports at once. `report` returns a
+// helper's report with some number.
+pub fn start_full_server(report: fn(Str, Int) -> Text) -> Server {
+  port = settings.port("PORT") else panic("PORT isn't set")
+  io.save("layout.json", layout)
+  server = Server { port, process: start_process(port) }
+  _ = tasks.map(helpers, helper => server.connect(helper).send_all_reports(report))
+  server
+}
+
+pub fn Server.connect(self, helper: Str) -> Handheld {
+  :ok(socket) = Udp.connect("127.0.0.1", @port) else panic("there's no socket")
+  Handheld { helper, socket }
+}
+
+pub fn Server.kill_and_restart(edit self) {
+  _ = exec.stop(@process, :kill, 10s)
+  @process = start_process(@port)
+}
+
+pub fn Server.stop(self) {
+  if exec.stop(@process, :term, 10s) is not :exited(0) { panic("the server didn't stop cleanly") }
+}
+
+fn start_process(port: net.Port) -> exec.Child {
   program = Env.get("PROGRAM") else panic("PROGRAM isn't set")
   tokens = helpers.map(helper => "{helper}:{token(helper)}").join(",")
   command = exec.any_program("env", [
@@ -88,8 +113,8 @@ pub fn start_server(port: net.Port) -> exec.Child {
     "--layout",
     "layout.json",
   ])
-  :started(server) = exec.start(command, exec.Start { output: :pipe, error: :inherit })
+  :started(process) = exec.start(command, exec.Start { output: :pipe, error: :inherit })
     else panic("the server didn't start")
-  if Exec.stream(server, :output)?.next() is none { panic("the server didn't start") }
-  server
+  if Exec.stream(process, :output)?.next() is none { panic("the server didn't start") }
+  process
 }
