@@ -1,13 +1,14 @@
 // The board is all that a handheld shows, as lines that each have a key and a value.
 import ./corral { Pen }
 import ./corrections
+import ./doubts { Doubts }
 import ./layout { Layout }
 import ./recounts { Finding }
 import ./release
 import ./replay { Roundup, replay }
 import ./reports { Name, Report, ReportId }
 import ./shift { Shift }
-import ./timeline { Doubts, Timeline }
+import ./timeline { Timeline }
 
 pub type Board = Map<Text, Text>
 
@@ -73,9 +74,9 @@ fn render(layout: Layout, roundup: Roundup) -> Board {
     add_shift(edit board, shift)
   }
 
-  add_doubts(edit board, roundup.doubles, "twice")
-  add_doubts(edit board, roundup.strays, "stray")
-  add_doubts(edit board, Map.of(roundup.leftovers, it => (it.id, it.source)), "stray")
+  add_doubts(edit board, roundup.doubles)
+  add_doubts(edit board, roundup.strays)
+  add_doubts(edit board, roundup.leftovers)
 
   board
 }
@@ -138,12 +139,12 @@ fn add_shift(edit board: Board, shift: Shift) {
   }
 }
 
-fn add_doubts(edit board: Board, doubts: Doubts, reason: Str) {
+fn add_doubts(edit board: Board, doubts: Doubts) {
   claim keeps_headlines(old board, board)
 
   board.reserve(doubts.size)
-  for id, source in doubts {
-    board["doubt {source.words()} {id.words()} {reason}"] = "yes"
+  for id, doubt in doubts {
+    board["doubt {doubt.source.words()} {id.words()} {doubt.reason.word()}"] = "yes"
   }
 }
 

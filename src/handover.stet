@@ -1,8 +1,10 @@
 // Two helpers' clocks can put one animal on both sides of a change of shift, and it then counts in
 // both. The reports can't settle whether it was one animal or two, so such sightings are in doubt.
-import ./reports { Kind, Name, ReportId, Source }
+// Each is called a *double*, and the later of two is also a *repeat*.
+import ./doubts { Doubt, Doubts }
+import ./reports { Kind, Name, ReportId }
 import ./roster { begins_shift, shift_at }
-import ./timeline { Doubts, Entry, Timeline }
+import ./timeline { Entry, Timeline }
 
 part proofs/handover
 
@@ -49,70 +51,82 @@ data Seen {
 // The sightings of each kind at each gate, in the order of time.
 type Groups = Map<(Name, Kind), List<Seen>>
 
-// Also returns whether each of the timeline's entries is the later of two such sightings.
-pub fn find_doubles(timeline: Timeline) -> (Doubts, List<Bool>) {
-  claim are_doubles(timeline, result.0)
-  claim result.1.size == timeline.entries.size
-  claim every i, entry in timeline.entries { result.1[i] == may_be_a_repeat(timeline, entry) }
+pub fn find_doubles(timeline: Timeline) -> Doubts {
+  claim are_doubles(timeline, result)
+  claim every entry in timeline.entries {
+    is_repeat(result, entry.0) == may_be_a_repeat(timeline, entry)
+  }
 
-  groups = group_sightings(timeline)
-  is_doubted = mark_doubles(timeline, groups)
-  var doubts = Map<ReportId, Source>()
+  marks = mark_pairs(timeline, group_sightings(timeline))
+  var doubles = Map<ReportId, Doubt>()
   for index, (id, observation) in timeline.entries {
     invariant every i, entry in timeline.entries {
-      doubts.has(entry.0) == (i < index and may_count_twice(timeline, entry))
+      doubles.has(entry.0) == (i < index and may_count_twice(timeline, entry))
     }
 
-    if is_doubted[index] and observation.event is :pass(gate, _, _) { doubts[id] = :gate(gate) }
-  }
-
-  (doubts, mark_repeats(timeline, groups))
-}
-
-fn mark_doubles(timeline: Timeline, groups: Groups) -> List<Bool> {
-  proved require are_grouped(timeline, timeline.entries.size, groups)
-  claim result.size == timeline.entries.size
-  claim every i, entry in timeline.entries { result[i] == may_count_twice(timeline, entry) }
-
-  var is_doubted = List.filled(timeline.entries.size, false)
-  for at in 0..groups.size {
-    invariant every i in 0..is_doubted.size {
-      is_doubted[i] == any done in 0..at { has_pair(groups.value_at(done), i) }
+    invariant every i, entry in timeline.entries {
+      is_repeat(doubles, entry.0) == (i < index and may_be_a_repeat(timeline, entry))
     }
 
-    mark_pairs(groups.value_at(at), edit is_doubted)
+    if marks.is_paired(index) and observation.event is :pass(gate, _, _) {
+      doubles[id] = Doubt { source: :gate(gate), reason: :twice(marks.is_later[index]) }
+    }
   }
 
-  prove every i, entry in timeline.entries {
-    is_doubted[i] == may_count_twice(timeline, entry)
-  } by {
-    pairs_are_doubles(timeline, groups, i)
-  }
-
-  is_doubted
+  doubles
 }
 
-fn mark_repeats(timeline: Timeline, groups: Groups) -> List<Bool> {
-  proved require are_grouped(timeline, timeline.entries.size, groups)
-  claim result.size == timeline.entries.size
-  claim every i, entry in timeline.entries { result[i] == may_be_a_repeat(timeline, entry) }
+pub fn is_repeat(doubles: Doubts, id: ReportId) -> Bool {
+  doubles.get(id)?.reason is some(:twice(true))
+}
 
-  var is_repeat = List.filled(timeline.entries.size, false)
+// For each of the timeline's entries, whether it's the earlier of some pair, and whether the later.
+data Marks { is_earlier: List<Bool>, is_later: List<Bool> }
+
+fn Marks.is_paired(self, index: Int) -> Bool { @is_earlier[index] or @is_later[index] }
+
+fn mark_pairs(timeline: Timeline, groups: Groups) -> Marks {
+  proved require are_grouped(timeline, timeline.entries.size, groups)
+  claim result.is_earlier.size == result.is_later.size == timeline.entries.size
+  claim every i, entry in timeline.entries {
+    result.is_paired(i) == may_count_twice(timeline, entry)
+  }
+
+  claim every i, entry in timeline.entries {
+    result.is_later[i] == may_be_a_repeat(timeline, entry)
+  }
+
+  size = timeline.entries.size
+  var is_earlier = List.filled(size, false), is_later = List.filled(size, false)
   for at in 0..groups.size {
-    invariant every i in 0..is_repeat.size {
-      is_repeat[i] == any done in 0..at {
+    invariant every i in 0..size {
+      (is_earlier[i] or is_later[i]) == any done in 0..at { has_pair(groups.value_at(done), i) }
+    }
+
+    invariant every i in 0..size {
+      is_later[i] == any done in 0..at {
         is_second(groups.value_at(done), groups.value_at(done).size, i)
       }
     }
 
-    mark_second_of_each_pair(groups.value_at(at), edit is_repeat)
+    group = groups.value_at(at)
+    backward = group.reversed()
+    mark_second_of_each_pair(group, edit is_later)
+    mark_second_of_each_pair(backward, edit is_earlier)
+    proof pairs_go_either_way(group)
   }
 
-  prove every i, entry in timeline.entries { is_repeat[i] == may_be_a_repeat(timeline, entry) } by {
+  prove every i, entry in timeline.entries {
+    (is_earlier[i] or is_later[i]) == may_count_twice(timeline, entry)
+  } by {
+    pairs_are_doubles(timeline, groups, i)
+  }
+
+  prove every i, entry in timeline.entries { is_later[i] == may_be_a_repeat(timeline, entry) } by {
     seconds_are_repeats(timeline, groups, i)
   }
 
-  is_repeat
+  Marks { is_earlier, is_later }
 }
 
 fn group_sightings(timeline: Timeline) -> Groups {
@@ -153,23 +167,12 @@ fn is_pair(a: Seen, b: Seen) -> Bool {
     and a.helper != b.helper
 }
 
-fn mark_pairs(group: [Seen], edit is_doubted: [Bool]) {
-  proved require is_in_order(group)
-  claim every i in 0..is_doubted.size {
-    is_doubted[i] == ((old is_doubted)[i] or has_pair(group, i))
-  }
-
-  backward = group.reversed()
-  mark_second_of_each_pair(group, edit is_doubted)
-  mark_second_of_each_pair(backward, edit is_doubted)
-}
-
 // However many sightings are near, only two of those before each need be tried: the last one before
 // its shift, and in case that's its own helper's, the last one before that by somebody else.
-fn mark_second_of_each_pair(group: [Seen], edit is_doubted: [Bool]) {
+fn mark_second_of_each_pair(group: [Seen], edit is_marked: [Bool]) {
   proved require is_in_order(group) or is_in_reverse(group)
-  claim every i in 0..is_doubted.size {
-    is_doubted[i] == ((old is_doubted)[i] or is_second(group, group.size, i))
+  claim every i in 0..is_marked.size {
+    is_marked[i] == ((old is_marked)[i] or is_second(group, group.size, i))
   }
 
   var last = 0, last_by_another = 0, by_another = 0
@@ -184,7 +187,7 @@ fn mark_second_of_each_pair(group: [Seen], edit is_doubted: [Bool]) {
     // Any other sighting that pairs with this one is at least as far off as one of those two.
     proof two_are_enough(group, at)
     if is_pair(seen, group[last]) or is_pair(seen, group[last_by_another]) {
-      is_doubted[seen.index] = true
+      is_marked[seen.index] = true
     }
   }
 }

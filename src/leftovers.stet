@@ -1,6 +1,8 @@
 // A stray is followed only until one of its kind leaves, and after that just the pen's count shows
 // that there are more. A recount replaces that count, so this keeps its own, from the reports.
 import ./corral { Corral }
+import ./doubts { Doubt, Doubts }
+import ./handover
 import ./layout { Layout }
 import ./matching { Batch }
 import ./parts { Part, heads_in }
@@ -11,18 +13,14 @@ import ./strays { join, source_of }
 import ./timeline { Timeline }
 import ./traffic { Passage, Traffic }
 
-// A sighting or a part that may be of a stray that's still in a pen.
-pub data Leftover { pen: Name, id: ReportId, source: Source }
-
 // Disputes each recounted pen that would be ready, though more strays were reported going in than
-// leaving. Returns those reports. `is_repeat` marks each entry that's the later of two sightings
-// across a change of shift.
+// leaving. Returns those reports.
 pub fn dispute_leftovers(
   layout: Layout,
   timeline: Timeline,
-  is_repeat: [Bool],
+  doubles: Doubts,
   edit corral: Corral,
-) -> List<Leftover> {
+) -> Doubts {
   claim corral.has_counts_of(old corral)
   claim result.is_empty() or any entry in timeline.entries { entry.1.event is :recount(_, _) }
   claim every pen: Name, source: Source {
@@ -30,26 +28,36 @@ pub fn dispute_leftovers(
       == ((old corral).is_disputed(pen, source) or has_leftover(result, pen, source))
   }
 
-  leftovers = find_leftovers(layout, timeline, is_repeat, corral)
-  for leftover in leftovers { corral.dispute(leftover.pen, leftover.source) }
+  if not timeline.entries.any(entry => entry.1.event is :recount(_, _)) { return Map() }
+
+  leftovers = find_leftovers(layout, timeline, count_heads(layout, timeline, doubles), corral)
+  for _, doubt in leftovers {
+    invariant corral.has_counts_of(old corral)
+    invariant every pen: Name, source: Source {
+      corral.is_disputed(pen, source)
+        == ((old corral).is_disputed(pen, source) or any key, done in leftovers {
+          not _rest.has(key) and done.reason == :stray(pen) and done.source == source
+        })
+    }
+
+    if doubt.reason is :stray(pen) { corral.dispute(pen, doubt.source) }
+  }
 
   leftovers
 }
 
-pub spec fn has_leftover(leftovers: [Leftover], pen: Name, source: Source) -> Bool {
-  any leftover in leftovers { leftover.pen == pen and leftover.source == source }
+pub spec fn has_leftover(leftovers: Doubts, pen: Name, source: Source) -> Bool {
+  any _, doubt in leftovers { doubt.reason == :stray(pen) and doubt.source == source }
 }
 
 fn find_leftovers(
   layout: Layout,
   timeline: Timeline,
-  is_repeat: [Bool],
+  pens: Map<Name, Ledger>,
   corral: Corral,
-) -> List<Leftover> {
-  var leftovers = List<Leftover>()
-  if not timeline.entries.any(entry => entry.1.event is :recount(_, _)) { return leftovers }
-
-  for pen, ledger in count_heads(layout, timeline, is_repeat) {
+) -> Doubts {
+  var leftovers = Map<ReportId, Doubt>()
+  for pen, ledger in pens {
     if not ledger.stock.is_recounted { continue }
     if status(layout, pen, corral.pen(pen)) is not :ready { continue }
     for kind, group in ledger.stock.groups {
@@ -57,7 +65,7 @@ fn find_leftovers(
       for index in group.reports {
         entry = timeline.entries[index]
         source = source_of(entry) else panic("only sightings and parts are counted")
-        leftovers.push(Leftover { pen, id: entry.0, source })
+        leftovers[entry.0] = Doubt { source, reason: :stray(pen) }
       }
     }
   }
@@ -65,7 +73,7 @@ fn find_leftovers(
   leftovers
 }
 
-fn count_heads(layout: Layout, timeline: Timeline, is_repeat: [Bool]) -> Map<Name, Ledger> {
+fn count_heads(layout: Layout, timeline: Timeline, doubles: Doubts) -> Map<Name, Ledger> {
   // Most animals are where they belong, and those only matter if a merger can make strays of them.
   merged_away = Set.of(timeline.entries.filter_map(entry => if entry.1.event is :merge(from, _) {
     from
@@ -81,7 +89,8 @@ fn count_heads(layout: Layout, timeline: Timeline, is_repeat: [Bool]) -> Map<Nam
         batch = Batch { helper: id.helper, at: observation.at, heads }
         passage = Passage { index, gate: name, shift: shifts.get(name), batch }
         if layout.is_stray(gate.from, kind) {
-          pens.get_or_insert(gate.from, Ledger {}).let_out(kind, passage, is_repeat[index])
+          is_repeat = handover.is_repeat(doubles, id)
+          pens.get_or_insert(gate.from, Ledger {}).let_out(kind, passage, is_repeat)
         } else if merged_away.has(gate.from) and edit pens.get(gate.from) is some(left) {
           left.forget(kind, index)
         }

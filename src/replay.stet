@@ -1,9 +1,10 @@
 // Works out the pens from all of the reports, taken in the order that things happened. Nothing
 // carries over from one replay to the next, so a late report falls into its place like any other.
 import ./corral { Corral }
+import ./doubts { Doubts }
 import ./handover { are_doubles, find_doubles, may_count_twice }
 import ./layout { Gate, Layout }
-import ./leftovers { Leftover, dispute_leftovers, has_leftover }
+import ./leftovers { dispute_leftovers, has_leftover }
 import ./recounts { Finding, Recount, contradicts_another, find_contradictions }
 import ./reports { Kind, Name, PenHeads, ReportId, Source }
 import ./roster { has_shifts, is_part_of, sort_into_shifts }
@@ -11,7 +12,7 @@ import ./shift { Shift, Sighting }
 import ./steps { Action, Reach, Step, found_by, gain_at, give_counts, is_disputed_after, run, sort }
 import ./strays { are_hidden, dispute_hidden, hides_stray }
 import ./stretches { Stretches, divide, divides, stretch_of }
-import ./timeline { Doubts, Entry, Timeline }
+import ./timeline { Entry, Timeline }
 
 part proofs/replay
 
@@ -21,7 +22,7 @@ pub data Roundup {
   shifts: List<Shift>,
   doubles: Doubts,
   strays: Doubts,
-  leftovers: List<Leftover>,
+  leftovers: Doubts,
 }
 
 // All that's held, less the shortages and what the recounts found.
@@ -124,7 +125,7 @@ pub fn replay(layout: Layout, timeline: Timeline) -> Roundup {
   }
 
   var steps = mergers_and_recounts(layout, timeline)
-  (doubles, is_repeat) = find_doubles(timeline)
+  doubles = find_doubles(timeline)
   stretches = divide(layout, timeline)
   shifts = compared_shifts(timeline, stretches)
   proof pens_come_first(layout, timeline, shifts)
@@ -148,7 +149,7 @@ pub fn replay(layout: Layout, timeline: Timeline) -> Roundup {
   proof sorted_is_script(layout, timeline, shifts, gathered, steps)
   var (corral, findings) = run(steps)
   strays = dispute_hidden(layout, timeline, edit corral)
-  leftovers = dispute_leftovers(layout, timeline, is_repeat, edit corral)
+  leftovers = dispute_leftovers(layout, timeline, doubles, edit corral)
   Roundup { corral, findings, shifts, doubles, strays, leftovers }
 }
 

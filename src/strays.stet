@@ -2,10 +2,11 @@
 // saw. This follows every sighting through the mergers, to find those that the pens don't show.
 // Each part of a recount is followed too, like a sighting that entered the pen at that time.
 import ./corral { Corral }
+import ./doubts { Doubt, Doubts }
 import ./layout { Layout }
 import ./parts { Part, is_part_for }
 import ./reports { Kind, Name, ReportId, Source }
-import ./timeline { Doubts, Entry, Timeline }
+import ./timeline { Entry, Timeline }
 
 part proofs/strays
 
@@ -123,7 +124,7 @@ pub fn dispute_hidden(layout: Layout, timeline: Timeline, edit corral: Corral) -
   }
 
   hidden = find_hidden(layout, timeline, corral)
-  var doubts = Map<ReportId, Source>()
+  var doubts = Map<ReportId, Doubt>()
   for done, (index, pen) in hidden {
     invariant every i, entry in timeline.entries {
       doubts.has(entry.0) == any j in 0..done { hidden[j].0 == i }
@@ -137,7 +138,7 @@ pub fn dispute_hidden(layout: Layout, timeline: Timeline, edit corral: Corral) -
 
     origin = source_of(timeline.entries[index]) else panic("only sightings and parts are followed")
     corral.dispute(pen, origin)
-    doubts[timeline.entries[index].0] = origin
+    doubts[timeline.entries[index].0] = Doubt { source: origin, reason: :stray(pen) }
   }
 
   prove every i: Int, pen: Name {

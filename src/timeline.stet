@@ -1,11 +1,8 @@
 // The observations in the order that things happened, which is all that a replay goes by.
 import ./parts { Part, Parts, add_up, are_filed, file_parts, filed_under }
-import ./reports { Observation, ReportId, Source }
+import ./reports { Observation, ReportId }
 
 pub type Entry = (ReportId, Observation)
-
-// Sightings and parts that are in doubt, each with its gate or its recount.
-pub type Doubts = Map<ReportId, Source>
 
 // A shift comes first among the observations of its moment, so that it gets both helpers'
 // sightings.
