@@ -5,8 +5,8 @@ import ./doubts { Doubt, Doubts }
 import ./handover
 import ./layout { Layout }
 import ./matching { Batch }
-import ./parts { Part, heads_in }
-import ./recounts { makeup }
+import ./parts { Part }
+import ./recounts { is_whole, makeup }
 import ./release { status }
 import ./reports { Kind, Name, ReportId, Source }
 import ./strays { join, source_of }
@@ -106,7 +106,7 @@ fn count_heads(layout: Layout, timeline: Timeline, doubles: Doubts) -> Map<Name,
       :recount(pen, heads) => {
         edit ledger = pens.get_or_insert(pen, Ledger {})
         ledger.stock.add_parts(timeline.parts_of(id))
-        if heads_in(timeline.parts_of(id)) == heads { ledger.note_whole_recount(index) }
+        if is_whole(timeline.parts_of(id), heads) { ledger.note_whole_recount(index) }
       }
       :shift(gate, _) => shifts[gate] = index
       :part(_, _, _) => {}

@@ -7,7 +7,9 @@ import ./timeline { Entry, Timeline }
 
 pub data Recount { pen: Name, heads: PenHeads, parts: List<Part>, contradicts_another: Bool }
 
-pub fn Recount.is_whole(self) -> Bool { heads_in(@parts) == @heads }
+pub fn is_whole(parts: [Part], heads: PenHeads) -> Bool { heads_in(parts) == heads }
+
+pub fn Recount.is_whole(self) -> Bool { is_whole(@parts, @heads) }
 
 pub spec fn is_whole_recount(timeline: Timeline, entry: Entry, pen: Name) -> Bool {
   entry.1.event is :recount(it, heads)
@@ -102,7 +104,7 @@ pub fn find_contradictions(layout: Layout, timeline: Timeline) -> Set<ReportId> 
     match observation.event {
       :recount(pen, heads) => {
         edit places = standing.get_or_insert(pen, [])
-        if heads_in(timeline.parts_of(id)) == heads {
+        if is_whole(timeline.parts_of(id), heads) {
           if places.any(i => disagrees(timeline, timeline.entries[i], id, heads)) { found.add(id) }
           places.clear()
         }
@@ -131,7 +133,8 @@ fn disagrees(timeline: Timeline, earlier: Entry, id: ReportId, heads: PenHeads) 
   parts = timeline.parts_of(earlier.0)
   earlier.0.helper != id.helper
     and earlier.1.event is :recount(_, its_heads)
-    and (its_heads != heads or (heads_in(parts) == heads and differ(parts, timeline.parts_of(id))))
+    and (its_heads != heads
+      or (is_whole(parts, its_heads) and differ(parts, timeline.parts_of(id))))
 }
 
 fn differ(a: [Part], b: [Part]) -> Bool {

@@ -1,8 +1,7 @@
 // Two tallies with the same sum can still leave different animals in a pen, if the pen lost some
 // partway through. So a gate's sightings are divided into stretches, which are compared one by one.
 import ./layout { Gate, Layout }
-import ./parts { heads_in }
-import ./recounts { is_whole_recount }
+import ./recounts { is_whole, is_whole_recount }
 import ./reports { Kind, Name, ReportId }
 import ./timeline { Entry, Timeline }
 
@@ -90,7 +89,7 @@ pub fn divide(layout: Layout, timeline: Timeline) -> Stretches {
 
         if layout.is_stray(gate.from, kind) { removals[(gate.from, kind)] = index }
       }
-      :recount(pen, heads) => if heads_in(timeline.parts_of(id)) == heads { starts[pen] = index }
+      :recount(pen, heads) => if is_whole(timeline.parts_of(id), heads) { starts[pen] = index }
       :shift(_, _) | :part(_, _, _) => {}
     }
   }
