@@ -3,7 +3,7 @@
 // Each is called a *double*, and the later of two is also a *repeat*.
 import ./doubts { Doubt, Doubts }
 import ./reports { Kind, Name, ReportId }
-import ./roster { begins_shift, shift_at }
+import ./roster { Roster, shift_at }
 import ./timeline { Entry, Timeline }
 
 part proofs/handover
@@ -41,23 +41,20 @@ spec fn may_be_a_repeat(timeline: Timeline, entry: Entry) -> Bool {
   }
 }
 
-data Seen {
-  index: Int,  // the sighting's place in the timeline
-  shift: Int,  // the place of the report that began its shift, or -1 in the first
-  helper: Str,
-  at: Moment,
-}
+// A sighting, with its index in the timeline and the report that began its shift.
+data Seen { index: Int, shift: read ReportId?, helper: Str, at: Moment }
 
 // The sightings of each kind at each gate, in the order of time.
 type Groups = Map<(Name, Kind), List<Seen>>
 
-pub fn find_doubles(timeline: Timeline) -> Doubts {
+pub fn find_doubles(timeline: Timeline, roster: Roster) -> Doubts {
+  proved require roster.covers(timeline, timeline.entries.size)
   claim are_doubles(timeline, result)
   claim every entry in timeline.entries {
     is_repeat(result, entry.0) == may_be_a_repeat(timeline, entry)
   }
 
-  marks = mark_pairs(timeline, group_sightings(timeline))
+  marks = mark_pairs(timeline, group_sightings(timeline, roster))
   var doubles = Map<ReportId, Doubt>()
   for index, (id, observation) in timeline.entries {
     invariant every i, entry in timeline.entries {
@@ -111,6 +108,7 @@ fn mark_pairs(timeline: Timeline, groups: Groups) -> Marks {
 
     group = groups.value_at(at)
     backward = group.reversed()
+    proof shifts_are_unbroken(timeline, groups.key_at(at), group)
     mark_second_of_each_pair(group, edit is_later)
     mark_second_of_each_pair(backward, edit is_earlier)
     proof pairs_go_either_way(group)
@@ -129,32 +127,17 @@ fn mark_pairs(timeline: Timeline, groups: Groups) -> Marks {
   Marks { is_earlier, is_later }
 }
 
-fn group_sightings(timeline: Timeline) -> Groups {
+fn group_sightings(timeline: Timeline, roster: Roster) -> Groups {
+  proved require roster.covers(timeline, timeline.entries.size)
   claim are_grouped(timeline, timeline.entries.size, result)
 
-  var shifts = Map<Name, Int>(), groups = Map<(Name, Kind), List<Seen>>()
+  var groups = Map<(Name, Kind), List<Seen>>()
   for index, (id, observation) in timeline.entries {
     invariant are_grouped(timeline, index, groups)
-    invariant every gate: Name {
-      shifts.get(gate)
-        == timeline.entries[..index].find_last_where(entry => begins_shift(entry, gate))
-    }
 
-    match observation.event {
-      :pass(gate, kind, _) => {
-        seen = Seen {
-          index,
-          shift: shifts.get(gate) else -1,
-          helper: id.helper,
-          at: observation.at,
-        }
-
-        prove seen.shift == shift_place(timeline, gate, observation.at)
-        groups.get_or_insert((gate, kind), []).push(seen)
-      }
-      :shift(gate, _) => shifts[gate] = index
-      :merge(_, _) | :recount(_, _) | :part(_, _, _) => {}
-    }
+    :pass(gate, kind, _) = observation.event else continue
+    seen = Seen { index, shift: roster.shift_of(index), helper: id.helper, at: observation.at }
+    groups.get_or_insert((gate, kind), []).push(seen)
   }
 
   groups
@@ -170,7 +153,7 @@ fn is_pair(a: Seen, b: Seen) -> Bool {
 // However many sightings are near, only two of those before each need be tried: the last one before
 // its shift, and in case that's its own helper's, the last one before that by somebody else.
 fn mark_second_of_each_pair(group: [Seen], edit is_marked: [Bool]) {
-  proved require is_in_order(group) or is_in_reverse(group)
+  proved require is_in_order(group) or is_in_reverse(group), has_unbroken_shifts(group)
   claim every i in 0..is_marked.size {
     is_marked[i] == ((old is_marked)[i] or is_second(group, group.size, i))
   }

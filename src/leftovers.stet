@@ -9,6 +9,7 @@ import ./parts { Part }
 import ./recounts { is_whole, makeup }
 import ./release { status }
 import ./reports { Kind, Name, ReportId, Source }
+import ./roster { Roster }
 import ./strays { join, source_of }
 import ./timeline { Timeline }
 import ./traffic { Passage, Traffic }
@@ -18,6 +19,7 @@ import ./traffic { Passage, Traffic }
 pub fn dispute_leftovers(
   layout: Layout,
   timeline: Timeline,
+  roster: Roster,
   doubles: Doubts,
   edit corral: Corral,
 ) -> Doubts {
@@ -30,7 +32,8 @@ pub fn dispute_leftovers(
 
   if not timeline.entries.any(entry => entry.1.event is :recount(_, _)) { return Map() }
 
-  leftovers = find_leftovers(layout, timeline, count_heads(layout, timeline, doubles), corral)
+  pens = count_heads(layout, timeline, roster, doubles)
+  leftovers = find_leftovers(layout, timeline, pens, corral)
   for _, doubt in leftovers {
     invariant corral.has_counts_of(old corral)
     invariant every pen: Name, source: Source {
@@ -73,7 +76,12 @@ fn find_leftovers(
   leftovers
 }
 
-fn count_heads(layout: Layout, timeline: Timeline, doubles: Doubts) -> Map<Name, Ledger> {
+fn count_heads(
+  layout: Layout,
+  timeline: Timeline,
+  roster: Roster,
+  doubles: Doubts,
+) -> Map<Name, Ledger> {
   // Most animals are where they belong, and those only matter if a merger can make strays of them.
   merged_away = Set.of(timeline.entries.filter_map(entry => if entry.1.event is :merge(from, _) {
     from
@@ -81,13 +89,13 @@ fn count_heads(layout: Layout, timeline: Timeline, doubles: Doubts) -> Map<Name,
     none
   }))
 
-  var pens = Map<Name, Ledger>(), shifts = Map<Name, Int>()
+  var pens = Map<Name, Ledger>()
   for index, (id, observation) in timeline.entries {
     match observation.event {
       :pass(name, kind, heads) => {
         gate = layout.gates.get(name) else panic("an observation's gate is in the layout")
         batch = Batch { helper: id.helper, at: observation.at, heads }
-        passage = Passage { index, gate: name, shift: shifts.get(name), batch }
+        passage = Passage { index, gate: name, shift: roster.shift_of(index), batch }
         if layout.is_stray(gate.from, kind) {
           is_repeat = handover.is_repeat(doubles, id)
           pens.get_or_insert(gate.from, Ledger {}).let_out(kind, passage, is_repeat)
@@ -108,8 +116,7 @@ fn count_heads(layout: Layout, timeline: Timeline, doubles: Doubts) -> Map<Name,
         ledger.stock.add_parts(timeline.parts_of(id))
         if is_whole(timeline.parts_of(id), heads) { ledger.note_whole_recount(index) }
       }
-      :shift(gate, _) => shifts[gate] = index
-      :part(_, _, _) => {}
+      :shift(_, _) | :part(_, _, _) => {}
     }
   }
 

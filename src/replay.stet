@@ -7,7 +7,7 @@ import ./layout { Gate, Layout }
 import ./leftovers { dispute_leftovers, has_leftover }
 import ./recounts { Finding, Recount, contradicts_another, find_contradictions }
 import ./reports { Kind, Name, PenHeads, ReportId, Source }
-import ./roster { has_shifts, is_part_of, sort_into_shifts }
+import ./roster { Roster, has_shifts, is_part_of, sort_into_shifts }
 import ./shift { Shift, Sighting }
 import ./steps { Action, Reach, Step, found_by, gain_at, give_counts, is_disputed_after, run, sort }
 import ./strays { are_hidden, dispute_hidden, hides_stray }
@@ -125,9 +125,9 @@ pub fn replay(layout: Layout, timeline: Timeline) -> Roundup {
   }
 
   var steps = mergers_and_recounts(layout, timeline)
-  doubles = find_doubles(timeline)
   stretches = divide(layout, timeline)
-  shifts = compared_shifts(timeline, stretches)
+  (shifts, roster) = compared_shifts(timeline, stretches)
+  doubles = find_doubles(timeline, roster)
   proof pens_come_first(layout, timeline, shifts)
   for done, shift in shifts {
     // The steps so far are those of the mergers, the recounts and the shifts that are done, each
@@ -149,17 +149,18 @@ pub fn replay(layout: Layout, timeline: Timeline) -> Roundup {
   proof sorted_is_script(layout, timeline, shifts, gathered, steps)
   var (corral, findings) = run(steps)
   strays = dispute_hidden(layout, timeline, edit corral)
-  leftovers = dispute_leftovers(layout, timeline, doubles, edit corral)
+  leftovers = dispute_leftovers(layout, timeline, roster, doubles, edit corral)
   Roundup { corral, findings, shifts, doubles, strays, leftovers }
 }
 
-fn compared_shifts(timeline: Timeline, stretches: Stretches) -> List<Shift> {
-  claim has_shifts(timeline, result) and every shift in result { shift.is_compared(stretches) }
+fn compared_shifts(timeline: Timeline, stretches: Stretches) -> (List<Shift>, Roster) {
+  claim has_shifts(timeline, result.0) and every shift in result.0 { shift.is_compared(stretches) }
+  claim result.1.covers(timeline, timeline.entries.size)
 
-  var shifts = sort_into_shifts(timeline)
+  var (shifts, roster) = sort_into_shifts(timeline)
   for edit shift in shifts { shift.compare_stretches(stretches) }
 
-  shifts
+  (shifts, roster)
 }
 
 fn mergers_and_recounts(layout: Layout, timeline: Timeline) -> List<Step> {

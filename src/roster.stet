@@ -71,20 +71,36 @@ pub spec fn has_shifts(timeline: Timeline, shifts: [Shift]) -> Bool {
     }
 }
 
-pub fn sort_into_shifts(timeline: Timeline) -> List<Shift> {
-  claim has_shifts(timeline, result)
+// Which shift each sighting is in, for the code that goes through the timeline afterward.
+pub type Roster { begun_by: List<ReportId?> }
+
+// The report that began the shift of the sighting at an index, or none in its gate's first shift.
+pub fn Roster.shift_of(self, index: Int) -> read ReportId? { @begun_by[index] }
+
+pub spec fn Roster.covers(self, timeline: Timeline, size: Int) -> Bool {
+  @begun_by.size == timeline.entries.size and every i, entry in timeline.entries {
+    if i < size and entry.1.event is :pass(gate, _, _) {
+      @begun_by[i] == shift_at(timeline, gate, entry.1.at)
+    }
+  }
+}
+
+pub fn sort_into_shifts(timeline: Timeline) -> (List<Shift>, Roster) {
+  claim has_shifts(timeline, result.0) and result.1.covers(timeline, timeline.entries.size)
 
   var ended = List<Shift>(), current = Map<Name, Shift>()
+  var roster = Roster { begun_by: List.filled(timeline.entries.size, none) }
   for done, (id, observation) in timeline.entries {
     invariant is_sorted_so_far(timeline, done, ended, current)
+    invariant roster.covers(timeline, done)
 
     spec ended_before = ended
     spec before = current
     match observation.event {
       :pass(gate, kind, heads) => {
-        current
-          .get_or_insert_by(gate, () => Shift(gate, none, []))
-          .add(Sighting { id, at: observation.at, kind, heads })
+        edit shift = current.get_or_insert_by(gate, () => Shift(gate, none, []))
+        shift.add(Sighting { id, at: observation.at, kind, heads })
+        roster.begun_by[done] = shift.begun_by
         proof after_a_sighting(timeline, done, ended, before, current, gate)
       }
       :shift(gate, crew) => {
@@ -102,5 +118,5 @@ pub fn sort_into_shifts(timeline: Timeline) -> List<Shift> {
   for (_, shift) in take current.into_list() { ended.push(shift) }
 
   prove identical(ended, all)
-  ended
+  (ended, roster)
 }

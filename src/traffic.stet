@@ -2,11 +2,10 @@
 // left-over strays. This decides which sightings may be of the same animals, and matching.stet then
 // pairs them up. Every index here is an entry's in the timeline.
 import ./matching { Batch, Matcher }
-import ./reports { Kind }
+import ./reports { Kind, ReportId }
 
-// A sighting at one of the pen's gates. `shift` is the index of the report that began its shift, or
-// none in the gate's first.
-pub data Passage { index: Int, gate: Str, shift: Int?, batch: Batch }
+// A sighting at one of the pen's gates, with the report that began its shift.
+pub data Passage { index: Int, gate: Str, shift: read ReportId?, batch: Batch }
 
 // What has been seen at a pen's gates. It stays with the pen when the animals are merged away.
 pub type Traffic {
@@ -19,7 +18,7 @@ pub type Traffic {
 type Flow { lanes: List<Lane> = [], last_in: Int? = none, last_out: Int? = none }
 
 // The sightings of one kind at one gate, with the index and the shift of the latest.
-type Lane { gate: Str, index: Int, shift: Int?, matcher: Matcher = Matcher() }
+type Lane { gate: Str, index: Int, shift: read ReportId?, matcher: Matcher = Matcher() }
 
 pub fn Traffic.new() -> Traffic { Traffic {} }
 

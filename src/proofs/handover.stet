@@ -1,10 +1,6 @@
 // Why trying two neighbors of each sighting, in each direction, finds all that may count twice.
 part of handover
 
-spec fn shift_place(timeline: Timeline, gate: Name, at: Moment) -> Int {
-  timeline.entries.find_last_where(entry => entry.1.at <= at and begins_shift(entry, gate)) else -1
-}
-
 // Whether this is the timeline's sighting at its index, and belongs in the group with this key.
 spec fn describes(timeline: Timeline, key: (Name, Kind), seen: Seen) -> Bool {
   (id, observation) = timeline.entries.get(seen.index) else return false
@@ -12,19 +8,27 @@ spec fn describes(timeline: Timeline, key: (Name, Kind), seen: Seen) -> Bool {
     and key == (gate, kind)
     and seen.helper == id.helper
     and seen.at == observation.at
-    and seen.shift == shift_place(timeline, gate, observation.at)
+    and seen.shift == shift_at(timeline, gate, observation.at)
 }
 
 spec fn is_in_order(group: [Seen]) -> Bool {
-  every j in 0..group.size, i in 0..j {
-    group[i].at <= group[j].at and group[i].shift <= group[j].shift
-  }
+  every j in 0..group.size, i in 0..j { group[i].at <= group[j].at }
 }
 
 spec fn is_in_reverse(group: [Seen]) -> Bool {
-  every j in 0..group.size, i in 0..j {
-    group[i].at >= group[j].at and group[i].shift >= group[j].shift
+  every j in 0..group.size, i in 0..j { group[i].at >= group[j].at }
+}
+
+// Whether a sighting that's between two of one shift is in that shift too.
+spec fn has_unbroken_shifts(group: [Seen]) -> Bool {
+  every a in group, b in group, c in group {
+    if a.at <= b.at <= c.at and a.shift == c.shift { b.shift == a.shift }
   }
+}
+
+proof fn shifts_are_unbroken(timeline: Timeline, key: (Name, Kind), group: [Seen]) {
+  require every seen in group { describes(timeline, key, seen) }
+  claim has_unbroken_shifts(group)
 }
 
 // Whether the groups have just the sightings among the first `done` entries.
@@ -73,6 +77,7 @@ spec fn before_shift(group: [Seen], at: Int) -> Int {
 
 proof fn two_are_enough(group: [Seen], at: Int) {
   require 0 < at < group.size, is_in_order(group) or is_in_reverse(group)
+  require has_unbroken_shifts(group)
 
   spec last = before_shift(group, at)
   claim (any i in 0..at { is_pair(group[at], group[i]) })

@@ -111,6 +111,7 @@ proof fn after_a_sighting(
     }
 
   claim is_sorted_so_far(timeline, done + 1, ended, current)
+  claim current.get(gate)?.begun_by == shift_at(timeline, gate, entry.1.at)
 
   one_more_entry(timeline, done)
   prove shift_at(timeline, gate, entry.1.at) == latest_shift(timeline, done, gate)
