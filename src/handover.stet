@@ -56,6 +56,7 @@ pub fn find_doubles(timeline: Timeline, roster: Roster) -> Doubts {
 
   marks = mark_pairs(timeline, group_sightings(timeline, roster))
   var doubles = Map<ReportId, Doubt>()
+  doubles.reserve(marks.count_paired())
   for index, (id, observation) in timeline.entries {
     invariant every i, entry in timeline.entries {
       doubles.has(entry.0) == (i < index and may_count_twice(timeline, entry))
@@ -81,6 +82,15 @@ pub fn is_repeat(doubles: Doubts, id: ReportId) -> Bool {
 data Marks { is_earlier: List<Bool>, is_later: List<Bool> }
 
 fn Marks.is_paired(self, index: Int) -> Bool { @is_earlier[index] or @is_later[index] }
+
+fn Marks.count_paired(self) -> Size {
+  var count = 0
+  for index in 0..@is_later.size {
+    if @is_paired(index) { count += 1 }
+  }
+
+  count
+}
 
 fn mark_pairs(timeline: Timeline, groups: Groups) -> Marks {
   proved require are_grouped(timeline, timeline.entries.size, groups)

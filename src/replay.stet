@@ -154,6 +154,8 @@ pub fn replay(layout: Layout, timeline: Timeline) -> Roundup {
 }
 
 fn compared_shifts(timeline: Timeline, stretches: Stretches) -> (List<Shift>, Roster) {
+  from timeline
+
   claim has_shifts(timeline, result.0) and every shift in result.0 { shift.is_compared(stretches) }
   claim result.1.covers(timeline, timeline.entries.size)
 

@@ -72,7 +72,7 @@ pub spec fn has_shifts(timeline: Timeline, shifts: [Shift]) -> Bool {
 }
 
 // Which shift each sighting is in, for the code that goes through the timeline afterward.
-pub type Roster { begun_by: List<ReportId?> }
+pub type Roster { begun_by: List<read ReportId?> }
 
 // The report that began the shift of the sighting at an index, or none in its gate's first shift.
 pub fn Roster.shift_of(self, index: Int) -> read ReportId? { @begun_by[index] }
@@ -98,7 +98,7 @@ pub fn sort_into_shifts(timeline: Timeline) -> (List<Shift>, Roster) {
     spec before = current
     match observation.event {
       :pass(gate, kind, heads) => {
-        edit shift = current.get_or_insert_by(gate, () => Shift(gate, none, []))
+        edit shift = current.get(gate) else current.get_or_insert(gate, Shift(gate, none, []))
         shift.add(Sighting { id, at: observation.at, kind, heads })
         roster.begun_by[done] = shift.begun_by
         proof after_a_sighting(timeline, done, ended, before, current, gate)

@@ -61,10 +61,11 @@ fn Tally.count_by_stretch(self, stretches: Stretches) -> StretchCounts {
 // One helper's count of a kind, in a stretch where another's is different.
 pub data Split { stretch: ReportId?, helper: Name, heads: Int }
 
-// A gate's first shift begins with the roundup, so no report began it.
+// A gate's first shift begins with the roundup, so no report began it. `begun_by` is borrowed from
+// the timeline, since the roster repeats it for every sighting.
 pub type Shift {
   pub readonly gate: Name,
-  pub readonly begun_by: ReportId?,
+  pub readonly begun_by: read ReportId?,
   pub readonly tallies: List<Tally> = [],
   pub readonly differences: Set<(Kind, ReportId?)> = Set(),  // each by its kind and its stretch
   pub readonly splits: Map<Kind, List<Split>> = Map(),  // only of kinds whose sums are the same
@@ -84,7 +85,9 @@ pub spec fn Shift.sightings_of(self, helper: Name) -> [Sighting] {
 }
 
 // Each of the crew has a tally from the start, so one who's silent differs from one who isn't.
-pub fn Shift.new(gate: Name, begun_by: ReportId?, crew: [Name]) -> Shift {
+pub fn Shift.new(gate: Name, begun_by: read ReportId?, crew: [Name]) -> Shift {
+  from begun_by
+
   claim result.gate == gate and result.begun_by == begun_by
   claim every helper: Name { result.has_tally(helper) == crew.has(helper) }
   claim every helper: Name { result.sightings_of(helper).is_empty() }
