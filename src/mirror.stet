@@ -21,26 +21,37 @@ const board_redrawn = tasks.Notify.new()
 // Where a `watch` came from, and what it asked for.
 pub data Destination { address: net.Peer, form: Form }
 
-// `cursor` is as far as it has been sent. If a page was lost, its next `watch` sets that back.
-data Watcher { destination: Destination, cursor: Cursor, is_paging: Bool, until: MonotonicTime }
+// `destination` is from the helper's last `watch` to arrive. There's no `progress`, and so nothing
+// is pushed, until one for that destination has been answered, or once it has run out.
+data Watcher { destination: Destination, progress: Progress? = none }
 
-pub shared port Mirror = Audience { drawn_count, is_paging, note_arrival, watch, publish }
+// `cursor` is as far as it has been sent. If a page was lost, its next `watch` sets that back.
+// `is_paging` means that its last page, of either form, said there was more.
+data Progress { cursor: Cursor, is_paging: Bool, until: MonotonicTime }
+
+pub shared port Mirror = Audience {
+  continues_whole_board,
+  drawn_count,
+  note_arrival,
+  watch,
+  publish,
+}
 
 // Reports are only ever added, so `drawn`, the number that the board takes in, says how fresh it
-// is. `last_asked` is from each helper's last `watch` to arrive, which may not be answered yet.
-pub type Audience {
-  feeds: Feeds,
-  drawn: Size,
-  last_asked: Map<Name, Destination> = Map(),
-  watchers: Map<Name, Watcher> = Map(),
-}
-  claim every helper, watcher in @watchers { @last_asked.get(helper) == watcher.destination }
+// is.
+pub type Audience { feeds: Feeds, drawn: Size, watchers: Map<Name, Watcher> = Map() }
   claim every _, watcher in @watchers {
-    watcher.is_paging or @feeds.in_form(watcher.destination.form).can_push_from(watcher.cursor)
+    if watcher.progress is some(progress) {
+      progress.is_paging or @feeds.in_form(watcher.destination.form).can_push_from(progress.cursor)
+    }
   }
   claim every method {
     every form: Form { @feeds.in_form(form).follows((old self).feeds.in_form(form)) }
   }
+
+spec fn Audience.last_asked(self, helper: Name) -> Destination? {
+  @watchers.get(helper)?.destination
+}
 
 // Starts with the saved reports, so that no handheld is shown empty pens after a restart.
 pub fn Audience.new(layout: Layout) -> Audience {
@@ -55,19 +66,21 @@ pub fn Audience.drawn_count(self) -> Size { @drawn }
 
 // Whether a helper is asking for the page of the whole board that follows one that said there was
 // more.
-pub fn Audience.is_paging(self, helper: Name, cursor: Cursor) -> Bool {
+pub fn Audience.continues_whole_board(self, helper: Name, cursor: Cursor) -> Bool {
   watcher = @watchers.get(helper) else return false
-  watcher.destination.form is :whole and watcher.is_paging and watcher.cursor == cursor
+  progress = watcher.progress else return false
+  watcher.destination.form is :whole and progress.is_paging and progress.cursor == cursor
 }
 
 // Notes that a `watch` has arrived, and stops any pushes that it doesn't ask for.
 pub fn Audience.note_arrival(edit self, helper: Name, destination: Destination) {
   claim every name: Name {
-    @last_asked.get(name) == if name == helper { destination } else { (old @last_asked).get(name) }
+    @last_asked(name) == if name == helper { destination } else { (old self).last_asked(name) }
   }
 
-  @last_asked[helper] = destination
-  if @watchers.get(helper)?.destination != destination { @watchers.swap_remove(helper) }
+  if @watchers.get(helper)?.destination != destination {
+    @watchers[helper] = Watcher { destination }
+  }
 }
 
 // Returns the page that answers a `watch`. Changes follow it, unless a later one has asked
@@ -80,20 +93,20 @@ pub fn Audience.watch(
   now: MonotonicTime,
 ) -> Page {
   claim result.from == cursor and @feeds.in_form(destination.form).has_page(result)
-  claim identical(@last_asked, old @last_asked)
-  claim if @last_asked.get(helper) == destination {
-    @watchers.get(helper)?.destination == destination
+  claim every name: Name { @last_asked(name) == (old self).last_asked(name) }
+  claim if @last_asked(helper) == destination {
+    @watchers.get(helper)?.progress is not none
   } else {
     identical(@watchers, old @watchers)
   }
 
   page = @feeds.in_form(destination.form).page_after(cursor)
-  if @last_asked.get(helper) != destination { return page }
-  @watchers[helper] = Watcher {
-    destination,
-    cursor: page.to,
-    is_paging: not page.is_last,
-    until: now + watch_period,
+  if edit @watchers.get(helper) is some(watcher) and watcher.destination == destination {
+    watcher.progress = Progress {
+      cursor: page.to,
+      is_paging: not page.is_last,
+      until: now + watch_period,
+    }
   }
 
   page
@@ -107,12 +120,12 @@ pub fn Audience.publish(
   now: MonotonicTime,
 ) -> List<(net.Peer, Page)> {
   claim identical(@feeds.in_form(:whole).board, latest)
-  claim identical(@last_asked, old @last_asked)
+  claim every name: Name { @last_asked(name) == (old self).last_asked(name) }
 
   // A page goes where, and as, a watcher's last `watch` asked.
   claim every (address, page) in result {
-    any helper, watcher in old @watchers {
-      @last_asked.get(helper) == watcher.destination
+    any _, watcher in old @watchers {
+      watcher.progress is not none
         and watcher.destination.address == address
         and @feeds.in_form(watcher.destination.form).has_page(page)
         and @feeds.in_form(watcher.destination.form).can_push_from(page.from)
@@ -122,15 +135,16 @@ pub fn Audience.publish(
   @feeds.update(latest)
   @drawn = drawn
   board_redrawn.wake_all()
-  @watchers.retain((_, watcher) => now < watcher.until)
 
   var pages = List<(net.Peer, Page)>()
   for _, edit watcher in @watchers {
+    if watcher.progress?.until is some(until) and now >= until { watcher.progress = none }
+    edit progress = watcher.progress else continue
     feed = @feeds.in_form(watcher.destination.form)
-    if watcher.is_paging or watcher.cursor == feed.end { continue }
-    page = feed.page_after(watcher.cursor)
-    watcher.cursor = page.to
-    watcher.is_paging = not page.is_last
+    if progress.is_paging or progress.cursor == feed.end { continue }
+    page = feed.page_after(progress.cursor)
+    progress.cursor = page.to
+    progress.is_paging = not page.is_last
     pages.push((watcher.destination.address, page))
   }
 
@@ -143,7 +157,7 @@ pub fn Audience.publish(
 // Brief pages are few enough for each to wait.
 pub fn answer_watch(helper: Name, address: net.Peer, cursor: Cursor, form: Form) -> Text? {
   destination = Destination { address, form }
-  must_wait = form is :brief or not Mirror.is_paging(helper, cursor)
+  must_wait = form is :brief or not Mirror.continues_whole_board(helper, cursor)
 
   // Nothing may wait between a datagram's arrival and this, or a later `watch` could get here
   // first.
