@@ -14,14 +14,8 @@ pub type Status =
   | ready
 
 pub fn status(layout: Layout, name: Name, pen: Pen) -> Status {
-  // Nobody drives off with someone else's animal, or with a count that's in question.
-  claim if result is :ready {
-    layout.family_pens.get(name) is some(family) and pen.disputes.is_empty() and every kind: Kind {
-      if pen.held.count(kind) > 0 { layout.earmarks.get(kind.earmark) == family }
-    }
-  }
-
-  // Nor is a family kept waiting for no reason.
+  // Nobody drives off with someone else's animal, or with a count that's in question. Nor is a
+  // family kept waiting for no reason.
   claim (result is :ready)
     == (layout.family_pens.get(name) is some(family)
       and pen.disputes.is_empty()
