@@ -29,21 +29,21 @@ test "the board is the model's, whatever order the reports are in" (draws: List<
 // ## Two helpers at a gate
 
 // An animal that Ann and Bo both report, each by their own clock.
-data Passage { animal: Animal, by_ann: Tick, by_bo: Tick }
+data SharedSighting { animal: Animal, by_ann: Tick, by_bo: Tick }
 
 // What Cai reports meanwhile.
 type Aside = merge(Tick, Pen, Pen) | pass(Tick, Gate, Animal) | count(Tick, Pen, Makeup)
 
 // Longer lists are slow for the model, and leave almost every pen disputed.
-type Passages = List<Passage> where it.size <= 16
+type SharedSightings = List<SharedSighting> where it.size <= 16
 type Asides = List<Aside> where it.size <= 16
 
-fn board_by(watchers: [Helper], gate: Gate, passages: [Passage], asides: [Aside]) -> Board {
+fn board_by(watchers: [Helper], gate: Gate, sightings: [SharedSighting], asides: [Aside]) -> Board {
   var draws = List<Draw>()
   for helper in watchers {
-    for passage in passages {
-      tick = if helper is :ann { passage.by_ann } else { passage.by_bo }
-      draws.push(observed(helper, tick, :pass(gate, passage.animal, 1)))
+    for sighting in sightings {
+      tick = if helper is :ann { sighting.by_ann } else { sighting.by_bo }
+      draws.push(observed(helper, tick, :pass(gate, sighting.animal, 1)))
     }
   }
 
@@ -75,11 +75,11 @@ fn balance(lines: Board, pen: Pen, animal: Animal) -> Int {
 
 test "a ready pen's count doesn't depend on which helper is believed" (
   gate: Gate,
-  passages: Passages,
+  sightings: SharedSightings,
   asides: Asides,
 ) {
-  both = board_by([:ann, :bo], gate, passages, asides)
-  alone = board_by([each(Helper.ann, Helper.bo)], gate, passages, asides)
+  both = board_by([:ann, :bo], gate, sightings, asides)
+  alone = board_by([each(Helper.ann, Helper.bo)], gate, sightings, asides)
   for pen in Pen.all.filter(pen => both["pen {pen.word}"].ends_with(" ready")) {
     for animal in Animal.all {
       expect balance(alone, pen, animal) == balance(both, pen, animal)

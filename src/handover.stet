@@ -41,11 +41,12 @@ spec fn may_be_a_repeat(timeline: Timeline, entry: Entry) -> Bool {
   }
 }
 
-// A sighting, with its index in the timeline and the report that began its shift.
-data Seen { index: Int, shift: read ReportId?, helper: Str, at: Moment }
+// A sighting that may turn out to be a double, with its index in the timeline and the report that
+// began its shift.
+data Candidate { index: Int, shift: read ReportId?, helper: Str, at: Moment }
 
 // The sightings of each kind at each gate, in the order of time.
-type Groups = Map<(Name, Kind), List<Seen>>
+type Groups = Map<(Name, Kind), List<Candidate>>
 
 pub fn find_doubles(timeline: Timeline, roster: Roster) -> Doubts {
   proved require roster.covers(timeline, timeline.entries.size)
@@ -141,19 +142,25 @@ fn group_sightings(timeline: Timeline, roster: Roster) -> Groups {
   proved require roster.covers(timeline, timeline.entries.size)
   claim are_grouped(timeline, timeline.entries.size, result)
 
-  var groups = Map<(Name, Kind), List<Seen>>()
+  var groups = Map<(Name, Kind), List<Candidate>>()
   for index, (id, observation) in timeline.entries {
     invariant are_grouped(timeline, index, groups)
 
     :pass(gate, kind, _) = observation.event else continue
-    seen = Seen { index, shift: roster.shift_of(index), helper: id.helper, at: observation.at }
-    groups.get_or_insert((gate, kind), []).push(seen)
+    sighting = Candidate {
+      index,
+      shift: roster.shift_of(index),
+      helper: id.helper,
+      at: observation.at,
+    }
+
+    groups.get_or_insert((gate, kind), []).push(sighting)
   }
 
   groups
 }
 
-fn is_pair(a: Seen, b: Seen) -> Bool {
+fn is_pair(a: Candidate, b: Candidate) -> Bool {
   a.shift != b.shift
     and a.at - b.at <= max_clock_gap
     and b.at - a.at <= max_clock_gap
@@ -162,25 +169,25 @@ fn is_pair(a: Seen, b: Seen) -> Bool {
 
 // However many sightings are near, only two of those before each need be tried: the last one before
 // its shift, and in case that's its own helper's, the last one before that by somebody else.
-fn mark_second_of_each_pair(group: [Seen], edit is_marked: [Bool]) {
+fn mark_second_of_each_pair(group: [Candidate], edit is_marked: [Bool]) {
   proved require is_in_order(group) or is_in_reverse(group), has_unbroken_shifts(group)
   claim every i in 0..is_marked.size {
     is_marked[i] == ((old is_marked)[i] or is_second(group, group.size, i))
   }
 
   var last = 0, last_by_another = 0, by_another = 0
-  for at, seen in group {
+  for at, sighting in group {
     invariant by_another == before_helper(group, at - 1)
     invariant last == before_shift(group, at - 1) and last_by_another == before_helper(group, last)
 
     if at == 0 { continue }
-    if seen.shift != group[at - 1].shift { (last, last_by_another) = (at - 1, by_another) }
-    if seen.helper != group[at - 1].helper { by_another = at - 1 }
+    if sighting.shift != group[at - 1].shift { (last, last_by_another) = (at - 1, by_another) }
+    if sighting.helper != group[at - 1].helper { by_another = at - 1 }
 
     // Any other sighting that pairs with this one is at least as far off as one of those two.
     proof two_are_enough(group, at)
-    if is_pair(seen, group[last]) or is_pair(seen, group[last_by_another]) {
-      is_marked[seen.index] = true
+    if is_pair(sighting, group[last]) or is_pair(sighting, group[last_by_another]) {
+      is_marked[sighting.index] = true
     }
   }
 }

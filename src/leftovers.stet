@@ -10,9 +10,10 @@ import ./recounts { is_whole, makeup }
 import ./release { status }
 import ./reports { Kind, Name, ReportId, Source }
 import ./roster { Roster }
-import ./strays { join, source_of }
+import ./strays { source_of }
 import ./timeline { Timeline }
 import ./traffic { Passage, Traffic }
+import ./lists
 
 // Disputes each recounted pen that would be ready, though more strays were reported going in than
 // leaving. Returns those reports.
@@ -205,6 +206,6 @@ fn Stock.add_all(edit self, take other: Stock) {
   for (kind, more) in take other.groups.into_list() {
     edit group = @groups.get_or_insert(kind, Group {})
     group.heads += more.heads
-    join(edit group.reports, take more.reports)
+    lists.append_unordered(edit group.reports, take more.reports)
   }
 }

@@ -2,7 +2,7 @@
 import ./reports { Heads, Kind, ReportId }
 import ./timeline { Entry }
 
-// Some of a recount's animals. `index` is the place of the part's own report in the timeline.
+// Some of a recount's animals. `index` is that of the part's own report in the timeline.
 pub data Part { index: Int, kind: Kind, heads: Heads }
 
 // A key needn't be a recount's, since a part may name any of its helper's numbers.

@@ -49,7 +49,7 @@ pub spec fn disturbs(layout: Layout, entry: Entry, pen: Name) -> Bool {
 
 // Whether one of these entries is a recount of a pen that has since had no whole one, and hasn't
 // been disturbed.
-spec fn stands(
+spec fn is_standing_recount(
   layout: Layout,
   timeline: Timeline,
   entries: [Entry],
@@ -81,7 +81,8 @@ pub spec fn contradicts_another(layout: Layout, timeline: Timeline, entry: Entry
   :recount(pen, heads) = entry.1.event else return false
   earlier = timeline.before(entry)
   is_whole_recount(timeline, entry, pen) and any i in 0..earlier.size {
-    stands(layout, timeline, earlier, i, pen) and is_at_odds(timeline, earlier[i], entry.0, heads)
+    is_standing_recount(layout, timeline, earlier, i, pen)
+      and is_at_odds(timeline, earlier[i], entry.0, heads)
   }
 }
 
@@ -93,8 +94,8 @@ pub fn find_contradictions(layout: Layout, timeline: Timeline) -> Set<ReportId> 
   var standing = Map<Name, List<Int>>(), found = Set<ReportId>()
   for index, (id, observation) in timeline.entries {
     invariant every pen: Name, i: Int {
-      (standing.get(pen) is some(places) and places.has(i))
-        == stands(layout, timeline, timeline.entries[..index], i, pen)
+      (standing.get(pen) is some(indexes) and indexes.has(i))
+        == is_standing_recount(layout, timeline, timeline.entries[..index], i, pen)
     }
 
     invariant every i, entry in timeline.entries {
@@ -103,13 +104,13 @@ pub fn find_contradictions(layout: Layout, timeline: Timeline) -> Set<ReportId> 
 
     match observation.event {
       :recount(pen, heads) => {
-        edit places = standing.get_or_insert(pen, [])
+        edit indexes = standing.get_or_insert(pen, [])
         if is_whole(timeline.parts_of(id), heads) {
-          if places.any(i => disagrees(timeline, timeline.entries[i], id, heads)) { found.add(id) }
-          places.clear()
+          if indexes.any(i => disagrees(timeline, timeline.entries[i], id, heads)) { found.add(id) }
+          indexes.clear()
         }
 
-        places.push(index)
+        indexes.push(index)
       }
       :pass(name, _, _) if not standing.is_empty() => {
         gate = layout.gates.get(name) else panic("an observation's gate is in the layout")

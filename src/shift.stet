@@ -26,7 +26,7 @@ fn Tally.add(edit self, take sighting: Sighting) {
   @sightings.push(sighting)
 }
 
-spec fn heads_in(
+spec fn heads_in_stretch(
   sightings: [Sighting],
   stretches: Stretches,
   kind: Kind,
@@ -43,13 +43,14 @@ type StretchCounts = Map<(Kind, ReportId?), Int>
 
 fn Tally.count_by_stretch(self, stretches: Stretches) -> StretchCounts {
   claim every kind: Kind, stretch: ReportId? {
-    (result.get((kind, stretch)) else 0) == heads_in(@sightings, stretches, kind, stretch)
+    (result.get((kind, stretch)) else 0) == heads_in_stretch(@sightings, stretches, kind, stretch)
   }
 
   var counts = Map<(Kind, ReportId?), Int>()
   for done, seen in @sightings {
     invariant every kind: Kind, stretch: ReportId? {
-      (counts.get((kind, stretch)) else 0) == heads_in(@sightings[..done], stretches, kind, stretch)
+      (counts.get((kind, stretch)) else 0)
+        == heads_in_stretch(@sightings[..done], stretches, kind, stretch)
     }
 
     counts.get_or_insert((seen.kind, stretches.get(seen.id)), 0) += seen.heads
@@ -152,8 +153,8 @@ pub fn Shift.sums_differ(self, kind: Kind) -> Bool {
 // Whether two helpers have seen different numbers of this kind of animal in this stretch.
 pub spec fn Shift.differs_in(self, stretches: Stretches, kind: Kind, stretch: ReportId?) -> Bool {
   any a in @tallies, b in @tallies {
-    heads_in(a.sightings, stretches, kind, stretch)
-      != heads_in(b.sightings, stretches, kind, stretch)
+    heads_in_stretch(a.sightings, stretches, kind, stretch)
+      != heads_in_stretch(b.sightings, stretches, kind, stretch)
   }
 }
 

@@ -1,12 +1,15 @@
 // A pen's makeup comes from the counted tallies alone, so it can lack a stray that another helper
-// saw. This follows every sighting through the mergers, to find those that the pens don't show.
-// Each part of a recount is followed too, like a sighting that entered the pen at that time.
+// saw. This follows every arrival through the mergers, to find those that the pens don't show.
+//
+// An *arrival* is a report that puts animals in a pen. It's a sighting, or else a part, whose
+// animals are taken to enter the pen at the time of its recount.
 import ./corral { Corral }
 import ./doubts { Doubt, Doubts }
 import ./layout { Layout }
 import ./parts { Part, is_part_for }
 import ./reports { Kind, Name, ReportId, Source }
 import ./timeline { Entry, Timeline }
+import ./lists
 
 part proofs/strays
 
@@ -26,7 +29,7 @@ pub spec fn stays(layout: Layout, pen: Name, kind: Kind, later: [Entry]) -> Bool
   }
 }
 
-// The place in the timeline from which the report at an index is followed. A sighting's is its own,
+// The index from which the arrival at an index is followed. A sighting's is its own,
 // and a part's is its recount's.
 pub spec fn start_of(timeline: Timeline, index: Int) -> Int? {
   claim if result is some(start) { 0 <= start < timeline.entries.size }
@@ -49,7 +52,7 @@ pub spec fn is_of_kind(timeline: Timeline, index: Int, kind: Kind) -> Bool {
   timeline.entries.get(index)?.1.event is some(:pass(_, it, _) | :part(_, it, _)) and it == kind
 }
 
-// Whether the sighting at an index is of this kind, and is in this pen after the first `size`
+// Whether the arrival at an index is of this kind, and is in this pen after the first `size`
 // entries, with none like it leaving.
 pub spec fn is_left_in(
   layout: Layout,
@@ -69,7 +72,7 @@ pub spec fn is_left_in(
     and ends_up(first, timeline.entries[start + 1..size]) == pen
 }
 
-// Whether a sighting is left in a family's pen where it's a stray, and which shows none like it.
+// Whether an arrival is left in a family's pen where it's a stray, and which shows none like it.
 spec fn is_hidden_in(
   layout: Layout,
   timeline: Timeline,
@@ -114,7 +117,7 @@ pub spec fn are_hidden(layout: Layout, timeline: Timeline, corral: Corral, doubt
   }
 }
 
-// Disputes each pen that hides a stray, and returns those sightings.
+// Disputes each pen that hides a stray, and returns those arrivals.
 pub fn dispute_hidden(layout: Layout, timeline: Timeline, edit corral: Corral) -> Doubts {
   claim corral.has_counts_of(old corral) and are_hidden(layout, timeline, corral, result)
   claim every pen: Name, source: Source {
@@ -150,7 +153,7 @@ pub fn dispute_hidden(layout: Layout, timeline: Timeline, edit corral: Corral) -
   doubts
 }
 
-// Returns each such sighting's place in the timeline, with its pen.
+// Returns each such arrival's index in the timeline, with its pen.
 fn find_hidden(layout: Layout, timeline: Timeline, corral: Corral) -> List<(Int, Name)> {
   claim every i: Int, pen: Name {
     result.has((i, pen)) == is_hidden_in(layout, timeline, corral, i, pen)
@@ -158,23 +161,23 @@ fn find_hidden(layout: Layout, timeline: Timeline, corral: Corral) -> List<(Int,
 
   pens = follow(layout, timeline)
   var hidden = List<(Int, Name)>()
-  for pen, inside in pens {
+  for pen, arrivals in pens {
     invariant every i: Int, name: Name {
       hidden.has((i, name))
         == (not _rest.has(name) and is_hidden_in(layout, timeline, corral, i, name))
     }
 
-    indexes = inside.unshown_strays(layout, corral, pen)
+    indexes = arrivals.unshown_strays(layout, corral, pen)
     hidden.append(indexes.map(index => (index, pen)))
   }
 
   hidden
 }
 
-fn follow(layout: Layout, timeline: Timeline) -> Map<Name, Inside> {
+fn follow(layout: Layout, timeline: Timeline) -> Map<Name, Arrivals> {
   claim are_followed(layout, timeline, timeline.entries.size, result)
 
-  var pens = Map<Name, Inside>()
+  var pens = Map<Name, Arrivals>()
   for index, (id, observation) in timeline.entries {
     invariant are_followed(layout, timeline, index, pens)
 
@@ -183,13 +186,13 @@ fn follow(layout: Layout, timeline: Timeline) -> Map<Name, Inside> {
       :pass(name, kind, _) => {
         gate = layout.gates.get(name) else panic("an observation's gate is in the layout")
         if edit pens.get(gate.from) is some(left) { left.let_out(kind) }
-        pens.get_or_insert(gate.to, Inside {}).add(kind, index)
+        pens.get_or_insert(gate.to, Arrivals {}).add(kind, index)
       }
       :merge(from, into) => {
         emptied = pens.swap_remove(from) else continue
-        pens.get_or_insert(into, Inside {}).take_in(emptied)
+        pens.get_or_insert(into, Arrivals {}).take_in(emptied)
       }
-      :recount(pen, _) => pens.get_or_insert(pen, Inside {}).add_parts(timeline.parts_of(id))
+      :recount(pen, _) => pens.get_or_insert(pen, Arrivals {}).add_parts(timeline.parts_of(id))
       :shift(_, _) | :part(_, _, _) => {}
     }
   }
@@ -197,22 +200,22 @@ fn follow(layout: Layout, timeline: Timeline) -> Map<Name, Inside> {
   pens
 }
 
-// The sightings that have reached a pen and not left it, by their places in the timeline.
-type Inside { sightings: Map<Kind, List<Int>> = Map() }
+// The arrivals that have reached a pen and not left it, by their indexes in the timeline.
+type Arrivals { indexes: Map<Kind, List<Int>> = Map() }
 
-spec fn Inside.has(self, kind: Kind, index: Int) -> Bool {
-  @sightings.get(kind) is some(indexes) and indexes.has(index)
+spec fn Arrivals.has(self, kind: Kind, index: Int) -> Bool {
+  @indexes.get(kind) is some(indexes) and indexes.has(index)
 }
 
-fn Inside.add(edit self, kind: Kind, index: Int) {
+fn Arrivals.add(edit self, kind: Kind, index: Int) {
   claim every each: Kind, i: Int {
     @has(each, i) == ((old self).has(each, i) or (each == kind and i == index))
   }
 
-  @sightings.get_or_insert(kind, []).push(index)
+  @indexes.get_or_insert(kind, []).push(index)
 }
 
-fn Inside.add_parts(edit self, parts: [Part]) {
+fn Arrivals.add_parts(edit self, parts: [Part]) {
   claim every kind: Kind, i: Int {
     @has(kind, i)
       == ((old self).has(kind, i) or any part in parts { part.kind == kind and part.index == i })
@@ -222,42 +225,33 @@ fn Inside.add_parts(edit self, parts: [Part]) {
 }
 
 // The animal that leaves could be any of its kind, so none of them is followed further.
-fn Inside.let_out(edit self, kind: Kind) {
+fn Arrivals.let_out(edit self, kind: Kind) {
   claim every each: Kind, i: Int { @has(each, i) == ((old self).has(each, i) and each != kind) }
 
-  @sightings.swap_remove(kind)
+  @indexes.swap_remove(kind)
 }
 
 // Always moves the smaller of two, so that a long series of mergers stays fast.
-fn Inside.take_in(edit self, take other: Inside) {
+fn Arrivals.take_in(edit self, take other: Arrivals) {
   claim every kind: Kind, i: Int {
     @has(kind, i) == ((old self).has(kind, i) or (old other).has(kind, i))
   }
 
-  if other.sightings.size > @sightings.size { swap(edit self, edit other) }
+  if other.indexes.size > @indexes.size { swap(edit self, edit other) }
 
   spec (larger, smaller) = (self, other)
-  for done, (kind, indexes) in take other.sightings.into_list() {
+  for done, (kind, indexes) in take other.indexes.into_list() {
     invariant every each: Kind, i: Int {
       @has(each, i)
         == (larger.has(each, i)
-          or (smaller.sightings.position(each) is some(at) and at < done and smaller.has(each, i)))
+          or (smaller.indexes.position(each) is some(at) and at < done and smaller.has(each, i)))
     }
 
-    join(edit @sightings.get_or_insert(kind, []), indexes)
+    lists.append_unordered(edit @indexes.get_or_insert(kind, []), indexes)
   }
 }
 
-pub fn join(edit indexes: List<Int>, take more: List<Int>) {
-  claim every i: Int {
-    indexes.has(i) == ((old indexes).has(i) or (old more).has(i))
-  }
-
-  if more.size > indexes.size { swap(edit indexes, edit more) }
-  indexes.append(more)
-}
-
-fn Inside.unshown_strays(self, layout: Layout, corral: Corral, pen: Name) -> List<Int> {
+fn Arrivals.unshown_strays(self, layout: Layout, corral: Corral, pen: Name) -> List<Int> {
   claim every i: Int {
     result.has(i) == any kind: Kind {
       @has(kind, i) and layout.is_stray(pen, kind) and corral.held(pen, kind) == 0
@@ -265,7 +259,7 @@ fn Inside.unshown_strays(self, layout: Layout, corral: Corral, pen: Name) -> Lis
   }
 
   var found = List<Int>()
-  for kind, indexes in @sightings {
+  for kind, indexes in @indexes {
     invariant every i: Int {
       found.has(i) == any each: Kind {
         not _rest.has(each)

@@ -2,32 +2,32 @@
 part of handover
 
 // Whether this is the timeline's sighting at its index, and belongs in the group with this key.
-spec fn describes(timeline: Timeline, key: (Name, Kind), seen: Seen) -> Bool {
-  (id, observation) = timeline.entries.get(seen.index) else return false
+spec fn describes(timeline: Timeline, key: (Name, Kind), sighting: Candidate) -> Bool {
+  (id, observation) = timeline.entries.get(sighting.index) else return false
   observation.event is :pass(gate, kind, _)
     and key == (gate, kind)
-    and seen.helper == id.helper
-    and seen.at == observation.at
-    and seen.shift == shift_at(timeline, gate, observation.at)
+    and sighting.helper == id.helper
+    and sighting.at == observation.at
+    and sighting.shift == shift_at(timeline, gate, observation.at)
 }
 
-spec fn is_in_order(group: [Seen]) -> Bool {
+spec fn is_in_order(group: [Candidate]) -> Bool {
   every j in 0..group.size, i in 0..j { group[i].at <= group[j].at }
 }
 
-spec fn is_in_reverse(group: [Seen]) -> Bool {
+spec fn is_in_reverse(group: [Candidate]) -> Bool {
   every j in 0..group.size, i in 0..j { group[i].at >= group[j].at }
 }
 
 // Whether a sighting that's between two of one shift is in that shift too.
-spec fn has_unbroken_shifts(group: [Seen]) -> Bool {
+spec fn has_unbroken_shifts(group: [Candidate]) -> Bool {
   every a in group, b in group, c in group {
     if a.at <= b.at <= c.at and a.shift == c.shift { b.shift == a.shift }
   }
 }
 
-proof fn shifts_are_unbroken(timeline: Timeline, key: (Name, Kind), group: [Seen]) {
-  require every seen in group { describes(timeline, key, seen) }
+proof fn shifts_are_unbroken(timeline: Timeline, key: (Name, Kind), group: [Candidate]) {
+  require every sighting in group { describes(timeline, key, sighting) }
   claim has_unbroken_shifts(group)
 }
 
@@ -35,28 +35,28 @@ proof fn shifts_are_unbroken(timeline: Timeline, key: (Name, Kind), group: [Seen
 spec fn are_grouped(timeline: Timeline, done: Int, groups: Groups) -> Bool {
   (every key, group in groups {
     is_in_order(group)
-      and every seen in group { seen.index < done and describes(timeline, key, seen) }
+      and every sighting in group { sighting.index < done and describes(timeline, key, sighting) }
   })
     and every i, entry in timeline.entries {
       if i < done and entry.1.event is :pass(gate, kind, _) {
-        groups.get((gate, kind)) is some(group) and any seen in group { seen.index == i }
+        groups.get((gate, kind)) is some(group) and any sighting in group { sighting.index == i }
       }
     }
 }
 
-spec fn has_pair(group: [Seen], index: Int) -> Bool {
+spec fn has_pair(group: [Candidate], index: Int) -> Bool {
   any a in group, b in group { a.index == index and is_pair(a, b) }
 }
 
 // Whether a sighting is among the first `done`, and pairs with one before it.
-spec fn is_second(group: [Seen], done: Int, index: Int) -> Bool {
+spec fn is_second(group: [Candidate], done: Int, index: Int) -> Bool {
   any j in 0..group.size, i in 0..j {
     j < done and group[j].index == index and is_pair(group[j], group[i])
   }
 }
 
-// The last place before `at` that has another helper, or else 0.
-spec fn before_helper(group: [Seen], at: Int) -> Int {
+// The last index in a group before `at` that has another helper, or else 0.
+spec fn before_helper(group: [Candidate], at: Int) -> Int {
   require at <= 0 or at < group.size
   claim 0 <= result and (result == 0 or (result < at and group[result].helper != group[at].helper))
   claim every i in result + 1..at { group[i].helper == group[at].helper }
@@ -65,8 +65,8 @@ spec fn before_helper(group: [Seen], at: Int) -> Int {
   if group[at - 1].helper != group[at].helper { at - 1 } else { before_helper(group, at - 1) }
 }
 
-// The last place before `at` that has another shift, or else 0.
-spec fn before_shift(group: [Seen], at: Int) -> Int {
+// The last index in a group before `at` that has another shift, or else 0.
+spec fn before_shift(group: [Candidate], at: Int) -> Int {
   require at <= 0 or at < group.size
   claim 0 <= result and (result == 0 or (result < at and group[result].shift != group[at].shift))
   claim every i in result + 1..at { group[i].shift == group[at].shift }
@@ -75,7 +75,7 @@ spec fn before_shift(group: [Seen], at: Int) -> Int {
   if group[at - 1].shift != group[at].shift { at - 1 } else { before_shift(group, at - 1) }
 }
 
-proof fn two_are_enough(group: [Seen], at: Int) {
+proof fn two_are_enough(group: [Candidate], at: Int) {
   require 0 < at < group.size, is_in_order(group) or is_in_reverse(group)
   require has_unbroken_shifts(group)
 
@@ -84,7 +84,7 @@ proof fn two_are_enough(group: [Seen], at: Int) {
     == (is_pair(group[at], group[last]) or is_pair(group[at], group[before_helper(group, last)]))
 }
 
-proof fn pairs_go_either_way(group: [Seen]) {
+proof fn pairs_go_either_way(group: [Candidate]) {
   claim every i: Int {
     has_pair(group, i)
       == (is_second(group, group.size, i) or is_second(group.reversed(), group.size, i))

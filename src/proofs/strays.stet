@@ -5,15 +5,15 @@ spec fn are_followed(
   layout: Layout,
   timeline: Timeline,
   size: Int,
-  pens: Map<Name, Inside>,
+  pens: Map<Name, Arrivals>,
 ) -> Bool {
   every pen: Name, kind: Kind, i: Int {
-    (pens.get(pen) is some(inside) and inside.has(kind, i))
+    (pens.get(pen) is some(arrivals) and arrivals.has(kind, i))
       == is_left_in(layout, timeline, size, i, pen, kind)
   }
 }
 
-// Where a sighting is after the entry at `done`, given where it was before.
+// Where an arrival is after the entry at `done`, given where it was before.
 spec fn is_left_after(
   layout: Layout,
   timeline: Timeline,
