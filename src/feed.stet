@@ -7,7 +7,7 @@
 // be able to follow it. Pushes only start from cursors that were once the end.
 import ./board { Board }
 
-part following
+part rules/handhelds
 
 // This leaves room for a heading in a datagram that no network has to split.
 pub const max_page_size = 1_100

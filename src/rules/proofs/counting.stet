@@ -1,5 +1,5 @@
 // Why only the entrance's first shift adds to the total, and why it has all of the sightings.
-part of doubling
+part of counting
 
 proof fn only_the_entrance_counts(
   layout: Layout,

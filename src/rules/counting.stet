@@ -1,13 +1,13 @@
 // Two helpers watching one gate never double its count. This states that from the helpers' reports,
 // and not from the shifts that a replay sorts them into.
-import ./layout { Layout, outside }
-import ./replay { gain_in, replay }
-import ./reports { Name }
-import ./roster
-import ./shift { Shift }
-import ./timeline { Entry, Timeline }
+import ../layout { Layout, outside }
+import ../replay { gain_in, replay }
+import ../reports { Name }
+import ../roster
+import ../shift { Shift }
+import ../timeline { Entry, Timeline }
 
-part proofs/doubling
+part proofs/counting
 
 // How many animals a helper says went through a gate.
 spec fn reported_by(helper: Name, gate: Name, entries: [Entry]) -> Int {

@@ -1,4 +1,4 @@
-// Why a handheld that follows a feed's pages holds the server's board whenever it reaches the end.
+// Why a handheld that applies a feed's pages holds the server's board whenever it reaches the end.
 part of feed
 
 // ## What a page says

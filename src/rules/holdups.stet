@@ -1,18 +1,18 @@
 // A pen isn't ready while it holds another family's animal or a disputed count. This states that
 // from the helpers' reports, and not from the marks that a replay leaves on the pens.
-import ./handover { may_count_twice }
-import ./layout { Layout, outside }
-import ./recounts { is_whole_recount }
-import ./parts { is_part_for }
-import ./release { is_ready }
-import ./replay { replay, script, steps_for }
-import ./reports { Kind, Name, Source }
-import ./roster { entries_of, has_shifts, involves, is_part_of, shift_at, sighting_by }
-import ./shift { Shift }
-import ./steps { is_disputed_after, is_recounted }
-import ./strays { ends_up, is_left_in, is_of_kind, start_of, stays }
-import ./stretches { stretch_of }
-import ./timeline { Entry, Timeline }
+import ../handover { may_count_twice }
+import ../layout { Layout, outside }
+import ../recounts { is_whole_recount }
+import ../parts { is_part_for }
+import ../release { is_ready }
+import ../replay { replay, script, steps_for }
+import ../reports { Kind, Name, Source }
+import ../roster { entries_of, has_shifts, involves, is_part_of, shift_at, sighting_by }
+import ../shift { Shift }
+import ../steps { is_disputed_after, is_recounted }
+import ../strays { ends_up, is_left_in, is_of_kind, start_of, stays }
+import ../stretches { stretch_of }
+import ../timeline { Entry, Timeline }
 
 part proofs/holdups
 

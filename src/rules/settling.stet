@@ -1,20 +1,20 @@
 // What a recount does to a pen. This states that from the helpers' reports, and not from the steps
 // that a replay takes.
-import ./handover { may_count_twice }
+import ../handover { may_count_twice }
 import ./holdups {
   differ_in_its_stretch, dispute_is_kept, is_cleared, one_more_entry, recounts_are_scripted,
 }
-import ./layout { Layout }
-import ./leftovers { has_leftover }
-import ./parts { add_up, count_in, count_reported, heads_reported }
-import ./recounts { contradicts_another, disturbs, is_whole_recount }
-import ./release { is_ready }
-import ./replay { replay, script }
-import ./reports { Kind, Name, Source }
-import ./shift { Shift }
-import ./steps { held_after, is_disputed_after, short_after }
-import ./strays { ends_up, hides_stray }
-import ./timeline { Entry, Timeline }
+import ../layout { Layout }
+import ../leftovers { has_leftover }
+import ../parts { add_up, count_in, count_reported, heads_reported }
+import ../recounts { contradicts_another, disturbs, is_whole_recount }
+import ../release { is_ready }
+import ../replay { replay, script }
+import ../reports { Kind, Name, Source }
+import ../shift { Shift }
+import ../steps { held_after, is_disputed_after, short_after }
+import ../strays { ends_up, hides_stray }
+import ../timeline { Entry, Timeline }
 
 part proofs/settling
 
