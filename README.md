@@ -1,12 +1,35 @@
 # Reindeer corral tally
 
-A UDP server that keeps herders' handhelds agreed on the animals in each pen during a roundup.
-Helpers report animals as they pass each gate, along with pen mergers, recounts and corrections.
-The server saves each report, replays them all in the order that things happened, and mirrors the
-resulting *board* to every handheld. The board shows each pen's makeup, whether it's ready for
-release, and where two helpers at one gate differ.
+At a roundup, Sami families sort a mixed herd through a working corral into their own pens. This UDP
+server keeps the herders' handhelds agreed on the animals in each pen, and tells each family when its
+pen is ready for release.
+
+Helpers report animals as they pass each gate, along with pen mergers, recounts and corrections. The
+server saves each report, and replays them all in the order that things happened, so a late report
+falls into its place. It mirrors the result to every handheld.
+
+It's proved that moving animals never changes the total, that a resent report counts once, and that a
+pen isn't shown as ready while its count is disputed or includes another family's animal. Other things
+are only tested, such as that a confirmed report survives a crash. The full lists are under
+[What's proved](#whats-proved) and [What's only tested](#whats-only-tested). The server knows only
+what it's told, so herders should read [When a pen may be wrongly `ready`](#when-a-pen-may-be-wrongly-ready).
+
+## The words that we use
+- A **kind** is an owner's earmark, an age and a sex, such as `sara-1 calf male`. Two animals of one
+  kind can't be told apart.
+- A **stray** is an animal that's in a family's pen, and whose earmark isn't that family's. No animal
+  is a stray in a working pen, which belongs to no family.
+- A **sighting** is one helper's report that some animals of one kind went through a gate.
+- A **shift** is the time from one reported change of a gate's crew to the next. A helper's **tally**
+  is their sightings at that gate in that shift.
+- A **recount** says how many animals a pen held at one moment, and its **parts** say of which kinds.
+- A pen is **disputed** when the reports disagree about its animals, or leave them in doubt.
+- The **board** is what the handhelds show. It has each pen's makeup, whether the pen is ready for
+  release, and where two helpers at one gate differ.
 
 ## Running it
+Build the server and start it from the project's folder. It runs until you press Ctrl-C, so give it a
+terminal of its own.
 
     stet build
     TOKENS=ann:ann-0123456789abcdef,bo:bo-0123456789abcdef \
@@ -16,9 +39,20 @@ release, and where two helpers at one gate differ.
   `openssl rand -hex 16`. They travel in the clear, so use a network with its own encryption.
 - **--layout** names the pens, the gates and each family's earmarks, as [layout.json](layout.json)
   does. A gate leads one way, and either end may be `outside`, which isn't counted.
-- **--data** holds one roundup. Use a new folder for the next.
+- **--data** is the folder that holds one roundup. Use a new folder for the next, or to try this
+  example again from the start.
 
-To play two handhelds, in bash:
+The server is ready when it prints `listening on 127.0.0.1:7400`. It also prints two warnings, and
+neither matters for this example.
+
+- The one about **DATA_THERE** says that the data folder is new, as does a line that begins with
+  `journal`. When you restart the server during a real roundup, set `DATA_THERE=1`. It will then refuse
+  to start if the data is missing, and won't begin an empty roundup because of a mistyped folder.
+- The one about **BACKUP_SENT** says that the server knows of no backup on another machine, and how to
+  make one. If the roundup needs no backup, set `BACKUP_SENT=none`.
+
+In a second terminal, use bash to play two handhelds. Ann sees two calves come in and go on to the Sara
+family's pen, but Bo sees only one of them go on.
 
     exec 3<> /dev/udp/127.0.0.1/7400
     say() { echo "$1-0123456789abcdef ${*:2}" >&3; dd bs=2000 count=1 status=none <&3; }
@@ -27,32 +61,42 @@ To play two handhelds, in bash:
     say bo report 1 2027-01-05T10:05:02Z pass north sara-1 calf male 1
     say bo watch 0
 
-After three `ok`s comes the board, though its heading and the order of its lines will vary:
+The server confirms each report, and then sends the board.
 
+    ok 1
+    ok 2
+    ok 1
     board 0 2720157492640423 end 2027-01-06T07:00:00.084Z
     clear
-    pen corral = 0 working
     pen sara-spare = 0 empty
     pen gaup-pen = 0 empty
     total = 2
+    tally in first ann = 2 counted
+    pen corral = 0 working
     disputed corral north = yes
     pen sara-pen = 2 disputed
     holds sara-pen sara-1 calf male = 2
     disputed sara-pen north = yes
-    tally in first ann = 2 counted
     tally north first ann = 2 counted
     differs north first sara-1 calf male ann = 2
     tally north first bo = 1 compared
     differs north first sara-1 calf male bo = 1
+    holds corral sara-1 calf male = none
 
-Ann and Bo differ, so the pen is disputed. To settle it, Bo shuts its gates and counts it again:
+The board's heading and the order of its lines will vary. A line that ends in `= none` removes one
+that the board had earlier, so it's there only if the board was drawn while the calves were in the
+corral.
+
+Ann and Bo differ, so the pen is disputed. To settle that, Bo shuts its gates and counts it again. The
+first line opens a new port, since the server is still pushing changes to the old one.
 
     exec 3<> /dev/udp/127.0.0.1/7400
     say bo report 2 2027-01-05T10:10:00Z recount sara-pen 1
     say bo report 3 2027-01-05T10:10:00Z part 2 sara-1 calf male 1
     say bo watch 0
 
-The `differs` lines stay, and the corral is disputed until it's recounted too. But now the board has:
+The `differs` lines stay, and the corral is disputed until it's recounted too. But the Sara pen is
+ready, and these lines are now among the board's.
 
     total = 2
     found = -1
@@ -90,6 +134,9 @@ and wasn't saved. If the handheld's own clock was ahead, **put the report's time
 number,** so that a delayed copy can't count as well. If the reply is then `refused NUMBER reused`,
 such a copy was saved first, so `fix` its time.
 
+Of one helper's corrections to a report, only the highest-numbered stands, whether it's a `fix` or a
+`void`. Of different helpers' corrections that stand, the latest in time wins.
+
 `list HELPER NUMBER` returns a page of a helper's reports from that number on, to find one to
 correct. Its heading is `reports HELPER NUMBER more|end`.
 
@@ -102,8 +149,9 @@ crew changes,** even afterward.
 
 Equal sums aren't enough if a pen lost animals partway through, so the tallies also have to agree in
 each *stretch*. A new stretch begins when either of the gate's pens is merged away or has a whole
-recount, and for one kind of animal, when such a stray is taken out of the family's pen that the gate
-leads to. If two helpers' clocks put one animal in different stretches, fix the time of either report.
+recount, and when a stray is taken out of the family's pen that the gate leads to, though then only for
+that stray's kind. If two helpers' clocks put one animal in different stretches, fix the time of either
+report.
 
 ### Recounts
 **A whole recount** is one whose parts add up to exactly its HEADS. At its time, it replaces the pen's
@@ -125,6 +173,8 @@ helper, is just cleared.
 All of these disputes follow mergers, and a later whole recount clears them.
 
 ### Doubts
+A sighting or a part can be in doubt for three reasons.
+
 **An animal that may have counted twice.** Two sightings are in doubt when they're of one kind, at
 one gate, by different helpers, in different shifts, and at most 10 seconds apart, whatever their
 heads. Each disputes the pens on both sides of the gate, and that follows mergers too. The counts
@@ -181,23 +231,37 @@ for the next 30 seconds further pages are pushed as the board changes. For a sho
 | `split GATE SHIFT STRETCH EARMARK AGE SEX HELPER = N` | The same for one stretch, if the helpers' sums are equal. STRETCH is `first`, or the report that began it. |
 
 ### Just the pens' counts
-Send `watch CURSOR brief` to get only the `total`, `found` and `pen` lines. The heading and the five
-rules are the same. The other lines take no room and no pages, and nothing is pushed while only they
+Send `watch CURSOR brief` to get only the `total`, `found` and `pen` lines. The heading and the
+handheld's five rules are the same. The other lines take no room and no pages, and nothing is pushed while only they
 change. Any other word after the cursor gets `unknown`.
 
 Every `watch` is answered, and a helper's last to reach the server decides the address that changes
 are pushed to, and their form. A cursor belongs to its form. If it's sent with the other, the reply
 begins with `clear` and starts again, as from cursor 0. **So use a new port on changing form too**
-(rule 4).
+(the handheld's rule 4).
 
 ## Limits
-- **Whole tallies are compared,** and not single animals. So these can go unseen, and a pen can be
-  `ready` in spite of them:
-  - An unreported change of crew, if the tallies are equal. 3 calves, and another helper's 3 an hour
-    later, count as 3.
-  - Other misses that cancel, as when each of two helpers misses one of a kind in one stretch.
-  - Clocks over 10 seconds apart at a change of shift, which can count an animal twice.
-- **A recount is trusted as of its one moment, so shut the pen's gates meanwhile.** An animal that
+### When a pen may be wrongly `ready`
+In each of these cases, a pen can be `ready` with the wrong count, or with a stray in it.
+
+**At the gates.** Whole tallies are compared, and not single animals.
+- A change of crew that nobody reports goes unseen if the tallies are equal. One helper's 3 calves, and
+  another's 3 an hour later, count as 3.
+- Other misses that cancel go unseen too, as when each of two helpers misses one of a kind in one stretch.
+- Clocks that are over 10 seconds apart at a change of shift can count an animal twice.
+- A dispute follows mergers, and not later gates. If two helpers differ at the entrance, one helper
+  at the next gate is still believed.
+- Two handhelds under one helper's name in TOKENS share numbers and a tally, so they can count an
+  animal twice. The server doesn't report that mistake.
+
+**In mergers and times.**
+- A merger that two helpers report happens twice. An animal that goes into the emptied pen between
+  their two times is shown in the other pen, with no doubt.
+- A report is taken however old it is. One dated 1970 is replayed as the roundup's first, so a
+  handheld whose clock was reset can put a stray before a merger, and so in the wrong pen.
+
+**In recounts.**
+- A recount is trusted as of its one moment, so **shut the pen's gates meanwhile.** An animal that
   passes during the count can be missed, or counted twice.
 - A helper who repeats their own contradicting recount clears its dispute, since the pen's previous
   whole recount is then their own. Nobody else has to agree. That also goes for one that contradicted
@@ -208,41 +272,48 @@ begins with `clear` and starts again, as from cursor 0. **So use a new port on c
   empty pen, though no animal moved.
 - A part whose recount is missing or misnumbered is confirmed, but leaves no trace on the board, even
   if it reports a stray.
-- **The reports can't always settle how many strays there were.** So in counting those left over:
-  - Two strays that different helpers saw count as one, if they're within 10 seconds, or if none went
-    the other way in between. For those that go in, that's so even across a recount, and the pen can
-    be `ready` with one still in it. For those that leave, the pen is held up until a report is fixed.
-  - One stray counts as two if the clocks are over 10 seconds apart and a sighting going the other way,
-    a change of shift or the like lies between. If it was leaving, it can hide another.
-  - A stray passes at the time of its first report. If that has it leave before it went in, or before a
-    recount that saw it, the pen is held up until that time is fixed.
-- A left-over stray's `doubt` line shows only while the pen would otherwise be ready. It goes while the
-  pen has another dispute, or if the family's animals are let out, which leaves the pen `empty`.
+
+**In counting left-over strays.** The reports can't always settle how many strays there were.
+- Two strays that different helpers saw go in count as one, if they're within 10 seconds, or if none
+  left in between. That's so even across a recount, and the pen can be `ready` with one still in it.
+- One stray that leaves counts as two if the clocks are over 10 seconds apart, and a sighting going the
+  other way, a change of shift or the like lies between. It can then hide another.
 - Where an animal isn't a stray, one of its kind leaving ends the following of them all. So if the
   corral's count still has a Gaup calf after others left, and it's merged into a Sara pen, a recount
   that finds none there is believed.
-- A dispute follows mergers, and not later gates. If two helpers differ at the entrance, one helper
-  at the next gate is still believed.
-- A merger that two helpers report happens twice. An animal that goes into the emptied pen between
-  their two times is shown in the other pen, with no doubt.
-- A report is taken however old it is. One dated 1970 is replayed as the roundup's first, so a
-  handheld whose clock was reset can put a stray before a merger, and so in the wrong pen.
-- An unlisted earmark, or a lookalike of a listed one, is another family's. It holds up any family's
-  pen until the animal is moved or its report is corrected.
-- Any helper may correct any report. The original and the correction are both kept.
-- A full roundup takes no corrections.
-- The server can't reach a handheld that's out of range, so it's up to the handheld to stop showing
-  `ready` after 30 seconds (its rule 5).
-- **A handheld can show `ready` just after a stray's report was confirmed,** until the next push or
+
+**On a handheld.**
+- A handheld can show `ready` just after a stray's report was confirmed, until the next push or
   `watch`. A push from an earlier redraw can look like the answer to a `watch`, even a brief one. And
   a plain `watch` of several pages doesn't wait for reports that were confirmed after its first.
+- The server can't reach a handheld that's out of range, so it's up to the handheld to stop showing
+  `ready` after 30 seconds (its rule 5).
 - The server can't tell in which order two `watch`es were sent. If the network swaps them, the earlier
   one decides where changes go, until the handheld's next.
+
+### When a pen may be held up for nothing
+- An unlisted earmark, or a lookalike of a listed one, is another family's. It holds up any family's
+  pen until the animal is moved or its report is corrected.
+- Two strays that different helpers saw leave count as one, if they're within 10 seconds, or if none
+  entered in between. A recounted pen is then held up until a report is fixed.
+- One stray that goes in counts as two if the clocks are over 10 seconds apart, and a sighting going
+  the other way, a change of shift or the like lies between. A recounted pen is then held up for the second.
+- In counting left-over strays, a stray passes at the time of its first report. If that has it leave
+  before it went in, or before a recount that saw it, the pen is held up until that time is fixed.
+
+### What the board doesn't show
+- A left-over stray's `doubt` line shows only while the pen would otherwise be ready. It goes while the
+  pen has another dispute, or if the family's animals are let out, which leaves the pen `empty`.
 - A brief watcher can't tell that the total is disputed, since a working pen is always `working`.
-- **Two mistakes in TOKENS go unreported.** A token with a space in it never gets a reply. Two
-  handhelds under one helper's name share numbers and a tally, so they can count an animal twice.
+
+### Corrections and tokens
+- Any helper may correct any report. The original and the correction are both kept.
+- A roundup that has no room for more reports takes no corrections either.
+- A token with a space in it never gets a reply, and the server doesn't report that mistake in TOKENS.
 
 ## What's proved
+`stet prove` checks each of these for every possible input.
+
 - **The total.** A merger, a recount or a move between pens never changes it. After a replay, it's
   exactly what came in less what went out, by one helper's tally for each shift, which is a longest
   one. All that's held, less the shortages, is that plus what the recounts found.
@@ -308,21 +379,25 @@ that isn't in the layout. A report is proved to be checked against the layout be
 the same check at startup is only tested.
 
 ## What's only tested
-- The parser, the tokens and the checks on a layout.
-- That a confirmed report survives a crash, and that a request reaches the right proved function.
-- Which of two equally long tallies counts, and the board's other lines, including `doubt`,
-  `recount` and `found`. These are compared with a model that follows each animal, both directly and
-  through the running server.
-- Which strays are left over. That's compared with the model, and with what really happened to a pen
+`stet test --scripts` tries these on chosen and generated inputs.
+
+- Tests cover the parser, the tokens and the checks on a layout.
+- They check that a confirmed report survives a crash, and that a request reaches the right proved
+  function.
+- A model that follows each animal checks which of two equally long tallies counts, and the board's
+  other lines, including `doubt`, `recount` and `found`. It's compared with the board both directly
+  and through the running server.
+- The strays that are left over are compared with the model, and with what really happened to a pen
   whose sightings are all true. In those tests, up to three helpers whose clocks are at most 10
-  seconds apart watch the strays go in, or else watch them leave.
-- That adding an unfinished recount to a roundup makes no pen ready.
-- That a report which is `refused` would never be saved later, while the layout stays the same.
-- That a ready pen's count is the same whichever of two helpers is believed, if they saw the same
-  animals at different times.
-- That a page's text reads back as the changes that were written in it, and that every line fits on
-  a page. There's no handheld here, so the proof and the tests each have their own model of one.
-- That the board is redrawn after a report, that a `watch` of either form waits for that, and when
-  pages are pushed.
-- That a helper's last `watch` keeps the changes coming, and that a handheld which changes form is
-  told to `clear` its copy.
+  seconds apart watch the strays go in, or else watch them leave. They watch both ways only where the
+  strays pass a minute apart, and one helper sees them all.
+- Tests check that adding an unfinished recount to a roundup makes no pen ready.
+- They check that a report which is `refused` would never be saved later, while the layout stays the same.
+- They check that a ready pen's count is the same whichever of two helpers is believed, if both saw the
+  same animals at different times.
+- They check that a page's text reads back as the changes that were written in it, and that every line
+  fits on a page. There's no handheld here, so the proof and the tests each have their own model of one.
+- They check that the board is redrawn after a report, that a `watch` of either form waits for that, and
+  when pages are pushed.
+- They check that a helper's last `watch` keeps the changes coming, and that a handheld which changes
+  form is told to `clear` its copy.
