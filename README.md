@@ -312,7 +312,7 @@ In each of these cases, a pen can be `ready` with the wrong count, or with a str
 - A token with a space in it never gets a reply, and the server doesn't report that mistake in TOKENS.
 
 ## What's proved
-`stet prove` checks each of these for every possible input.
+`stet prove` shows that these hold for every input. Where a part is only tested, the entry says so.
 
 - **The total.** A merger, a recount or a move between pens never changes it. After a replay, it's
   exactly what came in less what went out, by one helper's tally for each shift, which is a longest

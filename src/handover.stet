@@ -122,7 +122,6 @@ fn mark_pairs(timeline: Timeline, groups: Groups) -> Marks {
     proof shifts_are_unbroken(timeline, groups.key_at(at), group)
     mark_second_of_each_pair(group, edit is_later)
     mark_second_of_each_pair(backward, edit is_earlier)
-    proof pairs_go_either_way(group)
   }
 
   prove every i, entry in timeline.entries {

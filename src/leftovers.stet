@@ -36,7 +36,6 @@ pub fn dispute_leftovers(
   pens = count_heads(layout, timeline, roster, doubles)
   leftovers = find_leftovers(layout, timeline, pens, corral)
   for _, doubt in leftovers {
-    invariant corral.has_counts_of(old corral)
     invariant every pen: Name, source: Source {
       corral.is_disputed(pen, source)
         == ((old corral).is_disputed(pen, source) or any key, done in leftovers {

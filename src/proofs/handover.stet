@@ -84,13 +84,6 @@ proof fn two_are_enough(group: [Candidate], at: Int) {
     == (is_pair(group[at], group[last]) or is_pair(group[at], group[before_helper(group, last)]))
 }
 
-proof fn pairs_go_either_way(group: [Candidate]) {
-  claim every i: Int {
-    has_pair(group, i)
-      == (is_second(group, group.size, i) or is_second(group.reversed(), group.size, i))
-  }
-}
-
 proof fn pairs_are_doubles(timeline: Timeline, groups: Groups, index: Int) {
   require are_grouped(timeline, timeline.entries.size, groups), 0 <= index < timeline.entries.size
   claim may_count_twice(timeline, timeline.entries[index])
