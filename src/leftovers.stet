@@ -4,6 +4,7 @@ import ./corral { Corral }
 import ./doubts { Doubt, Doubts }
 import ./handover
 import ./layout { Layout }
+import ./lists
 import ./matching { Batch }
 import ./parts { Part }
 import ./recounts { is_whole, makeup }
@@ -13,7 +14,6 @@ import ./roster { Roster }
 import ./strays { source_of }
 import ./timeline { Timeline }
 import ./traffic { Passage, Traffic }
-import ./lists
 
 // Disputes each recounted pen that would be ready, though more strays were reported going in than
 // leaving. Returns those reports.

@@ -6,10 +6,10 @@
 import ./corral { Corral }
 import ./doubts { Doubt, Doubts }
 import ./layout { Layout }
+import ./lists
 import ./parts { Part, is_part_for }
 import ./reports { Kind, Name, ReportId, Source }
 import ./timeline { Entry, Timeline }
-import ./lists
 
 part proofs/strays
 
