@@ -125,6 +125,7 @@ pub fn replay(layout: Layout, timeline: Timeline) -> Roundup {
   }
 
   var steps = mergers_and_recounts(layout, timeline)
+  steps.reserve(timeline.entries.size)
   stretches = divide(layout, timeline)
   (shifts, roster) = compared_shifts(timeline, stretches)
   doubles = find_doubles(timeline, roster)
